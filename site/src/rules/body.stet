@@ -1,0 +1,101 @@
+// How a body answers training. A session tires it at once, and banks a gain that turns into fitness
+// over the nights that follow. Tiredness is gone in days, and fitness lasts for months.
+//
+// Everything is counted in grams of a lifter's total, so that a saved game replays exactly.
+import json { Json }
+
+pub type Level = Int where 1 <= it <= 5
+pub type Grams = Int where 0 <= it
+
+// The three ways in which lifters differ. The coach is never told them.
+pub data Rates is Json { gain: Level, tiring: Level, recovery: Level }
+
+pub type Load = Int where 0 <= it <= 500
+pub type Care = Int where 0 <= it <= 30
+
+// What one day asks of a body. Work builds fitness, strain tires, and care is the extra percentage
+// of tiredness that goes that night.
+pub data Dose is Json { work: Load = 0, strain: Load = 0, care: Care = 0 }
+
+pub data Body { banked: Grams = 0, fitness: Grams = 0, tiredness: Grams = 0 }
+
+// Each night, one part in this many of the banked gain becomes fitness.
+const nights_to_absorb = 5
+
+// Each night, one part in this many of fitness is lost.
+const nights_to_fade = 125
+
+table grams_gained_per_work(gain: Level) -> Int {
+  1    => 9
+  2    => 11
+  3    => 13
+  4    => 15
+  else => 17
+}
+
+table grams_tired_per_strain(tiring: Level) -> Int {
+  1    => 26
+  2    => 33
+  3    => 40
+  4    => 48
+  else => 57
+}
+
+pub table percent_shed_each_night(recovery: Level) -> Int {
+  1    => 10
+  2    => 13
+  3    => 17
+  4    => 22
+  else => 28
+}
+
+// What training has added to a lifter's total today, which is negative for someone worn out.
+pub fn Body.form(self) -> Int { @fitness - @tiredness }
+
+// The percentage of a session that does any good. It's why heavy work every day doesn't pay.
+pub fn Body.freshness(self) -> Int {
+  claim 10 <= result <= 100
+
+  max(10, 100 - @tiredness / 300)
+}
+
+fn Body.after_session(self, rates: Rates, dose: Dose) -> Body {
+  // The tiredness arrives at once, and none of the strength does.
+  claim result.fitness == @fitness
+  claim if dose.strain > 0 { result.form() < @form() } else { result.form() == @form() }
+
+  Body {
+    banked: @banked + dose.work * grams_gained_per_work(rates.gain) * @freshness() / 100,
+    fitness: @fitness,
+    tiredness: @tiredness + dose.strain * grams_tired_per_strain(rates.tiring),
+  }
+}
+
+fn Body.after_night(self, rates: Rates, care: Care) -> Body {
+  // A night takes at least a tenth of the tiredness, and less than a hundredth of the fitness.
+  claim result.tiredness * 10 <= @tiredness * 9
+  claim result.fitness * 100 >= @fitness * 99
+
+  // Rest makes no strength of its own.
+  claim result.fitness + result.banked <= @fitness + @banked
+
+  absorbed = @banked / nights_to_absorb
+  percent_kept = 100 - percent_shed_each_night(rates.recovery) - care
+  Body {
+    banked: @banked - absorbed,
+    fitness: @fitness - @fitness / nights_to_fade + absorbed,
+    tiredness: @tiredness * percent_kept / 100,
+  }
+}
+
+// The body on the next morning.
+pub fn Body.after_day(self, rates: Rates, dose: Dose) -> Body {
+  @after_session(rates, dose).after_night(rates, dose.care)
+}
+
+// The body on the morning after the last of these days.
+pub fn Body.after_days(self, rates: Rates, doses: [Dose]) -> Body {
+  var body = self
+  for dose in doses { body = body.after_day(rates, dose) }
+  body
+}
