@@ -99,3 +99,24 @@ pub fn Body.after_days(self, rates: Rates, doses: [Dose]) -> Body {
   for dose in doses { body = body.after_day(rates, dose) }
   body
 }
+
+// Whether this body has no more strength than the other, now or to come, and is no fresher.
+pub spec fn is_behind(body: Body, other: Body) -> Bool {
+  body.fitness <= other.fitness
+    and body.banked <= other.banked
+    and body.tiredness >= other.tiredness
+}
+
+// Strain that builds nothing, as from a meet or a journey, puts a body behind. The same training
+// from then on never lets it get ahead.
+pub proof fn extra_strain_never_pays(
+  strained: Body,
+  spared: Body,
+  rates: Rates,
+  dose: Dose,
+  gentler: Dose,
+) {
+  require is_behind(strained, spared)
+  require dose.work <= gentler.work and dose.care == gentler.care and dose.strain >= gentler.strain
+  claim is_behind(strained.after_day(rates, dose), spared.after_day(rates, gentler))
+}

@@ -1,0 +1,56 @@
+// What a lifter can do with a day, and the dose that it gives their body.
+import json { Json }
+import ./body { Body, Care, Dose, Load, Rates }
+import ./gear { Gym }
+
+pub table Session | title: Str | work: u8 | strain: u8 | care: u8 | price: u8 | effect: Str {
+  rest            | "Rest"     | 0        | 0          | 0        | 0         | "Tiredness fades."
+  light           | "Light"    | 35       | 22         | 0        | 0         | "Builds a little, and barely tires."
+  solid           | "Solid"    | 70       | 60         | 0        | 0         | "Builds well, and tires."
+  heavy           | "Heavy"    | 100      | 120        | 0        | 0         | "Builds most, and tires twice as much as Solid."
+  massage         | "Massage"  | 0        | 0          | 15       | 12        | "A rest that sheds 15% more tiredness."
+}
+
+pub Session is Json
+
+pub type Activity = trained(Session) | competed
+pub Activity is Json
+
+// Six all-out attempts tire a lifter far more than any session, and build nothing.
+pub const meet_strain = 230
+
+// A journey's strain is added to the day on which it's made.
+pub type Journey = Int where 0 <= it <= 200
+
+pub fn dose(activity: Activity, gym: Gym, journey: Journey = 0) -> Dose {
+  match activity {
+    :competed => Dose { strain: meet_strain + journey, care: gym.care_bonus() }
+    :trained(session) => Dose {
+      work: Int(session.work) * (100 + gym.work_bonus()) / 100,
+      strain: Int(session.strain) + journey,
+      care: Int(session.care) + gym.care_bonus(),
+    }
+  }
+}
+
+// Monday to Saturday. Sunday is always a rest.
+pub type Plan = [Session; 6]
+pub type Weekday = Int where 0 <= it < 6
+
+pub const friday = 4
+pub const saturday = 5
+
+pub table Template | title: Str | plan: Plan {
+  build            | "Build"    | [:heavy, :light, :solid, :light, :heavy, :solid]
+  taper            | "Taper"    | [:solid, :light, :light, :rest, :rest, :rest]
+  recover          | "Recover"  | [:rest, :rest, :light, :light, :solid, :solid]
+}
+
+// However good the gym, a lifter who trains is weaker the next morning than one who rests.
+pub proof fn training_costs_tomorrow(body: Body, rates: Rates, gym: Gym, session: Session) {
+  require session.work > 0
+
+  spec trained = body.after_day(rates, dose(:trained(session), gym))
+  spec rested = body.after_day(rates, dose(:trained(:rest), gym))
+  claim trained.form() < rested.form()
+}

@@ -1,0 +1,20 @@
+import ./gear { Gear }
+
+test "equipment adds to a session's work and to the night's care, but not to its strain" {
+  expect dose(:trained(:heavy), Gym {}) == Dose { work: 100, strain: 120 }
+
+  gym = Gym { owned: [:rack, :bumpers, :ice_tub] }
+  expect dose(:trained(:solid), gym) == Dose { work: 88, strain: 60, care: 2 }
+  expect dose(:trained(:massage), gym) == Dose { care: 17 }
+}
+
+test "a meet and a journey only tire" {
+  expect dose(:competed, Gym { owned: [:rack] }) == Dose { strain: 230 }
+  expect dose(:trained(:rest), Gym {}, journey: 80) == Dose { strain: 80 }
+}
+
+test "each new home has room for one more" {
+  expect Gym {}.room() == 4
+  expect Gym { owned: [:arch] }.room() == 5
+  expect Gym { owned: Gear.all }.room() == 6
+}
