@@ -1,0 +1,106 @@
+// One of the club's lifters. Their strength isn't stored: it's worked out from their log.
+import json { Json }
+import ./body { Body, Grams, Rates }
+import ./chance { Seed, luck, vary }
+import ./gear { Gym }
+import ./logbook { Entry, body_after }
+import ./people { Person }
+import ./training { Activity, Journey, Plan, Session, Template, dose }
+
+// Each of these has a strength and a weakness. The seed deals them out.
+const temperaments = [
+  Rates { gain: 2, tiring: 1, recovery: 2 },
+  Rates { gain: 5, tiring: 5, recovery: 3 },
+  Rates { gain: 2, tiring: 4, recovery: 5 },
+  Rates { gain: 4, tiring: 2, recovery: 1 },
+  Rates { gain: 3, tiring: 3, recovery: 4 },
+  Rates { gain: 4, tiring: 4, recovery: 2 },
+  Rates { gain: 2, tiring: 2, recovery: 4 },
+  Rates { gain: 5, tiring: 3, recovery: 1 },
+  Rates { gain: 3, tiring: 5, recovery: 5 },
+  Rates { gain: 3, tiring: 1, recovery: 1 },
+  Rates { gain: 4, tiring: 5, recovery: 4 },
+  Rates { gain: 1, tiring: 1, recovery: 5 },
+  Rates { gain: 3, tiring: 2, recovery: 3 },
+]
+
+// The seed cuts the pack, and each lifter takes the next card.
+fn rates_for(seed: Seed, person: Person) -> Rates {
+  cut = Int(seed) % temperaments.size
+  temperaments[(cut + Int(person)) % temperaments.size]
+}
+
+pub proof fn no_two_lifters_are_alike(seed: Seed, one: Person, other: Person) {
+  require one != other and one.team == :ours and other.team == :ours
+  claim rates_for(seed, one) != rates_for(seed, other)
+}
+
+pub type Lifter {
+  pub readonly person: Person,
+  pub readonly log: List<Entry>,
+  // These are private, so that nothing on the page can give them away.
+  rates: Rates,
+  pub plan: Plan,
+  // The coach's guess at the rates, which changes only the forecasts.
+  pub guess: Rates,
+}
+
+pub Lifter is Json
+
+// Everyone arrives with three weeks in their log. They're uneven, so that there's something to
+// learn.
+const earlier_training: List<Session> = [
+  :solid, :light, :solid, :rest, :heavy, :light, :rest,
+  :heavy, :heavy, :solid, :heavy, :heavy, :rest, :rest,
+  :rest, :rest, :light, :rest, :solid, :light, :rest,
+]
+
+pub fn Lifter.new(person: Person, seed: Seed) -> Lifter {
+  var lifter = Lifter {
+    person,
+    log: [],
+    rates: rates_for(seed, person),
+    plan: Template.build.plan,
+    guess: Rates { gain: 3, tiring: 3, recovery: 3 },
+  }
+
+  for session in earlier_training { lifter.spend_day(:trained(session), Gym {}, seed) }
+  lifter
+}
+
+// The total that someone could lift with this body. Even the most worn out can lift half their
+// talent.
+pub fn total_with(person: Person, body: Body) -> Grams {
+  talent = Int(person.talent) * 1000
+  max(talent + body.form(), talent / 2)
+}
+
+// The total that they could really lift this morning.
+pub fn Lifter.ability(self) -> Grams { total_with(@person, body_after(@rates, @log)) }
+
+// The log's estimate of that.
+pub fn Lifter.reading(self) -> Grams { @log.last()?.reading else Int(@person.talent) * 1000 }
+
+// How far a reading can be from the truth, in parts in a thousand.
+pub fn reading_spread(gym: Gym) -> u8 {
+  if gym.has(:sensor) { 5 } else { 10 }
+}
+
+pub fn Lifter.spend_day(edit self, activity: Activity, gym: Gym, seed: Seed, journey: Journey = 0) {
+  // The past is never rewritten, and nothing else about the lifter changes.
+  claim @log.size == old @log.size + 1 and @log[..old @log.size] == old @log
+  claim identical(self, Lifter { ..old self, log: @log })
+
+  today = dose(activity, gym, journey: journey)
+  truth = total_with(@person, body_after(@rates, @log).after_day(@rates, today))
+  reading = vary(truth, luck(seed, @person, @log.size), reading_spread(gym))
+  @log.push(Entry { activity, dose: today, reading })
+}
+
+// Two lifters of the same talent and rates who've had the same doses are exactly as strong,
+// whatever their readings said and whatever the coach guesses or plans.
+pub proof fn only_training_counts(one: Lifter, other: Lifter) {
+  require one.person == other.person and one.rates == other.rates
+  require one.log.map(entry => entry.dose) == other.log.map(entry => entry.dose)
+  claim one.ability() == other.ability()
+}
