@@ -48,7 +48,7 @@ fn Series.least(self) -> Kilos {
 }
 
 fn Series.add(edit self, attempt: Attempt) {
-  require not @is_over() and attempt.kilos >= @least()
+  proved require not @is_over() and attempt.kilos >= @least()
   claim @attempts == old @attempts + [attempt]
 
   @attempts.push(attempt)
@@ -102,7 +102,7 @@ pub fn Card.lift(self) -> Lift {
 pub fn Card.least(self) -> Kilos { @series(@lift()).least() }
 
 pub fn Card.add(edit self, attempt: Attempt) {
-  require not @is_done() and attempt.kilos >= @least()
+  proved require not @is_done() and attempt.kilos >= @least()
   claim @attempts_taken() == old @attempts_taken() + 1
 
   if @lift() == :snatch { @snatch.add(attempt) } else { @jerk.add(attempt) }
