@@ -48,7 +48,7 @@ fn Series.least(self) -> Kilos {
 }
 
 fn Series.add(edit self, attempt: Attempt) {
-  proved require not @is_over() and attempt.kilos >= @least()
+  require not @is_over() and attempt.kilos >= @least()
   claim @attempts == old @attempts + [attempt]
 
   @attempts.push(attempt)

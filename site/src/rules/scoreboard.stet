@@ -67,7 +67,9 @@ pub fn Scoreboard.ranking(self) -> List<Card> {
   placed
 }
 
-// Counts from 1, and is none for someone who has no total.
-pub fn Scoreboard.place_of(self, person: Person) -> Int? {
+pub type Place = Int where 1 <= it
+
+// Someone who has no total has no place.
+pub fn Scoreboard.place_of(self, person: Person) -> Place? {
   1 + (try @ranking().find_where(card => card.person == person))
 }
