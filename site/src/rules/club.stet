@@ -1,0 +1,71 @@
+// The club's lifters, its gym and its money, and how it grows.
+import json { Json }
+import ./books { Books }
+import ./chance { Seed }
+import ./gear { Gear, Gym, needed_before }
+import ./lifter { Lifter }
+import ./people { Person, founders }
+
+// A recruit asks to join once the club has won this much in all.
+pub data Recruit { person: Person, winnings: Int }
+
+pub const recruits = [
+  Recruit { person: :tomas, winnings: 400 },
+  Recruit { person: :imani, winnings: 1800 },
+  Recruit { person: :sigrid, winnings: 4500 },
+]
+
+pub data Club is Json { lifters: List<Lifter>, gym: Gym, books: Books }
+
+pub fn Club.new(seed: Seed) -> Club {
+  Club { lifters: founders.map(person => Lifter(person, seed)), gym: Gym {}, books: Books() }
+}
+
+pub fn Club.lifter(self, person: Person) -> edit Lifter? {
+  @lifters[try @lifters.find_where(lifter => lifter.person == person)]
+}
+
+pub type Offer = owned | needs(Gear) | short_by(Int) | for_sale
+
+pub fn Club.offer(self, gear: Gear) -> Offer {
+  if @gym.has(gear) { return :owned }
+  if needed_before(gear) is some(first) and not @gym.has(first) { return :needs(first) }
+  if gear.price > @books.cash() { return :short_by(gear.price - @books.cash()) }
+  :for_sale
+}
+
+pub fn Club.buy(edit self, gear: Gear) -> Bool {
+  claim result == (old @offer(gear) == :for_sale)
+  claim if result {
+    @gym.has(gear) and @books.cash() == old @books.cash() - gear.price
+  }
+
+  // Nothing is paid for twice, and a refusal costs nothing.
+  claim if old @gym.has(gear) { not result }
+  claim if not result { identical(self, old self) }
+
+  if @offer(gear) != :for_sale or not @books.pay(gear.price) { return false }
+  @gym.owned.push(gear)
+  true
+}
+
+// The next person who might join, whether or not they're ready to.
+pub fn Club.next_recruit(self) -> Recruit? {
+  recruits.first_where(recruit => not @lifters.any(lifter => lifter.person == recruit.person))
+}
+
+pub fn Club.is_full(self) -> Bool { @lifters.size >= @gym.room() }
+
+pub fn Club.sign(edit self, person: Person, seed: Seed) -> Bool {
+  claim result
+    == (old @next_recruit() is some(recruit)
+      and recruit.person == person
+      and old @books.winnings() >= recruit.winnings
+      and old @lifters.size < old @gym.room())
+  claim if not result { identical(self, old self) }
+
+  recruit = @next_recruit() else return false
+  if recruit.person != person or @books.winnings() < recruit.winnings or @is_full() { return false }
+  @lifters.push(Lifter(person, seed))
+  true
+}
