@@ -41,6 +41,8 @@ pub type Lifter {
   // These are private, so that nothing on the page can give them away.
   rates: Rates,
   pub plan: Plan,
+  // The plan from the last week in which they stayed at home.
+  routine: Plan,
   // The coach's guess at the rates, which changes only the forecasts.
   pub guess: Rates,
 }
@@ -61,6 +63,7 @@ pub fn Lifter.new(person: Person, seed: Seed) -> Lifter {
     log: [],
     rates: rates_for(seed, person),
     plan: Template.build.plan,
+    routine: Template.build.plan,
     guess: Rates { gain: 3, tiring: 3, recovery: 3 },
   }
 
@@ -95,6 +98,11 @@ pub fn Lifter.spend_day(edit self, activity: Activity, gym: Gym, seed: Seed, jou
   truth = total_with(@person, body_after(@rates, @log).after_day(@rates, today))
   reading = vary(truth, luck(seed, @person, @log.size), reading_spread(gym))
   @log.push(Entry { activity, dose: today, reading })
+}
+
+// A plan carries over to the next week, unless it was for a meet. Nobody tapers twice by accident.
+pub fn Lifter.end_week(edit self, has_competed: Bool) {
+  if has_competed { @plan = @routine } else { @routine = @plan }
 }
 
 // Two lifters of the same talent and rates who've had the same doses are exactly as strong,

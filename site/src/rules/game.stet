@@ -1,0 +1,178 @@
+// A whole career, and every move that the coach can make. A move that isn't allowed changes
+// nothing.
+import json { Json }
+import ./body { Grams, Rates }
+import ./books { placings_from }
+import ./calendar { Travel, Week, meet_in, season_of, seasons, week_in_season, weeks_per_season }
+import ./card { Card, Kilos }
+import ./chance { Seed, luck }
+import ./club { Club }
+import ./gear { Gear }
+import ./judging { judge, share }
+import ./people { Person }
+import ./rivals
+import ./scoreboard { Scoreboard }
+import ./tactics
+import ./training { Plan, saturday }
+import ./week { Bill, Trip, bill_for, days_for, most_entries }
+
+pub type Phase = planning | competing(Scoreboard) | season_over
+pub Phase is Json
+
+pub type Game {
+  pub readonly seed: Seed,
+  pub readonly week: Week,
+  pub readonly club: Club,
+  // This is none in a week that has no meet.
+  pub readonly trip: Trip?,
+  pub readonly phase: Phase,
+}
+
+pub Game is Json
+
+pub fn Game.new(seed: Seed) -> Game {
+  Game { seed, week: 0, club: Club(seed), trip: trip_in(0), phase: :planning }
+}
+
+fn trip_in(week: Week) -> Trip? { Trip { meet: try meet_in(week) } }
+
+// Monday to Friday
+
+pub fn Game.set_plan(edit self, person: Person, plan: Plan) {
+  if @phase == :planning and edit @club.lifter(person) is some(lifter) { lifter.plan = plan }
+}
+
+pub fn Game.set_guess(edit self, person: Person, guess: Rates) {
+  if edit @club.lifter(person) is some(lifter) { lifter.guess = guess }
+}
+
+pub fn Game.is_entered(self, person: Person) -> Bool { @trip?.party.has(person) else false }
+
+pub fn Game.set_entered(edit self, person: Person, is_entered: Bool) {
+  if @phase != :planning or @club.lifter(person) is none { return }
+  if edit @trip is some(trip) {
+    trip.party.retain(other => other != person)
+    if is_entered and trip.party.size < most_entries { trip.party.push(person) }
+  }
+}
+
+pub fn Game.set_travel(edit self, travel: Travel) {
+  if @phase == :planning and edit @trip is some(trip) { trip.travel = travel }
+}
+
+pub fn Game.buy(edit self, gear: Gear) -> Bool { @phase == :planning and @club.buy(gear) }
+
+pub fn Game.sign(edit self, person: Person) -> Bool {
+  @phase == :planning and @club.sign(person, @seed)
+}
+
+pub fn Game.bill(self) -> Bill { bill_for(@club.lifters, @trip) }
+
+// Pays for the week and plays it out, stopping on Saturday morning if anyone is competing.
+pub fn Game.train(edit self) -> Bool {
+  claim result == (old @phase == :planning and old @bill().total() <= old @club.books.cash())
+  claim if result {
+    @club.books.cash() == old @club.books.cash() - old @bill().total()
+  }
+
+  claim if not result { identical(self, old self) }
+
+  if @phase != :planning or not @club.books.pay(@bill().total()) { return false }
+  @spend_days(0, saturday)
+  if @trip is some(trip) and not trip.party.is_empty() {
+    field = (trip.party + trip.meet.rivals()).sorted_by(person => @warm_up(person))
+    @phase = :competing(Scoreboard(field))
+  } else {
+    @finish_week()
+  }
+
+  true
+}
+
+fn Game.spend_days(edit self, from: Int, to: Int) {
+  claim identical(self, Game { ..old self, club: Club { ..old @club, lifters: @club.lifters } })
+
+  for edit lifter in @club.lifters {
+    for day in days_for(lifter, @trip)[from..to] {
+      lifter.spend_day(day.activity, @club.gym, @seed, journey: day.journey)
+    }
+  }
+}
+
+// Saturday
+
+pub fn Game.board(self) -> Scoreboard? {
+  if @phase is :competing(board) { board } else { none }
+}
+
+// The total that someone could really lift today.
+fn Game.ability(self, person: Person) -> Grams {
+  @club.lifter(person)?.ability() else rivals.ability(person, @seed, @week)
+}
+
+// What someone believes that they can total today. Our own lifters go by their last reading.
+pub fn Game.warm_up(self, person: Person) -> Grams {
+  @club.lifter(person)?.reading() else rivals.ability(person, @seed, @week)
+}
+
+// The weight that this lifter would pick, left to themselves.
+pub fn Game.own_choice(self, board: Scoreboard, card: Card) -> Kilos {
+  tactics.choose(board, card, share(@warm_up(card.person), card.person, card.lift()))
+}
+
+// The next lifter takes the coach's weight. The coach has no say over a rival's.
+pub fn Game.call(edit self, kilos: Kilos) {
+  if @board()?.next_up() is some(card) and card.person.team == :ours { @attempt(kilos) }
+}
+
+// The next lifter, whoever that is, picks a weight and takes it.
+pub fn Game.let_lift(edit self) {
+  board = @board() else return
+  @attempt(@own_choice(board, board.next_up() else return))
+}
+
+pub fn Game.let_finish(edit self) {
+  while @board()?.next_up() is not none { @let_lift() }
+}
+
+fn Game.attempt(edit self, kilos: Kilos) {
+  // The first thousand occasions for luck are left for the logs' readings.
+  card = @board()?.next_up() else return
+  occasion = 1000 + @week * 6 + card.attempts_taken()
+  ability = share(@ability(card.person), card.person, card.lift())
+  outcome = judge(kilos, ability, luck(@seed, card.person, occasion))
+  if edit @phase is :competing(board) { _ = board.record(kilos, outcome) }
+}
+
+// Takes the prize money from a meet that's over, and goes home.
+pub fn Game.collect(edit self) {
+  // A meet can't be paid early, or twice.
+  claim if not (old @board()?.is_over() else false) { identical(self, old self) }
+  claim if @club.books != old @club.books { @board() is none }
+
+  (some(board), some(trip)) = (@board(), @trip) else return
+  if not board.is_over() { return }
+  @club.books.add(placings_from(board, trip.meet, @week))
+  @finish_week()
+}
+
+fn Game.finish_week(edit self) {
+  claim @board() is none and identical(@club.books, old @club.books)
+
+  @spend_days(saturday, 7)
+  for edit lifter in @club.lifters { lifter.end_week(@trip?.party.has(lifter.person) else false) }
+
+  if week_in_season(@week) == weeks_per_season { @phase = :season_over } else { @start_next_week() }
+}
+
+fn Game.start_next_week(edit self) {
+  @week += 1
+  @trip = trip_in(@week)
+  @phase = :planning
+}
+
+pub fn Game.is_over(self) -> Bool { @phase == :season_over and season_of(@week) == seasons }
+
+pub fn Game.start_season(edit self) {
+  if @phase == :season_over and not @is_over() { @start_next_week() }
+}

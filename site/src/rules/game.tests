@@ -1,0 +1,121 @@
+import ./training { Template }
+
+pub fn at_the_church_hall(party: [Person], seed: Seed = 1) -> Game {
+  var game = Game(seed)
+  for person in party {
+    game.set_entered(person, true)
+    game.set_plan(person, Template.taper.plan)
+  }
+
+  expect game.train()
+  game
+}
+
+// Stays at home until this week.
+fn Game.skip_to(edit self, week: Week) {
+  while @week < week {
+    expect @train()
+    @start_season()
+  }
+}
+
+fn Game.turn(self) -> Int { @board()?.turn() else panic("there's no meet") }
+
+test "a week with nobody entered goes straight on to the next" {
+  var game = Game(1)
+  expect game.train()
+  expect game.week == 1 and game.phase == :planning and game.trip is none
+  expect game.club.lifters.all(lifter => lifter.log.size == 28)
+}
+
+test "a meet is paid once, when it's over, and then the routine comes back" {
+  var game = at_the_church_hall([:ada, :bruno, :mei])
+  game.collect()
+  expect game.week == 0
+
+  game.let_finish()
+  game.collect()
+  game.collect()
+  expect game.week == 1 and game.club.books.placings.size == 3
+  expect game.club.lifters.all(lifter => lifter.log[26].activity == :competed)
+  expect game.club.lifters.all(lifter => lifter.plan == Template.build.plan)
+}
+
+test "the coach calls weights only for the club's own lifters" {
+  var game = at_the_church_hall([:bruno])
+  game.call(20)
+  expect game.turn() == 0
+
+  while game.board()?.next_up()?.person != :bruno { game.let_lift() }
+  before = game.turn()
+  game.call(20)
+  expect game.turn() == before + 1
+}
+
+test "nothing can be planned or bought during a meet" {
+  var game = at_the_church_hall([:ada])
+  before = game
+  game.set_plan(:mei, [:massage; 6])
+  game.set_entered(:mei, true)
+  game.set_travel(:hotel)
+  expect not game.buy(:laptop) and not game.train() and game == before
+}
+
+test "a week that can't be paid for isn't trained" {
+  var game = Game(1)
+  game.set_plan(:ada, [:massage; 6])
+  game.set_plan(:mei, [:massage; 6])
+  expect game.bill().total() == 144 and not game.train()
+}
+
+test "a career is three seasons of twelve weeks" {
+  var game = Game(1)
+  game.skip_to(35)
+  expect not game.is_over() and game.train() and game.is_over()
+  game.start_season()
+  expect game.week == 35 and not game.train()
+}
+
+type Move =
+  | plan(u8, Template)
+  | enter(u8)
+  | travel(Travel)
+  | buy(Gear)
+  | sign
+  | train
+  | call(u8)
+  | let_lift
+  | finish_meet
+  | reload
+
+fn Game.make(edit self, move: Move) {
+  match move {
+    :plan(who, template) => @set_plan(Person.all[Int(who) % 8], template.plan)
+    :enter(who) => @set_entered(Person.all[Int(who) % 8], true)
+    :travel(travel) => @set_travel(travel)
+    :buy(gear) => _ = @buy(gear)
+    :sign => _ = @sign(:tomas)
+    :train => _ = @train()
+    :call(kilos) => @call(20 + Int(kilos))
+    :let_lift => @let_lift()
+    :finish_meet => {
+      @let_finish()
+      @collect()
+      @start_season()
+    }
+    :reload => self = json.decode<Game>(json.encode(self))
+  }
+}
+
+test "the same seed and moves give the same game, with or without reloads" (
+  seed: Seed,
+  moves: List<Move>,
+) {
+  var straight = Game(seed), reloaded = Game(seed)
+  for move in moves {
+    if move != :reload { straight.make(move) }
+    reloaded.make(move)
+  }
+
+  expect straight == reloaded
+}
