@@ -26,11 +26,11 @@ const nights_to_absorb = 5
 const nights_to_fade = 125
 
 table grams_gained_per_work(gain: Level) -> Int {
-  1    => 9
-  2    => 11
-  3    => 13
-  4    => 15
-  else => 17
+  1    => 13
+  2    => 15
+  3    => 17
+  4    => 19
+  else => 21
 }
 
 table grams_tired_per_strain(tiring: Level) -> Int {

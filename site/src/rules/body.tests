@@ -4,10 +4,10 @@ const hard_day = Dose { work: 100, strain: 120 }
 fn rest(days: Size) -> List<Dose> { List.filled(days, Dose {}) }
 
 test "one hard day, worked out by hand" {
-  // It banks 1,300 g, of which a fifth arrives overnight. It costs 4,800 g, of which 17% goes.
+  // It banks 1,700 g, of which a fifth arrives overnight. It costs 4,800 g, of which 17% goes.
   morning = Body {}.after_day(average, hard_day)
-  expect morning == Body { banked: 1040, fitness: 260, tiredness: 3984 }
-  expect morning.form() == -3724
+  expect morning == Body { banked: 1360, fitness: 340, tiredness: 3984 }
+  expect morning.form() == -3644
 }
 
 test "a hard day leaves anyone weaker tomorrow, and stronger in a month" {
@@ -18,8 +18,8 @@ test "a hard day leaves anyone weaker tomorrow, and stronger in a month" {
 }
 
 test "a tired body gets less from the same session" {
-  expect Body { tiredness: 15_000 }.after_session(average, hard_day).banked == 650
-  expect Body { tiredness: 90_000 }.after_session(average, hard_day).banked == 130
+  expect Body { tiredness: 15_000 }.after_session(average, hard_day).banked == 850
+  expect Body { tiredness: 90_000 }.after_session(average, hard_day).banked == 170
 }
 
 test "care sheds more tiredness" {

@@ -107,12 +107,12 @@ pub fn Game.board(self) -> Scoreboard? {
 
 // The total that someone could really lift today.
 fn Game.ability(self, person: Person) -> Grams {
-  @club.lifter(person)?.ability() else rivals.ability(person, @seed, @week)
+  @club.lifter(person)?.ability() else rivals.ability(person, @week)
 }
 
 // What someone believes that they can total today. Our own lifters go by their last reading.
 pub fn Game.warm_up(self, person: Person) -> Grams {
-  @club.lifter(person)?.reading() else rivals.ability(person, @seed, @week)
+  @club.lifter(person)?.reading() else rivals.ability(person, @week)
 }
 
 // The weight that this lifter would pick, left to themselves.

@@ -25,7 +25,7 @@ const temperaments = [
 ]
 
 // The seed cuts the pack, and each lifter takes the next card.
-pub fn rates_for(seed: Seed, person: Person) -> Rates {
+fn rates_for(seed: Seed, person: Person) -> Rates {
   cut = Int(seed) % temperaments.size
   temperaments[(cut + Int(person)) % temperaments.size]
 }

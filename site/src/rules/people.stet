@@ -21,19 +21,19 @@ pub table Person | first_name: Str | last_name: Str | team: Team | talent: u8 | 
   tomas  | "Tomas"  | "Wren"     | :ours    | 196 | 44 | :bold
   imani  | "Imani"  | "Frost"    | :ours    | 214 | 45 | :steady
   sigrid | "Sigrid" | "Vale"     | :ours    | 232 | 46 | :bold
-  pip    | "Pip"    | "Harrow"   | :college | 160 | 46 | :bold
-  dot    | "Dot"    | "Marsh"    | :docks   | 165 | 44 | :steady
-  ravi   | "Ravi"   | "Quill"    | :college | 169 | 45 | :steady
-  gwen   | "Gwen"   | "Pryce"    | :pit     | 173 | 43 | :bold
-  hal    | "Hal"    | "Dunmore"  | :docks   | 177 | 44 | :steady
-  noor   | "Noor"   | "Ashby"    | :college | 182 | 46 | :bold
-  ivo    | "Ivo"    | "Stroud"   | :pit     | 187 | 43 | :steady
-  cleo   | "Cleo"   | "Banks"    | :docks   | 192 | 45 | :bold
-  emeka  | "Emeka"  | "Thorne"   | :army    | 197 | 44 | :steady
-  runa   | "Runa"   | "Oakes"    | :pit     | 203 | 45 | :steady
-  jun    | "Jun"    | "Calloway" | :college | 209 | 46 | :bold
-  magda  | "Magda"  | "Rusk"     | :docks   | 215 | 44 | :steady
-  viktor | "Viktor" | "Sable"    | :army    | 222 | 44 | :bold
+  pip    | "Pip"    | "Harrow"   | :college | 134 | 46 | :bold
+  dot    | "Dot"    | "Marsh"    | :docks   | 139 | 44 | :steady
+  ravi   | "Ravi"   | "Quill"    | :college | 143 | 45 | :steady
+  gwen   | "Gwen"   | "Pryce"    | :pit     | 147 | 43 | :bold
+  hal    | "Hal"    | "Dunmore"  | :docks   | 151 | 44 | :steady
+  noor   | "Noor"   | "Ashby"    | :college | 156 | 46 | :bold
+  ivo    | "Ivo"    | "Stroud"   | :pit     | 161 | 43 | :steady
+  cleo   | "Cleo"   | "Banks"    | :docks   | 166 | 45 | :bold
+  emeka  | "Emeka"  | "Thorne"   | :army    | 171 | 44 | :steady
+  runa   | "Runa"   | "Oakes"    | :pit     | 177 | 45 | :steady
+  jun    | "Jun"    | "Calloway" | :college | 183 | 46 | :bold
+  magda  | "Magda"  | "Rusk"     | :docks   | 190 | 44 | :steady
+  viktor | "Viktor" | "Sable"    | :army    | 198 | 44 | :bold
 }
 
 pub Person is Json

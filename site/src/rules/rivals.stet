@@ -1,37 +1,28 @@
-// How strong the other clubs' lifters are. They have bodies like anyone else's, and follow a stock
-// routine, with a taper for the meet.
-import ./body { Body, Dose, Grams }
-import ./calendar { Week, season_of }
-import ./chance { Seed }
+// How strong the other clubs' lifters are. They have bodies like anyone else's, and follow a modest
+// routine, with a taper for the meet. So they improve, but a well-run club can catch them.
+import ./body { Body, Dose, Grams, Rates }
+import ./calendar { Week }
 import ./gear { Gym }
-import ./lifter { rates_for, total_with }
+import ./lifter { total_with }
 import ./people { Person }
-import ./training { Session, Template, dose, saturday }
+import ./training { Plan, Session, Template, dose, saturday }
 
-const weeks_of_head_start = 2
+const rates = Rates { gain: 3, tiring: 3, recovery: 3 }
+const routine: Plan = [:solid, :light, :solid, :rest, :solid, :light]
+const weeks_of_head_start = 10
 
-// The other clubs buy equipment too, but slowly.
-table gym_in(season: Int) -> Gym {
-  1    => Gym {}
-  2    => Gym { owned: [:rack] }
-  else => Gym { owned: [:rack, :ice_tub] }
-}
-
-fn doses(sessions: [Session], week: Week) -> List<Dose> {
-  sessions.map(session => dose(:trained(session), gym_in(season_of(week))))
+fn doses(sessions: [Session]) -> List<Dose> {
+  sessions.map(session => dose(:trained(session), Gym {}))
 }
 
 // The total that a rival could lift on the Saturday of this week.
-pub fn ability(person: Person, seed: Seed, week: Week) -> Grams {
-  rates = rates_for(seed, person)
+pub fn ability(person: Person, week: Week) -> Grams {
   var body = Body {}
-  for earlier in -weeks_of_head_start..week {
-    body = body.after_days(rates, doses(Template.build.plan, max(earlier, 0)) + [Dose {}])
-  }
+  for _ in 0..weeks_of_head_start + week { body = body.after_days(rates, doses(routine + [:rest])) }
 
-  total_with(person, body.after_days(rates, doses(Template.taper.plan[..saturday], week)))
+  total_with(person, body.after_days(rates, doses(Template.taper.plan[..saturday])))
 }
 
-test "rivals get stronger from season to season" (seed: Seed) {
-  expect ability(:pip, seed, 0) < ability(:pip, seed, 12) < ability(:pip, seed, 24)
+test "rivals get stronger from season to season" {
+  expect ability(:pip, 0) < ability(:pip, 12) < ability(:pip, 24)
 }
