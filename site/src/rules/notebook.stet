@@ -1,0 +1,64 @@
+// The coach's notebook. It draws a line through a log from a guess at the rates, and carries that
+// line into the days ahead. It's never given the true rates, so a bad guess makes a bad forecast.
+import ./body { Body, Dose, Rates }
+import ./logbook { Entry, body_after }
+
+// The notebook shows the last six weeks, and judges a guess by them.
+pub const days_shown = 42
+
+// The line is pinned to the last week's readings, so that even a poor guess starts in the right
+// place.
+const days_pinned = 7
+
+// One morning, in grams. `fresh` is the total that they'd lift if they weren't tired.
+pub data Morning { total: Int, fresh: Int }
+
+pub data Sketch {
+  // The end of the log, and the line's value for each of those entries.
+  entries: List<Entry>,
+  past: List<Morning>,
+  // The morning after each of the doses that are still to come.
+  ahead: List<Morning>,
+}
+
+pub fn sketch(guess: Rates, log: [Entry], planned: [Dose] = []) -> Sketch {
+  first_shown = max(0, log.size - days_shown)
+  entries = log[first_shown..]
+  start = body_after(guess, log[..first_shown])
+  bodies = each_morning(start, guess, entries.map(entry => entry.dose) + planned)
+  level = level_of(entries, bodies)
+  line = bodies.map(body => Morning { total: level + body.form(), fresh: level + body.fitness })
+  Sketch { entries, past: line[..entries.size], ahead: line[entries.size..] }
+}
+
+fn each_morning(start: Body, rates: Rates, doses: [Dose]) -> List<Body> {
+  var body = start, bodies = List<Body>()
+  for dose in doses {
+    body = body.after_day(rates, dose)
+    bodies.push(body)
+  }
+
+  bodies
+}
+
+// What the latest readings leave once training is accounted for, which stands in for talent.
+fn level_of(entries: [Entry], bodies: [Body]) -> Int {
+  pinned = min(days_pinned, entries.size)
+  var sum = 0
+  for at in entries.size - pinned..entries.size { sum += entries[at].reading - bodies[at].form() }
+  sum / max(pinned, 1)
+}
+
+// How far the line is from a reading on average, in grams.
+pub fn Sketch.miss(self) -> Int {
+  var sum = 0
+  for at, entry in @entries { sum += (entry.reading - @past[at].total).abs() }
+  sum / max(@entries.size, 1)
+}
+
+// The guess whose line misses the readings by least.
+pub fn best_fit(log: [Entry]) -> Rates {
+  guesses =
+    List.filled_by(125, i => Rates { gain: 1 + i / 25, tiring: 1 + i / 5 % 5, recovery: 1 + i % 5 })
+  guesses.min_by(guess => sketch(guess, log).miss()) else panic("there are 125 guesses")
+}

@@ -1,0 +1,51 @@
+import ./gear { Gym }
+import ./lifter { Lifter }
+import ./training { Session, dose }
+
+const average = Rates { gain: 3, tiring: 3, recovery: 3 }
+
+// A log with no luck in its readings, for someone whose talent is 150 kg.
+fn exact_log(rates: Rates, weeks: Int) -> List<Entry> {
+  week: List<Session> = [:heavy, :heavy, :rest, :light, :solid, :rest, :rest]
+  var log = List<Entry>(), body = Body {}
+  for day in 0..weeks * 7 {
+    today = dose(:trained(week[day % 7]), Gym {})
+    body = body.after_day(rates, today)
+    log.push(Entry {
+      activity: :trained(week[day % 7]),
+      dose: today,
+      reading: 150_000 + body.form(),
+    })
+  }
+
+  log
+}
+
+test "the right guess goes through every exact reading, and foretells the next week's" {
+  log = exact_log(average, 9)
+  drawn = sketch(average, log[..56], planned: log[56..].map(entry => entry.dose))
+  expect drawn.entries == log[14..56] and drawn.miss() == 0
+  expect drawn.ahead.map(morning => morning.total) == log[56..].map(entry => entry.reading)
+}
+
+test "a wrong guess misses" {
+  expect sketch(Rates { ..average, recovery: 1 }, exact_log(average, 3)).miss() > 1000
+}
+
+test "the best fit to exact readings is the truth" (rates: Rates) {
+  expect best_fit(exact_log(rates, 2)) == rates
+}
+
+test "the three weeks that a lifter arrives with are enough to forecast a taper within 3 kg" {
+  seed = u32(each(0..13))
+  var lifter = Lifter(:ada, seed)
+  week: List<Session> = [:heavy, :heavy, :light, :rest, :rest]
+  planned = week.map(session => dose(:trained(session), Gym {}))
+  forecast = sketch(best_fit(lifter.log), lifter.log, planned: planned).ahead[4].total
+  for session in week { lifter.spend_day(:trained(session), Gym {}, seed) }
+  expect (forecast - lifter.ability()).abs() < 3000
+}
+
+test "an empty log draws nothing" {
+  expect sketch(average, []).past.is_empty() and sketch(average, []).miss() == 0
+}
