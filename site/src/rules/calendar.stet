@@ -18,16 +18,16 @@ pub type Hours = Int where 0 <= it <= 4
 
 // `standard` is how far up the list of rivals the field starts.
 pub table Meet | title: Str | week: u8 | hours_away: Hours | fee: u8 | standard: u8
-    | prizes: [Size; 3] {
-  church_hall | "Church Hall Open"  | 1  | 0 | 0  | 1 | [90, 50, 25]
-  dockyard    | "Dockyard Cup"      | 3  | 1 | 15 | 2 | [220, 120, 60]
-  market      | "Market Day Lift"   | 4  | 0 | 0  | 0 | [80, 45, 20]
-  regionals   | "Regionals"         | 6  | 2 | 30 | 4 | [600, 320, 160]
-  brewery     | "Brewery Shield"    | 7  | 1 | 15 | 3 | [260, 140, 70]
-  seaside     | "Seaside Classic"   | 9  | 3 | 25 | 5 | [520, 280, 140]
-  gala        | "Miners' Gala"      | 10 | 0 | 0  | 2 | [130, 70, 35]
-  casino      | "Casino Cash Night" | 11 | 4 | 40 | 6 | [850, 420, 200]
-  nationals   | "Nationals"         | 12 | 2 | 50 | 8 | [2000, 1100, 600]
+    | prizes: [Size; 5] {
+  church_hall | "Church Hall Open"  | 1  | 0 | 0  | 1 | [90, 50, 30, 15, 10]
+  dockyard    | "Dockyard Cup"      | 3  | 1 | 15 | 2 | [180, 100, 60, 35, 20]
+  market      | "Market Day Lift"   | 4  | 0 | 0  | 0 | [70, 40, 20, 10, 5]
+  regionals   | "Regionals"         | 6  | 2 | 30 | 4 | [500, 260, 140, 90, 60]
+  brewery     | "Brewery Shield"    | 7  | 1 | 15 | 3 | [200, 110, 60, 35, 20]
+  seaside     | "Seaside Classic"   | 9  | 3 | 25 | 5 | [440, 230, 130, 80, 50]
+  gala        | "Miners' Gala"      | 10 | 0 | 0  | 2 | [100, 55, 30, 15, 10]
+  casino      | "Casino Cash Night" | 11 | 4 | 40 | 6 | [700, 350, 180, 110, 70]
+  nationals   | "Nationals"         | 12 | 2 | 50 | 8 | [2000, 1000, 550, 320, 180]
 }
 
 pub Meet is Json
@@ -42,12 +42,13 @@ pub fn Meet.rivals(self) -> List<Person> {
   people.rivals[@standard..Int(@standard) + rivals_per_meet]
 }
 
-// Only the first three places are paid.
+// Only the first five places are paid.
 pub fn Meet.prize(self, place: Place) -> Size { @prizes.get(place - 1) else 0 }
 
 // A better place never pays less.
-claim every meet: Meet {
-  meet.prize(1) > meet.prize(2) > meet.prize(3) > meet.prize(4) == 0
+pub proof fn higher_pays_more(meet: Meet, better: Place, worse: Place) {
+  require better < worse
+  claim meet.prize(better) >= meet.prize(worse)
 }
 
 pub table Travel | title: Str | fare_per_hour: u8 | strain_per_hour: u8 {

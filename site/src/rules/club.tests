@@ -29,7 +29,7 @@ test "winnings attract a recruit, even once they've been spent" {
   expect not club.sign(:tomas, 1)
 
   club = club_that_won([:regionals])
-  expect club.buy(:arch) and club.books.cash() == 20
+  expect club.buy(:bumpers) and club.buy(:sensor) and club.books.cash() == 20
   expect club.sign(:tomas, 1) and not club.sign(:tomas, 1)
   expect club.lifters.map(lifter => lifter.person) == [:ada, :bruno, :mei, :tomas]
 }

@@ -22,18 +22,18 @@ pub table Person | first_name: Str | last_name: Str | team: Team | talent: u8 | 
   imani  | "Imani"  | "Frost"    | :ours    | 214 | 45 | :steady
   sigrid | "Sigrid" | "Vale"     | :ours    | 232 | 46 | :bold
   pip    | "Pip"    | "Harrow"   | :college | 134 | 46 | :bold
-  dot    | "Dot"    | "Marsh"    | :docks   | 139 | 44 | :steady
-  ravi   | "Ravi"   | "Quill"    | :college | 143 | 45 | :steady
-  gwen   | "Gwen"   | "Pryce"    | :pit     | 147 | 43 | :bold
-  hal    | "Hal"    | "Dunmore"  | :docks   | 151 | 44 | :steady
-  noor   | "Noor"   | "Ashby"    | :college | 156 | 46 | :bold
-  ivo    | "Ivo"    | "Stroud"   | :pit     | 161 | 43 | :steady
-  cleo   | "Cleo"   | "Banks"    | :docks   | 166 | 45 | :bold
-  emeka  | "Emeka"  | "Thorne"   | :army    | 171 | 44 | :steady
-  runa   | "Runa"   | "Oakes"    | :pit     | 177 | 45 | :steady
-  jun    | "Jun"    | "Calloway" | :college | 183 | 46 | :bold
-  magda  | "Magda"  | "Rusk"     | :docks   | 190 | 44 | :steady
-  viktor | "Viktor" | "Sable"    | :army    | 198 | 44 | :bold
+  dot    | "Dot"    | "Marsh"    | :docks   | 138 | 44 | :steady
+  ravi   | "Ravi"   | "Quill"    | :college | 142 | 45 | :steady
+  gwen   | "Gwen"   | "Pryce"    | :pit     | 146 | 43 | :bold
+  hal    | "Hal"    | "Dunmore"  | :docks   | 150 | 44 | :steady
+  noor   | "Noor"   | "Ashby"    | :college | 154 | 46 | :bold
+  ivo    | "Ivo"    | "Stroud"   | :pit     | 158 | 43 | :steady
+  cleo   | "Cleo"   | "Banks"    | :docks   | 162 | 45 | :bold
+  emeka  | "Emeka"  | "Thorne"   | :army    | 167 | 44 | :steady
+  runa   | "Runa"   | "Oakes"    | :pit     | 173 | 45 | :steady
+  jun    | "Jun"    | "Calloway" | :college | 181 | 46 | :bold
+  magda  | "Magda"  | "Rusk"     | :docks   | 191 | 44 | :steady
+  viktor | "Viktor" | "Sable"    | :army    | 204 | 44 | :bold
 }
 
 pub Person is Json
