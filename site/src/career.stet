@@ -1,0 +1,42 @@
+// The career that's being played. It's saved after every move, and is the same in every tab.
+import storage
+import ./rules/calendar { Travel }
+import ./rules/chance { Seed }
+import ./rules/game { Game }
+import ./rules/people { Person }
+import ./rules/training { Plan, Weekday }
+
+pub const storage_key = "peak-on-saturday"
+
+var first_seed = new_seed()
+live saved = storage.slot(storage_key, Game(@first_seed))
+pub live game = @saved.value
+
+fn new_seed() -> Seed { u32(Random.below(1_000_000)) }
+
+pub fn set_plan(person: Person, plan: Plan) { @saved.change(it => it.set_plan(person, plan)) }
+
+pub fn set_entered(person: Person, is_entered: Bool) {
+  @saved.change(it => it.set_entered(person, is_entered))
+}
+
+pub fn set_travel(travel: Travel) { @saved.change(it => it.set_travel(travel)) }
+
+// The day that's being acted out, while a week goes by.
+pub var day_shown: Weekday? = none
+
+pub action train() {
+  skip if running
+
+  week = @game.week
+  is_competing = @game.club.lifters.any(lifter => @game.is_entered(lifter.person))
+  for day in 0..if is_competing { 5 } else { 6 } {
+    @day_shown = day
+    await sleep(300ms)
+  }
+
+  @day_shown = none
+
+  // Another tab may have played this week in the meantime.
+  @saved.change(it => if it.week == week { _ = it.train() })
+}

@@ -1,0 +1,41 @@
+// The screen on which the coach plans a week.
+import ../career
+import ../words { dollars }
+import ./planner { Planner }
+
+pub view ClubScreen() {
+  <main class="club">
+    <div class="column">
+      <section class="panel"><Planner/></section>
+    </div>
+  </main>
+  <GoBar/>
+}
+
+view GoBar() {
+  live bill = career.game.bill()
+  live shortfall = @bill.total() - career.game.club.books.cash()
+  live items = [("entries", @bill.entries), ("travel", @bill.fares), ("massages", @bill.massages)]
+    .filter(((_, amount)) => amount > 0)
+    .map(((item, amount)) => "{item} {dollars(amount)}")
+
+  <footer class="go-bar">
+    <p id="bill" role="status">
+      if @items.is_empty() {
+        "This week costs nothing."
+      } else {
+        "This week costs {dollars(@bill.total())}: {@items.join(", ")}."
+      }
+      if @shortfall > 0 {
+        <strong class="danger">" You're {dollars(@shortfall)} short."</strong>
+      }
+    </p>
+    <button
+      class="primary"
+      disabled={@shortfall > 0 or career.train.running}
+      on.click={career.train()}
+    >
+      "Train the week"
+    </button>
+  </footer>
+}

@@ -1,0 +1,72 @@
+.planner { display: grid; gap: 0; min-width: 0; margin: 0; padding: 0; border: 0 }
+
+.lifter {
+  display: grid;
+  grid-template: "who days outlook" auto "who shortcuts outlook" auto / 8.2rem minmax(0, 1fr) 6.2rem;
+  gap: 0.2rem 0.6rem;
+  align-items: center;
+  margin-inline: -0.5rem;
+  padding: 0.45rem 0.5rem 0.25rem;
+  border-radius: 8px;
+}
+
+.who { grid-area: who }
+.who h3 { font-size: 1.25rem; line-height: 1.1 }
+.reading { color: var(--muted-foreground); white-space: nowrap }
+
+.days, .heads { display: grid; grid-template-columns: repeat(6, minmax(0, 1fr)); gap: 4px; text-align: center }
+.heads { margin-inline: 8.8rem 6.8rem }
+.days { grid-area: days }
+
+.day {
+  display: grid;
+  place-items: center;
+  height: 2.3rem;
+  padding: 0;
+  border-radius: 6px;
+  background: var(--day);
+  color: var(--on-day);
+  font-size: 0.78rem;
+  font-weight: 700;
+  opacity: 1;
+  transition: translate 0.15s, filter 0.15s;
+  user-select: none;
+  touch-action: manipulation;
+}
+
+button.day:hover { filter: brightness(1.08) }
+.day.now { translate: 0 -4px; outline: 2px solid var(--foreground) }
+
+.shortcuts { grid-area: shortcuts; display: flex; flex-wrap: wrap; gap: 2px; align-items: center }
+.shortcuts button { min-height: 1.6rem; height: 1.6rem; padding-inline: 0.5rem; font-size: 0.78rem }
+
+.legend {
+  display: grid;
+  grid-template-columns: repeat(auto-fill, minmax(17rem, 1fr));
+  gap: 0.15rem 0.75rem;
+  margin: 0.5rem 0 0;
+  padding: 0.6rem 0 0;
+  border-top: 1px solid var(--rule);
+  color: var(--muted-foreground);
+  font-size: 0.78rem;
+  list-style: none;
+}
+
+.legend li { margin: 0 }
+.legend b { color: var(--foreground) }
+
+.key::before {
+  content: "";
+  display: inline-block;
+  width: 0.65rem;
+  height: 0.65rem;
+  margin-right: 0.35rem;
+  border-radius: 3px;
+  background: var(--day);
+}
+
+@media (width < 42rem) {
+  .lifter { grid-template: "who outlook" "days days" "shortcuts shortcuts" / minmax(0, 1fr) auto }
+  .heads { margin-inline: 0 }
+  .day { height: 2.6rem; font-size: 0.7rem }
+}

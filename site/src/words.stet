@@ -1,0 +1,23 @@
+// How the page writes its numbers.
+
+pub const weekdays: List<Text> = [
+  "Monday", "Tuesday", "Wednesday", "Thursday", "Friday", "Saturday",
+]
+
+pub fn dollars(amount: Int) -> Text { "${amount.with_commas()}" }
+
+// To the nearest kilogram.
+pub fn whole_kilos(grams: Int) -> Int { (grams + 500).floor_div(1000) }
+
+pub fn kg(grams: Int) -> Text { "{whole_kilos(grams)} kg" }
+
+// A meet has at most eight places.
+pub table ordinal(place: Int) -> Text {
+  1    => "1st"
+  2    => "2nd"
+  3    => "3rd"
+  else => "{place}th"
+}
+
+expect kg(180_499) == "180 kg" and kg(180_500) == "181 kg"
+expect dollars(2000) == "$2,000"
