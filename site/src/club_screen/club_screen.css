@@ -12,6 +12,8 @@
 
 .column { display: grid; grid-template-columns: minmax(0, 1fr); gap: 0.75rem }
 
+.scene { display: grid; overflow: hidden; border-radius: 12px }
+
 .go-bar {
   position: sticky;
   bottom: 0;

@@ -1,11 +1,13 @@
 // The screen on which the coach plans a week.
 import ../career
+import ../drawing/gym { GymScene }
 import ../words { dollars }
 import ./planner { Planner }
 
 pub view ClubScreen() {
   <main class="club">
     <div class="column">
+      <div class="scene"><GymScene club={career.game.club} day={career.day_shown}/></div>
       <section class="panel"><Planner/></section>
     </div>
   </main>
