@@ -10,6 +10,8 @@
   --rule: light-dark(#e0d5c1, #3a332d);
   --ink: #211c18;
   --chalk: #f6efe2;
+  --form: light-dark(#c8372d, #f07a6c);
+  --fitness: light-dark(#2b62ad, #7fb0f0);
 
   /* The colors of competition plates, which the whole page borrows. */
   --red: #c8372d;
@@ -58,3 +60,5 @@ p { margin: 0 }
 .day-heavy { --day: var(--red); --on-day: white }
 .day-massage { --day: var(--blue); --on-day: white }
 .day-meet { --day: var(--foreground); --on-day: var(--sheet) }
+
+.portrait { flex: none; width: 2.75rem; border-radius: 50%; background: light-dark(#e8dcc6, #6b6056) }

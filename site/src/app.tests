@@ -7,7 +7,7 @@ with test_tabs
 test "a career starts with three lifters and a little money" {
   tab = open_tab("/")
   expect tab.texts(css(".top-bar dd")) == ["1 of 3", "1", "$0", "$120"]
-  expect tab.texts(css(".lifter h3")) == ["Ada", "Bruno", "Mei"]
+  expect tab.texts(css(".lifter .name")) == ["Ada", "Bruno", "Mei"]
 }
 
 test "a double click trains one week, which is still there after a reload" {

@@ -1,5 +1,6 @@
 // The career that's being played. It's saved after every move, and is the same in every tab.
 import storage
+import ./rules/body { Rates }
 import ./rules/calendar { Travel }
 import ./rules/chance { Seed }
 import ./rules/game { Game }
@@ -15,6 +16,8 @@ pub live game = @saved.value
 fn new_seed() -> Seed { u32(Random.below(1_000_000)) }
 
 pub fn set_plan(person: Person, plan: Plan) { @saved.change(it => it.set_plan(person, plan)) }
+
+pub fn set_guess(person: Person, guess: Rates) { @saved.change(it => it.set_guess(person, guess)) }
 
 pub fn set_entered(person: Person, is_entered: Bool) {
   @saved.change(it => it.set_entered(person, is_entered))

@@ -1,14 +1,23 @@
 // The screen on which the coach plans a week.
 import ../career
 import ../drawing/gym { GymScene }
+import ../rules/people { Person }
 import ../words { dollars }
+import ./log_page { LogPage }
 import ./planner { Planner }
 
 pub view ClubScreen() {
+  var in_notebook = Person.ada
+
   <main class="club">
     <div class="column">
       <div class="scene"><GymScene club={career.game.club} day={career.day_shown}/></div>
-      <section class="panel"><Planner/></section>
+      <section class="panel"><Planner in_notebook={edit @in_notebook}/></section>
+    </div>
+    <div class="column">
+      if career.game.club.lifter(@in_notebook) is some(lifter) {
+        <LogPage key={lifter.person} lifter={lifter}/>
+      }
     </div>
   </main>
   <GoBar/>

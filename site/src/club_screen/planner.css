@@ -2,7 +2,7 @@
 
 .lifter {
   display: grid;
-  grid-template: "who days outlook" auto "who shortcuts outlook" auto / 8.2rem minmax(0, 1fr) 6.2rem;
+  grid-template: "who days outlook" auto "who shortcuts outlook" auto / 8.2rem minmax(0, 1fr) 4.6rem;
   gap: 0.2rem 0.6rem;
   align-items: center;
   margin-inline: -0.5rem;
@@ -10,12 +10,18 @@
   border-radius: 8px;
 }
 
-.who { grid-area: who }
-.who h3 { font-size: 1.25rem; line-height: 1.1 }
-.reading { color: var(--muted-foreground); white-space: nowrap }
+.lifter.chosen { background: var(--paper) }
+
+.who { grid-area: who; display: flex; gap: 0.45rem; align-items: center; padding: 0; background: none; text-align: start }
+.who span, .outlook { display: grid; line-height: 1.2 }
+.name { font-size: 1.25rem }
+small { color: var(--muted-foreground); font-size: 0.75rem; font-weight: 400; white-space: nowrap }
+
+.outlook { grid-area: outlook; text-align: end }
+.forecast { font-size: 1.45rem; line-height: 1.1 }
 
 .days, .heads { display: grid; grid-template-columns: repeat(6, minmax(0, 1fr)); gap: 4px; text-align: center }
-.heads { margin-inline: 8.8rem 6.8rem }
+.heads { margin-inline: 8.8rem 5.2rem }
 .days { grid-area: days }
 
 .day {

@@ -1,42 +1,67 @@
 // Each lifter's six days.
 import ../career
+import ../drawing/figure { Portrait }
 import ../rules/lifter { Lifter }
+import ../rules/outlook { outlook }
+import ../rules/people { Person }
 import ../rules/training { Session, Template, Weekday }
 import ../words { dollars, kg, weekdays }
 
-pub view Planner() {
+// Touching anything in a lifter's row opens their page of the notebook.
+pub view Planner(edit in_notebook: Person) {
   <fieldset class="planner" aria-label="This week's training" disabled={career.train.running}>
     <div class="heads eyebrow" aria-hidden="true">
       for name in weekdays { <span>{name.first_bytes(3)}</span> }
     </div>
-    for lifter in career.game.club.lifters key lifter.person { <LifterWeek lifter={lifter}/> }
+    for lifter in career.game.club.lifters key lifter.person {
+      <div
+        class="lifter"
+        id="plan-{lifter.person.name}"
+        class.chosen={@in_notebook == lifter.person}
+        on.click={@in_notebook = lifter.person}
+      >
+        <LifterWeek lifter={lifter} is_chosen={@in_notebook == lifter.person}/>
+      </div>
+    }
     <Legend/>
   </fieldset>
 }
 
-view LifterWeek(lifter: Lifter) {
+view LifterWeek(lifter: Lifter, is_chosen: Bool) {
   live name = lifter.person.first_name
+  live expected = outlook(career.game, lifter).saturday()
 
-  <div class="lifter" id="plan-{lifter.person.name}">
-    <div class="who">
-      <h3>{@name}</h3>
+  <button
+    class="plain who"
+    aria-label="{@name}'s log"
+    aria-pressed={is_chosen}
+    on.click={Window.scroll_into_view("log")}
+  >
+    <Portrait person={lifter.person}/>
+    <span>
+      <b class="figure name">{@name}</b>
       <small class="reading">"{kg(lifter.reading())} today"</small>
-    </div>
-    <div class="days">
-      for day in 0..6 { <DayButton lifter={lifter} day={day}/> }
-    </div>
-    <div class="shortcuts">
-      for template in Template.all {
-        <button
-          class="ghost small"
-          aria-label="{template.title} week for {@name}"
-          aria-pressed={lifter.plan == template.plan}
-          on.click={career.set_plan(lifter.person, template.plan)}
-        >
-          {template.title}
-        </button>
-      }
-    </div>
+    </span>
+  </button>
+  <div class="days">
+    for day in 0..6 { <DayButton lifter={lifter} day={day}/> }
+  </div>
+  <div class="outlook">
+    <small>"Saturday"</small>
+    <b class="figure forecast">{kg(@expected.total)}</b>
+    <small class="tired">"{kg(@expected.fresh - @expected.total)} tired"</small>
+  </div>
+  <div class="shortcuts">
+    for template in Template.all {
+      <button
+        class="ghost small"
+        aria-label="{template.title} week for {@name}"
+        aria-pressed={lifter.plan == template.plan}
+        on.click={career.set_plan(lifter.person, template.plan)}
+      >
+        {template.title}
+      </button>
+    }
   </div>
 }
 

@@ -1,0 +1,80 @@
+// One lifter's page in the notebook, where the coach works out what makes them tick.
+import ../career
+import ../drawing/chart { LogChart }
+import ../rules/body { Level, Rates }
+import ../rules/lifter { Lifter }
+import ../rules/notebook { best_fit }
+import ../rules/outlook { outlook }
+
+const gain_words: List<Text> = ["very slowly", "slowly", "steadily", "quickly", "very quickly"]
+const tiring_words: List<Text> = ["hardly", "a little", "as most do", "easily", "very easily"]
+
+pub view LogPage(lifter: Lifter) {
+  live expected = outlook(career.game, lifter)
+  live miss = F64(@expected.sketch.miss()) / 1000.0
+  live guess = lifter.guess
+
+  fn set_guess(rates: Rates) { career.set_guess(lifter.person, rates) }
+
+  <section class="panel log" id="log" aria-label="Notebook">
+    <header>
+      <h2>"{lifter.person.first_name}'s log"</h2>
+      <ul class="keys">
+        <li class="dot">"Morning total"</li>
+        <li class="form">"Your guess"</li>
+        <li class="fitness">"If not tired"</li>
+      </ul>
+    </header>
+    <LogChart outlook={@expected} name={lifter.person.first_name}/>
+    <div class="dials">
+      <Dial
+        label="Gains"
+        words={gain_words}
+        level={@guess.gain}
+        on.set={set_guess(Rates { ..@guess, gain: value })}
+      />
+      <Dial
+        label="Tires"
+        words={tiring_words}
+        level={@guess.tiring}
+        on.set={set_guess(Rates { ..@guess, tiring: value })}
+      />
+      <Dial
+        label="Recovers"
+        words={gain_words}
+        level={@guess.recovery}
+        on.set={set_guess(Rates { ..@guess, recovery: value })}
+      />
+    </div>
+    <footer>
+      <p id="fit">
+        "Your line misses the dots by " <b>"{@miss.to_fixed(1)} kg"</b> ". "
+        if @miss < 0.95 {
+          <span class="success">"That's a good fit."</span>
+        } else {
+          "Move the sliders to fit it."
+        }
+      </p>
+      if career.game.club.gym.has(:laptop) {
+        <button class="small" on.click={set_guess(best_fit(lifter.log))}>
+          "Find the best fit"
+        </button>
+      }
+    </footer>
+  </section>
+}
+
+view Dial(label: Str, words: [Text], level: Level, on.set: Level) {
+  <label>
+    <span><b>{label}</b>" {words[level - 1]}"</span>
+    <input
+      type="range"
+      min="1"
+      max="5"
+      aria-label={label}
+      aria-valuetext={words[level - 1]}
+      value={level}
+      on.input={on.set(value)}
+    />
+  </label>
+}

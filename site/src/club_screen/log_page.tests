@@ -1,0 +1,76 @@
+import test_tabs { BrowserTab, css, role }
+import ../helpers { open_game, saved_game, text_of, train_week }
+import ../rules/game { Game }
+
+with test_tabs
+
+fn number(tab: BrowserTab, selector: Str, attribute: Str) -> F64 {
+  tab.attribute(css(selector), attribute)?.to_float() else panic("{selector} has no {attribute}")
+}
+
+// Reads a height in the chart as kilograms, by its gridlines and their labels.
+fn kilos_at(tab: BrowserTab, y: F64) -> F64 {
+  [low, next, ..] =
+    tab.texts(css("#log .tick")).filter_map(it => it.to_float()) else panic("no axis")
+  low_y = number(tab, "#log line:nth-of-type(1)", "y1")
+  next_y = number(tab, "#log line:nth-of-type(2)", "y1")
+  low + (next - low) * (y - low_y) / (next_y - low_y)
+}
+
+test "the dots are the chosen lifter's readings, and the bars are their days" {
+  game = Game(1)
+  tab = open_game(game)
+  tab.click("Mei's log")
+  expect text_of(tab, "#log h2") == "Mei's log"
+  expect tab.count(css("#log .reading")) == 21
+  for day, entry in game.club.lifters[2].log {
+    drawn = kilos_at(tab, number(tab, "#log circle:nth-of-type({day + 1})", "cy"))
+    expect drawn.is_near(F64(entry.reading) / 1000.0, 0.1)
+  }
+
+  // Five heavy days are in the log, and two are planned.
+  expect tab.count(css("#log .day-heavy")) == 7
+}
+
+// With seed 1, Ada gains at 5, tires at 5 and recovers at 3.
+test "the right guess fits the log, and forecasts what Saturday really brings" {
+  tab = open_game(Game(1))
+  expect tab.has_text(css("#fit"), "Move the sliders")
+  tab.type("Gains", "5")
+  tab.type("Tires", "5")
+  expect tab.has_text(css("#fit"), "That's a good fit.")
+
+  tab.click("Taper week for Ada")
+  forecast = text_of(tab, "#plan-ada .forecast").replace(" kg", "").to_float() else 0.0
+  expect kilos_at(tab, number(tab, "#log .saturday", "cy")).is_near(forecast, 0.6)
+  train_week(tab)
+  expect forecast.is_near(F64(saved_game(tab).club.lifters[0].log[25].reading) / 1000.0, 2.0)
+}
+
+test "Friday's session changes Saturday's forecast, and Saturday's doesn't" {
+  tab = open_game(Game(1))
+  before = text_of(tab, "#plan-ada .forecast")
+  tab.click("Ada, Saturday: Solid")
+  expect text_of(tab, "#plan-ada .forecast") == before
+  tab.click("Ada, Friday: Heavy")
+  expect text_of(tab, "#plan-ada .forecast") > before
+}
+
+test "each lifter keeps their own guess" {
+  tab = open_game(Game(1))
+  tab.type("Recovers", "1")
+  tab.click("Bruno, Monday: Heavy")
+  expect text_of(tab, "#log h2") == "Bruno's log" and tab.value("Recovers") == "3"
+  tab.reload()
+  expect tab.value("Recovers") == "1"
+}
+
+test "only a club with a laptop can have the fit found for it" {
+  expect not open_game(Game(1)).is_visible("Find the best fit")
+
+  var game = Game(1)
+  expect game.buy(:laptop)
+  tab = open_game(game)
+  tab.click(role(:button, "Find the best fit"))
+  expect tab.has_text(css("#fit"), "That's a good fit.")
+}

@@ -1,0 +1,120 @@
+// A lifter's log as a picture: the readings, the notebook's line through them, and the days' work.
+import ../rules/notebook { Morning }
+import ../rules/outlook { Outlook }
+import ../rules/training { Activity, friday, meet_strain }
+import ../words { kg }
+
+const left = 30.0
+const right = 474.0
+const top = 16.0
+const bottom = 158.0
+const floor = 192.0
+
+// The picture has this many days across it, and runs from `low` to `high` kilograms.
+data Scale { days: Int, low: Int, high: Int, step: Int }
+
+fn scale_for(outlook: Outlook) -> Scale {
+  line = outlook.sketch.past + outlook.sketch.ahead
+  grams = outlook.sketch.entries.map(entry => entry.reading)
+    + line.flat_map(morning => [morning.total, morning.fresh])
+  (least, most) = (grams.min() else 0, grams.max() else 0)
+  step = if most - least > 60_000 { 20 } else if most - least > 25_000 { 10 } else { 5 }
+  low = least.floor_div(step * 1000) * step
+  Scale { days: line.size, low, high: (most.floor_div(step * 1000) + 1) * step, step }
+}
+
+// Where the morning after this many days is.
+fn Scale.x(self, days: Int) -> F64 { (left + (right - left) * F64(days) / F64(@days)).round_to(1) }
+
+fn Scale.y(self, grams: Int) -> F64 {
+  (bottom - (bottom - top) * (F64(grams) / 1000.0 - F64(@low)) / F64(@high - @low)).round_to(1)
+}
+
+// The points of a line whose first value is for the morning after day `first`, counting from 0.
+fn Scale.points(self, first: Int, grams: [Int]) -> List<Text> {
+  List.filled_by(grams.size, i => "{@x(first + i + 1)},{@y(grams[i])}")
+}
+
+pub view LogChart(outlook: Outlook, name: Str) {
+  live scale = scale_for(outlook)
+  live today = outlook.sketch.entries.size
+
+  <svg
+    viewBox="0 0 480 208"
+    role="img"
+    aria-label="{name}'s log, with {kg(outlook.saturday().total)} forecast for Saturday"
+  >
+    <rect
+      class="this-week"
+      x={@scale.x(@today)}
+      width={@scale.x(@today + 7) - @scale.x(@today)}
+      y={top}
+      height={floor - top}
+    />
+    for kilos in @scale.low..=@scale.high by @scale.step {
+      <line
+        class="grid"
+        x1={left}
+        x2={right}
+        y1={@scale.y(kilos * 1000)}
+        y2={@scale.y(kilos * 1000)}
+      />
+      <text class="tick" x={left - 5.0} y={@scale.y(kilos * 1000) + 3.5}>{kilos}</text>
+    }
+    <Lines scale={@scale} line={outlook.sketch.past + outlook.sketch.ahead} today={@today}/>
+    for day, entry in outlook.sketch.entries key day {
+      <circle class="reading" cx={@scale.x(day + 1)} cy={@scale.y(entry.reading)} r="2.7"/>
+    }
+    for day, activity in outlook.sketch.entries.map(entry => entry.activity) + outlook.planned
+        key day {
+      <DayBar scale={@scale} day={day} activity={activity}/>
+    }
+    <Saturday
+      x={@scale.x(@today + friday + 1)}
+      y={@scale.y(outlook.saturday().total)}
+      morning={outlook.saturday()}
+    />
+    <text x={left} y="205">"{@today / 7} weeks ago"</text>
+    <text class="middle" x={(@scale.x(@today) + @scale.x(@today + 7)) / 2.0} y="205">
+      "this week"
+    </text>
+    <text class="tick" x={right} y="205">"if resting"</text>
+  </svg>
+}
+
+view Lines(scale: Scale, line: List<Morning>, today: Int) {
+  live totals = scale.points(0, line.map(morning => morning.total))
+  live fresh = scale.points(0, line.map(morning => morning.fresh))
+
+  <polygon class="tiredness" points={(@totals + @fresh.reversed()).join(" ")}/>
+  <polyline class="fitness" points={@fresh.join(" ")}/>
+  <polyline class="form" points={@totals[..today].join(" ")}/>
+  <polyline class="form forecast" points={@totals[max(0, today - 1)..].join(" ")}/>
+}
+
+view DayBar(scale: Scale, day: Int, activity: Activity) {
+  live strain = match activity {
+    :trained(session) => Int(session.strain)
+    :competed => meet_strain
+  }
+
+  live height = 3.0 + F64(strain_shown(@strain)) / 6.0
+
+  <rect
+    class="bar day-{match activity { :trained(session) => session.name; :competed => "meet" }}"
+    x={scale.x(day) + 0.7}
+    y={floor - @height}
+    width={scale.x(1) - left - 1.4}
+    height={@height}
+    rx="1"
+  />
+}
+
+// A meet's bar would run into the lines above.
+fn strain_shown(strain: Int) -> Int { min(strain, 160) }
+
+view Saturday(x: F64, y: F64, morning: Morning) {
+  <line class="pointer" x1={x} x2={x} y1={top - 2.0} y2={y}/>
+  <circle class="saturday" cx={x} cy={y} r="4.5"/>
+  <text class="middle flag" x={x} y="10">"Saturday {kg(morning.total)}"</text>
+}

@@ -1,0 +1,22 @@
+// What the notebook expects from a lifter's week, as it's planned now.
+import ./game { Game }
+import ./lifter { Lifter }
+import ./notebook { Morning, Sketch, sketch }
+import ./training { Activity, dose, friday }
+import ./week { Day, days_for }
+
+// The sketch runs through the planned week, and then through a week of rest, to show the peak.
+pub data Outlook { sketch: Sketch, planned: List<Activity> }
+
+pub fn outlook(game: Game, lifter: Lifter) -> Outlook {
+  week = days_for(lifter, game.trip)
+  days = week + List.filled(7, Day { activity: :trained(:rest) })
+  doses = days.map(day => dose(day.activity, game.club.gym, journey: day.journey))
+  Outlook {
+    sketch: sketch(lifter.guess, lifter.log, planned: doses),
+    planned: week.map(day => day.activity),
+  }
+}
+
+// That's the morning after Friday's session, and after any journey.
+pub fn Outlook.saturday(self) -> Morning { @sketch.ahead[friday] }
