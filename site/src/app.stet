@@ -1,13 +1,19 @@
 // Peak on Saturday: coach a weightlifting club from a garage to the Nationals.
+import widgets/dialog
 import ./career
 import ./club_screen/club_screen { ClubScreen }
+import ./meet_screen/meet_screen { MeetScreen }
 import ./rules/calendar { season_of, seasons, week_in_season }
 import ./words { dollars }
 
 view Page() {
-  <div>
+  live meet = if career.game.board() is none { none } else { career.game.trip?.meet }
+
+  // The hall is dark, whatever the device prefers.
+  <div class.dark={@meet is not none}>
     <TopBar/>
-    <ClubScreen/>
+    if @meet is some(today) { <MeetScreen meet={today}/> } else { <ClubScreen/> }
+    <dialog.ConfirmDialog/>
   </div>
 }
 

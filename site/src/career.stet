@@ -2,6 +2,7 @@
 import storage
 import ./rules/body { Rates }
 import ./rules/calendar { Travel }
+import ./rules/card { Kilos }
 import ./rules/chance { Seed }
 import ./rules/game { Game }
 import ./rules/people { Person }
@@ -43,3 +44,16 @@ pub action train() {
   // Another tab may have played this week in the meantime.
   @saved.change(it => if it.week == week { _ = it.train() })
 }
+
+// Takes one attempt, at the lifter's own choice of weight if there's none given. Nothing happens if
+// another tab has taken that turn already.
+pub fn attempt(turn: Int, kilos: Kilos?) {
+  @saved.change(it => {
+    if it.board()?.turn() != turn { return }
+    if kilos is some(called) { it.call(called) } else { it.let_lift() }
+  })
+}
+
+pub fn let_finish() { @saved.change(it => it.let_finish()) }
+
+pub fn collect() { @saved.change(it => it.collect()) }

@@ -16,6 +16,7 @@ pub view Planner(edit in_notebook: Person) {
     for lifter in career.game.club.lifters key lifter.person {
       <div
         class="lifter"
+        role="presentation"
         id="plan-{lifter.person.name}"
         class.chosen={@in_notebook == lifter.person}
         on.click={@in_notebook = lifter.person}

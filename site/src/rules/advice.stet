@@ -33,10 +33,12 @@ pub fn place_with(board: Scoreboard, kilos: Kilos) -> Place? {
 
 pub data Target { kilos: Kilos, place: Place }
 
-// The least weight for each better place than the lightest choice would bring.
+// The least weight for each of the three best places on offer, unless the lightest would do.
 pub fn targets(board: Scoreboard, offered: Choices) -> List<Target> {
-  offered.all()[1..].filter_map(kilos => {
+  found = offered.all()[1..].filter_map(kilos => {
     place = try place_with(board, kilos)
     if place == place_with(board, kilos - 1) { none } else { Target { kilos, place } }
   })
+
+  found[max(0, found.size - 3)..]
 }

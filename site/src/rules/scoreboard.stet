@@ -40,6 +40,11 @@ pub fn Scoreboard.is_over(self) -> Bool { @next_position() is none }
 
 pub fn Scoreboard.turn(self) -> Size { @cards.sum(card => card.attempts_taken()) }
 
+pub fn Scoreboard.attempt_on(self, turn: Int) -> Attempt? {
+  attempts = @cards.flat_map(card => card.snatch.attempts + card.jerk.attempts)
+  attempts.first_where(attempt => attempt.turn == turn)
+}
+
 // Writes down the next lifter's attempt. Returns false if the meet is over or the weight is too
 // low.
 pub fn Scoreboard.record(edit self, kilos: Kilos, outcome: Outcome) -> Bool {
