@@ -1,5 +1,6 @@
 // Peak on Saturday: coach a weightlifting club from a garage to the Nationals.
 import widgets/dialog
+import widgets/tooltips
 import ./career
 import ./club_screen/club_screen { ClubScreen }
 import ./meet_screen/meet_screen { MeetScreen }
@@ -14,6 +15,7 @@ view Page() {
     <TopBar/>
     if @meet is some(today) { <MeetScreen meet={today}/> } else { <ClubScreen/> }
     <dialog.ConfirmDialog/>
+    <tooltips.Tooltips/>
   </div>
 }
 

@@ -33,8 +33,7 @@ pub action train() {
   skip if running
 
   week = @game.week
-  is_competing = @game.club.lifters.any(lifter => @game.is_entered(lifter.person))
-  for day in 0..if is_competing { 5 } else { 6 } {
+  for day in 0..if @game.has_entries() { 5 } else { 6 } {
     @day_shown = day
     await sleep(300ms)
   }

@@ -23,7 +23,7 @@ pub fn text_of(tab: BrowserTab, selector: Str) -> Text {
   text
 }
 
-pub fn train_week(tab: BrowserTab) {
-  tab.click("Train the week")
+pub fn train_week(tab: BrowserTab, button: Str = "Train the week") {
+  tab.click(button)
   wait(2s)
 }

@@ -5,16 +5,20 @@ import ../rules/people { Person }
 import ../words { dollars }
 import ./log_page { LogPage }
 import ./planner { Planner }
+import ./saturday { Saturday }
+import ./season_strip { SeasonStrip }
 
 pub view ClubScreen() {
   var in_notebook = Person.ada
 
   <main class="club">
+    <SeasonStrip/>
     <div class="column">
       <div class="scene"><GymScene club={career.game.club} day={career.day_shown}/></div>
       <section class="panel"><Planner in_notebook={edit @in_notebook}/></section>
     </div>
     <div class="column">
+      <Saturday/>
       if career.game.club.lifter(@in_notebook) is some(lifter) {
         <LogPage key={lifter.person} lifter={lifter}/>
       }
@@ -37,6 +41,9 @@ view GoBar() {
       } else {
         "This week costs {dollars(@bill.total())}: {@items.join(", ")}."
       }
+      if career.game.trip is some(trip) and trip.party.is_empty() {
+        <b>" Nobody is entered for the {trip.meet.title}."</b>
+      }
       if @shortfall > 0 {
         <strong class="danger">" You're {dollars(@shortfall)} short."</strong>
       }
@@ -46,7 +53,7 @@ view GoBar() {
       disabled={@shortfall > 0 or career.train.running}
       on.click={career.train()}
     >
-      "Train the week"
+      if career.game.has_entries() { "Train, then compete" } else { "Train the week" }
     </button>
   </footer>
 }

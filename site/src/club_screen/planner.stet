@@ -4,7 +4,7 @@ import ../drawing/figure { Portrait }
 import ../rules/lifter { Lifter }
 import ../rules/outlook { outlook }
 import ../rules/people { Person }
-import ../rules/training { Session, Template, Weekday }
+import ../rules/training { Session, Template, Weekday, saturday }
 import ../words { dollars, kg, weekdays }
 
 // Touching anything in a lifter's row opens their page of the notebook.
@@ -45,7 +45,13 @@ view LifterWeek(lifter: Lifter, is_chosen: Bool) {
     </span>
   </button>
   <div class="days">
-    for day in 0..6 { <DayButton lifter={lifter} day={day}/> }
+    for day in 0..6 {
+      if day == saturday and career.game.is_entered(lifter.person) {
+        <span class="day day-meet">"Meet"</span>
+      } else {
+        <DayButton lifter={lifter} day={day}/>
+      }
+    }
   </div>
   <div class="outlook">
     <small>"Saturday"</small>

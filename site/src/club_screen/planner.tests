@@ -26,6 +26,7 @@ test "a shortcut fills in one lifter's week" {
 
 test "massages are billed, and a week that costs too much can't be trained" {
   var game = Game(1)
+  expect game.train()
   game.set_plan(:ada, [:massage; 6])
   game.set_plan(:mei, [:massage, :massage, :massage, :massage, :heavy, :rest])
   tab = open_game(game)

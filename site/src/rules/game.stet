@@ -48,6 +48,8 @@ pub fn Game.set_guess(edit self, person: Person, guess: Rates) {
 
 pub fn Game.is_entered(self, person: Person) -> Bool { @trip?.party.has(person) else false }
 
+pub fn Game.has_entries(self) -> Bool { @trip is some(trip) and not trip.party.is_empty() }
+
 pub fn Game.set_entered(edit self, person: Person, is_entered: Bool) {
   if @phase != :planning or @club.lifter(person) is none { return }
   if edit @trip is some(trip) {

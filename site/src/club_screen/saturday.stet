@@ -1,0 +1,117 @@
+// This week's meet: what it pays, who'll be there, and whom to send.
+import ../career
+import ../rules/calendar { Meet, Travel, Week, meet_in }
+import ../rules/lifter { Lifter }
+import ../rules/rivals
+import ../rules/week { Trip, most_entries }
+import ../words { dollars, ordinal, whole_kilos }
+
+pub fn whereabouts(meet: Meet) -> Text {
+  distance = if meet.hours_away == 0 {
+    "A walk away"
+  } else {
+    "{meet.hours_away.with_noun("hour", "hours")} away"
+  }
+
+  if meet.fee == 0 {
+    "{distance}, and free to enter."
+  } else {
+    "{distance}, and {dollars(meet.fee)} a lifter."
+  }
+}
+
+// What the rivals can total, from the strongest down.
+fn field_totals(meet: Meet, week: Week) -> List<Int> {
+  meet.rivals().map(rival => whole_kilos(rivals.ability(rival, week))).sorted().reversed()
+}
+
+pub fn field_range(meet: Meet, week: Week) -> Text {
+  [strongest, .., weakest] = field_totals(meet, week) else panic("every meet has five rivals")
+  "{weakest} to {strongest} kg"
+}
+
+pub view Saturday() {
+  <section class="panel saturday" aria-label="This Saturday">
+    if career.game.trip is some(trip) { <Entries trip={trip}/> } else { <FreeWeek/> }
+  </section>
+}
+
+view FreeWeek() {
+  // A season ends with a meet, so a free week always has a week after it.
+  live next_week = career.game.week + 1
+
+  <h2>"No meet this week"</h2>
+  if meet_in(@next_week) is some(meet) {
+    <p>
+      "It's a week to build. Next Saturday is the {meet.title}, where the field totals about {field_range(meet, @next_week)}."
+    </p>
+  }
+}
+
+view Entries(trip: Trip) {
+  <header>
+    <h2>{trip.meet.title}</h2>
+    <p id="whereabouts" class="muted">{whereabouts(trip.meet)}</p>
+  </header>
+  <ol class="stakes" aria-label="Prizes, and what the five rivals can total">
+    for at, total in field_totals(trip.meet, career.game.week) key at {
+      <li>
+        <span>
+          <small>"{ordinal(at + 1)} "</small>
+          <b class="figure">{dollars(trip.meet.prize(at + 1))}</b>
+        </span>
+        <small class="rival">"beat {total} kg"</small>
+      </li>
+    }
+  </ol>
+  <fieldset aria-label="Who goes" disabled={career.train.running}>
+    <span class="eyebrow">"Enter"</span>
+    <div class="choices">
+      for lifter in career.game.club.lifters key lifter.person {
+        <Entry lifter={lifter} trip={trip}/>
+      }
+      if career.game.club.lifters.size > most_entries { <small>"Up to {most_entries}"</small> }
+    </div>
+  </fieldset>
+  if trip.meet.hours_away > 0 {
+    <fieldset aria-label="How they travel" disabled={career.train.running}>
+      <span class="eyebrow">"Travel"</span>
+      <div class="choices">
+        for travel in Travel.all { <TravelChoice travel={travel} trip={trip}/> }
+      </div>
+    </fieldset>
+  }
+}
+
+view Entry(lifter: Lifter, trip: Trip) {
+  live is_entered = trip.party.has(lifter.person)
+
+  <label>
+    <input
+      type="checkbox"
+      aria-label="Enter {lifter.person.first_name}"
+      checked={@is_entered}
+      disabled={not @is_entered and trip.party.size >= most_entries}
+      on.change={career.set_entered(lifter.person, checked)}
+    />
+    {lifter.person.first_name}
+  </label>
+}
+
+table comfort(travel: Travel) -> Str {
+  :van   => "Cramped, and tiring."
+  :train => "Less than half as tiring as the van."
+  :hotel => "Go early and sleep there, which doesn't tire at all."
+}
+
+view TravelChoice(travel: Travel, trip: Trip) {
+  <label data-tip="{comfort(travel)} The fare is for each lifter.">
+    <input
+      type="radio"
+      name="travel"
+      checked={trip.travel == travel}
+      on.change={career.set_travel(travel)}
+    />
+    "{travel.title} {dollars(trip.meet.fare(travel))}"
+  </label>
+}

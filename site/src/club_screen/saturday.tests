@@ -1,0 +1,63 @@
+import test_tabs { css }
+import ../helpers { open_game, saved_game, text_of, train_week }
+import ../rules/careers { Coach, big_meets, career }
+import ../rules/game { Game }
+
+with test_tabs
+
+fn in_week(number: Int) -> Game { career(1, number - 1, Coach { meets: [], invests: false }) }
+
+test "entering a lifter takes their Saturday, and leads to the meet" {
+  tab = open_game(Game(1))
+  expect tab.texts(css(".stakes b")) == ["$90", "$50", "$30", "$15", "$10"]
+  expect tab.has_text(css("#bill"), "Nobody is entered")
+
+  tab.click("Enter Mei")
+  expect tab.texts(css("#plan-mei .day"))[5] == "Meet"
+    and tab.texts(css("#plan-ada .day"))[5] == "Solid"
+  train_week(tab, button: "Train, then compete")
+  expect tab.texts(css(".name.ours b")) == ["Mei Tolland"]
+}
+
+test "the totals to beat are the five rivals', strongest first" {
+  tab = open_game(Game(1))
+  expect tab.texts(css(".stakes .rival")) == [180, 176, 172, 168, 164].map(it => "beat {it} kg")
+}
+
+test "fees and fares are charged for each lifter who's still entered" {
+  tab = open_game(in_week(3))
+  for name in ["Ada", "Bruno", "Mei", "Bruno"] { tab.click("Enter {name}") }
+  expect text_of(tab, "#bill") == "This week costs $38: entries $30, travel $8."
+  tab.click("Hotel $32")
+  expect text_of(tab, "#bill") == "This week costs $94: entries $30, travel $64."
+  train_week(tab, button: "Train, then compete")
+  expect text_of(tab, "#cash") == "$26"
+}
+
+test "a hotel buys a better Saturday than the van, for those who go" {
+  tab = open_game(in_week(11))
+  tab.click("Enter Ada")
+  by_van = tab.texts(css(".forecast.figure"))
+  tab.click("Hotel $128")
+  by_hotel = tab.texts(css(".forecast.figure"))
+  expect by_hotel[0] > by_van[0] and by_hotel[1..] == by_van[1..]
+}
+
+test "only three can be entered" {
+  tab = open_game(career(1, 9, Coach { meets: big_meets }))
+  for name in ["Ada", "Bruno", "Mei"] { tab.click("Enter {name}") }
+  expect tab.is_disabled("Enter Tomas")
+  tab.click("Enter Ada")
+  tab.click("Enter Tomas")
+  expect saved_game(tab).trip?.party == [:bruno, :mei, :tomas]
+}
+
+test "the calendar shows places behind and purses ahead" {
+  game = career(1, 4, Coach { meets: [:church_hall] })
+  expect game.club.books.placings[0].place == 1
+  tab = open_game(game)
+  expect tab.texts(css(".purse"))
+    == ["1st", "Skipped", "Skipped", "$500", "$200", "$440", "$100", "$700", "$2,000"]
+  expect text_of(tab, "[aria-current=step]") == "5"
+  expect tab.has_text(css(".saturday p"), "Next Saturday is the Regionals")
+}
