@@ -5,6 +5,7 @@ import ./rules/calendar { Travel }
 import ./rules/card { Kilos }
 import ./rules/chance { Seed }
 import ./rules/game { Game }
+import ./rules/gear { Gear }
 import ./rules/people { Person }
 import ./rules/training { Plan, Weekday }
 
@@ -25,6 +26,10 @@ pub fn set_entered(person: Person, is_entered: Bool) {
 }
 
 pub fn set_travel(travel: Travel) { @saved.change(it => it.set_travel(travel)) }
+
+pub fn buy(gear: Gear) { @saved.change(it => _ = it.buy(gear)) }
+
+pub fn sign(person: Person) { @saved.change(it => _ = it.sign(person)) }
 
 // The day that's being acted out, while a week goes by.
 pub var day_shown: Weekday? = none

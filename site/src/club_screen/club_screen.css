@@ -12,7 +12,13 @@
 
 .column { display: grid; grid-template-columns: minmax(0, 1fr); gap: 0.75rem }
 
+/* The notebook stays in sight beside a long list of lifters. */
+.side { position: sticky; top: min(0.75rem, 100dvh - 46rem) }
+
 .scene { display: grid; overflow: hidden; border-radius: 12px }
+
+.desk { gap: 0.5rem; padding-block: 0.25rem 0.75rem }
+.desk :global([role=tabpanel]) { min-width: 0; margin: 0; padding: 0 }
 
 .go-bar {
   position: sticky;
@@ -30,6 +36,13 @@
 
 @media (width < 62rem) {
   .club { grid-template-columns: minmax(0, 1fr); padding-inline: 0.5rem }
+
+  /* In one column, the meet comes before the plan, and the notebook after it. */
+  .column { display: contents }
+  .club > :global(ol), .scene { order: -2 }
+  .desk { order: 1 }
+  .side > :global(:is(.log, .doorstep:not(.keen))) { order: 2 }
+
   .go-bar { justify-content: space-between; font-size: 0.85rem }
   .go-bar button { padding-inline: 1rem }
 }

@@ -1,27 +1,55 @@
 // The screen on which the coach plans a week.
+import widgets/tabs
 import ../career
 import ../drawing/gym { GymScene }
 import ../rules/people { Person }
 import ../words { dollars }
 import ./log_page { LogPage }
 import ./planner { Planner }
+import ./results { Results }
 import ./saturday { Saturday }
 import ./season_strip { SeasonStrip }
+import ./shop { Doorstep, Shop }
+
+table Desk  | title: Str {
+  training  | "Training"
+  equipment | "Equipment"
+  results   | "Results"
+}
 
 pub view ClubScreen() {
+  var desk = Desk.training
   var in_notebook = Person.ada
 
   <main class="club">
     <SeasonStrip/>
     <div class="column">
       <div class="scene"><GymScene club={career.game.club} day={career.day_shown}/></div>
-      <section class="panel"><Planner in_notebook={edit @in_notebook}/></section>
+      <section class="panel desk">
+        <tabs.Tabs
+          id="desk"
+          aria-label="The club"
+          items={Desk.all}
+          selected={@desk}
+          on.select={@desk = value}
+        >
+          view label(tab) { {tab.title} }
+        </tabs.Tabs>
+        <tabs.Panel id="desk">
+          match @desk {
+            :training => <Planner in_notebook={edit @in_notebook}/>
+            :equipment => <Shop/>
+            :results => <Results placings={career.game.club.books.placings}/>
+          }
+        </tabs.Panel>
+      </section>
     </div>
-    <div class="column">
+    <div class="column side">
       <Saturday/>
       if career.game.club.lifter(@in_notebook) is some(lifter) {
         <LogPage key={lifter.person} lifter={lifter}/>
       }
+      if career.game.club.next_recruit() is some(recruit) { <Doorstep recruit={recruit}/> }
     </div>
   </main>
   <GoBar/>

@@ -1,0 +1,2 @@
+.results :global(tr) { --row-background: var(--sheet) }
+.results :global(td) { padding-block: 0.4rem }

@@ -1,0 +1,41 @@
+import test_tabs { css, wait }
+import ../helpers { open_game, saved_game, text_of }
+import ../rules/careers { Coach, career }
+import ../rules/game { Game }
+
+with test_tabs
+
+test "a purchase is paid for once, and turns up in the gym" {
+  tab = open_game(Game(1))
+  tab.click("Equipment")
+  expect text_of(tab, "#gear-sensor small") == "$60 short"
+  expect text_of(tab, "#gear-sauna small") == "Needs the railway arch"
+
+  tab.click("Buy the old laptop")
+  expect text_of(tab, "#cash") == "$30" and text_of(tab, "#gear-laptop .offer") == "Owned"
+  expect tab.count(css(".gym .owned")) == 1 and tab.is_visible("Find the best fit")
+  expect tab.is_disabled("Buy the squat rack")
+}
+
+test "the week's money can't be spent while the week goes by" {
+  var game = Game(1)
+  game.set_plan(:ada, [:massage; 6])
+  tab = open_game(game)
+  tab.click("Equipment")
+  tab.click("Train the week")
+  expect tab.is_disabled("Buy the squat rack")
+  wait(2s)
+  expect text_of(tab, "#week") == "2" and text_of(tab, "#cash") == "$48"
+}
+
+test "winnings bring a recruit, who arrives with a log" {
+  early = career(1, 1, Coach { meets: [:church_hall], invests: false })
+  expect text_of(open_game(early), "#recruit")
+    == "Tomas Wren will ask to join once the club has won ${400 - early.club.books.winnings()} more."
+
+  tab = open_game(career(1, 6, Coach { meets: [:church_hall, :dockyard, :market], invests: false }))
+  tab.click("Sign Tomas")
+  tab.click("Tomas's log")
+  expect tab.count(css("#log .reading")) == 21 and saved_game(tab).club.lifters.size == 4
+  expect tab.has_text(css("#recruit"), "Imani Frost will ask")
+}
