@@ -4,6 +4,7 @@ import widgets/tooltips
 import ./career
 import ./club_screen/club_screen { ClubScreen }
 import ./meet_screen/meet_screen { MeetScreen }
+import ./review_screen { ReviewScreen }
 import ./rules/calendar { season_of, seasons, week_in_season }
 import ./words { dollars }
 
@@ -13,7 +14,13 @@ view Page() {
   // The hall is dark, whatever the device prefers.
   <div class.dark={@meet is not none}>
     <TopBar/>
-    if @meet is some(today) { <MeetScreen meet={today}/> } else { <ClubScreen/> }
+    if @meet is some(today) {
+      <MeetScreen meet={today}/>
+    } else if career.game.phase == :season_over {
+      <ReviewScreen/>
+    } else {
+      <ClubScreen/>
+    }
     <dialog.ConfirmDialog/>
     <tooltips.Tooltips/>
   </div>

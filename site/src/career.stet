@@ -61,3 +61,11 @@ pub fn attempt(turn: Int, kilos: Kilos?) {
 pub fn let_finish() { @saved.change(it => it.let_finish()) }
 
 pub fn collect() { @saved.change(it => it.collect()) }
+
+pub fn start_season() { @saved.change(it => it.start_season()) }
+
+pub fn start_over() {
+  train.stop()
+  @day_shown = none
+  @saved.set(Game(new_seed()))
+}

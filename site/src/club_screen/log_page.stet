@@ -5,9 +5,7 @@ import ../rules/body { Level, Rates }
 import ../rules/lifter { Lifter }
 import ../rules/notebook { best_fit }
 import ../rules/outlook { outlook }
-
-const gain_words: List<Text> = ["very slowly", "slowly", "steadily", "quickly", "very quickly"]
-const tiring_words: List<Text> = ["hardly", "a little", "as most do", "easily", "very easily"]
+import ../words { speed_words, tiring_words }
 
 pub view LogPage(lifter: Lifter) {
   live expected = outlook(career.game, lifter)
@@ -29,7 +27,7 @@ pub view LogPage(lifter: Lifter) {
     <div class="dials">
       <Dial
         label="Gains"
-        words={gain_words}
+        words={speed_words}
         level={@guess.gain}
         on.set={set_guess(Rates { ..@guess, gain: value })}
       />
@@ -41,7 +39,7 @@ pub view LogPage(lifter: Lifter) {
       />
       <Dial
         label="Recovers"
-        words={gain_words}
+        words={speed_words}
         level={@guess.recovery}
         on.set={set_guess(Rates { ..@guess, recovery: value })}
       />

@@ -10,7 +10,7 @@ import ./premises { Premises, home_name }
 const width = 1200.0
 
 // On a given day, each lifter acts out their session. Otherwise they stand ready.
-pub view GymScene(club: Club, day: Weekday?) {
+pub view GymScene(club: Club, day: Weekday?, is_celebrating: Bool = false) {
   live count = F64(club.lifters.size)
   live size = min(1.12, 4.9 / @count)
 
@@ -27,7 +27,11 @@ pub view GymScene(club: Club, day: Weekday?) {
       <g transform="translate({width / 2.0 + (F64(at) - (@count - 1.0) / 2.0) * 245.0 * @size} 322) scale({@size})">
         <path d="M -108 -14 H 108 L 118 8 H -118 z" fill="#2b2724"/>
         <path d="M -54 -14 H 54 L 60 8 H -60 z" fill="#c99b5f"/>
-        <Training lifter={lifter} session={day.map(today => lifter.plan[today])}/>
+        if is_celebrating {
+          <Figure person={lifter.person} pose={pose.cheering}/>
+        } else {
+          <Training lifter={lifter} session={day.map(today => lifter.plan[today])}/>
+        }
       </g>
     }
   </svg>

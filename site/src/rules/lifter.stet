@@ -38,8 +38,7 @@ pub proof fn no_two_lifters_are_alike(seed: Seed, one: Person, other: Person) {
 pub type Lifter {
   pub readonly person: Person,
   pub readonly log: List<Entry>,
-  // These are private, so that nothing on the page can give them away.
-  rates: Rates,
+  pub readonly rates: Rates,
   pub plan: Plan,
   // The plan from the last week in which they stayed at home.
   routine: Plan,

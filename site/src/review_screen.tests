@@ -1,0 +1,42 @@
+import test_tabs { css }
+import ./helpers { open_game, saved_game, text_of }
+import ./rules/careers { Coach, big_meets, career }
+
+with test_tabs
+
+test "a season with no meets ends quietly, and the next one starts" {
+  tab = open_game(career(1, 12, Coach { meets: [] }))
+  expect text_of(tab, "h2") == "No place at the Nationals"
+  expect tab.texts(css(".review dd")) == ["$0", "0", "0"]
+  expect tab.texts(css(".best")) == ["No total", "No total", "No total"]
+  expect tab.count(css(".truth")) == 0
+
+  tab.click("Start season 2")
+  expect tab.texts(css(".top-bar dd"))[..2] == ["2 of 3", "1"]
+}
+
+test "a season's review leaves out the seasons before it" {
+  coach = Coach { meets: [:church_hall, :market], invests: false }
+  (first, second) = (career(1, 12, coach).club.books, career(1, 24, coach).club.books)
+  tab = open_game(career(1, 24, coach))
+  expect tab.texts(css(".review dd")) == ["${second.winnings() - first.winnings()}", "2", "2"]
+
+  // Each season has two meets with three placings, and Bruno wins them all.
+  expect second.placings[9].person == :bruno
+  expect tab.texts(css(".best"))[1] == "Best total {second.placings[9].total} kg"
+}
+
+test "a career ends with its champion and the truth about each lifter" {
+  game = career(1, 36, Coach { meets: big_meets, studies: true })
+  champion = game.club.books.placings.last_where(placing => placing.place == 1) else panic("no win")
+  tab = open_game(game)
+  expect champion.week == 35
+  expect text_of(tab, "h2") == "{champion.person.full_name()}, national champion"
+  expect tab.texts(css(".review dd"))[0] == text_of(tab, "#won")
+  expect tab.texts(css(".truth"))[0]
+    .starts_with("Gains very quickly, tires very easily, recovers steadily.")
+
+  tab.click("Start a new career")
+  expect tab.texts(css(".top-bar dd")) == ["1 of 3", "1", "$0", "$120"]
+  expect saved_game(tab).seed != 1
+}
