@@ -14,6 +14,8 @@ dl { display: flex; gap: 1.5rem; margin: 0 }
 dl div { display: flex; gap: 0.4rem; align-items: baseline }
 dt { color: #b9ad9b; font-size: 0.8rem }
 dd { margin: 0; color: inherit; font-size: 1.3rem; white-space: nowrap }
+button { border: 1px solid #5a5047; color: inherit }
+button:hover { background: #3a332d }
 #cash { color: var(--yellow) }
 
 @media (width < 50rem) {

@@ -3,6 +3,7 @@ import widgets/dialog
 import widgets/tooltips
 import ./career
 import ./club_screen/club_screen { ClubScreen }
+import ./help { Help }
 import ./meet_screen/meet_screen { MeetScreen }
 import ./review_screen { ReviewScreen }
 import ./rules/calendar { season_of, seasons, week_in_season }
@@ -19,7 +20,7 @@ view Page() {
     } else if career.game.phase == :season_over {
       <ReviewScreen/>
     } else {
-      <ClubScreen/>
+      <ClubScreen key={career.game.seed}/>
     }
     <dialog.ConfirmDialog/>
     <tooltips.Tooltips/>
@@ -27,6 +28,7 @@ view Page() {
 }
 
 view TopBar() {
+  var shows_help = false
   live books = career.game.club.books
 
   <header class="top-bar">
@@ -40,5 +42,7 @@ view TopBar() {
       <div><dt>"Won"</dt><dd id="won" class="figure">{dollars(@books.winnings())}</dd></div>
       <div><dt>"Cash"</dt><dd id="cash" class="figure">{dollars(@books.cash())}</dd></div>
     </dl>
+    <button class="ghost" on.click={@shows_help = true}>"How to play"</button>
   </header>
+  if @shows_help { <Help on.close={@shows_help = false}/> }
 }

@@ -1,6 +1,7 @@
 import test_tabs { css, open_tab, wait }
 import ./helpers { open_game, text_of, train_week }
-import ./rules/game { Game }
+import ./rules/careers { Coach, big_meets }
+import ./rules/game { Game, at_the_church_hall }
 
 with test_tabs
 
@@ -33,4 +34,38 @@ test "a save that can't be read gives a new career" {
   tab.reload()
   train_week(tab)
   expect text_of(tab, "#week") == "2"
+}
+
+test "the tips lead a new coach to a first meet, and do what they say" {
+  tab = open_game(Game(1))
+  expect tab.has_text(css("#tip"), "Start by entering someone")
+  tab.click("Enter Bruno")
+  expect tab.has_text(css("#tip"), "Press Taper under Bruno's week")
+
+  before = text_of(tab, "#plan-bruno .forecast")
+  tab.click("Taper week for Bruno")
+  expect text_of(tab, "#plan-bruno .forecast") > before
+  expect tab.has_text(css("#tip"), "Now train the week")
+}
+
+test "starting over asks first, and leaves nothing of the old career" {
+  tab = open_game(careers.career(1, 9, Coach { meets: big_meets }))
+  expect tab.count(css("#tip")) == 0
+  tab.click("Tomas's log")
+  tab.click("How to play")
+  tab.click("Start over")
+  tab.click("Cancel")
+  expect text_of(tab, "#week") == "10"
+
+  tab.click("Start over")
+  tab.click("Start again")
+  expect tab.texts(css(".top-bar dd")) == ["1 of 3", "1", "$0", "$120"]
+  expect text_of(tab, "#log h2") == "Ada's log" and not tab.is_visible("Got it")
+}
+
+test "clicking about at random never breaks the page" {
+  set_time_limit(2m)
+  tab = open_game(each(Game(1), at_the_church_hall([:ada, :mei])))
+  tab.set_frame_rate(5)
+  tab.run_random_steps(80)
 }

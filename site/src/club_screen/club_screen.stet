@@ -10,6 +10,7 @@ import ./results { Results }
 import ./saturday { Saturday }
 import ./season_strip { SeasonStrip }
 import ./shop { Doorstep, Shop }
+import ./tips { Tip }
 
 table Desk  | title: Str {
   training  | "Training"
@@ -45,6 +46,7 @@ pub view ClubScreen() {
       </section>
     </div>
     <div class="column side">
+      <Tip/>
       <Saturday/>
       if career.game.club.lifter(@in_notebook) is some(lifter) {
         <LogPage key={lifter.person} lifter={lifter}/>

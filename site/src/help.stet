@@ -1,0 +1,49 @@
+// How to play, and the way to start again.
+import widgets/dialog
+import ./career
+
+pub view Help(on.close) {
+  fn start_over() {
+    detail = "This career will be lost, and the lifters' rates will be dealt afresh."
+    if await dialog.confirm(
+      "Start a new career?",
+      detail: detail,
+      accept: "Start again",
+      is_destructive: true,
+    ) {
+      career.start_over()
+      await on.close()
+    }
+  }
+
+  <dialog.Dialog aria-label="How to play" class="help" on.close={on.close()}>
+    <h2 tabindex="-1" autofocus>"How to play"</h2>
+    <p>"You have three seasons to take a lifter from the garage to the national title."</p>
+    <dl>
+      <dt>"Train"</dt>
+      <dd>
+        "A session tires a lifter at once, and makes them stronger over the next week or two. Tiredness fades in days, and fitness lasts for months. The more tired they are, the less a session builds."
+      </dd>
+      <dt>"Learn"</dt>
+      <dd>
+        "Each lifter gains, tires and recovers at their own rates, and nobody will tell you them. Move the sliders until the red line follows the dots in their log. The forecasts are only as good as your guess."
+      </dd>
+      <dt>"Peak"</dt>
+      <dd>
+        "Ease off before a meet, and the tiredness lifts to show the strength underneath. But a taper builds little, and a meet and its journey only tire, so you can't peak for them all."
+      </dd>
+      <dt>"Lift"</dt>
+      <dd>
+        "There are three attempts at the snatch, and three at the clean and jerk. The best good one of each makes the total, and three misses at either leave no total. The weight can never go down. Luck is worth 2% at most."
+      </dd>
+      <dt>"Grow"</dt>
+      <dd>
+        "Prize money buys equipment, massages, better travel and bigger premises. Winnings bring stronger recruits to the door."
+      </dd>
+    </dl>
+    <footer>
+      <button class="ghost" on.click={await start_over()}>"Start over"</button>
+      <button class="primary" on.click={on.close()}>"Got it"</button>
+    </footer>
+  </dialog.Dialog>
+}
