@@ -12,6 +12,12 @@ import ./words { dollars }
 view Page() {
   live meet = if career.game.board() is none { none } else { career.game.trip?.meet }
 
+  task start_each_screen_at_the_top {
+    restart on @meet, career.game.phase == :season_over
+
+    Window.scroll_to("top")
+  }
+
   // The hall is dark, whatever the device prefers.
   <div class.dark={@meet is not none}>
     <TopBar/>
@@ -31,7 +37,7 @@ view TopBar() {
   var shows_help = false
   live books = career.game.club.books
 
-  <header class="top-bar">
+  <header id="top" class="top-bar">
     <h1><img src="/icon.svg" alt=""/>"Peak on Saturday"</h1>
     <dl>
       <div>

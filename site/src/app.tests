@@ -69,3 +69,25 @@ test "clicking about at random never breaks the page" {
   tab.set_frame_rate(5)
   tab.run_random_steps(80)
 }
+
+test "every screen fits a phone, and a meet starts at the top" {
+  set_time_limit(2m)
+  tab = open_game(careers.career(10, 35, Coach { meets: big_meets, studies: true }))
+  tab.resize(360, 740)
+  for desk in ["Equipment", "Results", "Training"] {
+    tab.click(desk)
+    expect not tab.overflows_horizontally(css("html"))
+  }
+
+  tab.click("Enter Ada")
+  tab.click("Taper week for Mei")
+  train_week(tab, button: "Train, then compete")
+  expect tab.bounding_box(css("#top")).y == 0.0
+
+  tab.click("Skip to the end")
+  tab.click("Skip")
+  expect not tab.overflows_horizontally(css("html"))
+    and not tab.overflows_horizontally(css(".scoreboard"))
+  tab.click(css(".home"))
+  expect tab.is_visible("Start a new career") and not tab.overflows_horizontally(css("html"))
+}

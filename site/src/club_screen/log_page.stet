@@ -3,7 +3,7 @@ import ../career
 import ../drawing/chart { LogChart }
 import ../rules/body { Level, Rates }
 import ../rules/lifter { Lifter }
-import ../rules/notebook { best_fit }
+import ../rules/notebook { best_fit, fits_well }
 import ../rules/outlook { outlook }
 import ../words { speed_words, tiring_words }
 
@@ -11,6 +11,8 @@ pub view LogPage(lifter: Lifter) {
   live expected = outlook(career.game, lifter)
   live miss = F64(@expected.sketch.miss()) / 1000.0
   live guess = lifter.guess
+  live log = lifter.log
+  live best = best_fit(@log)
 
   fn set_guess(rates: Rates) { career.set_guess(lifter.person, rates) }
 
@@ -47,16 +49,14 @@ pub view LogPage(lifter: Lifter) {
     <footer>
       <p id="fit">
         "Your line misses the dots by " <b>"{@miss.to_fixed(1)} kg"</b> ". "
-        if @miss < 0.95 {
+        if fits_well(@guess, @best, @log) {
           <span class="success">"That's a good fit."</span>
         } else {
           "Move the sliders to fit it."
         }
       </p>
       if career.game.club.gym.has(:laptop) {
-        <button class="small" on.click={set_guess(best_fit(lifter.log))}>
-          "Find the best fit"
-        </button>
+        <button class="small" on.click={set_guess(@best)}>"Find the best fit"</button>
       }
     </footer>
   </section>

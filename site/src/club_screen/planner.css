@@ -3,16 +3,16 @@
 .lifter {
   display: grid;
   grid-template: "who days outlook" auto "who shortcuts outlook" auto / 8.2rem minmax(0, 1fr) 4.6rem;
-  gap: 0.2rem 0.6rem;
+  gap: 0.25rem 0.6rem;
   align-items: center;
   margin-inline: -0.5rem;
-  padding: 0.45rem 0.5rem 0.25rem;
+  padding: 0.35rem 0.5rem;
   border-radius: 8px;
 }
 
 .lifter.chosen { background: var(--paper) }
 
-.who { grid-area: who; display: flex; gap: 0.45rem; align-items: center; padding: 0; background: none; text-align: start }
+.who { grid-area: who; display: flex; gap: 0.45rem; align-items: center; justify-content: start; padding: 0; background: none; text-align: start }
 .who span, .outlook { display: grid; line-height: 1.2 }
 .name { font-size: 1.25rem }
 small { color: var(--muted-foreground); font-size: 0.75rem; font-weight: 400; white-space: nowrap }
@@ -43,8 +43,9 @@ small { color: var(--muted-foreground); font-size: 0.75rem; font-weight: 400; wh
 button.day:hover { filter: brightness(1.08) }
 .day.now { translate: 0 -4px; outline: 2px solid var(--foreground) }
 
-.shortcuts { grid-area: shortcuts; display: flex; flex-wrap: wrap; gap: 2px; align-items: center }
-.shortcuts button { min-height: 1.6rem; height: 1.6rem; padding-inline: 0.5rem; font-size: 0.78rem }
+.shortcuts { grid-area: shortcuts; display: flex; flex-wrap: wrap; gap: 4px; align-items: center }
+.shortcuts button { min-height: 1.5rem; height: 1.5rem; padding: 0 0.6rem; border: 1px solid var(--rule); border-radius: 1rem; font-size: 0.76rem }
+.shortcuts [aria-pressed=true] { border-color: var(--foreground); background: var(--sheet) }
 
 .legend {
   display: grid;

@@ -16,5 +16,6 @@ label input { margin: 0 }
 
 @media (width < 30rem) {
   .stakes span { display: grid }
+  label { padding-inline: 0.35rem; gap: 0.25rem; font-size: 0.8rem }
   .rival { font-size: 0.68rem }
 }

@@ -65,12 +65,13 @@ view Entries(trip: Trip) {
     }
   </ol>
   <fieldset aria-label="Who goes" disabled={career.train.running}>
-    <span class="eyebrow">"Enter"</span>
+    <span class="eyebrow">
+      "Enter" if career.game.club.lifters.size > most_entries { " up to {most_entries}" }
+    </span>
     <div class="choices">
       for lifter in career.game.club.lifters key lifter.person {
         <Entry lifter={lifter} trip={trip}/>
       }
-      if career.game.club.lifters.size > most_entries { <small>"Up to {most_entries}"</small> }
     </div>
   </fieldset>
   if trip.meet.hours_away > 0 {

@@ -10,7 +10,7 @@
 
 .column { display: grid; grid-template-columns: minmax(0, 1fr); gap: 0.75rem }
 
-.board { padding: 0.4rem 0.7rem }
+.board { overflow: hidden; padding: 0.4rem 0.7rem }
 
 /* It keeps its height between lifts, so that nothing below it jumps. */
 .desk { min-height: 12.4rem; gap: 0.5rem }
@@ -32,5 +32,5 @@
 
 @media (width < 34rem) {
   .board { padding-inline: 0.4rem }
-  .desk { min-height: 18.5rem }
+  .desk { min-height: 17rem }
 }

@@ -62,3 +62,9 @@ pub fn best_fit(log: [Entry]) -> Rates {
     List.filled_by(125, i => Rates { gain: 1 + i / 25, tiring: 1 + i / 5 % 5, recovery: 1 + i % 5 })
   guesses.min_by(guess => sketch(guess, log).miss()) else panic("there are 125 guesses")
 }
+
+// Readings are never exact, so a guess fits well if it misses by little more than the best one
+// does.
+pub fn fits_well(guess: Rates, best: Rates, log: [Entry]) -> Bool {
+  sketch(guess, log).miss() * 100 <= sketch(best, log).miss() * 120
+}

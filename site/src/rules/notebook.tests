@@ -49,3 +49,10 @@ test "the three weeks that a lifter arrives with are enough to forecast a taper 
 test "an empty log draws nothing" {
   expect sketch(average, []).past.is_empty() and sketch(average, []).miss() == 0
 }
+
+test "the truth fits a new lifter's log well, and its opposite doesn't" {
+  lifter = Lifter(:ada, 1)
+  best = best_fit(lifter.log)
+  expect fits_well(lifter.rates, best, lifter.log)
+  expect not fits_well(Rates { gain: 1, tiring: 1, recovery: 3 }, best, lifter.log)
+}
