@@ -1,6 +1,6 @@
 // This week's meet: what it pays, who'll be there, and whom to send.
 import ../career
-import ../rules/calendar { Meet, Travel, Week, meet_in }
+import ../rules/calendar { Meet, Travel, Week, meet_in, season_of }
 import ../rules/lifter { Lifter }
 import ../rules/rivals
 import ../rules/week { Trip, most_entries }
@@ -22,7 +22,10 @@ pub fn whereabouts(meet: Meet) -> Text {
 
 // What the rivals can total, from the strongest down.
 fn field_totals(meet: Meet, week: Week) -> List<Int> {
-  meet.rivals().map(rival => whole_kilos(rivals.ability(rival, week))).sorted().reversed()
+  meet.rivals(season_of(week))
+    .map(rival => whole_kilos(rivals.ability(rival, week)))
+    .sorted()
+    .reversed()
 }
 
 pub fn field_range(meet: Meet, week: Week) -> Text {

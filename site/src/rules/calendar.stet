@@ -38,8 +38,12 @@ pub fn meet_in(week: Week) -> Meet? {
 
 const rivals_per_meet = 5
 
-pub fn Meet.rivals(self) -> List<Person> {
-  people.rivals[@standard..Int(@standard) + rivals_per_meet]
+// Meets that charge a fee draw a stronger field each season. The free ones stay within a poor
+// club's reach.
+pub fn Meet.rivals(self, season: Int) -> List<Person> {
+  rise = if @fee == 0 { 0 } else { season - 1 }
+  first = min(@standard + rise, people.rivals.size - rivals_per_meet)
+  people.rivals[first..first + rivals_per_meet]
 }
 
 // Only the first five places are paid.
@@ -70,7 +74,12 @@ test "the calendar comes round again each season" {
 }
 
 test "the strongest rivals are at the Nationals" {
-  expect Meet.nationals.rivals() == [:emeka, :runa, :jun, :magda, :viktor]
+  expect Meet.nationals.rivals(each(1..=3)) == [:emeka, :runa, :jun, :magda, :viktor]
+}
+
+test "the Regionals get harder, and the church hall keeps its field" {
+  expect Meet.regionals.rivals(1).last() == :emeka and Meet.regionals.rivals(3).last() == :jun
+  expect Meet.church_hall.rivals(3) == Meet.church_hall.rivals(1)
 }
 
 test "a club with no money still has meets to enter" {

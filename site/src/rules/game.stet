@@ -82,7 +82,7 @@ pub fn Game.train(edit self) -> Bool {
   if @phase != :planning or not @club.books.pay(@bill().total()) { return false }
   @spend_days(0, saturday)
   if @trip is some(trip) and not trip.party.is_empty() {
-    field = (trip.party + trip.meet.rivals()).sorted_by(person => @warm_up(person))
+    field = (trip.party + trip.meet.rivals(season_of(@week))).sorted_by(person => @warm_up(person))
     @phase = :competing(Scoreboard(field))
   } else {
     @finish_week()
