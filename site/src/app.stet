@@ -21,6 +21,11 @@ view Page() {
   // The hall is dark, whatever the device prefers.
   <div class.dark={@meet is not none}>
     <TopBar/>
+    if career.was_unreadable {
+      <p class="alert warning" role="alert">
+        "Your saved career couldn't be read, so this is a new one."
+      </p>
+    }
     if @meet is some(today) {
       <MeetScreen meet={today}/>
     } else if career.game.phase == :season_over {

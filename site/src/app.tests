@@ -32,8 +32,9 @@ test "a save that can't be read gives a new career" {
   tab = open_tab("/")
   tab.store(:local, career.storage_key, "\{\"week\": 99")
   tab.reload()
+  expect tab.has_text(css(".alert"), "couldn't be read")
   train_week(tab)
-  expect text_of(tab, "#week") == "2"
+  expect text_of(tab, "#week") == "2" and tab.count(css(".alert")) == 0
 }
 
 test "the tips lead a new coach to a first meet, and do what they say" {
@@ -59,6 +60,7 @@ test "starting over asks first, and leaves nothing of the old career" {
 
   tab.click("Start over")
   tab.click("Start again")
+  wait(1s)
   expect tab.texts(css(".top-bar dd")) == ["1 of 3", "1", "$0", "$120"]
   expect text_of(tab, "#log h2") == "Ada's log" and not tab.is_visible("Got it")
 }
@@ -89,5 +91,6 @@ test "every screen fits a phone, and a meet starts at the top" {
   expect not tab.overflows_horizontally(css("html"))
     and not tab.overflows_horizontally(css(".scoreboard"))
   tab.click(css(".home"))
+  wait(1s)
   expect tab.is_visible("Start a new career") and not tab.overflows_horizontally(css("html"))
 }

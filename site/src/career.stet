@@ -14,6 +14,7 @@ pub const storage_key = "peak-on-saturday"
 var first_seed = new_seed()
 live saved = storage.slot(storage_key, Game(@first_seed))
 pub live game = @saved.value
+pub live was_unreadable = @saved.is_unreadable
 
 fn new_seed() -> Seed { u32(Random.below(1_000_000)) }
 
@@ -60,11 +61,22 @@ pub fn attempt(turn: Int, kilos: Kilos?) {
 
 pub fn let_finish() { @saved.change(it => it.let_finish()) }
 
-pub fn collect() { @saved.change(it => it.collect()) }
+// A button that leads to another screen waits this long, or the second half of a double click would
+// press whatever takes its place.
+const double_click_time = 300ms
 
-pub fn start_season() { @saved.change(it => it.start_season()) }
+pub fn collect() {
+  await sleep(double_click_time)
+  @saved.change(it => it.collect())
+}
+
+pub fn start_season() {
+  await sleep(double_click_time)
+  @saved.change(it => it.start_season())
+}
 
 pub fn start_over() {
+  await sleep(double_click_time)
   train.stop()
   @day_shown = none
   @saved.set(Game(new_seed()))

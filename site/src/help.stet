@@ -11,7 +11,7 @@ pub view Help(on.close) {
       accept: "Start again",
       is_destructive: true,
     ) {
-      career.start_over()
+      await career.start_over()
       await on.close()
     }
   }

@@ -40,9 +40,11 @@ pub view ReviewScreen() {
       }
     </ul>
     if @is_over {
-      <button class="primary" on.click={career.start_over()}>"Start a new career"</button>
+      <button class="primary" on.click={await career.start_over()}>"Start a new career"</button>
     } else {
-      <button class="primary" on.click={career.start_season()}>"Start season {@season + 1}"</button>
+      <button class="primary" on.click={await career.start_season()}>
+        "Start season {@season + 1}"
+      </button>
     }
   </main>
 }

@@ -1,4 +1,4 @@
-import test_tabs { css }
+import test_tabs { css, wait }
 import ./helpers { open_game, saved_game, text_of }
 import ./rules/careers { Coach, big_meets, career }
 
@@ -12,6 +12,7 @@ test "a season with no meets ends quietly, and the next one starts" {
   expect tab.count(css(".truth")) == 0
 
   tab.click("Start season 2")
+  wait(1s)
   expect tab.texts(css(".top-bar dd"))[..2] == ["2 of 3", "1"]
 }
 
@@ -37,6 +38,7 @@ test "a career ends with its champion and the truth about each lifter" {
     .starts_with("Gains very quickly, tires very easily, recovers steadily.")
 
   tab.click("Start a new career")
+  wait(1s)
   expect tab.texts(css(".top-bar dd")) == ["1 of 3", "1", "$0", "$120"]
   expect saved_game(tab).seed != 1
 }

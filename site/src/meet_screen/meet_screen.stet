@@ -139,7 +139,7 @@ view Ceremony(meet: Meet, board: Scoreboard) {
         </li>
       }
     </ul>
-    <button class="primary home" autofocus on.click={career.collect()}>
+    <button class="primary home" autofocus on.click={await career.collect()}>
       if @prizes > 0 { "Collect {dollars(@prizes)} and go home" } else { "Go home" }
     </button>
   </section>

@@ -85,6 +85,7 @@ test "a whole meet: the best good lifts make the total, and the place is paid" {
   expect text_of(tab, "#placings") == "Ada is 2nd with 178 kg, and wins $50."
 
   tab.click("Collect $50 and go home")
+  wait(1s)
   expect tab.texts(css(".top-bar dd")) == ["1 of 3", "2", "$50", "$170"]
 }
 
@@ -115,4 +116,14 @@ test "a second tab on the same meet never lifts for the coach" {
   other.set_frame_rate(5)
   wait(40s)
   expect saved_game(tab) == adas_opener() and other.count(css(".call")) == 1
+}
+
+test "a double click on the prize collects it once, and presses nothing at home" {
+  var game = adas_opener()
+  game.let_finish()
+  tab = open_game(game)
+  tab.double_click(css(".home"))
+  wait(1s)
+  game.collect()
+  expect saved_game(tab) == game
 }
