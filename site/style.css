@@ -20,7 +20,7 @@
   --green: #2f7d4f;
 }
 
-html, body { background: var(--paper) }
+html, body, .dark { background: var(--paper) }
 :root:has(:modal) { overflow: hidden }
 
 h1, h2, h3, .figure {

@@ -47,7 +47,7 @@ view TopBar() {
     <dl>
       <div>
         <dt>"Season"</dt>
-        <dd id="season" class="figure">"{season_of(career.game.week)} of {seasons}"</dd>
+        <dd class="figure">"{season_of(career.game.week)} of {seasons}"</dd>
       </div>
       <div><dt>"Week"</dt><dd id="week" class="figure">{week_in_season(career.game.week)}</dd></div>
       <div><dt>"Won"</dt><dd id="won" class="figure">{dollars(@books.winnings())}</dd></div>

@@ -17,13 +17,13 @@ fn first_week_tip(game: Game) -> Text {
     return "Three lifters, one garage, and three seasons to make a national champion. Start by entering someone for Saturday's meet."
   }
 
-  untapered = game.club.lifters.first_where(
-    lifter => game.is_entered(lifter.person) and lifter.plan == Template.build.plan
-  )
-  match untapered {
-    some(lifter) => "Training tires at once, and pays off later. Press Taper under {lifter.person.first_name}'s week, and watch Saturday's forecast rise."
-    none => "Now train the week. On Saturday you'll call the weight for each of their attempts."
+  for lifter in game.club.lifters {
+    if game.is_entered(lifter.person) and lifter.plan == Template.build.plan {
+      return "Training tires at once, and pays off later. Press Taper under {lifter.person.first_name}'s week, and watch Saturday's forecast rise."
+    }
   }
+
+  "Now train the week. On Saturday you'll call the weight for each of their attempts."
 }
 
 pub view Tip() {

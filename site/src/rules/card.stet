@@ -103,7 +103,8 @@ pub fn Card.least(self) -> Kilos { @series(@lift()).least() }
 
 pub fn Card.add(edit self, attempt: Attempt) {
   proved require not @is_done() and attempt.kilos >= @least()
-  claim @attempts_taken() == old @attempts_taken() + 1
+  claim @person == old @person
+  claim @snatch.attempts + @jerk.attempts == old @snatch.attempts + old @jerk.attempts + [attempt]
 
   if @lift() == :snatch { @snatch.add(attempt) } else { @jerk.add(attempt) }
 }

@@ -122,6 +122,14 @@ pub fn Game.own_choice(self, board: Scoreboard, card: Card) -> Kilos {
   tactics.choose(board, card, share(@warm_up(card.person), card.person, card.lift()))
 }
 
+// Given the same scoreboard in the same week, a rival makes the same call. It doesn't depend on the
+// seed, and so on luck to come, or on anything in the club's logs.
+pub proof fn rivals_cannot_peek(one: Game, other: Game, board: Scoreboard, card: Card) {
+  require one.week == other.week
+  require one.club.lifter(card.person) is none and other.club.lifter(card.person) is none
+  claim one.own_choice(board, card) == other.own_choice(board, card)
+}
+
 // The next lifter takes the coach's weight. The coach has no say over a rival's.
 pub fn Game.call(edit self, kilos: Kilos) {
   if @board()?.next_up() is some(card) and card.person.team == :ours { @attempt(kilos) }
@@ -138,8 +146,9 @@ pub fn Game.let_finish(edit self) {
 }
 
 fn Game.attempt(edit self, kilos: Kilos) {
-  // The first thousand occasions for luck are left for the logs' readings.
   card = @board()?.next_up() else return
+
+  // The first thousand occasions for luck are left for the logs' readings.
   occasion = 1000 + @week * 6 + card.attempts_taken()
   ability = share(@ability(card.person), card.person, card.lift())
   outcome = judge(kilos, ability, luck(@seed, card.person, occasion))

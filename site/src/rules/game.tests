@@ -1,3 +1,4 @@
+import ./advice
 import ./training { Template }
 
 pub fn at_the_church_hall(party: [Person], seed: Seed = 1) -> Game {
@@ -118,4 +119,39 @@ test "the same seed and moves give the same game, with or without reloads" (
   }
 
   expect straight == reloaded
+}
+
+// Ada's card from a meet at which the coach picks each weight from her card and her warm-up.
+fn ada_calling(seed: Seed, week: Week, pick: fn(Card, Grams) -> Kilos) -> Card {
+  var game = Game(seed)
+  game.skip_to(week)
+  game.set_entered(:ada, true)
+  expect game.train()
+  while game.board()?.next_up() is some(card) {
+    warm_up = share(game.warm_up(:ada), :ada, card.lift())
+    if card.person == :ada { game.call(pick(card, warm_up)) } else { game.let_lift() }
+  }
+
+  game.board()?.cards.first_where(card => card.person == :ada) else panic("she was entered")
+}
+
+test "in a real meet, the three heaviest Safe weights all go up" (seed: Seed) {
+  card = ada_calling(seed, each(0, 10), (card, warm_up) => {
+    advice.choices(card, warm_up).cautious(warm_up) - 2 + card.series(card.lift()).attempts.size
+  })
+
+  expect card.attempts_taken() == 6
+  expect (card.snatch.attempts + card.jerk.attempts).all(attempt => attempt.outcome.is_good)
+}
+
+test "in a real meet, a weight that's Out of reach never goes up" (seed: Seed) {
+  expect ada_calling(seed, each(0, 10), (_, warm_up) => warm_up * 1031 / 1_000_000 + 1).is_out()
+}
+
+test "a second try at a weight has luck of its own" {
+  cards = List.filled_by(20, seed => {
+    ada_calling(u32(seed), 0, (card, warm_up) => max(card.least(), warm_up / 1000 + 1))
+  })
+
+  expect cards.any(card => not card.snatch.attempts[0].outcome.is_good and card.snatch.best() > 0)
 }

@@ -92,6 +92,7 @@ pub fn Lifter.spend_day(edit self, activity: Activity, gym: Gym, seed: Seed, jou
   // The past is never rewritten, and nothing else about the lifter changes.
   claim @log.size == old @log.size + 1 and @log[..old @log.size] == old @log
   claim identical(self, Lifter { ..old self, log: @log })
+  claim @log[@log.size - 1].dose == dose(activity, gym, journey: journey)
 
   today = dose(activity, gym, journey: journey)
   truth = total_with(@person, body_after(@rates, @log).after_day(@rates, today))

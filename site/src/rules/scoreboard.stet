@@ -51,6 +51,10 @@ pub fn Scoreboard.record(edit self, kilos: Kilos, outcome: Outcome) -> Bool {
   claim result == (old @next_up() is some(card) and kilos >= card.least())
   claim if not result { identical(self, old self) }
 
+  // Nobody else's card is touched.
+  claim @cards.size == old @cards.size
+  claim every i in 0..@cards.size { old @next_position() == i or @cards[i] == (old @cards)[i] }
+
   at = @next_position() else return false
   if kilos < @cards[at].least() { return false }
   attempt = Attempt { kilos, outcome, turn: @turn() }

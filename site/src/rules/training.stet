@@ -46,6 +46,15 @@ pub table Template | title: Str | plan: Plan {
   recover          | "Recover"  | [:rest, :rest, :light, :light, :solid, :solid]
 }
 
+// A meet is a day of rest with strain added, and a journey only adds strain. So both are cases for
+// `extra_strain_never_pays`.
+pub proof fn meets_and_journeys_only_tire(activity: Activity, gym: Gym, journey: Journey) {
+  spec (rest, at_home) = (dose(:trained(:rest), gym), dose(activity, gym))
+  claim dose(:competed, gym) == Dose { ..rest, strain: meet_strain }
+  claim dose(activity, gym, journey: journey)
+    == Dose { ..at_home, strain: at_home.strain + journey }
+}
+
 // However good the gym, a lifter who trains is weaker the next morning than one who rests.
 pub proof fn training_costs_tomorrow(body: Body, rates: Rates, gym: Gym, session: Session) {
   require session.work > 0
