@@ -74,3 +74,23 @@ test "only a club with a laptop can have the fit found for it" {
   tab.click(role(:button, "Find the best fit"))
   expect tab.has_text(css("#fit"), "That's a good fit.")
 }
+
+// The height of one of the chart's lines at this distance across.
+fn height_of(tab: BrowserTab, line: Str, x: F64) -> F64 {
+  for point in (tab.attribute(css("#log polyline{line}"), "points") else "").words() {
+    (across, down) = point.cut(',')
+    if across.to_float() == x { return down?.to_float() else break }
+  }
+
+  panic("{line} has no point at {x}")
+}
+
+test "Saturday's ring is on the forecast line, and the gap above it is the tiredness" {
+  tab = open_game(Game(1))
+  tab.click("Taper week for Ada")
+  (x, y) = (number(tab, "#log .saturday", "cx"), number(tab, "#log .saturday", "cy"))
+  expect height_of(tab, ".forecast", x) == y
+
+  gap = kilos_at(tab, height_of(tab, ".fitness", x)) - kilos_at(tab, y)
+  expect text_of(tab, "#plan-ada .tired") == "{gap.to_fixed(0)} kg tired"
+}

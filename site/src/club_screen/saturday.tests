@@ -61,3 +61,15 @@ test "the calendar shows places behind and purses ahead" {
   expect text_of(tab, "[aria-current=step]") == "5"
   expect tab.has_text(css(".saturday p"), "Next Saturday is the Regionals")
 }
+
+test "a free week tells the field that next week's meet then has" {
+  tab = open_game(in_week(17))
+  notice = text_of(tab, ".saturday p")
+  train_week(tab)
+  [strongest, .., weakest] = tab.texts(css(".stakes .rival"))
+      .map(it => it.replace("beat ", "").replace(" kg", ""))
+    else panic("there's no field")
+  expect notice.ends_with(
+    "the Regionals, where the field totals about {weakest} to {strongest} kg."
+  )
+}

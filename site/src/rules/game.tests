@@ -155,3 +155,17 @@ test "a second try at a weight has luck of its own" {
 
   expect cards.any(card => not card.snatch.attempts[0].outcome.is_good and card.snatch.best() > 0)
 }
+
+test "a plan of the coach's own carries over, and comes back after a meet" {
+  var game = Game(1)
+  game.set_plan(:ada, [:solid; 6])
+  game.skip_to(2)
+  expect game.club.lifters[0].plan == [:solid; 6]
+
+  game.set_plan(:ada, Template.taper.plan)
+  game.set_entered(:ada, true)
+  expect game.train()
+  game.let_finish()
+  game.collect()
+  expect game.club.lifters[0].plan == [:solid; 6]
+}
