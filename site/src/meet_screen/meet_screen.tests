@@ -127,3 +127,11 @@ test "a double click on the prize collects it once, and presses nothing at home"
   game.collect()
   expect saved_game(tab) == game
 }
+
+test "the arrow keys and Enter call a weight" {
+  tab = open_game(adas_opener())
+  tab.press("left")
+  tab.press("enter")
+  wait(4s)
+  expect adas_attempts(tab) == ["79"]
+}
