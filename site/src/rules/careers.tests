@@ -1,22 +1,33 @@
 // Whole careers, played by simple coaches, to check that the game rewards what it says it does.
 import ./books { Placing }
-import ./calendar { Meet }
+import ./calendar { Meet, Travel, Week, meet_in }
 import ./chance { Seed }
 import ./game { Game }
 import ./gear { Gear, Gym }
 import ./lifter { Lifter }
 import ./notebook { best_fit, sketch }
-import ./training { Plan, Session, Template, dose }
+import ./people { Person }
+import ./training { Plan, Session, Template, dose, saturday }
+import ./week { Trip, days_for }
 
 // A coach who studies fits each log, and uses the forecast to choose between plans. One who doesn't
-// keeps to the stock ones.
-pub data Coach { meets: List<Meet>, invests: Bool = true, studies: Bool = false }
+// keeps everyone on the routine, and presses Taper for the meets in `tapers_for`.
+pub data Coach {
+  meets: List<Meet>,
+  routine: Plan = Template.build.plan,
+  tapers_for: List<Meet> = Meet.all,
+  travel: Travel = :van,
+  invests: Bool = true,
+  studies: Bool = false,
+}
 
 pub const big_meets: List<Meet> = [:church_hall, :dockyard, :regionals, :seaside, :nationals]
 
+const all_solid: Plan = [:solid; 6]
+
 const routines: List<Plan> = [
   Template.build.plan,
-  [:solid; 6],
+  all_solid,
   [:heavy, :solid, :heavy, :solid, :heavy, :solid],
   [:solid, :light, :solid, :light, :solid, :solid],
 ]
@@ -61,14 +72,16 @@ fn study(edit game: Game) {
 }
 
 // Sends the three strongest, or as many as the club can pay for.
-fn enter(edit game: Game, coach: Coach) {
+fn enter(edit game: Game, coach: Coach, meet: Meet) {
+  game.set_travel(coach.travel)
   strongest = game.club.lifters.sorted_by(lifter => -lifter.reading())
   for lifter in strongest[..3] {
     game.set_entered(lifter.person, true)
-    game.set_plan(
-      lifter.person,
-      if coach.studies { best_taper(game, lifter) } else { Template.taper.plan },
-    )
+    if coach.tapers_for.has(meet) {
+      taper = if coach.studies { best_taper(game, lifter) } else { Template.taper.plan }
+      game.set_plan(lifter.person, taper)
+    }
+
     if game.bill().total() > game.club.books.cash() {
       game.set_entered(lifter.person, false)
       game.set_plan(lifter.person, lifter.plan)
@@ -81,8 +94,9 @@ pub fn career(seed: Seed, weeks: Int, coach: Coach) -> Game {
   for _ in 0..weeks {
     game.start_season()
     if coach.invests { invest(edit game) }
+    for lifter in copy game.club.lifters { game.set_plan(lifter.person, coach.routine) }
     if coach.studies { study(edit game) }
-    if game.trip is some(trip) and coach.meets.has(trip.meet) { enter(edit game, coach) }
+    if game.trip is some(trip) and coach.meets.has(trip.meet) { enter(edit game, coach, trip.meet) }
     expect game.train()
     game.let_finish()
     game.collect()
@@ -122,4 +136,49 @@ test "a coach who studies the logs and picks their meets wins the title, and a c
 test "winnings have to be invested for the club to reach the top" {
   hoarder = career(9, 36, Coach { meets: big_meets, invests: false })
   expect at_last_nationals(hoarder).all(placing => (placing.place else 9) > 3)
+}
+
+// How many of the thirteen hands bring this coach a national title, in any season.
+fn careers_with_a_title(coach: Coach) -> Int {
+  careers = List.filled_by(13, seed => career(u32(seed), 36, coach))
+  careers.count(game => game.club.books.placings.any(it => it.meet == :nationals and it.place == 1))
+}
+
+test "a coach who goes to every meet seldom wins a title, even with a taper for the Nationals" {
+  routine = each(Template.build.plan, all_solid)
+  tapers_for: List<Meet> = each([], [:nationals])
+  expect careers_with_a_title(Coach { meets: Meet.all, routine, tapers_for }) <= 2
+}
+
+test "a coach who picks five meets a season, and tapers for them, usually wins a title" {
+  expect careers_with_a_title(Coach { meets: big_meets, routine: all_solid }) >= 8
+}
+
+// One lifter's true total on the Saturday of the first Nationals, leaving money aside.
+fn total_at_nationals(seed: Seed, coach: Coach) -> Int {
+  var lifter = Lifter(:ada, seed)
+  for week in 0..12 {
+    meet = coach.meets.first_where(it => it == meet_in(week))
+    trip = meet.map(it => Trip { meet: it, party: [:ada], travel: coach.travel })
+    is_tapering = meet is some(today) and coach.tapers_for.has(today)
+    lifter.plan = if is_tapering { Template.taper.plan } else { coach.routine }
+    for day in days_for(lifter, trip)[..if week == 11 { saturday } else { 7 }] {
+      lifter.spend_day(day.activity, Gym {}, seed, journey: day.journey)
+    }
+  }
+
+  lifter.ability()
+}
+
+test "going to all nine meets leaves Ada at least 8 kg weaker at the Nationals than going to five" {
+  seed = u32(each(0..13))
+  picker = Coach {
+    meets: big_meets,
+    routine: each(Template.build.plan, all_solid),
+    tapers_for: [:nationals],
+    travel: each(Travel.van, Travel.hotel),
+  }
+
+  chaser = Coach { ..picker, meets: Meet.all }
+  expect total_at_nationals(seed, chaser) + 8000 <= total_at_nationals(seed, picker)
 }
