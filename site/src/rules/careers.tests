@@ -6,7 +6,6 @@ import ./game { Game }
 import ./gear { Gear, Gym }
 import ./lifter { Lifter }
 import ./notebook { best_fit, sketch }
-import ./people { Person }
 import ./training { Plan, Session, Template, dose, saturday }
 import ./week { Trip, days_for }
 
@@ -144,26 +143,29 @@ fn careers_with_a_title(coach: Coach) -> Int {
   careers.count(game => game.club.books.placings.any(it => it.meet == :nationals and it.place == 1))
 }
 
-test "a coach who goes to every meet seldom wins a title, even with a taper for the Nationals" {
+test "a coach who goes to every meet seldom wins a title, however they taper and travel" {
+  set_time_limit(2m)
   routine = each(Template.build.plan, all_solid)
-  tapers_for: List<Meet> = each([], [:nationals])
-  expect careers_with_a_title(Coach { meets: Meet.all, routine, tapers_for }) <= 2
+  tapers_for: List<Meet> = each([], [:nationals], Meet.all)
+  travel = each(Travel.all)
+  expect careers_with_a_title(Coach { meets: Meet.all, routine, tapers_for, travel }) <= 2
 }
 
 test "a coach who picks five meets a season, and tapers for them, usually wins a title" {
   expect careers_with_a_title(Coach { meets: big_meets, routine: all_solid }) >= 8
 }
 
-// One lifter's true total on the Saturday of the first Nationals, leaving money aside.
-fn total_at_nationals(seed: Seed, coach: Coach) -> Int {
+// Ada's true total on the Saturday of a season's Nationals, leaving money aside.
+fn total_at_nationals(seed: Seed, coach: Coach, gym: Gym = Gym {}, season: Int = 1) -> Int {
   var lifter = Lifter(:ada, seed)
-  for week in 0..12 {
+  last_week = season * 12 - 1
+  for week in 0..=last_week {
     meet = coach.meets.first_where(it => it == meet_in(week))
     trip = meet.map(it => Trip { meet: it, party: [:ada], travel: coach.travel })
     is_tapering = meet is some(today) and coach.tapers_for.has(today)
     lifter.plan = if is_tapering { Template.taper.plan } else { coach.routine }
-    for day in days_for(lifter, trip)[..if week == 11 { saturday } else { 7 }] {
-      lifter.spend_day(day.activity, Gym {}, seed, journey: day.journey)
+    for day in days_for(lifter, trip)[..if week == last_week { saturday } else { 7 }] {
+      lifter.spend_day(day.activity, gym, seed, journey: day.journey)
     }
   }
 
@@ -181,4 +183,23 @@ test "going to all nine meets leaves Ada at least 8 kg weaker at the Nationals t
 
   chaser = Coach { ..picker, meets: Meet.all }
   expect total_at_nationals(seed, chaser) + 8000 <= total_at_nationals(seed, picker)
+}
+
+type Season = Int where 1 <= it <= 3
+
+// Each coach tapers for whichever meets they like, but they agree about the Nationals. The margin
+// is less than above, since it holds even for someone who never trains, and has no fitness to lose.
+test "going to every meet spoils the peak, whatever the rates, routine, gym, tapers and travel" (
+  seed: Seed,
+  routine: Plan,
+  gym: Gym,
+  season: Season,
+  travel: Travel,
+  tapered: (List<Meet>, List<Meet>),
+) {
+  picker = Coach { meets: big_meets, routine, travel, tapers_for: tapered.0 }
+  tapers_for = tapered.1.filter(it => it != :nationals) + tapered.0.filter(it => it == :nationals)
+  chaser = Coach { ..picker, meets: Meet.all, tapers_for }
+  expect total_at_nationals(seed, chaser, gym: gym, season: season) + 5000
+    <= total_at_nationals(seed, picker, gym: gym, season: season)
 }
