@@ -1,5 +1,5 @@
 import test_tabs { css, open_tab, wait }
-import ./helpers { open_game, text_of, train_week }
+import ./helpers { open_game, open_save, saved_game, text_of, train_week }
 import ./rules/careers { Coach, big_meets }
 import ./rules/game { Game, at_the_church_hall }
 
@@ -35,6 +35,27 @@ test "a save that can't be read gives a new career" {
   expect tab.has_text(css(".alert"), "couldn't be read")
   train_week(tab)
   expect text_of(tab, "#week") == "2" and tab.count(css(".alert")) == 0
+}
+
+// The page wrote this in week 7 of season 2, before a meet left any wear.
+const career_before_wear: Str = embed "career_before_wear.json"
+
+test "a career saved before meets left wear opens as it was, and goes on" {
+  tab = open_save(career_before_wear)
+  expect tab.count(css(".alert")) == 0
+  expect tab.texts(css(".top-bar dd")) == ["2 of 3", "7", "$3,430", "$1,153"]
+  expect tab.texts(css(".lifter .name")) == ["Ada", "Bruno", "Mei", "Tomas", "Imani"]
+
+  club = saved_game(tab).club
+  expect club.gym.owned == [:laptop, :rack, :sensor, :ice_tub, :bumpers, :arch]
+  expect club.lifters.map(it => it.ability()) == [228_210, 224_635, 224_695, 230_533, 222_864]
+  expect club.books.placings.size == 24
+  tab.click("Results")
+  expect tab.texts(css(".results td"))[..6]
+    == ["Season 2, week 6", "Regionals", "Tomas", "99 + 129 = 228", "1st", "$500"]
+
+  train_week(tab)
+  expect text_of(tab, "#week") == "8" and saved_game(tab).club.books == club.books
 }
 
 test "the tips lead a new coach to a first meet, and do what they say" {

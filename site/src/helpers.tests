@@ -5,10 +5,12 @@ import ./career { storage_key }
 import ./rules/game { Game }
 
 // Opens the page on a game that's already under way.
-pub fn open_game(game: Game) -> BrowserTab {
+pub fn open_game(game: Game) -> BrowserTab { open_save(json.encode(game)) }
+
+pub fn open_save(text: Str) -> BrowserTab {
   tab = open_blank_tab()
   tab.visit("/")
-  tab.store(:local, storage_key, json.encode(game))
+  tab.store(:local, storage_key, text)
   tab.reload()
   tab
 }
