@@ -70,6 +70,13 @@ test "the tips lead a new coach to a first meet, and do what they say" {
   expect tab.has_text(css("#tip"), "Now train the week")
 }
 
+test "How to play says what a meet costs" {
+  tab = open_game(Game(1))
+  tab.click("How to play")
+  expect tab.has_text(css(".help"), "wears 14 kg off their total")
+  expect tab.has_text(css(".help"), "a meet the week after another costs 7 kg of fitness")
+}
+
 test "starting over asks first, and leaves nothing of the old career" {
   tab = open_game(careers.career(1, 9, Coach { meets: big_meets }))
   expect tab.count(css("#tip")) == 0

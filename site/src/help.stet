@@ -30,7 +30,11 @@ pub view Help(on.close) {
       </dd>
       <dt>"Peak"</dt>
       <dd>
-        "Ease off before a meet, and the tiredness lifts to show the strength underneath. But a taper builds little, and a meet and its journey only tire, so you can't peak for them all."
+        "Ease off before a meet, and the tiredness lifts to show the strength underneath. But a taper builds little, and a meet and its journey build nothing, so you can't peak for them all."
+      </dd>
+      <dt>"Pick"</dt>
+      <dd>
+        "A meet tires a lifter, and also wears 14 kg off their total. That heals by 1 kg a night, and no rest, massage or hotel makes it quicker. If they compete again before it has healed, what's left comes out of their fitness, and has to be trained back. So a meet the week after another costs 7 kg of fitness, even in a new season, and one two weeks after costs none. Enter a lifter, and their chart shows it all."
       </dd>
       <dt>"Lift"</dt>
       <dd>

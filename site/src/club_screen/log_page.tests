@@ -1,5 +1,6 @@
 import test_tabs { BrowserTab, css, role }
 import ../helpers { open_game, saved_game, text_of, train_week }
+import ../rules/careers { Coach, career }
 import ../rules/game { Game }
 
 with test_tabs
@@ -93,4 +94,41 @@ test "Saturday's ring is on the forecast line, and the gap above it is the tired
 
   gap = kilos_at(tab, height_of(tab, ".fitness", x)) - kilos_at(tab, y)
   expect text_of(tab, "#plan-ada .tired") == "{gap.to_fixed(0)} kg tired"
+}
+
+// One of the chart's lines, in kilograms, for the last nine mornings: from the Sunday after the
+// meet.
+fn after_the_meet(tab: BrowserTab, line: Str) -> List<F64> {
+  points = (tab.attribute(css("#log polyline{line}"), "points") else "").words().list()
+  points[points.size - 9..].map(point => {
+    kilos_at(tab, point.cut(',').1?.to_float() else panic("{point} isn't a point"))
+  })
+}
+
+// In week 4 she's still worn from the Dockyard Cup, so that meet costs her fitness too.
+test "with the true rates, the chart shows all that a meet will cost, and the readings bear it out" {
+  var game = career(4, each(0, 3), Coach { meets: [:dockyard], invests: false })
+  game.set_guess(:ada, game.club.lifters[0].rates)
+  tab = open_game(game)
+  tab.click("Enter Ada")
+  shown = after_the_meet(tab, ".forecast")
+
+  game = saved_game(tab)
+  expect game.train()
+  game.let_finish()
+  game.collect()
+  game.set_plan(:ada, [:rest; 6])
+  expect game.train()
+  log = game.club.lifters[0].log
+  for day, entry in log[log.size - 9..] {
+    expect shown[day].is_near(F64(entry.reading) / 1000.0, shown[day] * 0.02)
+  }
+}
+
+test "entering someone who competed last week drops their fitness on the chart by 7 kg" {
+  tab = open_game(career(1, 3, Coach { meets: [:dockyard], invests: false }))
+  tab.click("Taper week for Ada")
+  at_home = after_the_meet(tab, ".fitness")[0]
+  tab.click("Enter Ada")
+  expect (at_home - after_the_meet(tab, ".fitness")[0]).is_near(7.0, 0.3)
 }

@@ -1,6 +1,9 @@
 // How a body answers training. A session tires it at once, and banks a gain that turns into fitness
 // over the nights that follow. Tiredness is gone in days, and fitness lasts for months.
 //
+// A meet also leaves wear, which only time heals. What hasn't healed by the next meet comes out of
+// fitness, so meets that are close together undo the training between them.
+//
 // Everything is counted in grams of a lifter's total, so that a saved game replays exactly.
 import json { Json }
 
@@ -14,10 +17,16 @@ pub type Load = Int where 0 <= it <= 500
 pub type Care = Int where 0 <= it <= 30
 
 // What one day asks of a body. Work builds fitness, strain tires, and care is the extra percentage
-// of tiredness that goes that night.
-pub data Dose is Json { work: Load = 0, strain: Load = 0, care: Care = 0 }
+// of tiredness that goes that night. A day that's all out, as a meet is, leaves wear too.
+pub data Dose is Json { work: Load = 0, strain: Load = 0, care: Care = 0, is_all_out: Bool = false }
 
-pub data Body { banked: Grams = 0, fitness: Grams = 0, tiredness: Grams = 0 }
+// These are the same for everyone, so the wear from a meet takes anyone two weeks to heal.
+const wear_from_going_all_out = 14_000
+const wear_healed_each_night = 1000
+
+pub type Wear = Int where 0 <= it <= wear_from_going_all_out
+
+pub data Body { banked: Grams = 0, fitness: Grams = 0, tiredness: Grams = 0, wear: Wear = 0 }
 
 // Each night, one part in this many of the banked gain becomes fitness.
 const nights_to_absorb = 5
@@ -50,7 +59,7 @@ pub table percent_shed_each_night(recovery: Level) -> Int {
 }
 
 // What training has added to a lifter's total today, which is negative for someone worn out.
-pub fn Body.form(self) -> Int { @fitness - @tiredness }
+pub fn Body.form(self) -> Int { @fitness - @tiredness - @wear }
 
 // The percentage of a session that does any good. It's why heavy work every day doesn't pay.
 pub fn Body.freshness(self) -> Int {
@@ -61,13 +70,19 @@ pub fn Body.freshness(self) -> Int {
 
 fn Body.after_session(self, rates: Rates, dose: Dose) -> Body {
   // The tiredness arrives at once, and none of the strength does.
-  claim result.fitness == @fitness
-  claim if dose.strain > 0 { result.form() < @form() } else { result.form() == @form() }
+  claim result.fitness <= @fitness and result.form() <= @form()
+  claim if dose.strain > 0 { result.form() < @form() }
+  claim if dose.strain == 0 and not dose.is_all_out { result.form() == @form() }
+
+  // Only going all out while still worn costs fitness. It costs all that wear, if there's that
+  // much.
+  claim @fitness - result.fitness == (if dose.is_all_out { min(@wear, @fitness) } else { 0 })
 
   Body {
     banked: @banked + dose.work * grams_gained_per_work(rates.gain) * @freshness() / 100,
-    fitness: @fitness,
+    fitness: if dose.is_all_out { max(0, @fitness - @wear) } else { @fitness },
     tiredness: @tiredness + dose.strain * grams_tired_per_strain(rates.tiring),
+    wear: if dose.is_all_out { wear_from_going_all_out } else { @wear },
   }
 }
 
@@ -85,6 +100,7 @@ fn Body.after_night(self, rates: Rates, care: Care) -> Body {
     banked: @banked - absorbed,
     fitness: @fitness - @fitness / nights_to_fade + absorbed,
     tiredness: @tiredness * percent_kept / 100,
+    wear: max(0, @wear - wear_healed_each_night),
   }
 }
 
@@ -95,8 +111,20 @@ pub fn Body.after_day(self, rates: Rates, dose: Dose) -> Body {
 
 // The body on the morning after the last of these days.
 pub fn Body.after_days(self, rates: Rates, doses: [Dose]) -> Body {
+  // No rates, rest or care make wear heal any faster, and no training makes it heal any slower.
+  claim if doses.all(dose => not dose.is_all_out) {
+    result.wear == max(0, @wear - doses.size * wear_healed_each_night)
+  }
+
   var body = self
-  for dose in doses { body = body.after_day(rates, dose) }
+  for day, dose in doses {
+    invariant if doses.all(it => not it.is_all_out) {
+      body.wear == max(0, @wear - day * wear_healed_each_night)
+    }
+
+    body = body.after_day(rates, dose)
+  }
+
   body
 }
 
@@ -105,10 +133,11 @@ pub spec fn is_behind(body: Body, other: Body) -> Bool {
   body.fitness <= other.fitness
     and body.banked <= other.banked
     and body.tiredness >= other.tiredness
+    and body.wear >= other.wear
 }
 
-// Strain that builds nothing, as from a meet or a journey, puts a body behind. The same training
-// from then on never lets it get ahead.
+// Strain or wear that builds nothing, as from a meet or a journey, puts a body behind. The same
+// training from then on never lets it get ahead.
 pub proof fn extra_strain_never_pays(
   strained: Body,
   spared: Body,
@@ -118,5 +147,6 @@ pub proof fn extra_strain_never_pays(
 ) {
   require is_behind(strained, spared)
   require dose.work <= gentler.work and dose.care == gentler.care and dose.strain >= gentler.strain
+  require dose.is_all_out or not gentler.is_all_out
   claim is_behind(strained.after_day(rates, dose), spared.after_day(rates, gentler))
 }

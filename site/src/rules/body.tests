@@ -26,6 +26,25 @@ test "care sheds more tiredness" {
   expect Body { tiredness: 10_000 }.after_day(average, Dose { care: 15 }).tiredness == 6800
 }
 
+const all_out = Dose { is_all_out: true }
+
+test "wear comes off the total, and heals by a kilogram a night however much care it gets" {
+  sunday = Body {}.after_day(average, all_out)
+  expect sunday == Body { wear: 13_000 } and sunday.form() == -13_000
+  expect sunday.after_day(average, Dose { care: 30 }).form() == -12_000
+}
+
+test "going all out again turns the wear that's left into lost fitness" {
+  expect Body { fitness: 30_000, wear: 7000 }.after_session(average, all_out)
+    == Body { fitness: 23_000, wear: 14_000 }
+  expect Body { fitness: 30_000 }.after_session(average, all_out).fitness == 30_000
+  expect Body { fitness: 30_000, wear: 7000 }.after_session(average, hard_day).fitness == 30_000
+}
+
+test "a lifter can't lose more fitness than they have" {
+  expect Body { fitness: 2000, wear: 7000 }.after_session(average, all_out) == Body { wear: 14_000 }
+}
+
 // How many days of rest bring the best form, after three weeks of training.
 fn days_to_peak(rates: Rates) -> Int {
   trained = Body {}.after_days(rates, List.filled(21, Dose { work: 65, strain: 60 }))

@@ -90,6 +90,11 @@ fn enter(edit game: Game, coach: Coach, meet: Meet) {
 
 pub fn career(seed: Seed, weeks: Int, coach: Coach) -> Game {
   var game = Game(seed)
+  play(edit game, weeks, coach)
+  game
+}
+
+fn play(edit game: Game, weeks: Int, coach: Coach) {
   for _ in 0..weeks {
     game.start_season()
     if coach.invests { invest(edit game) }
@@ -100,8 +105,6 @@ pub fn career(seed: Seed, weeks: Int, coach: Coach) -> Game {
     game.let_finish()
     game.collect()
   }
-
-  game
 }
 
 fn at_last_nationals(game: Game) -> List<Placing> {
@@ -153,6 +156,13 @@ test "a coach who goes to every meet seldom wins a title, however they taper and
 
 test "a coach who picks five meets a season, and tapers for them, usually wins a title" {
   expect careers_with_a_title(Coach { meets: big_meets, routine: all_solid }) >= 8
+}
+
+test "a club that has spent everything can go on, and win money at the free meets" {
+  var game = Game(u32(each(0..13)))
+  expect game.buy(:rack) and game.club.books.cash() == 0
+  play(edit game, 12, Coach { meets: [:church_hall, :market, :gala], invests: false })
+  expect game.phase == :season_over and game.club.books.cash() > 0
 }
 
 // Ada's true total on the Saturday of a season's Nationals, leaving money aside.

@@ -1,5 +1,6 @@
-import ./calendar { Travel }
+import ./calendar { Meet, Travel }
 import ./careers { Coach, big_meets, career }
+import ./logbook { Entry }
 
 test "with the true rates, the forecast allows for equipment and the journey" {
   var game = career(10, 34, Coach { meets: big_meets, studies: true })
@@ -10,4 +11,30 @@ test "with the true rates, the forecast allows for equipment and the journey" {
 
   expect game.train()
   expect (forecast - game.club.lifters[0].ability()).abs() < 600
+}
+
+test "with the true rates, the line foretells what a meet costs, and then follows the dots" {
+  coach = Coach { meets: Meet.all, invests: false }
+  var game = career(u32(each(0..13)), each(0, 3, 10), coach)
+  game.set_entered(:ada, true)
+  game.set_guess(:ada, game.club.lifters[0].rates)
+  forecast = outlook(game, game.club.lifters[0]).sketch.ahead
+
+  expect game.train()
+  game.let_finish()
+  game.collect()
+  game.set_plan(:ada, [:rest; 6])
+  expect game.train()
+  drawn = outlook(game, game.club.lifters[0]).sketch
+  expect follows(forecast, drawn.entries[drawn.entries.size - 14..])
+  expect follows(drawn.past, drawn.entries)
+}
+
+// Whether every reading is within 2% of the line.
+fn follows(line: [Morning], entries: [Entry]) -> Bool {
+  for day, entry in entries {
+    if (entry.reading - line[day].total).abs() * 100 > line[day].total * 2 { return false }
+  }
+
+  true
 }

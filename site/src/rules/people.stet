@@ -33,7 +33,7 @@ pub table Person | first_name: Str | last_name: Str | team: Team | talent: u8 | 
   runa   | "Runa"   | "Oakes"    | :pit     | 173 | 45 | :steady
   jun    | "Jun"    | "Calloway" | :college | 181 | 46 | :bold
   magda  | "Magda"  | "Rusk"     | :docks   | 191 | 44 | :steady
-  viktor | "Viktor" | "Sable"    | :army    | 204 | 44 | :bold
+  viktor | "Viktor" | "Sable"    | :army    | 201 | 44 | :bold
 }
 
 pub Person is Json

@@ -24,7 +24,7 @@ pub type Journey = Int where 0 <= it <= 200
 
 pub fn dose(activity: Activity, gym: Gym, journey: Journey = 0) -> Dose {
   match activity {
-    :competed => Dose { strain: meet_strain + journey, care: gym.care_bonus() }
+    :competed => Dose { strain: meet_strain + journey, care: gym.care_bonus(), is_all_out: true }
     :trained(session) => Dose {
       work: Int(session.work) * (100 + gym.work_bonus()) / 100,
       strain: Int(session.strain) + journey,
@@ -46,11 +46,12 @@ pub table Template | title: Str | plan: Plan {
   recover          | "Recover"  | [:rest, :rest, :light, :light, :solid, :solid]
 }
 
-// A meet is a day of rest with strain added, and a journey only adds strain. So both are cases for
-// `extra_strain_never_pays`.
+// A meet is a day of rest with strain and wear added, and a journey only adds strain. So both are
+// cases for `extra_strain_never_pays`.
 pub proof fn meets_and_journeys_only_tire(activity: Activity, gym: Gym, journey: Journey) {
   spec (rest, at_home) = (dose(:trained(:rest), gym), dose(activity, gym))
-  claim dose(:competed, gym) == Dose { ..rest, strain: meet_strain }
+  claim dose(:competed, gym) == Dose { ..rest, strain: meet_strain, is_all_out: true }
+  claim at_home.is_all_out == (activity == :competed)
   claim dose(activity, gym, journey: journey)
     == Dose { ..at_home, strain: at_home.strain + journey }
 }
@@ -62,4 +63,14 @@ pub proof fn training_costs_tomorrow(body: Body, rates: Rates, gym: Gym, session
   spec trained = body.after_day(rates, dose(:trained(session), gym))
   spec rested = body.after_day(rates, dose(:trained(:rest), gym))
   claim trained.form() < rested.form()
+}
+
+// Whatever the rates, the gym and the days between, a lifter comes to the Saturday after a meet
+// with 7 kg of wear, and to the one after that with none.
+pub proof fn wear_lasts_two_weeks(body: Body, rates: Rates, gym: Gym, between: [Dose]) {
+  require between.all(day => not day.is_all_out)
+
+  spec later = body.after_day(rates, dose(:competed, gym)).after_days(rates, between)
+  claim if between.size == 6 { later.wear == 7000 }
+  claim if between.size >= 13 { later.wear == 0 }
 }

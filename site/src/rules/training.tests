@@ -8,8 +8,8 @@ test "equipment adds to a session's work and to the night's care, but not to its
   expect dose(:trained(:massage), gym) == Dose { care: 17 }
 }
 
-test "a meet and a journey only tire" {
-  expect dose(:competed, Gym { owned: [:rack] }) == Dose { strain: 230 }
+test "a meet and a journey build nothing, and only the meet is all out" {
+  expect dose(:competed, Gym { owned: [:rack] }) == Dose { strain: 230, is_all_out: true }
   expect dose(:trained(:rest), Gym {}, journey: 80) == Dose { strain: 80 }
 }
 
