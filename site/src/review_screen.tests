@@ -1,6 +1,7 @@
 import test_tabs { css, wait }
 import ./helpers { open_game, saved_game, text_of }
-import ./rules/careers { Coach, big_meets, career }
+import ./rules/careers { Coach, big_meets, career, play }
+import ./rules/game { at_the_church_hall }
 
 with test_tabs
 
@@ -8,12 +9,23 @@ test "a season with no meets ends quietly, and the next one starts" {
   tab = open_game(career(1, 12, Coach { meets: [] }))
   expect text_of(tab, "h2") == "No place at the Nationals"
   expect tab.texts(css(".review dd")) == ["$0", "0", "0"]
-  expect tab.texts(css(".best")) == ["No total", "No total", "No total"]
+  expect tab.texts(css(".best")) == ["Didn't compete", "Didn't compete", "Didn't compete"]
   expect tab.count(css(".truth")) == 0
 
   tab.click("Start season 2")
   wait(1s)
   expect tab.texts(css(".top-bar dd"))[..2] == ["2 of 3", "1"]
+}
+
+test "someone who was never entered didn't compete, and someone who missed every snatch has no total" {
+  var game = at_the_church_hall([:ada])
+  while game.board()?.next_up() is some(card) {
+    if card.person == :ada { game.call(150) } else { game.let_lift() }
+  }
+
+  game.collect()
+  play(edit game, 11, Coach { meets: [] })
+  expect open_game(game).texts(css(".best")) == ["No total", "Didn't compete", "Didn't compete"]
 }
 
 test "a season's review leaves out the seasons before it" {

@@ -94,7 +94,7 @@ pub fn career(seed: Seed, weeks: Int, coach: Coach) -> Game {
   game
 }
 
-fn play(edit game: Game, weeks: Int, coach: Coach) {
+pub fn play(edit game: Game, weeks: Int, coach: Coach) {
   for _ in 0..weeks {
     game.start_season()
     if coach.invests { invest(edit game) }
