@@ -1,7 +1,7 @@
 import test_tabs { css, wait }
 import ./helpers { open_game, saved_game, text_of }
 import ./rules/careers { Coach, big_meets, career, play }
-import ./rules/game { at_the_church_hall }
+import ./rules/game { Game }
 
 with test_tabs
 
@@ -17,15 +17,46 @@ test "a season with no meets ends quietly, and the next one starts" {
   expect tab.texts(css(".top-bar dd"))[..2] == ["2 of 3", "1"]
 }
 
-test "someone who was never entered didn't compete, and someone who missed every snatch has no total" {
-  var game = at_the_church_hall([:ada])
+type Showing = stays_home | misses_snatches | misses_jerks | totals
+
+// Plays a week at a free meet. If Ada makes a total, it's 30 + 30 kg.
+fn show(edit game: Game, showing: Showing) {
+  game.start_season()
+  game.set_entered(:ada, showing != :stays_home)
+  expect game.train()
   while game.board()?.next_up() is some(card) {
-    if card.person == :ada { game.call(150) } else { game.let_lift() }
+    misses = showing == (if card.lift() == :snatch { :misses_snatches } else { :misses_jerks })
+    kilos = if misses { 200 } else { 28 + card.series(card.lift()).attempts.size }
+    if card.person == :ada { game.call(kilos) } else { game.let_lift() }
   }
 
   game.collect()
-  play(edit game, 11, Coach { meets: [] })
+}
+
+const nobody_goes = Coach { meets: [] }
+
+test "someone who was never entered didn't compete, and someone who missed every snatch has no total" {
+  var game = Game(1)
+  show(edit game, :misses_snatches)
+  play(edit game, 11, nobody_goes)
   expect open_game(game).texts(css(".best")) == ["No total", "Didn't compete", "Didn't compete"]
+}
+
+// Season 2's review leaves out the meet in season 1, and the career's has both.
+test "a lifter's card tells staying home from missing, whatever they did at each meet" {
+  set_time_limit(2m)
+  (first, second, seasons) = (each(Showing.all), each(Showing.all), each(2, 3))
+  var game = Game(1)
+  show(edit game, first)
+  play(edit game, 11, nobody_goes)
+  show(edit game, second)
+  play(edit game, seasons * 12 - 13, nobody_goes)
+
+  reviewed: List<Showing> = if seasons == 2 { [second] } else { [first, second] }
+  card = open_game(game).texts(css(".best"))[0]
+  expect (card == "Best total 60 kg") == reviewed.has(:totals)
+  expect (card == "Didn't compete") == reviewed.all(it => it == :stays_home)
+  expect card is "Best total 60 kg" | "Didn't compete" | "No total"
 }
 
 test "a season's review leaves out the seasons before it" {
