@@ -5,7 +5,7 @@ import ./drawing/gym { GymScene }
 import ./rules/books { Placing }
 import ./rules/calendar { season_of }
 import ./rules/lifter { Lifter }
-import ./rules/review { best_total, in_season, review }
+import ./rules/review { best_total, has_competed, in_season, review }
 import ./words { dollars, ordinal, speed_words, tiring_words }
 
 pub view ReviewScreen() {
@@ -36,7 +36,7 @@ pub view ReviewScreen() {
     </dl>
     <ul>
       for lifter in career.game.club.lifters key lifter.person {
-        <Report lifter={lifter} best={best_total(@placings, lifter.person)} tells_all={@is_over}/>
+        <Report lifter={lifter} placings={@placings} tells_all={@is_over}/>
       }
     </ul>
     if @is_over {
@@ -57,7 +57,7 @@ fn headline(at_nationals: Placing?) -> Text {
 }
 
 // A lifter's true rates are only told once the career is over.
-view Report(lifter: Lifter, best: Int?, tells_all: Bool) {
+view Report(lifter: Lifter, placings: List<Placing>, tells_all: Bool) {
   live rates = lifter.rates
 
   <li>
@@ -65,7 +65,13 @@ view Report(lifter: Lifter, best: Int?, tells_all: Bool) {
     <div>
       <h3>{lifter.person.full_name()}</h3>
       <p class="best">
-        if best is some(total) { "Best total {total} kg" } else { "No total" }
+        if best_total(placings, lifter.person) is some(total) {
+          "Best total {total} kg"
+        } else if has_competed(placings, lifter.person) {
+          "No total"
+        } else {
+          "Didn't compete"
+        }
       </p>
       if tells_all {
         <p class="truth muted">

@@ -25,6 +25,11 @@ pub fn review(placings: [Placing]) -> Review {
   }
 }
 
+// Everyone who's entered gets a placing, even if they make no total.
+pub fn has_competed(placings: [Placing], person: Person) -> Bool {
+  placings.any(placing => placing.person == person)
+}
+
 pub fn best_total(placings: [Placing], person: Person) -> Int? {
   placings
     .filter(placing => placing.person == person and placing.total > 0)
