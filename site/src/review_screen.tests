@@ -85,3 +85,9 @@ test "a career ends with its champion and the truth about each lifter" {
   expect tab.texts(css(".top-bar dd")) == ["1 of 3", "1", "$0", "$120"]
   expect saved_game(tab).seed != 1
 }
+
+test "someone at the lowest level of tiring tires very little" {
+  tab = open_game(career(10, 36, nobody_goes))
+  expect tab.texts(css(".truth"))[1]
+    == "Gains very slowly, tires very little, recovers very quickly."
+}

@@ -66,6 +66,15 @@ test "each lifter keeps their own guess" {
   expect tab.value("Recovers") == "1"
 }
 
+test "the Tires slider reads as a phrase at every level" {
+  tab = open_game(Game(1))
+  for at, words in ["very little", "a little", "as most do", "easily", "very easily"] {
+    tab.type("Tires", "{at + 1}")
+    expect tab.texts(css(".dials span"))[1] == "Tires {words}"
+    expect tab.attribute("Tires", "aria-valuetext") == words
+  }
+}
+
 test "only a club with a laptop can have the fit found for it" {
   expect not open_game(Game(1)).is_visible("Find the best fit")
 
