@@ -6,7 +6,10 @@ pub const weekdays: List<Text> = [
 
 // A word for each level of a rate, from 1 to 5.
 pub const speed_words: List<Text> = ["very slowly", "slowly", "steadily", "quickly", "very quickly"]
-pub const tiring_words: List<Text> = ["hardly", "a little", "as most do", "easily", "very easily"]
+
+pub const tiring_words: List<Text> = [
+  "very little", "a little", "as most do", "easily", "very easily",
+]
 
 pub fn dollars(amount: Int) -> Text { "${amount.with_commas()}" }
 
