@@ -91,20 +91,60 @@ pub fn Card.series(self, lift: Lift) -> Series {
 // Three misses at either lift leave a lifter with no total.
 pub fn Card.is_out(self) -> Bool { @snatch.has_bombed() or @jerk.has_bombed() }
 
-pub fn Card.is_done(self) -> Bool { @is_out() or @jerk.is_over() }
+pub fn Card.is_done(self) -> Bool {
+  // Everyone gets all six attempts, unless they miss all three snatches.
+  claim result
+    == (@jerk.attempts.size == 3
+      or (@snatch.attempts.size == 3 and @snatch.attempts.all(it => not it.outcome.is_good)))
+
+  @is_out() or @jerk.is_over()
+}
 
 // The lift that they're on.
 pub fn Card.lift(self) -> Lift {
+  claim (result == :snatch) == (@snatch.attempts.size < 3)
+
   if @snatch.is_over() { :jerk } else { :snatch }
 }
 
 // The lightest weight that they may call next.
-pub fn Card.least(self) -> Kilos { @series(@lift()).least() }
+pub fn Card.least(self) -> Kilos {
+  // Each lift starts from the empty bar. A miss may be tried again, and a good lift has to be
+  // bettered by a kilogram.
+  spec so_far = if @snatch.attempts.size < 3 { @snatch.attempts } else { @jerk.attempts }
+  claim match so_far.last() {
+    none => result == 20
+    some(last) => result == last.kilos + (if last.outcome.is_good { 1 } else { 0 })
+  }
+
+  @series(@lift()).least()
+}
+
+// Whether a card has gained this attempt, at the lift that it was on, and nothing else.
+pub spec fn gains(before: Card, after: Card, attempt: Attempt) -> Bool {
+  after.person == before.person
+    and if before.snatch.attempts.size < 3 {
+      after.snatch.attempts == before.snatch.attempts + [attempt] and after.jerk == before.jerk
+    } else {
+      after.jerk.attempts == before.jerk.attempts + [attempt] and after.snatch == before.snatch
+    }
+}
 
 pub fn Card.add(edit self, attempt: Attempt) {
   proved require not @is_done() and attempt.kilos >= @least()
   claim @person == old @person
   claim @snatch.attempts + @jerk.attempts == old @snatch.attempts + old @jerk.attempts + [attempt]
+  claim gains(old self, self, attempt)
+
+  // A miss doesn't move the turn on which they reached their total, and a good lift brings it up to
+  // now.
+  claim if not attempt.outcome.is_good {
+    @reached_at() == old @reached_at() and @has_made_a_lift() == old @has_made_a_lift()
+  }
+
+  claim if attempt.outcome.is_good and attempt.turn >= old @reached_at() {
+    @reached_at() == attempt.turn
+  }
 
   if @lift() == :snatch { @snatch.add(attempt) } else { @jerk.add(attempt) }
 }
@@ -124,5 +164,20 @@ pub fn Card.total(self) -> Int {
 
 // The turn on which they reached that total.
 pub fn Card.reached_at(self) -> Int {
+  // It's the later of the two lifts that count. A miss, or a lift that was bettered, plays no part.
+  claim every snatch in @snatch.attempts {
+    every jerk in @jerk.attempts {
+      if counts(snatch, @snatch) and counts(jerk, @jerk) { result == max(snatch.turn, jerk.turn) }
+    }
+  }
+
+  claim @has_made_a_lift() or result == 0
+
   max(@snatch.counted()?.turn else 0, @jerk.counted()?.turn else 0)
 }
+
+spec fn counts(attempt: Attempt, series: Series) -> Bool {
+  attempt.outcome.is_good and attempt.kilos == series.best()
+}
+
+pub spec fn Card.has_made_a_lift(self) -> Bool { @snatch.best() > 0 or @jerk.best() > 0 }
