@@ -78,6 +78,9 @@ fn Body.after_session(self, rates: Rates, dose: Dose) -> Body {
   // much.
   claim @fitness - result.fitness == (if dose.is_all_out { min(@wear, @fitness) } else { 0 })
 
+  // All work banks something, however tired the body is, and nothing else does.
+  claim if dose.work > 0 { result.banked > @banked } else { result.banked == @banked }
+
   Body {
     banked: @banked + dose.work * grams_gained_per_work(rates.gain) * @freshness() / 100,
     fitness: if dose.is_all_out { max(0, @fitness - @wear) } else { @fitness },
@@ -94,6 +97,11 @@ fn Body.after_night(self, rates: Rates, care: Care) -> Body {
   // Rest makes no strength of its own.
   claim result.fitness + result.banked <= @fitness + @banked
 
+  // The strength does arrive. A fifth of what's banked becomes fitness, and none of it is lost on
+  // the way.
+  claim @banked - result.banked == @banked / 5
+  claim (result.fitness + result.banked) - (@fitness + @banked) >= -(@fitness / 100)
+
   absorbed = @banked / nights_to_absorb
   percent_kept = 100 - percent_shed_each_night(rates.recovery) - care
   Body {
@@ -109,8 +117,18 @@ pub fn Body.after_day(self, rates: Rates, dose: Dose) -> Body {
   @after_session(rates, dose).after_night(rates, dose.care)
 }
 
+// Each day once, and in order. It's none only if a number on the way is too big for the code.
+pub spec fn day_by_day(start: Body, rates: Rates, doses: [Dose]) -> Body? {
+  last = doses.last() else return start
+  before = day_by_day(start, rates, doses[..doses.size - 1]) else return none
+  if not (before.after_day(rates, last) returns _) { return none }
+  before.after_day(rates, last)
+}
+
 // The body on the morning after the last of these days.
 pub fn Body.after_days(self, rates: Rates, doses: [Dose]) -> Body {
+  claim day_by_day(self, rates, doses) == result
+
   // No rates, rest or care make wear heal any faster, and no training makes it heal any slower.
   claim if doses.all(dose => not dose.is_all_out) {
     result.wear == max(0, @wear - doses.size * wear_healed_each_night)
@@ -118,6 +136,7 @@ pub fn Body.after_days(self, rates: Rates, doses: [Dose]) -> Body {
 
   var body = self
   for day, dose in doses {
+    invariant day_by_day(self, rates, doses[..day]) == body
     invariant if doses.all(it => not it.is_all_out) {
       body.wear == max(0, @wear - day * wear_healed_each_night)
     }
@@ -149,4 +168,27 @@ pub proof fn extra_strain_never_pays(
   require dose.work <= gentler.work and dose.care == gentler.care and dose.strain >= gentler.strain
   require dose.is_all_out or not gentler.is_all_out
   claim is_behind(strained.after_day(rates, dose), spared.after_day(rates, gentler))
+
+  // Nor is it ever free. Whatever the rates and the care, each unit of it is still felt next
+  // morning.
+  claim strained.after_day(rates, dose).tiredness
+    >= spared.after_day(rates, gentler).tiredness + 10 * (dose.strain - gentler.strain)
+}
+
+// The same goes for any number of days that both bodies share.
+pub proof fn nobody_catches_up(strained: Body, spared: Body, rates: Rates, doses: [Dose]) {
+  require is_behind(strained, spared)
+  claim if day_by_day(strained, rates, doses) is some(behind)
+      and day_by_day(spared, rates, doses) is some(ahead) {
+    is_behind(behind, ahead)
+  }
+
+  if doses.last() is some(last) {
+    spec earlier = doses[..doses.size - 1]
+    nobody_catches_up(strained, spared, rates, earlier)
+    if day_by_day(strained, rates, earlier) is some(behind)
+        and day_by_day(spared, rates, earlier) is some(ahead) {
+      extra_strain_never_pays(behind, ahead, rates, last, last)
+    }
+  }
 }

@@ -73,6 +73,10 @@ pub fn Lifter.new(person: Person, seed: Seed) -> Lifter {
 // The total that someone could lift with this body. Even the most worn out can lift half their
 // talent.
 pub fn total_with(person: Person, body: Body) -> Grams {
+  // Every gram of tiredness and of wear comes off it, as far as that.
+  claim result
+    == max(person.talent * 1000 + body.fitness - body.tiredness - body.wear, person.talent * 500)
+
   talent = Int(person.talent) * 1000
   max(talent + body.form(), talent / 2)
 }

@@ -1,6 +1,6 @@
 // What a lifter can do with a day, and the dose that it gives their body.
 import json { Json }
-import ./body { Body, Care, Dose, Load, Rates }
+import ./body { Body, Care, Dose, Load, Rates, extra_strain_never_pays, nobody_catches_up }
 import ./gear { Gym }
 
 pub table Session | title: Str | work: u8 | strain: u8 | care: u8 | price: u8 | effect: Str {
@@ -73,4 +73,19 @@ pub proof fn wear_lasts_two_weeks(body: Body, rates: Rates, gym: Gym, between: [
   spec later = body.after_day(rates, dose(:competed, gym)).after_days(rates, between)
   claim if between.size == 6 { later.wear == 7000 }
   claim if between.size >= 13 { later.wear == 0 }
+}
+
+// Of two lifters who are alike, one competes on Saturday while the other rests, and then they train
+// alike. The one who competed is never the better for it, and is at least 7 kg worse a week later.
+pub proof fn a_meet_costs_the_next_one(body: Body, rates: Rates, gym: Gym, after: [Dose]) {
+  spec (sore, fresh) =
+    (body.after_day(rates, dose(:competed, gym)), body.after_day(rates, dose(:trained(:rest), gym)))
+  spec (competed, rested) = (sore.after_days(rates, after), fresh.after_days(rates, after))
+  claim competed.form() <= rested.form()
+  claim if after.size == 6 and after.all(day => not day.is_all_out) and body.wear <= 7000 {
+    competed.form() <= rested.form() - 7000
+  }
+
+  extra_strain_never_pays(body, body, rates, dose(:competed, gym), dose(:trained(:rest), gym))
+  nobody_catches_up(sore, fresh, rates, after)
 }
