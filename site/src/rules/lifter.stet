@@ -25,7 +25,7 @@ const temperaments = [
 ]
 
 // The seed cuts the pack, and each lifter takes the next card.
-fn rates_for(seed: Seed, person: Person) -> Rates {
+pub fn rates_for(seed: Seed, person: Person) -> Rates {
   cut = Int(seed) % temperaments.size
   temperaments[(cut + Int(person)) % temperaments.size]
 }
@@ -33,6 +33,7 @@ fn rates_for(seed: Seed, person: Person) -> Rates {
 pub proof fn no_two_lifters_are_alike(seed: Seed, one: Person, other: Person) {
   require one != other and one.team == :ours and other.team == :ours
   claim rates_for(seed, one) != rates_for(seed, other)
+  claim Lifter(one, seed).rates != Lifter(other, seed).rates
 }
 
 pub type Lifter {
@@ -45,6 +46,7 @@ pub type Lifter {
   // The coach's guess at the rates, which changes only the forecasts.
   pub guess: Rates,
 }
+  claim every method { @person == old @person and @rates == old @rates }
 
 pub Lifter is Json
 
@@ -57,6 +59,12 @@ const earlier_training: List<Session> = [
 ]
 
 pub fn Lifter.new(person: Person, seed: Seed) -> Lifter {
+  claim result.person == person and result.rates == rates_for(seed, person)
+  claim result.log.size == 21 and result.log.all(entry => not entry.dose.is_all_out)
+
+  // The first guess is the same for everyone, so it gives nothing away.
+  claim result.guess == Rates { gain: 3, tiring: 3, recovery: 3 }
+
   var lifter = Lifter {
     person,
     log: [],
@@ -97,6 +105,10 @@ pub fn Lifter.spend_day(edit self, activity: Activity, gym: Gym, seed: Seed, jou
   claim @log.size == old @log.size + 1 and @log[..old @log.size] == old @log
   claim identical(self, Lifter { ..old self, log: @log })
   claim @log[@log.size - 1].dose == dose(activity, gym, journey: journey)
+  claim @log[@log.size - 1].activity == activity
+
+  // The reading is within 1% of what they could really lift, or half that with the sensor.
+  claim (@reading() - @ability()).abs() * (if gym.has(:sensor) { 200 } else { 100 }) <= @ability()
 
   today = dose(activity, gym, journey: journey)
   truth = total_with(@person, body_after(@rates, @log).after_day(@rates, today))
@@ -106,6 +118,9 @@ pub fn Lifter.spend_day(edit self, activity: Activity, gym: Gym, seed: Seed, jou
 
 // A plan carries over to the next week, unless it was for a meet. Nobody tapers twice by accident.
 pub fn Lifter.end_week(edit self, has_competed: Bool) {
+  claim identical(self, Lifter { ..old self, plan: @plan, routine: @routine })
+  claim @plan == @routine == (if has_competed { old @routine } else { old @plan })
+
   if has_competed { @plan = @routine } else { @routine = @plan }
 }
 
