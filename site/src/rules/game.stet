@@ -14,7 +14,7 @@ import ./rivals
 import ./scoreboard { Scoreboard }
 import ./tactics
 import ./training { Plan, saturday }
-import ./week { Bill, Trip, bill_for, days_for, most_entries }
+import ./week { Bill, Trip, bill_for, days_for, has_logged, most_entries }
 
 pub type Phase = planning | competing(Scoreboard) | season_over
 pub Phase is Json
@@ -79,6 +79,14 @@ pub fn Game.train(edit self) -> Bool {
 
   claim if not result { identical(self, old self) }
 
+  // Everyone's log gains their plan as far as Friday if there's a meet to go to, or else the whole
+  // week.
+  claim if result {
+    logs_days(old self, self, 0, if old @has_entries() { 5 } else { 7 })
+  }
+
+  claim if result { (@phase is :competing(_)) == old @has_entries() }
+
   if @phase != :planning or not @club.books.pay(@bill().total()) { return false }
   @spend_days(0, saturday)
   if @trip is some(trip) and not trip.party.is_empty() {
@@ -91,7 +99,17 @@ pub fn Game.train(edit self) -> Bool {
   true
 }
 
+// Whether each lifter has lived through these days of the week that was planned.
+spec fn logs_days(before: Game, after: Game, from: Int, to: Int) -> Bool {
+  after.club.lifters.size == before.club.lifters.size and every i, was in before.club.lifters {
+    after.club.lifters[i].person == was.person
+      and has_logged(was, after.club.lifters[i].log, before.trip, before.club.gym, from, to)
+  }
+}
+
 fn Game.spend_days(edit self, from: Int, to: Int) {
+  proved require 0 <= from < to <= 7
+  claim logs_days(old self, self, from, to)
   claim identical(self, Game { ..old self, club: Club { ..old @club, lifters: @club.lifters } })
 
   for edit lifter in @club.lifters {
@@ -161,6 +179,12 @@ pub fn Game.collect(edit self) {
   claim if not (old @board()?.is_over() else false) { identical(self, old self) }
   claim if @club.books != old @club.books { @board() is none }
 
+  // Saturday goes in the log as a meet for those who were entered, and as their session for the
+  // rest.
+  claim if old @board() is some(board) and board.is_over() and old @trip is not none {
+    logs_days(old self, self, 5, 7)
+  }
+
   (some(board), some(trip)) = (@board(), @trip) else return
   if not board.is_over() { return }
   @club.books.add(placings_from(board, trip.meet, @week))
@@ -169,6 +193,7 @@ pub fn Game.collect(edit self) {
 
 fn Game.finish_week(edit self) {
   claim @board() is none and identical(@club.books, old @club.books)
+  claim logs_days(old self, self, 5, 7)
 
   @spend_days(saturday, 7)
   for edit lifter in @club.lifters { lifter.end_week(@trip?.party.has(lifter.person) else false) }

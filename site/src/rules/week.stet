@@ -1,9 +1,11 @@
 // Turns the coach's plans for a week into each lifter's seven days, and a bill.
 import json { Json }
 import ./calendar { Meet, Travel }
+import ./gear { Gym }
 import ./lifter { Lifter }
+import ./logbook { Entry }
 import ./people { Person }
-import ./training { Activity, Journey, friday, saturday }
+import ./training { Activity, Journey, dose, friday, saturday }
 
 pub const most_entries = 3
 
@@ -13,8 +15,47 @@ pub data Trip is Json { meet: Meet, party: List<Person> = [], travel: Travel = :
 
 pub data Day { activity: Activity, journey: Journey = 0 }
 
+// What a lifter is down for on a day of the week, counting from Monday at 0.
+pub spec fn planned_day(lifter: Lifter, trip: Trip?, day: Int) -> Day {
+  if not 0 <= day < 6 { return Day { activity: :trained(:rest) } }
+  session = Activity.trained(lifter.plan[day])
+  match trip {
+    some(it) if it.party.has(lifter.person) and day == 5 => Day { activity: :competed }
+    some(it) if it.party.has(lifter.person) and day == 4 => Day {
+      activity: session,
+      journey: it.meet.journey(it.travel),
+    }
+    else => Day { activity: session }
+  }
+}
+
+// Whether a log has gained just these days of the week, once each and in order, as they were
+// planned.
+pub spec fn has_logged(
+  before: Lifter,
+  log: [Entry],
+  trip: Trip?,
+  gym: Gym,
+  from: Int,
+  to: Int,
+) -> Bool {
+  log.size == before.log.size + to - from
+    and from <= to
+    and log[..before.log.size] == before.log
+    and every day in from..to {
+      is_entry_for(log[before.log.size + day - from], planned_day(before, trip, day), gym)
+    }
+}
+
+spec fn is_entry_for(entry: Entry, day: Day, gym: Gym) -> Bool {
+  entry.activity == day.activity and entry.dose == dose(day.activity, gym, journey: day.journey)
+}
+
 // From Monday to Sunday. Those who compete travel on Friday evening.
 pub fn days_for(lifter: Lifter, trip: Trip?) -> List<Day> {
+  claim result.size == 7
+  claim every day in 0..7 { result[day] == planned_day(lifter, trip, day) }
+
   var days = lifter.plan.map(session => Day { activity: :trained(session) })
   days.push(Day { activity: :trained(:rest) })
   if trip is some(going) and going.party.has(lifter.person) {
