@@ -41,6 +41,9 @@ const rivals_per_meet = 5
 // Meets that charge a fee draw a stronger field each season. The free ones stay within a poor
 // club's reach.
 pub fn Meet.rivals(self, season: Int) -> List<Person> {
+  claim result.size == 5 and result.all_distinct(person => person)
+  claim every person in result { person.team != :ours }
+
   rise = if @fee == 0 { 0 } else { season - 1 }
   first = min(@standard + rise, people.rivals.size - rivals_per_meet)
   people.rivals[first..first + rivals_per_meet]

@@ -3,7 +3,7 @@ import json { Json }
 import ./books { Books }
 import ./chance { Seed }
 import ./gear { Gear, Gym, needed_before }
-import ./lifter { Lifter }
+import ./lifter { Lifter, rates_for }
 import ./people { Person, founders }
 
 // A recruit asks to join once the club has won this much in all.
@@ -17,7 +17,21 @@ pub const recruits = [
 
 pub data Club is Json { lifters: List<Lifter>, gym: Gym, books: Books }
 
+// Nobody is in the club twice, no rival is in it, and everyone has the rates that the seed deals
+// them.
+pub spec fn Club.is_sound(self, seed: Seed) -> Bool {
+  @lifters.all_distinct(lifter => lifter.person) and every lifter in @lifters {
+    lifter.person.team == :ours and lifter.rates == rates_for(seed, lifter.person)
+  }
+}
+
+pub spec fn Club.has(self, person: Person) -> Bool {
+  any lifter in @lifters { lifter.person == person }
+}
+
 pub fn Club.new(seed: Seed) -> Club {
+  claim result.is_sound(seed)
+
   Club { lifters: founders.map(person => Lifter(person, seed)), gym: Gym {}, books: Books() }
 }
 

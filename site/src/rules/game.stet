@@ -9,12 +9,17 @@ import ./chance { Seed, luck }
 import ./club { Club }
 import ./gear { Gear }
 import ./judging { judge, share }
+import ./lifter { Lifter, no_two_lifters_are_alike }
+import ./logbook { body_after, has_meets_only_on_saturdays, wear_on_saturday }
 import ./people { Person }
 import ./rivals
 import ./scoreboard { Scoreboard }
 import ./tactics
 import ./training { Plan, saturday }
 import ./week { Bill, Trip, bill_for, days_for, has_logged, most_entries }
+
+part soundness
+part proofs/game
 
 pub type Phase = planning | competing(Scoreboard) | season_over
 pub Phase is Json
@@ -27,10 +32,32 @@ pub type Game {
   pub readonly trip: Trip?,
   pub readonly phase: Phase,
 }
+  // Every move has to keep these, even one that's added later.
+  claim every pub method {
+    if (old self).is_sound() { @is_sound() }
+  }
+  claim every pub method { follows(old self, self) }
+  // Only playing out a week makes anyone stronger or weaker.
+  claim every pub method except [train, collect] { has_same_logs(old self, self) }
+  // Money only comes from a meet, and only goes on a week or a purchase.
+  claim every pub method except [collect] {
+    @club.books.placings == old @club.books.placings and @club.books.spent >= old @club.books.spent
+  }
+  claim every pub method except [train, buy] { @club.books.spent == old @club.books.spent }
+  // The week that's finished after a meet is the one that was paid for before it.
+  claim every pub method except [collect] {
+    if old @phase is :competing(_) { has_same_week(old self, self) }
+  }
+  // Only an attempt changes the scoreboard.
+  claim every pub method except [call, let_lift, let_finish, collect] {
+    if old @phase is :competing(_) { @phase == old @phase }
+  }
 
 pub Game is Json
 
 pub fn Game.new(seed: Seed) -> Game {
+  claim result.is_sound()
+
   Game { seed, week: 0, club: Club(seed), trip: trip_in(0), phase: :planning }
 }
 
@@ -89,8 +116,10 @@ pub fn Game.train(edit self) -> Bool {
 
   if @phase != :planning or not @club.books.pay(@bill().total()) { return false }
   @spend_days(0, saturday)
+  prove if (old self).is_sound() { @is_sound_on_saturday() }
   if @trip is some(trip) and not trip.party.is_empty() {
     field = (trip.party + trip.meet.rivals(season_of(@week))).sorted_by(person => @warm_up(person))
+    proof nobody_lifts_twice(self, trip, field)
     @phase = :competing(Scoreboard(field))
   } else {
     @finish_week()
@@ -194,6 +223,7 @@ pub fn Game.collect(edit self) {
 fn Game.finish_week(edit self) {
   claim @board() is none and identical(@club.books, old @club.books)
   claim logs_days(old self, self, 5, 7)
+  claim if (old self).is_sound_on_saturday() { @is_sound() }
 
   @spend_days(saturday, 7)
   for edit lifter in @club.lifters { lifter.end_week(@trip?.party.has(lifter.person) else false) }

@@ -1,0 +1,88 @@
+// What's true of every career, whatever moves led to it. None of this is compiled.
+//
+// These aren't claims on the saved types, since those are tested when a save is read, and a later
+// change to the calendar or the hands of rates would then lock people out of their careers.
+part of game
+
+pub spec fn Game.is_sound(self) -> Bool {
+  @club.is_sound(@seed)
+    and @has_sound_trip()
+    and @has_sound_phase()
+    and @has_logs_up_to(if @phase is :competing(_) { saturday } else { 0 })
+}
+
+spec fn Game.is_sound_on_saturday(self) -> Bool {
+  @club.is_sound(@seed) and @has_sound_trip() and @has_logs_up_to(saturday)
+}
+
+// The trip is to this week's meet, and only takes the club's lifters, once each.
+spec fn Game.has_sound_trip(self) -> Bool {
+  trip = @trip else return meet_in(@week) is none
+  meet_in(@week) == trip.meet
+    and trip.party.all_distinct(person => person)
+    and every person in trip.party { @club.has(person) }
+}
+
+// Every log keeps step with the calendar.
+spec fn Game.has_logs_up_to(self, weekday: Int) -> Bool {
+  every lifter in @club.lifters {
+    lifter.log.size % 7 == weekday and has_meets_only_on_saturdays(lifter.log)
+  }
+}
+
+// The scoreboard has a card for everyone who was entered, and for the meet's rivals.
+spec fn Game.has_sound_phase(self) -> Bool {
+  match @phase {
+    :planning => true
+    :competing(board) => @trip is some(trip)
+      and board.is_sound()
+      and is_permutation(board.field(), trip.party + trip.meet.rivals(season_of(@week)))
+    :season_over => week_in_season(@week) == weeks_per_season
+  }
+}
+
+// No move rewrites the past, or deals anyone new rates.
+spec fn follows(before: Game, after: Game) -> Bool {
+  after.seed == before.seed
+    and before.week <= after.week <= before.week + 1
+    and after.club.books.placings.starts_with(before.club.books.placings)
+    and after.club.lifters.size >= before.club.lifters.size
+    and every i, was in before.club.lifters {
+      after.club.lifters[i].person == was.person
+        and after.club.lifters[i].rates == was.rates
+        and after.club.lifters[i].log.starts_with(was.log)
+    }
+}
+
+spec fn has_same_logs(before: Game, after: Game) -> Bool {
+  after.club.lifters.size >= before.club.lifters.size
+    and every i, was in before.club.lifters { after.club.lifters[i].log == was.log }
+}
+
+spec fn has_same_week(before: Game, after: Game) -> Bool {
+  after.week == before.week
+    and after.trip == before.trip
+    and after.club.gym == before.club.gym
+    and after.club.lifters.size == before.club.lifters.size
+    and every i, was in before.club.lifters { after.club.lifters[i].plan == was.plan }
+}
+
+pub proof fn no_club_has_two_alike(game: Game, one: Lifter, other: Lifter) {
+  require game.is_sound() and game.club.lifters.has(one) and game.club.lifters.has(other)
+  claim one == other or one.rates != other.rates
+
+  if one.person != other.person {
+    no_two_lifters_are_alike(game.seed, one.person, other.person)
+  }
+}
+
+// In any real meet, those who competed the Saturday before have 7 kg of wear, and nobody else has
+// any.
+pub proof fn wear_at_a_meet(game: Game, lifter: Lifter) {
+  require game.is_sound() and game.phase is :competing(_) and game.club.lifters.has(lifter)
+
+  spec competed_last_week = lifter.log.size >= 7 and lifter.log[lifter.log.size - 7].dose.is_all_out
+  claim body_after(lifter.rates, lifter.log).wear == (if competed_last_week { 7000 } else { 0 })
+
+  wear_on_saturday(lifter.rates, lifter.log)
+}
