@@ -9,11 +9,11 @@ import ./chance { Seed, luck }
 import ./club { Club }
 import ./gear { Gear }
 import ./judging { judge, share }
-import ./lifter { Lifter, no_two_lifters_are_alike }
+import ./lifter { Lifter, no_two_lifters_are_alike, total_with }
 import ./logbook { body_after, has_meets_only_on_saturdays, wear_on_saturday }
 import ./people { Person }
 import ./rivals
-import ./scoreboard { Scoreboard }
+import ./scoreboard { Scoreboard, is_recorded }
 import ./tactics
 import ./training { Plan, saturday }
 import ./week { Bill, Trip, bill_for, days_for, has_logged, most_entries }
@@ -156,6 +156,15 @@ pub fn Game.board(self) -> Scoreboard? {
 
 // The total that someone could really lift today.
 fn Game.ability(self, person: Person) -> Grams {
+  // For one of ours, it comes from their own rates and log, and never from a reading or a guess.
+  claim every lifter in @club.lifters {
+    if @is_sound() and lifter.person == person {
+      result == total_with(person, body_after(lifter.rates, lifter.log))
+    }
+  }
+
+  claim if @is_sound() and person.team != :ours { result == rivals.ability(person, @week) }
+
   @club.lifter(person)?.ability() else rivals.ability(person, @week)
 }
 
@@ -166,6 +175,17 @@ pub fn Game.warm_up(self, person: Person) -> Grams {
 
 // The weight that this lifter would pick, left to themselves.
 pub fn Game.own_choice(self, board: Scoreboard, card: Card) -> Kilos {
+  claim result >= card.least()
+
+  // A rival goes by the scoreboard and their own ability.
+  claim if @is_sound() and card.person.team != :ours {
+    result == tactics.choose(
+      board,
+      card,
+      share(rivals.ability(card.person, @week), card.person, card.lift()),
+    )
+  }
+
   tactics.choose(board, card, share(@warm_up(card.person), card.person, card.lift()))
 }
 
@@ -179,20 +199,69 @@ pub proof fn rivals_cannot_peek(one: Game, other: Game, board: Scoreboard, card:
 
 // The next lifter takes the coach's weight. The coach has no say over a rival's.
 pub fn Game.call(edit self, kilos: Kilos) {
+  claim match old @board()?.next_up() {
+    some(card) if card.person.team == :ours and kilos >= card.least() =>
+      has_lifted(old self, self, kilos)
+    else => identical(self, old self)
+  }
+
   if @board()?.next_up() is some(card) and card.person.team == :ours { @attempt(kilos) }
 }
 
 // The next lifter, whoever that is, picks a weight and takes it.
 pub fn Game.let_lift(edit self) {
+  claim if old @board() is some(board) and board.next_up() is some(card) {
+    has_lifted(old self, self, (old self).own_choice(board, card))
+  } else {
+    identical(self, old self)
+  }
+
   board = @board() else return
   @attempt(@own_choice(board, board.next_up() else return))
 }
 
 pub fn Game.let_finish(edit self) {
-  while @board()?.next_up() is not none { @let_lift() }
+  claim terminates
+  claim if old @board() is none {
+    identical(self, old self)
+  } else {
+    @board()?.is_over() else false
+  }
+
+  while @board()?.next_up() is not none {
+    decreases @board()?.attempts_left() else 0
+
+    @let_lift()
+  }
+}
+
+// Whether the next lifter has taken this weight, and nothing else has changed. It's judged by what
+// they can really lift, with luck that's fixed by the seed, the lifter, the week and which attempt
+// it is.
+spec fn has_lifted(before: Game, after: Game, kilos: Kilos) -> Bool {
+  (:competing(was), :competing(now)) = (before.phase, after.phase) else return false
+  card = was.next_up() else return false
+  if not identical(after, Game { ..before, phase: after.phase }) { return false }
+  ability = share(before.ability(card.person), card.person, card.lift())
+  fortune = luck(before.seed, card.person, 1000 + before.week * 6 + card.attempts_taken())
+  is_recorded(was, now, kilos, judge(kilos, ability, fortune))
 }
 
 fn Game.attempt(edit self, kilos: Kilos) {
+  // Whichever move gets here, a rival only ever takes their own choice of weight.
+  proved require if @board() is some(board) and board.next_up() is some(card) {
+    card.person.team == :ours or kilos == @own_choice(board, card)
+  }
+
+  claim match old @board()?.next_up() {
+    some(card) if kilos >= card.least() => has_lifted(old self, self, kilos)
+    else => identical(self, old self)
+  }
+
+  claim if (old self).phase is :competing(was) and @phase is :competing(now) {
+    now == was or now.attempts_left() < was.attempts_left()
+  }
+
   card = @board()?.next_up() else return
 
   // The first thousand occasions for luck are left for the logs' readings.

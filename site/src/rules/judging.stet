@@ -6,6 +6,10 @@ import ./people { Person }
 
 // What a total comes to in one of its two lifts.
 pub fn share(total: Grams, person: Person, lift: Lift) -> Grams {
+  // It's their own percentage of it, to within a gram.
+  spec percent = if lift == :snatch { person.snatch_percent } else { 100 - person.snatch_percent }
+  claim (result * 100 - total * percent).abs() < 100
+
   snatch = total * person.snatch_percent / 100
   if lift == :snatch { snatch } else { total - snatch }
 }

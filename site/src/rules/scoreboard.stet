@@ -79,6 +79,12 @@ pub spec fn Scoreboard.attempts_so_far(self) -> Int {
   @cards.sum(card => card.snatch.attempts.size + card.jerk.attempts.size)
 }
 
+pub spec fn Scoreboard.attempts_left(self) -> Int {
+  claim result >= 0
+
+  @cards.sum(card => 6 - card.snatch.attempts.size - card.jerk.attempts.size)
+}
+
 pub fn Scoreboard.turn(self) -> Size {
   claim result == @attempts_so_far()
 
@@ -112,6 +118,7 @@ pub fn Scoreboard.record(edit self, kilos: Kilos, outcome: Outcome) -> Bool {
 
   claim if result { is_recorded(old self, self, kilos, outcome) }
   claim if result { @attempts_so_far() == old @attempts_so_far() + 1 }
+  claim if result { @attempts_left() == old @attempts_left() - 1 }
   claim @field() == old @field()
 
   // Nobody else's card is touched.

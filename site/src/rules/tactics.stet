@@ -23,6 +23,12 @@ pub fn weight_to_pass(card: Card, other: Card) -> Int {
 
 // The weights that would each gain a place.
 fn targets(board: Scoreboard, card: Card) -> List<Int> {
+  claim every other in board.cards {
+    other.person == card.person
+      or other.total() < card.total()
+      or result.has(weight_to_pass(card, other))
+  }
+
   ahead = board.cards.filter(other => other.person != card.person and other.total() >= card.total())
   ahead.map(other => weight_to_pass(card, other))
 }
@@ -33,6 +39,17 @@ pub fn choose(board: Scoreboard, card: Card, ability: Grams) -> Kilos {
   claim result >= card.least()
   claim result == card.least() or result * 1000 * 100 <= ability * 102
 
+  // With a total in hand and one lift left, they go for every place that's within their ability.
+  claim every other in board.cards {
+    if card.attempts_taken() == 5
+        and card.jerk.best() > 0
+        and card.snatch.best() > 0
+        and other.person != card.person
+        and (other.total() + 1 - card.snatch.best()) * 1000 <= ability {
+      card.snatch.best() + result > other.total()
+    }
+  }
+
   series = card.series(card.lift())
   taken = series.attempts.size
 
@@ -40,10 +57,20 @@ pub fn choose(board: Scoreboard, card: Card, ability: Grams) -> Kilos {
   if taken > 0 and series.best() == 0 { return card.least() }
 
   (usual, most) = appetite(card.person.nerve, taken)
-  habit = max(card.least(), ability * usual / 1_000_000)
+  least = card.least()
+  habit = max(least, ability * usual / 1_000_000)
   reach = ability * most / 1_000_000
-  target =
-    targets(board, card).filter(kilos => card.least() <= kilos <= reach).max() else return habit
+  within_reach = targets(board, card).filter(kilos => least <= kilos <= reach)
+  prove if card.attempts_taken() == 5 { reach >= ability / 1000 and least > card.jerk.best() - 1 }
+  prove every other in board.cards {
+    spec weight = weight_to_pass(card, other)
+    other.person == card.person
+      or other.total() < card.total()
+      or not least <= weight <= reach
+      or within_reach.has(weight)
+  }
+
+  target = within_reach.max() else return habit
 
   // On the last lift of all, there's no reason to take more than the place needs.
   if card.attempts_taken() == 5 { target } else { max(habit, target) }
