@@ -2,7 +2,7 @@
 // nothing.
 import json { Json }
 import ./body { Grams, Rates }
-import ./books { placings_from }
+import ./books { owed, placings_from }
 import ./calendar { Travel, Week, meet_in, season_of, seasons, week_in_season, weeks_per_season }
 import ./card { Card, Kilos }
 import ./chance { Seed, luck }
@@ -16,7 +16,7 @@ import ./rivals
 import ./scoreboard { Scoreboard, is_recorded }
 import ./tactics
 import ./training { Plan, saturday }
-import ./week { Bill, Trip, bill_for, days_for, has_logged, most_entries }
+import ./week { Bill, Trip, bill_for, cost_of_week, days_for, has_logged, most_entries }
 
 part soundness
 part proofs/game
@@ -102,6 +102,10 @@ pub fn Game.train(edit self) -> Bool {
   claim result == (old @phase == :planning and old @bill().total() <= old @club.books.cash())
   claim if result {
     @club.books.cash() == old @club.books.cash() - old @bill().total()
+  }
+
+  claim if result {
+    @club.books.spent == old @club.books.spent + cost_of_week(old @club.lifters, old @trip)
   }
 
   claim if not result { identical(self, old self) }
@@ -277,6 +281,15 @@ pub fn Game.collect(edit self) {
   claim if not (old @board()?.is_over() else false) { identical(self, old self) }
   claim if @club.books != old @club.books { @board() is none }
 
+  // One that's over is always paid, in full, and its results are kept.
+  claim if (old self).is_sound() and old @board() is some(board) and board.is_over() {
+    old @trip is some(trip)
+      and @board() is none
+      and @club.books.balance() == old @club.books.balance() + owed(board, trip.meet)
+      and @club.books.placings
+        == old @club.books.placings + placings_from(board, trip.meet, old @week)
+  }
+
   // Saturday goes in the log as a meet for those who were entered, and as their session for the
   // rest.
   claim if old @board() is some(board) and board.is_over() and old @trip is not none {
@@ -292,6 +305,16 @@ pub fn Game.collect(edit self) {
 fn Game.finish_week(edit self) {
   claim @board() is none and identical(@club.books, old @club.books)
   claim logs_days(old self, self, 5, 7)
+  claim identical(self, Game {
+    ..old self,
+    week: @week,
+    trip: @trip,
+    phase: @phase,
+    club: Club { ..old @club, lifters: @club.lifters },
+  })
+
+  claim @week == old @week + (if week_in_season(old @week) == weeks_per_season { 0 } else { 1 })
+  claim follows(old self, self)
   claim if (old self).is_sound_on_saturday() { @is_sound() }
 
   @spend_days(saturday, 7)

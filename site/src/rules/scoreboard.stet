@@ -171,3 +171,13 @@ pub fn Scoreboard.place_of(self, person: Person) -> Place? {
   proof position_counts_those_ahead(self, ranking, at)
   1 + at
 }
+
+// No two lifters share a place, so no prize is paid twice. A bigger total always has the better
+// one.
+pub proof fn no_place_is_shared(board: Scoreboard, one: Card, other: Card) {
+  require board.is_sound() and board.cards.has(one) and board.cards.has(other) and one != other
+  claim if board.place_of(one.person) is some(place)
+      and board.place_of(other.person) is some(others) {
+    place != others and (place < others or one.total() <= other.total())
+  }
+}

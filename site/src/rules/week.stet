@@ -5,7 +5,7 @@ import ./gear { Gym }
 import ./lifter { Lifter }
 import ./logbook { Entry }
 import ./people { Person }
-import ./training { Activity, Journey, dose, friday, saturday }
+import ./training { Activity, Journey, Session, dose, friday, saturday }
 
 pub const most_entries = 3
 
@@ -70,14 +70,35 @@ pub data Bill { massages: Int, entries: Int, fares: Int }
 
 pub fn Bill.total(self) -> Int { @massages + @entries + @fares }
 
+// What a week should cost: every massage that's really taken, and a fee and a fare for each who
+// goes.
+pub spec fn cost_of_week(lifters: [Lifter], trip: Trip?) -> Int {
+  lifters.sum(lifter => massages_taken(lifter, trip) * Session.massage.price) + match trip {
+    some(it) => it.party.size * (it.meet.fee + it.meet.hours_away * it.travel.fare_per_hour)
+    none => 0
+  }
+}
+
+spec fn massages_taken(lifter: Lifter, trip: Trip?) -> Int {
+  [0, 1, 2, 3, 4, 5, 6].count(day => planned_day(lifter, trip, day).activity == :trained(:massage))
+}
+
 pub fn bill_for(lifters: [Lifter], trip: Trip?) -> Bill {
-  massages = lifters.sum(lifter => days_for(lifter, trip).sum(price_of))
+  claim result.massages + result.entries + result.fares == cost_of_week(lifters, trip)
+
+  massages = lifters.sum(lifter => cost_of_massages(lifter, trip))
   going = trip else return Bill { massages, entries: 0, fares: 0 }
   Bill {
     massages,
     entries: going.party.size * going.meet.fee,
     fares: going.party.size * going.meet.fare(going.travel),
   }
+}
+
+fn cost_of_massages(lifter: Lifter, trip: Trip?) -> Int {
+  claim result == massages_taken(lifter, trip) * Session.massage.price
+
+  days_for(lifter, trip).sum(price_of)
 }
 
 fn price_of(day: Day) -> Int {
