@@ -5,10 +5,10 @@ import ./body { Grams, Rates }
 import ./books { owed, placings_from }
 import ./calendar { Travel, Week, meet_in, season_of, seasons, week_in_season, weeks_per_season }
 import ./card { Card, Kilos }
-import ./chance { Seed, luck }
+import ./chance { Luck, Seed, luck }
 import ./club { Club }
 import ./gear { Gear }
-import ./judging { judge, share }
+import ./judging { judge, odds, odds_are_honest, share }
 import ./lifter { Lifter, no_two_lifters_are_alike, total_with }
 import ./logbook { body_after, has_meets_only_on_saturdays, wear_on_saturday }
 import ./people { Person }
@@ -143,6 +143,7 @@ spec fn logs_days(before: Game, after: Game, from: Int, to: Int) -> Bool {
 fn Game.spend_days(edit self, from: Int, to: Int) {
   proved require 0 <= from < to <= 7
   claim logs_days(old self, self, from, to)
+  claim every lifter in @club.lifters { lifter.is_read_truly() }
   claim identical(self, Game { ..old self, club: Club { ..old @club, lifters: @club.lifters } })
 
   for edit lifter in @club.lifters {

@@ -62,6 +62,8 @@ pub fn Lifter.new(person: Person, seed: Seed) -> Lifter {
   claim result.person == person and result.rates == rates_for(seed, person)
   claim result.log.size == 21 and result.log.all(entry => not entry.dose.is_all_out)
 
+  claim result.is_read_truly()
+
   // The first guess is the same for everyone, so it gives nothing away.
   claim result.guess == Rates { gain: 3, tiring: 3, recovery: 3 }
 
@@ -95,6 +97,10 @@ pub fn Lifter.ability(self) -> Grams { total_with(@person, body_after(@rates, @l
 // The log's estimate of that.
 pub fn Lifter.reading(self) -> Grams { @log.last()?.reading else Int(@person.talent) * 1000 }
 
+pub spec fn Lifter.is_read_truly(self) -> Bool {
+  (@reading() - @ability()).abs() * 100 <= @ability()
+}
+
 // How far a reading can be from the truth, in parts in a thousand.
 pub fn reading_spread(gym: Gym) -> u8 {
   if gym.has(:sensor) { 5 } else { 10 }
@@ -108,6 +114,7 @@ pub fn Lifter.spend_day(edit self, activity: Activity, gym: Gym, seed: Seed, jou
   claim @log[@log.size - 1].activity == activity
 
   // The reading is within 1% of what they could really lift, or half that with the sensor.
+  claim @is_read_truly()
   claim (@reading() - @ability()).abs() * (if gym.has(:sensor) { 200 } else { 100 }) <= @ability()
 
   today = dose(activity, gym, journey: journey)
@@ -119,6 +126,7 @@ pub fn Lifter.spend_day(edit self, activity: Activity, gym: Gym, seed: Seed, jou
 // A plan carries over to the next week, unless it was for a meet. Nobody tapers twice by accident.
 pub fn Lifter.end_week(edit self, has_competed: Bool) {
   claim identical(self, Lifter { ..old self, plan: @plan, routine: @routine })
+  claim @is_read_truly() == (old self).is_read_truly()
   claim @plan == @routine == (if has_competed { old @routine } else { old @plan })
 
   if has_competed { @plan = @routine } else { @routine = @plan }

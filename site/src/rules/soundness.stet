@@ -23,10 +23,12 @@ spec fn Game.has_sound_trip(self) -> Bool {
     and every person in trip.party { @club.has(person) }
 }
 
-// Every log keeps step with the calendar.
+// Every log keeps step with the calendar, and ends with a reading that's within 1% of the truth.
 spec fn Game.has_logs_up_to(self, weekday: Int) -> Bool {
   every lifter in @club.lifters {
-    lifter.log.size % 7 == weekday and has_meets_only_on_saturdays(lifter.log)
+    lifter.log.size % 7 == weekday
+      and has_meets_only_on_saturdays(lifter.log)
+      and lifter.is_read_truly()
   }
 }
 
@@ -85,4 +87,15 @@ pub proof fn wear_at_a_meet(game: Game, lifter: Lifter) {
   claim body_after(lifter.rates, lifter.log).wear == (if competed_last_week { 7000 } else { 0 })
 
   wear_on_saturday(lifter.rates, lifter.log)
+}
+
+// In any real meet, the weights that the coach is told are "Safe" go up, and those "Out of reach"
+// don't.
+pub proof fn the_odds_shown_are_honest(game: Game, kilos: Kilos, fortune: Luck) {
+  require game.is_sound()
+  claim if game.board()?.next_up() is some(card) and card.person.team == :ours {
+    spec told = odds(kilos, share(game.warm_up(card.person), card.person, card.lift()))
+    spec outcome = judge(kilos, share(game.ability(card.person), card.person, card.lift()), fortune)
+    (told != :safe or outcome.is_good) and (told != :hopeless or not outcome.is_good)
+  }
 }
