@@ -1,6 +1,6 @@
 // The club's lifters, its gym and its money, and how it grows.
 import json { Json }
-import ./books { Books }
+import ./books { Books, prizes_in }
 import ./chance { Seed }
 import ./gear { Gear, Gym, needed_before }
 import ./lifter { Lifter, rates_for }
@@ -42,6 +42,11 @@ pub fn Club.lifter(self, person: Person) -> edit Lifter? {
 pub type Offer = owned | needs(Gear) | short_by(Int) | for_sale
 
 pub fn Club.offer(self, gear: Gear) -> Offer {
+  claim (result == :for_sale)
+    == (not @gym.owned.has(gear)
+      and gear.price <= @books.balance()
+      and (needed_before(gear) is none or @gym.owned.has(:arch)))
+
   if @gym.has(gear) { return :owned }
   if needed_before(gear) is some(first) and not @gym.has(first) { return :needs(first) }
   if gear.price > @books.cash() { return :short_by(gear.price - @books.cash()) }
@@ -54,6 +59,8 @@ pub fn Club.buy(edit self, gear: Gear) -> Bool {
     @gym.has(gear) and @books.cash() == old @books.cash() - gear.price
   }
 
+  claim if result { @gym.owned == old @gym.owned + [gear] }
+
   // Nothing is paid for twice, and a refusal costs nothing.
   claim if old @gym.has(gear) { not result }
   claim if not result { identical(self, old self) }
@@ -65,17 +72,29 @@ pub fn Club.buy(edit self, gear: Gear) -> Bool {
 
 // The next person who might join, whether or not they're ready to.
 pub fn Club.next_recruit(self) -> Recruit? {
+  // They come in order, and nobody comes twice.
+  claim match result {
+    some(next) => recruits.has(next)
+      and not @has(next.person)
+      and recruits.all(other => other.winnings >= next.winnings or @has(other.person))
+    none => every recruit in recruits { @has(recruit.person) }
+  }
+
   recruits.first_where(recruit => not @lifters.any(lifter => lifter.person == recruit.person))
 }
 
 pub fn Club.is_full(self) -> Bool { @lifters.size >= @gym.room() }
 
+pub spec fn Club.would_join(self, person: Person) -> Bool {
+  @next_recruit() is some(recruit)
+    and recruit.person == person
+    and prizes_in(@books.placings) >= recruit.winnings
+    and @lifters.size < @gym.room()
+}
+
 pub fn Club.sign(edit self, person: Person, seed: Seed) -> Bool {
-  claim result
-    == (old @next_recruit() is some(recruit)
-      and recruit.person == person
-      and old @books.winnings() >= recruit.winnings
-      and old @lifters.size < old @gym.room())
+  claim result == old @would_join(person)
+  claim if result { @lifters == old @lifters + [Lifter(person, seed)] }
   claim if not result { identical(self, old self) }
 
   recruit = @next_recruit() else return false

@@ -44,6 +44,9 @@ pub type Game {
     @club.books.placings == old @club.books.placings and @club.books.spent >= old @club.books.spent
   }
   claim every pub method except [train, buy] { @club.books.spent == old @club.books.spent }
+  // Equipment has to be bought, and lifters have to be signed.
+  claim every pub method except [buy] { @club.gym == old @club.gym }
+  claim every pub method except [sign] { @club.lifters.size == old @club.lifters.size }
   // The week that's finished after a meet is the one that was paid for before it.
   claim every pub method except [collect] {
     if old @phase is :competing(_) { has_same_week(old self, self) }
@@ -66,6 +69,11 @@ fn trip_in(week: Week) -> Trip? { Trip { meet: try meet_in(week) } }
 // Monday to Friday
 
 pub fn Game.set_plan(edit self, person: Person, plan: Plan) {
+  claim every i, was in old @club.lifters {
+    spec is_asked = was.person == person and old @phase == :planning
+    not (old self).is_sound() or @club.lifters[i].plan == (if is_asked { plan } else { was.plan })
+  }
+
   if @phase == :planning and edit @club.lifter(person) is some(lifter) { lifter.plan = plan }
 }
 
@@ -78,6 +86,15 @@ pub fn Game.is_entered(self, person: Person) -> Bool { @trip?.party.has(person) 
 pub fn Game.has_entries(self) -> Bool { @trip is some(trip) and not trip.party.is_empty() }
 
 pub fn Game.set_entered(edit self, person: Person, is_entered: Bool) {
+  // Nobody else is entered or withdrawn.
+  claim every other: Person {
+    other == person or @is_entered(other) == old @is_entered(other)
+  }
+
+  claim if old @phase == :planning and old @club.has(person) and old @trip is some(was) {
+    @is_entered(person) == (is_entered and (was.party.has(person) or was.party.size < 3))
+  }
+
   if @phase != :planning or @club.lifter(person) is none { return }
   if edit @trip is some(trip) {
     trip.party.retain(other => other != person)
@@ -86,12 +103,27 @@ pub fn Game.set_entered(edit self, person: Person, is_entered: Bool) {
 }
 
 pub fn Game.set_travel(edit self, travel: Travel) {
+  claim if old @phase == :planning and old @trip is some(was) { @trip == Trip { ..was, travel } }
+
   if @phase == :planning and edit @trip is some(trip) { trip.travel = travel }
 }
 
-pub fn Game.buy(edit self, gear: Gear) -> Bool { @phase == :planning and @club.buy(gear) }
+pub fn Game.buy(edit self, gear: Gear) -> Bool {
+  claim result == (old @phase == :planning and old @club.offer(gear) == :for_sale)
+  claim if result {
+    @club.gym.owned == old @club.gym.owned + [gear]
+      and @club.books.spent == old @club.books.spent + gear.price
+  } else {
+    identical(self, old self)
+  }
+
+  @phase == :planning and @club.buy(gear)
+}
 
 pub fn Game.sign(edit self, person: Person) -> Bool {
+  claim result == (old @phase == :planning and old @club.would_join(person))
+  claim if result { @club.has(person) } else { identical(self, old self) }
+
   @phase == :planning and @club.sign(person, @seed)
 }
 
