@@ -9,6 +9,9 @@ import ./review_screen { ReviewScreen }
 import ./rules/calendar { season_of, seasons, week_in_season }
 import ./words { dollars }
 
+// Chance only picks a new career's seed. All the luck after that is worked out from it.
+claim never uses Random except [career.new_seed]
+
 view Page() {
   live meet = if career.game.board() is none { none } else { career.game.trip?.meet }
 

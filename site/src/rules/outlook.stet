@@ -20,3 +20,11 @@ pub fn outlook(game: Game, lifter: Lifter) -> Outlook {
 
 // That's the morning after Friday's session, and after any journey.
 pub fn Outlook.saturday(self) -> Morning { @sketch.ahead[friday] }
+
+// The forecast is the same whatever the true rates and the seed are, so it can't give them away.
+pub proof fn forecast_cannot_peek(game: Game, lifter: Lifter, other_game: Game, other: Lifter) {
+  require game.trip == other_game.trip and game.club.gym == other_game.club.gym
+  require lifter.person == other.person and lifter.plan == other.plan
+  require lifter.log == other.log and lifter.guess == other.guess
+  claim outlook(game, lifter) == outlook(other_game, other)
+}
