@@ -1,3 +1,4 @@
+import json
 import test_tabs { css, open_tab, wait }
 import ./helpers { open_game, open_save, saved_game, text_of, train_week }
 import ./rules/careers { Coach, big_meets }
@@ -26,6 +27,15 @@ test "two tabs that train at once train one week between them" {
   wait(500ms)
   train_week(second)
   expect text_of(first, "#week") == "2" and text_of(second, "#week") == "2"
+}
+
+test "a week that was under way isn't trained in a career that another tab has started since" {
+  tab = open_game(Game(1))
+  tab.click("Train the week")
+  wait(500ms)
+  tab.store(:local, career.storage_key, json.encode(Game(2)))
+  wait(2s)
+  expect saved_game(tab) == Game(2)
 }
 
 test "a save that can't be read gives a new career" {

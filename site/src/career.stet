@@ -1,7 +1,7 @@
 // The career that's being played. It's saved after every move, and is the same in every tab.
 import storage
 import ./rules/body { Rates }
-import ./rules/calendar { Travel }
+import ./rules/calendar { Travel, Week }
 import ./rules/card { Kilos }
 import ./rules/chance { Seed }
 import ./rules/game { Game }
@@ -32,34 +32,40 @@ pub fn buy(gear: Gear) { @saved.change(it => _ = it.buy(gear)) }
 
 pub fn sign(person: Person) { @saved.change(it => _ = it.sign(person)) }
 
+// Tells one week of one career from every other. Another tab may have gone on or started over, so a
+// move that can't be taken back is only made in the week that the coach was looking at.
+fn week_of(played: Game) -> (Seed, Week) { (played.seed, played.week) }
+
 // The day that's being acted out, while a week goes by.
 pub var day_shown: Weekday? = none
 
 pub action train() {
   skip if running
 
-  week = @game.week
+  week = week_of(@game)
   for day in 0..if @game.has_entries() { 5 } else { 6 } {
     @day_shown = day
     await sleep(300ms)
   }
 
   @day_shown = none
-
-  // Another tab may have played this week in the meantime.
-  @saved.change(it => if it.week == week { _ = it.train() })
+  @saved.change(it => if week_of(it) == week { _ = it.train() })
 }
 
 // Takes one attempt, at the lifter's own choice of weight if there's none given. Nothing happens if
 // another tab has taken that turn already.
 pub fn attempt(turn: Int, kilos: Kilos?) {
+  week = week_of(@game)
   @saved.change(it => {
-    if it.board()?.turn() != turn { return }
+    if week_of(it) != week or it.board()?.turn() != turn { return }
     if kilos is some(called) { it.call(called) } else { it.let_lift() }
   })
 }
 
-pub fn let_finish() { @saved.change(it => it.let_finish()) }
+pub fn let_finish() {
+  week = week_of(@game)
+  @saved.change(it => if week_of(it) == week { it.let_finish() })
+}
 
 // A button that leads to another screen waits this long, or the second half of a double click would
 // press whatever takes its place.

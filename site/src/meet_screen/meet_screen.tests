@@ -1,4 +1,6 @@
+import json
 import test_tabs { BrowserTab, becomes_true, css, open_tab, role, wait }
+import ../career { storage_key }
 import ../helpers { open_game, saved_game, text_of }
 import ../rules/game { Game, at_the_church_hall }
 
@@ -116,6 +118,49 @@ test "a second tab on the same meet never lifts for the coach" {
   other.set_frame_rate(5)
   wait(40s)
   expect saved_game(tab) == adas_opener() and other.count(css(".call")) == 1
+}
+
+// A tab that's frozen in the background misses what the others save.
+fn left_behind_by(newer: Game) -> BrowserTab {
+  tab = open_game(adas_opener())
+  tab.store(:local, storage_key, json.encode(newer), is_heard: false)
+  tab
+}
+
+// The same turn as Ada's opener, but Mei's, and at a later meet or in another career.
+fn meis_opener(seed: u32, week: Int) -> Game {
+  var game = Game(seed)
+  while game.week < week { expect game.train() }
+  game.set_entered(:mei, true)
+  game.set_plan(:mei, [:rest; 6])
+  expect game.train()
+  while game.board()?.next_up()?.person != :mei { game.let_lift() }
+  game
+}
+
+test "a call from a tab that's behind doesn't use up a later attempt" {
+  var newer = adas_opener()
+  newer.call(70)
+  while newer.board()?.next_up()?.person != :ada { newer.let_lift() }
+  tab = left_behind_by(newer)
+  tab.click("Lift 80 kg")
+  expect saved_game(tab) == newer
+}
+
+test "a call from a tab that's behind isn't taken at another meet" {
+  newer = each(meis_opener(1, 3), meis_opener(2, 0))
+  expect newer.board()?.turn() == adas_opener().board()?.turn()
+  tab = left_behind_by(newer)
+  tab.click("Lift 80 kg")
+  expect saved_game(tab) == newer
+}
+
+test "a tab that's behind doesn't skip to the end of another meet" {
+  newer = each(meis_opener(1, 3), meis_opener(2, 0))
+  tab = left_behind_by(newer)
+  tab.click("Skip to the end")
+  tab.click(role(:button, "Skip"))
+  expect saved_game(tab) == newer
 }
 
 test "a double click on the prize collects it once, and presses nothing at home" {
