@@ -31,6 +31,7 @@ pub spec fn Club.has(self, person: Person) -> Bool {
 
 pub fn Club.new(seed: Seed) -> Club {
   claim result.is_sound(seed)
+  claim every lifter in result.lifters { lifter.is_read_truly() }
 
   Club { lifters: founders.map(person => Lifter(person, seed)), gym: Gym {}, books: Books() }
 }

@@ -195,12 +195,14 @@ pub fn Game.board(self) -> Scoreboard? {
 fn Game.ability(self, person: Person) -> Grams {
   // For one of ours, it comes from their own rates and log, and never from a reading or a guess.
   claim every lifter in @club.lifters {
-    if @is_sound() and lifter.person == person {
+    if @club.is_sound(@seed) and lifter.person == person {
       result == total_with(person, body_after(lifter.rates, lifter.log))
     }
   }
 
-  claim if @is_sound() and person.team != :ours { result == rivals.ability(person, @week) }
+  claim if @club.is_sound(@seed) and person.team != :ours {
+    result == rivals.ability(person, @week)
+  }
 
   @club.lifter(person)?.ability() else rivals.ability(person, @week)
 }
@@ -215,7 +217,7 @@ pub fn Game.own_choice(self, board: Scoreboard, card: Card) -> Kilos {
   claim result >= card.least()
 
   // A rival goes by the scoreboard and their own ability.
-  claim if @is_sound() and card.person.team != :ours {
+  claim if @club.is_sound(@seed) and card.person.team != :ours {
     result == tactics.choose(
       board,
       card,

@@ -1,6 +1,6 @@
 // One of the club's lifters. Their strength isn't stored: it's worked out from their log.
 import json { Json }
-import ./body { Body, Grams, Rates }
+import ./body { Body, Grams, Rates, day_by_day }
 import ./chance { Seed, luck, vary }
 import ./gear { Gym }
 import ./logbook { Entry, body_after }
@@ -97,8 +97,21 @@ pub fn Lifter.ability(self) -> Grams { total_with(@person, body_after(@rates, @l
 // The log's estimate of that.
 pub fn Lifter.reading(self) -> Grams { @log.last()?.reading else Int(@person.talent) * 1000 }
 
-pub spec fn Lifter.is_read_truly(self) -> Bool {
-  (@reading() - @ability()).abs() * 100 <= @ability()
+pub spec fn Lifter.is_read_truly(self) -> Bool { ends_near_the_truth(@log, @person, @rates) }
+
+// Whether the last reading is within 1% of the total that this log really leaves.
+spec fn ends_near_the_truth(log: [Entry], person: Person, rates: Rates) -> Bool {
+  opaque
+
+  last = log.last() else return false
+  body = day_by_day(Body {}, rates, log.map(entry => entry.dose)) else return false
+  truth = max(person.talent * 1000 + body.fitness - body.tiredness - body.wear, person.talent * 500)
+  (last.reading - truth).abs() * 100 <= truth
+}
+
+pub proof fn a_true_reading_is_near(lifter: Lifter) {
+  require lifter.is_read_truly()
+  claim (lifter.reading() - lifter.ability()).abs() * 100 <= lifter.ability()
 }
 
 // How far a reading can be from the truth, in parts in a thousand.
@@ -121,12 +134,13 @@ pub fn Lifter.spend_day(edit self, activity: Activity, gym: Gym, seed: Seed, jou
   truth = total_with(@person, body_after(@rates, @log).after_day(@rates, today))
   reading = vary(truth, luck(seed, @person, @log.size), reading_spread(gym))
   @log.push(Entry { activity, dose: today, reading })
+  prove @log.map(entry => entry.dose) == (old @log).map(entry => entry.dose) + [today]
+  prove @log.map(entry => entry.dose)[..@log.size - 1] == (old @log).map(entry => entry.dose)
 }
 
 // A plan carries over to the next week, unless it was for a meet. Nobody tapers twice by accident.
 pub fn Lifter.end_week(edit self, has_competed: Bool) {
   claim identical(self, Lifter { ..old self, plan: @plan, routine: @routine })
-  claim @is_read_truly() == (old self).is_read_truly()
   claim @plan == @routine == (if has_competed { old @routine } else { old @plan })
 
   if has_competed { @plan = @routine } else { @routine = @plan }
