@@ -18,3 +18,22 @@ test "each new home has room for one more" {
   expect Gym { owned: [:arch] }.room() == 5
   expect Gym { owned: Gear.all }.room() == 6
 }
+
+test "each piece of equipment does what the shop says, and no more" {
+  gear = each(Gear.all)
+  (bare, equipped) = (dose(:trained(:heavy), Gym {}), dose(:trained(:heavy), Gym { owned: [gear] }))
+  (work, care) = (equipped.work - bare.work, equipped.care - bare.care)
+  expect if work == 0 {
+    not gear.effect.contains("build")
+  } else {
+    gear.effect.contains("build {work}% more")
+  }
+
+  expect if care == 0 {
+    not gear.effect.contains("tiredness")
+  } else {
+    gear.effect.starts_with("{care}% more tiredness")
+  }
+
+  expect Gym { owned: [gear] }.room() == (if gear.effect.contains("room for") { 5 } else { 4 })
+}
