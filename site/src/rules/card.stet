@@ -154,6 +154,7 @@ pub fn Card.attempts_taken(self) -> Int { @snatch.attempts.size + @jerk.attempts
 // Their total so far.
 pub fn Card.total(self) -> Int {
   claim result >= 0
+  claim if not @is_done() { result == @snatch.best() + @jerk.best() }
   claim if @is_done() {
     result
       == if @snatch.best() > 0 and @jerk.best() > 0 { @snatch.best() + @jerk.best() } else { 0 }

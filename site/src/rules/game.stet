@@ -37,8 +37,9 @@ pub type Game {
     if (old self).is_sound() { @is_sound() }
   }
   claim every pub method { follows(old self, self) }
-  // Only playing out a week makes anyone stronger or weaker.
+  // Only playing out a week makes anyone stronger or weaker, or moves the calendar on.
   claim every pub method except [train, collect] { has_same_logs(old self, self) }
+  claim every pub method except [train, collect, start_season] { @week == old @week }
   // Money only comes from a meet, and only goes on a week or a purchase.
   claim every pub method except [collect] {
     @club.books.placings == old @club.books.placings and @club.books.spent >= old @club.books.spent
@@ -367,5 +368,11 @@ fn Game.start_next_week(edit self) {
 pub fn Game.is_over(self) -> Bool { @phase == :season_over and season_of(@week) == seasons }
 
 pub fn Game.start_season(edit self) {
+  claim if old @phase == :season_over and old @week < 24 {
+    @week == old @week + 1 and @phase == :planning
+  } else {
+    identical(self, old self)
+  }
+
   if @phase == :season_over and not @is_over() { @start_next_week() }
 }
