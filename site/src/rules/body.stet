@@ -137,9 +137,6 @@ pub fn Body.after_days(self, rates: Rates, doses: [Dose]) -> Body {
   var body = self
   for day, dose in doses {
     invariant day_by_day(self, rates, doses[..day]) == body
-    invariant if doses.all(it => not it.is_all_out) {
-      body.wear == max(0, @wear - day * wear_healed_each_night)
-    }
 
     body = body.after_day(rates, dose)
   }

@@ -134,8 +134,12 @@ pub fn Lifter.spend_day(edit self, activity: Activity, gym: Gym, seed: Seed, jou
   truth = total_with(@person, body_after(@rates, @log).after_day(@rates, today))
   reading = vary(truth, luck(seed, @person, @log.size), reading_spread(gym))
   @log.push(Entry { activity, dose: today, reading })
-  prove @log.map(entry => entry.dose) == (old @log).map(entry => entry.dose) + [today]
+
+  // The log that they now have leaves the total that the reading was taken from.
   prove @log.map(entry => entry.dose)[..@log.size - 1] == (old @log).map(entry => entry.dose)
+  prove day_by_day(Body {}, @rates, @log.map(entry => entry.dose))
+    == body_after(@rates, old @log).after_day(@rates, today)
+  prove @ability() == truth and @reading() == reading
 }
 
 // A plan carries over to the next week, unless it was for a meet. Nobody tapers twice by accident.

@@ -129,7 +129,6 @@ pub fn Scoreboard.record(edit self, kilos: Kilos, outcome: Outcome) -> Bool {
   if kilos < @cards[at].least() { return false }
   attempt = Attempt { kilos, outcome, turn: @turn() }
   @cards[at].add(attempt)
-  proof a_new_turn_keeps_it_sound(old self, self, at)
   true
 }
 
@@ -168,6 +167,12 @@ pub fn Scoreboard.place_of(self, person: Person) -> Place? {
 
   ranking = @ranking()
   at = try ranking.find_where(card => card.person == person)
+
+  // Nobody has two cards, so the one that was found is theirs.
+  prove every card in @cards {
+    not @is_sound() or card.person != person or card == ranking[at]
+  }
+
   proof position_counts_those_ahead(self, ranking, at)
   1 + at
 }

@@ -73,6 +73,7 @@ pub proof fn no_club_has_two_alike(game: Game, one: Lifter, other: Lifter) {
   require game.is_sound() and game.club.lifters.has(one) and game.club.lifters.has(other)
   claim one == other or one.rates != other.rates
 
+  // Nobody is in the club twice, and different people are dealt different rates.
   if one.person != other.person {
     no_two_lifters_are_alike(game.seed, one.person, other.person)
   }

@@ -86,6 +86,7 @@ pub proof fn a_meet_costs_the_next_one(body: Body, rates: Rates, gym: Gym, after
     competed.form() <= rested.form() - 7000
   }
 
+  // The meet puts them behind, and there they stay.
   extra_strain_never_pays(body, body, rates, dose(:competed, gym), dose(:trained(:rest), gym))
   nobody_catches_up(sore, fresh, rates, after)
 }

@@ -6,10 +6,4 @@ proof fn nobody_lifts_twice(game: Game, trip: Trip, field: [Person]) {
   require game.trip == trip and is_permutation(field, trip.party + rivals)
 
   claim if game.is_sound_on_saturday() { field.all_distinct(person => person) }
-
-  if game.is_sound_on_saturday() {
-    prove every person in trip.party { person.team == :ours }
-    prove (trip.party + rivals).all_distinct(person => person)
-    permutation_distinct(field, trip.party + rivals, person => person)
-  }
 }

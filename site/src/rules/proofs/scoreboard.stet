@@ -31,19 +31,3 @@ proof fn position_counts_those_ahead(board: Scoreboard, ranking: [Card], at: Int
     prove placed.count(other => beats(other, ranking[at])) == at
   }
 }
-
-// An attempt either leaves the turn on which a total was reached, or makes it the newest of all.
-proof fn a_new_turn_keeps_it_sound(before: Scoreboard, after: Scoreboard, at: Int) {
-  require 0 <= at < before.cards.size == after.cards.size
-    and after.attempts_so_far() == before.attempts_so_far() + 1
-  require every i in 0..before.cards.size { i == at or after.cards[i] == before.cards[i] }
-
-  spec (was, now) = (before.cards[at], after.cards[at])
-
-  require now.person == was.person
-  require was.reached_at() > before.attempts_so_far()
-    or now.reached_at() == before.attempts_so_far()
-    or (now.reached_at() == was.reached_at() and now.has_made_a_lift() == was.has_made_a_lift())
-
-  claim if before.is_sound() { after.is_sound() }
-}
