@@ -39,3 +39,26 @@ test "a fifth lifter has to wait for a bigger gym" {
   expect club.sign(:tomas, 1) and not club.sign(:imani, 1)
   expect club.buy(:arch) and club.sign(:imani, 1)
 }
+
+test "only the largest things have to wait for the arch" {
+  club = club_that_won([:nationals])
+  expect Gear.all.filter(gear => club.offer(gear) == :needs(:arch)) == [:blocks, :sauna, :hall]
+}
+
+// Whom a club with all the room that it needs can sign, once it has won these meets.
+fn signings_after(meets: [Meet]) -> List<Person> {
+  var club = club_that_won(meets)
+  club.gym.owned = [:arch, :hall]
+  for person in Person.all { _ = club.sign(person, 1) }
+  club.lifters[3..].map(lifter => lifter.person)
+}
+
+test "the recruits come at $400, $1,800 and $4,500, and not $10 sooner" {
+  expect signings_after([:brewery, :gala, :church_hall]) == []
+  expect signings_after([:brewery, :brewery]) == [:tomas]
+  expect signings_after([:casino, :regionals, :regionals, :church_hall]) == [:tomas]
+  expect signings_after([:casino, :regionals, :regionals, :gala]) == [:tomas, :imani]
+  expect signings_after([:nationals, :nationals, :brewery, :brewery, :church_hall])
+    == [:tomas, :imani]
+  expect signings_after([:nationals, :nationals, :regionals]) == [:tomas, :imani, :sigrid]
+}

@@ -151,6 +151,14 @@ pub fn Game.train(edit self) -> Bool {
 
   claim if result { (@phase is :competing(_)) == old @has_entries() }
 
+  // A meet starts with empty cards. They go by the warm-ups, so the order gives no true ability
+  // away.
+  claim if result and @phase is :competing(board) {
+    board.cards.all(card => card.attempts_taken() == 0) and every i in 1..board.cards.size {
+      @warm_up(board.field()[i - 1]) <= @warm_up(board.field()[i])
+    }
+  }
+
   if @phase != :planning or not @club.books.pay(@bill().total()) { return false }
   @spend_days(0, saturday)
   prove if (old self).is_sound() { @is_sound_on_saturday() }

@@ -30,3 +30,18 @@ test "a lifter who competes every day is worn down, but can still lift" {
   for _ in 0..100 { lifter.spend_day(:competed, Gym {}, 3, journey: 200) }
   expect lifter.ability() == 86_000
 }
+
+// On which of a fortnight's mornings the reading flatters them.
+fn reads_high(person: Person) -> List<Bool> {
+  var lifter = Lifter(person, 1), mornings = List<Bool>()
+  for _ in 0..14 {
+    lifter.spend_day(:trained(:light), Gym {}, 1)
+    mornings.push(lifter.reading() > lifter.ability())
+  }
+
+  mornings
+}
+
+test "each lifter's readings have errors of their own" {
+  expect Set.of(founders.map(person => reads_high(person))).size == 3
+}

@@ -26,3 +26,8 @@ pub fn ability(person: Person, week: Week) -> Grams {
 test "rivals get stronger from season to season" {
   expect ability(:pip, 0) < ability(:pip, 12) < ability(:pip, 24)
 }
+
+test "every rival goes on improving, to the last week of a career" {
+  (person, week) = (each(people.rivals), each(0..35))
+  expect ability(person, week) < ability(person, week + 1)
+}

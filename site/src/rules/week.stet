@@ -23,7 +23,7 @@ pub spec fn planned_day(lifter: Lifter, trip: Trip?, day: Int) -> Day {
     some(it) if it.party.has(lifter.person) and day == 5 => Day { activity: :competed }
     some(it) if it.party.has(lifter.person) and day == 4 => Day {
       activity: session,
-      journey: it.meet.journey(it.travel),
+      journey: it.meet.hours_away * it.travel.strain_per_hour,
     }
     else => Day { activity: session }
   }
