@@ -150,6 +150,7 @@ pub fn Game.train(edit self) -> Bool {
   }
 
   claim if result { (@phase is :competing(_)) == old @has_entries() }
+  claim if result and not old @has_entries() { has_ended_week(old self, self) }
 
   // A meet starts with empty cards. They go by the warm-ups, so the order gives no true ability
   // away.
@@ -337,13 +338,22 @@ pub fn Game.collect(edit self) {
   // Saturday goes in the log as a meet for those who were entered, and as their session for the
   // rest.
   claim if old @board() is some(board) and board.is_over() and old @trip is not none {
-    logs_days(old self, self, 5, 7)
+    logs_days(old self, self, 5, 7) and has_ended_week(old self, self)
   }
 
   (some(board), some(trip)) = (@board(), @trip) else return
   if not board.is_over() { return }
   @club.books.add(placings_from(board, trip.meet, @week))
   @finish_week()
+}
+
+// Whether the game has gone on to the next week, or after the twelfth, to the season's review.
+spec fn has_ended_week(before: Game, after: Game) -> Bool {
+  if before.week % 12 == 11 {
+    after.week == before.week and after.phase == :season_over
+  } else {
+    after.week == before.week + 1 and after.phase == :planning
+  }
 }
 
 fn Game.finish_week(edit self) {
@@ -357,7 +367,7 @@ fn Game.finish_week(edit self) {
     club: Club { ..old @club, lifters: @club.lifters },
   })
 
-  claim @week == old @week + (if week_in_season(old @week) == weeks_per_season { 0 } else { 1 })
+  claim has_ended_week(old self, self)
   claim follows(old self, self)
   claim if (old self).is_sound_on_saturday() { @is_sound() }
 
