@@ -23,7 +23,8 @@ been tried in Chromium.
 5. **Spend the prize money** on equipment, massages and bigger premises, and sign the recruits that
    it attracts.
 
-The career is saved in the browser after every move. "Start over" is under "How to play".
+The career is saved in the browser after every move. "Start over" is under "How to play". If
+another tab has gone on to a later week or started over, a tab that's behind can't train or lift for it.
 
 ### What a meet costs
 
@@ -40,22 +41,32 @@ a step down in the "If not tired" line.
 
 ## The rules, and how each is checked
 
-The proofs are about the code in site/src/rules, and about calls that return without a panic.
-
 | Rule | Proved | Only tested |
 |-|-|-|
-| Tiredness comes at once, and strength later | A session adds no fitness that day. A lifter who trains has worse form the next morning than one who rests. A night takes at least a tenth of the tiredness, and at most a hundredth of the fitness. | That the strength does arrive, for all 125 sets of rates, and that a peak comes and goes. |
-| Rates differ, and must be learned | No two of the club's lifters are dealt the same rates. | That the right guess fits a log and forecasts Saturday. The notebook's functions are given only the log and the guess. |
-| Performance comes from training and recovery | A lifter's ability depends only on their talent, their rates and the doses in their log. | That each planned day puts the right dose in the log. |
-| Luck is small, and seeded | A weight 2% inside a lifter's ability always goes up, and one over 2% beyond it never does. A lighter bar or a stronger lifter never turns a good lift into a miss. If the warm-up is within 1%, "Safe" and "Out of reach" are never wrong. | That warm-ups are within 1%, that a meet judges each lifter by their own ability, and that the same seed and moves give the same game through any reloads. |
-| Only the best good attempt counts, in whole kilograms | There are at most three attempts at a lift, and the weight never goes down. A finished total is the best good snatch plus the best good jerk, or nothing if either is missing. The ranking is by total, and then by who got there first. | The order of lifting, and which turn counts as getting there. |
-| Rivals go by the scoreboard and their own ability | Given the same scoreboard in the same week, a rival makes the same call, whatever the seed or the club's logs. The call is legal, and at most 2% beyond their ability unless nothing lighter is allowed. | That they do respond to the scoreboard. |
-| Chasing every purse spoils a peak | A meet is a day of rest with strain and wear added, and a journey only adds strain. A body that these have put behind another is still not ahead after any day that both share. Whatever the rates, the gym and the training between, a lifter has 7 kg of wear a week after a meet, and none after two. A meet takes the wear that's left out of their fitness, as far as that goes, and no session takes any. | That wear comes off the total, and that the chart foretells it. That going to all nine meets, and not to five, costs at least 8 kg at the first Nationals on Build or Solid, and 5 kg on any routine in any season, with or without tapers. That on seeds 0 to 12, simple coaches who enter every meet win a title in at most 2 careers, however they taper and travel, and one who picks five meets and trains Solid wins in at least 8. |
-| The club lives on prize money | Cash is never negative. A week or a purchase takes exactly its bill or its price, and a refused one takes nothing. A meet can't be paid early, and being paid ends it. A recruit signs only with enough winnings and room. | Adding up the bill, and paying each place its own prize. |
+| Tiredness comes at once, and strength later | A session adds no fitness that day, but always banks a gain, and each night a fifth of what's banked becomes fitness. A lifter who trains has worse form the next morning than one who rests. A night takes at least a tenth of the tiredness, and at most a hundredth of the fitness. | That a hard day pays within a month, for all 125 sets of rates, and that a peak comes and goes. |
+| Rates differ, and must be learned | No two lifters in a club have the same rates, and no move changes them. The forecast is the same whatever the true rates and the seed are. | That the right guess fits a log and forecasts Saturday. That the screens and the chart's lines give away neither the rates nor the luck before the career ends. |
+| Performance comes from training and recovery | A lifter's total is their talent plus their fitness, less all their tiredness and wear, but never under half their talent. That depends only on their talent, their rates and the doses in their log. A week logs each planned day once, in order, and a rest on Sunday. Those who are entered, and nobody else, have the journey on Friday and a meet on Saturday. Nothing else adds to a lifter's log, and nothing rewrites one. | How much work and care each session and each piece of equipment gives. |
+| Luck is small, and seeded | Each attempt is judged by that lifter's true ability, with luck that's fixed by the seed, the lifter, the week and the attempt. A weight 2% inside their ability always goes up, and one over 2% beyond it never does. A lighter bar or a stronger lifter never turns a good lift into a miss. A reading is within 1% of the truth, or half that if it's taken with the sensor, so "Safe" and "Out of reach" are never wrong. The page draws no random number but a new career's seed. | That luck does vary, and evens out. That the same seed and moves give the same game through any reloads. |
+| Only the best good attempt counts, in whole kilograms | There are at most three attempts at a lift, and the weight never goes down. An attempt puts its weight and outcome on the next lifter's card, and changes nothing else. The first round goes by the warm-ups, and in each round after it, whoever is behind lifts first. A finished total is the best good snatch plus the best good jerk, or nothing if either is missing. A lifter's place is one more than the number who have a bigger total or reached the same one first, and no two share a place. Skipping to the end always finishes the meet. | That the scoreboard shows it. |
+| Rivals go by the scoreboard and their own ability | A rival only ever takes their own choice of weight, and the coach's call does nothing on their turn. Given the same scoreboard in the same week, they make the same call, whatever the seed or the club's logs. The call is legal, and at most 2% beyond their ability unless nothing lighter is allowed. With a total in hand and one lift left, they call enough to pass everyone whom their ability can. | What they call before that last lift, and how strong they are from week to week. |
+| Chasing every purse spoils a peak | A meet is a day of rest with strain and wear added, and a journey only adds strain. Any extra strain is still felt the next morning. A body that these have put behind another never gets ahead on the same training, and a week after a meet its form is at least 7 kg worse than if it had rested that day. At any meet, a lifter has 7 kg of wear if they competed the week before, and otherwise none. A meet takes the wear that's left out of their fitness, as far as that goes, and no session takes any. | That the chart foretells all this. That going to all nine meets, and not to five, costs at least 8 kg at the first Nationals on Build or Solid, and 5 kg on any routine in any season, with or without tapers. That on seeds 0 to 12, simple coaches who enter every meet win a title in at most 2 careers, however they taper and travel, and one who picks five meets and trains Solid wins in at least 8. |
+| The club lives on prize money | Cash is never negative. It only comes from a meet, and only goes on a week or a purchase. A week costs exactly the massages that are taken, and a fee and a fare for each who goes. Its plans can't be changed once it's paid for. A purchase costs exactly its price, and a refusal costs nothing. A meet is paid once, when it's over, and each of the club's lifters gets the prize for their own place. A recruit signs only with enough winnings and room. A week, a purchase or a signing that's allowed is never refused. | The prizes themselves, what has to wait for the arch, how much room there is, and when each recruit comes. |
 
-It's also proved that the plates chosen for a bar add up to its weight. Nothing about what the page
-draws is proved. Page tests read back its figures, its chart and its scoreboard, and try double
-clicks, reloads in the middle of a lift, two tabs at once and a phone's screen.
+It's also proved that the plates chosen for a bar add up to its weight.
+
+**Where the proofs stop.** They're about the moves in site/src/rules, and about calls that return
+without a panic. Tests play whole careers with wild moves to look for one. What's said of a whole
+career is proved of a new game, and of every move from there, including any that's added later. It
+isn't proved that saving a game and reading it back leaves it the same, or that a save from an earlier
+version keeps these rules. Tests try both, and play one such save to its end.
+
+**Checked at run time.** A save is refused if a card breaks the rules of attempts, if the club is in
+debt, or if a number is out of its range. The rest isn't checked, so a save that's edited by hand can
+cheat.
+
+**The page.** Nothing is proved about what it draws, or which move a button makes. Page tests read back
+its figures, its chart and its scoreboard, and try double clicks, reloads in the middle of a lift, two
+tabs at once, a tab that has fallen behind and a phone's screen.
 
 ## What the brief left open
 
@@ -77,6 +88,7 @@ clicks, reloads in the middle of a lift, two tabs at once and a phone's screen.
 | In site/src | |
 |-|-|
 | rules/ | The game, with no vars or views. Start at body.stet, and end at game.stet. |
+| rules/soundness.stet | What every move is proved to keep true. The longer proofs are in rules/proofs/. |
 | career.stet | The saved game, and the moves that the page makes on it |
 | club_screen/, meet_screen/, review_screen.stet | The three screens |
 | drawing/ | The lifters, the bar, the gym, the hall and the chart |
