@@ -1,6 +1,6 @@
 // Two tabs share one career. One that's frozen in the background misses what the other saves.
 import json
-import test_tabs { BrowserTab, role, wait }
+import test_tabs { BrowserTab, css, role, wait }
 import ./helpers { open_game, saved_game }
 import ./rules/careers { Coach, big_meets }
 
@@ -38,4 +38,107 @@ test "a question left open at one meet doesn't skip the next" {
   save_elsewhere(tab, opener(1, 3, :mei))
   tab.click(role(:button, "Skip"))
   expect saved_game(tab) == opener(1, 3, :mei)
+}
+
+type Press =
+  | day
+  | template
+  | slider
+  | best_fit
+  | entry
+  | travel
+  | purchase
+  | signing
+  | training
+  | call
+  | skipping
+  | going_home
+  | next_season
+  | new_career
+  | starting_over
+
+// A game whose screen offers this press, in the first season or the second.
+fn offering(press: Press, seed: Seed = 1, season: Int = 1) -> Game {
+  start = (season - 1) * 12
+  var played = match press {
+    :call | :skipping | :going_home => opener(seed, start + 3, :ada)
+    :next_season => careers.career(seed, start + 12, nobody_goes)
+    :new_career => careers.career(seed, 36, nobody_goes)
+    else => careers.career(seed, start + 6, Coach { meets: big_meets, invests: false })
+  }
+
+  if press == :going_home { played.let_finish() }
+  if press == :best_fit { expect played.buy(:laptop) }
+  played
+}
+
+// Goes as far as the last button, or the question before it.
+fn begin(tab: BrowserTab, press: Press) {
+  match press {
+    :day => tab.click(css("#plan-ada .day:first-child"))
+    :template => tab.click("Recover week for Ada")
+    :slider => tab.type("Gains", "1")
+    :best_fit => tab.click("Find the best fit")
+    :entry => tab.click("Enter Ada")
+    :travel => tab.click("Hotel $32")
+    :purchase => for button in ["Equipment", "Buy the squat rack"] { tab.click(button) }
+    :signing => tab.click("Sign Tomas")
+    :training => tab.click("Train the week")
+    :call => tab.click(css(".lift"))
+    :skipping => tab.click("Skip to the end")
+    :going_home => tab.click(css(".home"))
+    :next_season => tab.click("Start season 2")
+    :new_career => tab.click("Start a new career")
+    :starting_over => for button in ["How to play", "Start over"] { tab.click(button) }
+  }
+}
+
+fn finish(tab: BrowserTab, press: Press) {
+  if press == :skipping { tab.click(role(:button, "Skip")) }
+  if press == :starting_over { tab.click("Start again") }
+  wait(2s)
+}
+
+type Elsewhere = another_career | another_week | same_week
+
+fn moved_on(press: Press, elsewhere: Elsewhere) -> Game {
+  var played = match elsewhere {
+    :another_career => offering(press, seed: 2)
+    :another_week => offering(press, season: 2)
+    :same_week => offering(press)
+  }
+
+  played.set_guess(:mei, Rates { gain: 1, tiring: 1, recovery: 1 })
+  played.set_plan(:mei, [:massage; 6])
+  played
+}
+
+test "every press changes the game that's on the screen" {
+  press = each(Press.all)
+  tab = open_game(offering(press))
+  begin(tab, press)
+  finish(tab, press)
+  expect saved_game(tab) != offering(press)
+}
+
+test "no press changes a game that its tab hasn't seen" {
+  set_time_limit(2m)
+  press = each(Press.all)
+  tab = open_game(offering(press))
+  newer = moved_on(press, each(Elsewhere.all))
+  save_elsewhere(tab, newer, is_heard: false)
+  begin(tab, press)
+  finish(tab, press)
+  expect saved_game(tab) == newer
+}
+
+test "a press that waits or asks isn't carried into another week or career" {
+  press: Press = each(:training, :skipping, :going_home, :next_season, :starting_over)
+  tab = open_game(offering(press))
+  newer = moved_on(press, each(Elsewhere.another_career, Elsewhere.another_week))
+  begin(tab, press)
+  save_elsewhere(tab, Game(3))
+  save_elsewhere(tab, newer)
+  finish(tab, press)
+  expect saved_game(tab) == newer
 }
