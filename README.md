@@ -23,8 +23,9 @@ been tried in Chromium.
 5. **Spend the prize money** on equipment, massages and bigger premises, and sign the recruits that
    it attracts.
 
-The career is saved in the browser after every move. "Start over" is under "How to play". If
-another tab has gone on to a later week or started over, a tab that's behind can't train or lift for it.
+The career is saved in the browser after every move. "Start over" is under "How to play". A
+move is only made on the game that's on the screen. In a tab that has missed another's saves, the first
+move does nothing but bring it up to date. A question that's left open does nothing once its week is over.
 
 ### What a meet costs
 

@@ -12,6 +12,9 @@ import ./words { dollars }
 // Chance only picks a new career's seed. All the luck after that is worked out from it.
 claim never uses Random except [career.new_seed]
 
+// Every move is checked against what the coach was looking at, even one that's added later.
+claim never uses Storage.set except [career.make_move]
+
 view Page() {
   live meet = if career.game.board() is none { none } else { career.game.trip?.meet }
 

@@ -18,23 +18,33 @@ pub live was_unreadable = @saved.is_unreadable
 
 fn new_seed() -> Seed { u32(Random.below(1_000_000)) }
 
-pub fn set_plan(person: Person, plan: Plan) { @saved.change(it => it.set_plan(person, plan)) }
+// One week of one career.
+pub type Occasion { seed: Seed, week: Week }
 
-pub fn set_guess(person: Person, guess: Rates) { @saved.change(it => it.set_guess(person, guess)) }
+pub live occasion = Occasion { seed: @game.seed, week: @game.week }
 
-pub fn set_entered(person: Person, is_entered: Bool) {
-  @saved.change(it => it.set_entered(person, is_entered))
+// A move is only made on the game that's on the screen, since another tab may have saved one that
+// this tab hasn't heard of. One that has waited, or asked first, also needs that to be the week in
+// which it began. Otherwise this tab just catches up.
+fn make_move(move: pure fn(edit Game), began: Occasion? = none) {
+  if began is some(then) and then != @occasion { return }
+  shown = @game
+  @saved.change(it => if it == shown { move(edit it) })
 }
 
-pub fn set_travel(travel: Travel) { @saved.change(it => it.set_travel(travel)) }
+pub fn set_plan(person: Person, plan: Plan) { make_move(it => it.set_plan(person, plan)) }
 
-pub fn buy(gear: Gear) { @saved.change(it => _ = it.buy(gear)) }
+pub fn set_guess(person: Person, guess: Rates) { make_move(it => it.set_guess(person, guess)) }
 
-pub fn sign(person: Person) { @saved.change(it => _ = it.sign(person)) }
+pub fn set_entered(person: Person, is_entered: Bool) {
+  make_move(it => it.set_entered(person, is_entered))
+}
 
-// Tells one week of one career from every other. Another tab may have gone on or started over, so a
-// move that can't be taken back is only made in the week that the coach was looking at.
-fn week_of(played: Game) -> (Seed, Week) { (played.seed, played.week) }
+pub fn set_travel(travel: Travel) { make_move(it => it.set_travel(travel)) }
+
+pub fn buy(gear: Gear) { make_move(it => _ = it.buy(gear)) }
+
+pub fn sign(person: Person) { make_move(it => _ = it.sign(person)) }
 
 // The day that's being acted out, while a week goes by.
 pub var day_shown: Weekday? = none
@@ -42,48 +52,43 @@ pub var day_shown: Weekday? = none
 pub action train() {
   skip if running
 
-  week = week_of(@game)
+  began = @occasion
   for day in 0..if @game.has_entries() { 5 } else { 6 } {
     @day_shown = day
     await sleep(300ms)
   }
 
   @day_shown = none
-  @saved.change(it => if week_of(it) == week { _ = it.train() })
+  make_move(it => _ = it.train(), began: began)
 }
 
-// Takes one attempt, at the lifter's own choice of weight if there's none given. Nothing happens if
-// another tab has taken that turn already.
-pub fn attempt(turn: Int, kilos: Kilos?) {
-  week = week_of(@game)
-  @saved.change(it => {
-    if week_of(it) != week or it.board()?.turn() != turn { return }
-    if kilos is some(called) { it.call(called) } else { it.let_lift() }
-  })
+// Takes one attempt, at the lifter's own choice of weight if there's none given.
+pub fn attempt(kilos: Kilos?) {
+  make_move(it => if kilos is some(called) { it.call(called) } else { it.let_lift() })
 }
 
-pub fn let_finish() {
-  week = week_of(@game)
-  @saved.change(it => if week_of(it) == week { it.let_finish() })
-}
+pub fn let_finish(began: Occasion) { make_move(it => it.let_finish(), began: began) }
 
 // A button that leads to another screen waits this long, or the second half of a double click would
 // press whatever takes its place.
 const double_click_time = 300ms
 
 pub fn collect() {
+  began = @occasion
   await sleep(double_click_time)
-  @saved.change(it => it.collect())
+  make_move(it => it.collect(), began: began)
 }
 
 pub fn start_season() {
+  began = @occasion
   await sleep(double_click_time)
-  @saved.change(it => it.start_season())
+  make_move(it => it.start_season(), began: began)
 }
 
-pub fn start_over() {
+pub fn start_over(began: Occasion) {
   await sleep(double_click_time)
   train.stop()
   @day_shown = none
-  @saved.set(Game(new_seed()))
+  seed = new_seed()
+  make_move(it => it = Game(seed), began: began)
 }

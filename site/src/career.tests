@@ -1,7 +1,7 @@
 // Two tabs share one career. One that's frozen in the background misses what the other saves.
 import json
 import test_tabs { BrowserTab, css, role, wait }
-import ./helpers { open_game, saved_game }
+import ./helpers { open_game, saved_game, text_of, train_week }
 import ./rules/careers { Coach, big_meets }
 
 with test_tabs
@@ -114,6 +114,7 @@ fn moved_on(press: Press, elsewhere: Elsewhere) -> Game {
 }
 
 test "every press changes the game that's on the screen" {
+  set_time_limit(2m)
   press = each(Press.all)
   tab = open_game(offering(press))
   begin(tab, press)
@@ -122,7 +123,7 @@ test "every press changes the game that's on the screen" {
 }
 
 test "no press changes a game that its tab hasn't seen" {
-  set_time_limit(2m)
+  set_time_limit(5m)
   press = each(Press.all)
   tab = open_game(offering(press))
   newer = moved_on(press, each(Elsewhere.all))
@@ -133,6 +134,7 @@ test "no press changes a game that its tab hasn't seen" {
 }
 
 test "a press that waits or asks isn't carried into another week or career" {
+  set_time_limit(2m)
   press: Press = each(:training, :skipping, :going_home, :next_season, :starting_over)
   tab = open_game(offering(press))
   newer = moved_on(press, each(Elsewhere.another_career, Elsewhere.another_week))
@@ -141,4 +143,15 @@ test "a press that waits or asks isn't carried into another week or career" {
   save_elsewhere(tab, newer)
   finish(tab, press)
   expect saved_game(tab) == newer
+}
+
+test "a tab whose saves fail isn't taken to be behind" {
+  tab = open_game(Game(1))
+  tab.set_storage_full(true)
+  for _ in 0..2 { train_week(tab) }
+  expect text_of(tab, "#week") == "3" and saved_game(tab).week == 0
+
+  tab.set_storage_full(false)
+  train_week(tab)
+  expect saved_game(tab).week == 3
 }

@@ -4,6 +4,7 @@ import ./career
 
 pub view Help(on.close) {
   fn start_over() {
+    began = career.occasion
     detail = "This career will be lost, and the lifters' rates will be dealt afresh."
     if await dialog.confirm(
       "Start a new career?",
@@ -11,7 +12,7 @@ pub view Help(on.close) {
       accept: "Start again",
       is_destructive: true,
     ) {
-      await career.start_over()
+      await career.start_over(began)
       await on.close()
     }
   }

@@ -40,7 +40,9 @@ pub view ReviewScreen() {
       }
     </ul>
     if @is_over {
-      <button class="primary" on.click={await career.start_over()}>"Start a new career"</button>
+      <button class="primary" on.click={await career.start_over(career.occasion)}>
+        "Start a new career"
+      </button>
     } else {
       <button class="primary" on.click={await career.start_season()}>
         "Start season {@season + 1}"

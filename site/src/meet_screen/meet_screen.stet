@@ -147,13 +147,14 @@ view Ceremony(meet: Meet, board: Scoreboard) {
 
 view Pace() {
   fn skip_to_the_end() {
+    began = career.occasion
     if await dialog.confirm(
       "Skip to the end?",
       detail: "Your lifters will pick the rest of their own weights.",
       accept: "Skip",
     ) {
       replay.stop()
-      career.let_finish()
+      career.let_finish(began)
     }
   }
 

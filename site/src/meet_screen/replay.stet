@@ -23,7 +23,7 @@ pub live board = if @playing is some(replay) and not @is_decided {
 pub fn take_attempt(kilos: Kilos?, is_shown: Bool = true) {
   before = career.game.board() else return
   card = before.next_up() else return
-  career.attempt(before.turn(), kilos)
+  career.attempt(kilos)
 
   attempt = career.game.board()?.attempt_on(before.turn()) else return
   if not is_shown { return }
