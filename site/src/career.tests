@@ -155,3 +155,19 @@ test "a tab whose saves fail isn't taken to be behind" {
   train_week(tab)
   expect saved_game(tab).week == 3
 }
+
+test "a call that's refused doesn't play out another tab's lift" {
+  var newer = opener(1, 0, :ada)
+  tab = open_game(newer)
+  newer.call(89)
+  save_elsewhere(tab, newer, is_heard: false)
+  tab.click("Lift 80 kg")
+  expect tab.texts(css("#verdict")) == []
+}
+
+test "one lifter's weight isn't left on the bar for another's meet" {
+  tab = open_game(opener(1, 0, :ada))
+  save_elsewhere(tab, opener(1, 9, :bruno))
+  expect text_of(tab, "#advice") == "The warm-up suggests about 94 kg."
+  expect text_of(tab, ".lift") == "Lift 90 kg"
+}
