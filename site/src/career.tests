@@ -171,3 +171,29 @@ test "one lifter's weight isn't left on the bar for another's meet" {
   expect text_of(tab, "#advice") == "The warm-up suggests about 94 kg."
   expect text_of(tab, ".lift") == "Lift 90 kg"
 }
+
+type CatchingUp = by_hearing | in_a_lift | by_calling
+
+test "a tab that catches up with a meet shows just what a reload would" {
+  set_time_limit(2m)
+  var newer = each(opener(1, 0, :ada), opener(1, 9, :bruno), opener(2, 0, :mei))
+  for _ in 0..each(0, 1, 7, 36) { newer.let_lift() }
+  if newer == opener(1, 0, :ada) { return }
+
+  tab = open_game(opener(1, 0, :ada))
+  tab.click("Heavier")
+  how = each(CatchingUp.all)
+  if how == :in_a_lift { tab.click(css(".lift")) }
+  save_elsewhere(tab, newer, is_heard: how != :by_calling)
+  if how == :by_calling { tab.click(css(".lift")) }
+
+  // A lift that was really taken at this meet plays to its end.
+  if how == :in_a_lift and (newer.seed, newer.week) == (1, 0) {
+    expect text_of(tab, "#verdict") == "81 kg…"
+    return
+  }
+
+  caught_up = tab.screen()
+  tab.reload()
+  expect caught_up == tab.screen()
+}
