@@ -33,7 +33,7 @@ view Page() {
       </p>
     }
     if @meet is some(today) {
-      <MeetScreen meet={today}/>
+      <MeetScreen key={career.occasion} meet={today}/>
     } else if career.game.phase == :season_over {
       <ReviewScreen/>
     } else {

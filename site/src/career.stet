@@ -25,11 +25,15 @@ pub live occasion = Occasion { seed: @game.seed, week: @game.week }
 
 // A move is only made on the game that's on the screen, since another tab may have saved one that
 // this tab hasn't heard of. One that has waited, or asked first, also needs that to be the week in
-// which it began. Otherwise this tab just catches up.
-fn make_move(move: pure fn(edit Game), began: Occasion? = none) {
-  if began is some(then) and then != @occasion { return }
+// which it began. Otherwise this tab just catches up, and the result is false.
+fn make_move(move: pure fn(edit Game), began: Occasion? = none) -> ignorable Bool {
+  if began is some(then) and then != @occasion { return false }
   shown = @game
-  @saved.change(it => if it == shown { move(edit it) })
+  @saved.change(it => {
+    if it != shown { return false }
+    move(edit it)
+    true
+  })
 }
 
 pub fn set_plan(person: Person, plan: Plan) { make_move(it => it.set_plan(person, plan)) }
@@ -62,8 +66,9 @@ pub action train() {
   make_move(it => _ = it.train(), began: began)
 }
 
-// Takes one attempt, at the lifter's own choice of weight if there's none given.
-pub fn attempt(kilos: Kilos?) {
+// Takes one attempt, at the lifter's own choice of weight if there's none given. Returns false if
+// this tab was behind.
+pub fn attempt(kilos: Kilos?) -> Bool {
   make_move(it => if kilos is some(called) { it.call(called) } else { it.let_lift() })
 }
 

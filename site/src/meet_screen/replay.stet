@@ -23,7 +23,7 @@ pub live board = if @playing is some(replay) and not @is_decided {
 pub fn take_attempt(kilos: Kilos?, is_shown: Bool = true) {
   before = career.game.board() else return
   card = before.next_up() else return
-  career.attempt(kilos)
+  if not career.attempt(kilos) { return }
 
   attempt = career.game.board()?.attempt_on(before.turn()) else return
   if not is_shown { return }
@@ -32,6 +32,12 @@ pub fn take_attempt(kilos: Kilos?, is_shown: Bool = true) {
 }
 
 pub fn stop() { @playing = none }
+
+task end_with_the_meet {
+  restart on career.occasion
+
+  stop()
+}
 
 // Rivals' lifts go faster, since there are so many of them.
 const rivals_speed = 1.8
