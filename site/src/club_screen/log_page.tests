@@ -48,6 +48,15 @@ test "the right guess fits the log, and forecasts what Saturday really brings" {
   expect forecast.is_near(F64(saved_game(tab).club.lifters[0].log[25].reading) / 1000.0, 2.0)
 }
 
+// With seed 4, Ada gains at 3, tires at 3 and recovers at 4.
+test "a coach who has the rates exactly isn't told to move the sliders" {
+  tab = open_game(Game(4))
+  tab.type("Recovers", "4")
+  ada = saved_game(tab).club.lifters[0]
+  expect ada.guess == ada.rates
+  expect text_of(tab, "#fit").ends_with("That's a good fit.")
+}
+
 test "Friday's session changes Saturday's forecast, and Saturday's doesn't" {
   tab = open_game(Game(1))
   before = text_of(tab, "#plan-ada .forecast")
