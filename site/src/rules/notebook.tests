@@ -1,6 +1,8 @@
-import ./gear { Gym }
+import ./chance { Seed }
+import ./gear { Gear, Gym }
 import ./lifter { Lifter }
-import ./training { Session, dose }
+import ./training { Plan, Session, Template, dose }
+import ./week { Trip, days_for }
 
 const average = Rates { gain: 3, tiring: 3, recovery: 3 }
 
@@ -55,4 +57,69 @@ test "the truth fits a new lifter's log well, and its opposite doesn't" {
   best = best_fit(lifter.log)
   expect fits_well(lifter.rates, best, lifter.log)
   expect not fits_well(Rates { gain: 1, tiring: 1, recovery: 3 }, best, lifter.log)
+}
+
+data LoggedWeek { plan: Plan, has_meet: Bool, gym: Gym }
+
+fn after_weeks(seed: Seed, weeks: [LoggedWeek]) -> Lifter {
+  var lifter = Lifter(:mei, seed)
+  for week in weeks {
+    lifter.plan = week.plan
+    trip = if week.has_meet { some(Trip { meet: :casino, party: [:mei] }) } else { none }
+    for day in days_for(lifter, trip) {
+      lifter.spend_day(day.activity, week.gym, seed, journey: day.journey)
+    }
+  }
+
+  lifter
+}
+
+test "the true rates fit well, whatever the luck, the training, the meets and the equipment" (
+  seed: Seed,
+  weeks: List<LoggedWeek>,
+) {
+  set_time_limit(2m)
+  lifter = after_weeks(seed, weeks)
+  expect fits_well(lifter.rates, best_fit(lifter.log), lifter.log)
+}
+
+fn good_fits(log: [Entry]) -> List<Rates> {
+  best = best_fit(log)
+  guesses =
+    List.filled_by(125, i => Rates { gain: 1 + i / 25, tiring: 1 + i / 5 % 5, recovery: 1 + i % 5 })
+  guesses.filter(guess => fits_well(guess, best, log))
+}
+
+// Two months of building, with a taper and a meet in every fourth week.
+fn after_two_months(seed: Seed, gym: Gym) -> Lifter {
+  after_weeks(seed, List.filled_by(8, week => {
+    has_meet = week % 4 == 1
+    LoggedWeek {
+      plan: if has_meet { Template.taper.plan } else { Template.build.plan },
+      has_meet,
+      gym,
+    }
+  }))
+}
+
+test "every guess that fits well forecasts a taper within 2%" {
+  (seed, gym) = (u32(each(0..26)), each(Gym {}, Gym { owned: Gear.all }))
+  lifter = after_two_months(seed, gym)
+  taper = Template.taper.plan[..5]
+  var tapered = copy lifter
+  for session in taper { tapered.spend_day(:trained(session), gym, seed) }
+
+  planned = taper.map(session => dose(:trained(session), gym))
+  for guess in good_fits(lifter.log) {
+    forecast = sketch(guess, lifter.log, planned: planned).ahead[4].total
+    expect (forecast - tapered.ability()).abs() * 100 <= tapered.ability() * 2
+  }
+}
+
+test "with the sensor, at most half as many guesses fit well" {
+  [by_eye, by_sensor] = [Gym {}, Gym { owned: [:sensor] }].map(gym => {
+    List.filled_by(13, seed => good_fits(after_two_months(u32(seed), gym).log).size).sum()
+  }) else panic("there are two gyms")
+
+  expect by_sensor * 2 <= by_eye
 }
