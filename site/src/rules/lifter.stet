@@ -3,7 +3,7 @@ import json { Json }
 import ./body { Body, Grams, Rates, day_by_day }
 import ./chance { Seed, luck, vary }
 import ./gear { Gym }
-import ./logbook { Entry, body_after }
+import ./logbook { Entry, body_after, reading_spread }
 import ./people { Person }
 import ./training { Activity, Journey, Plan, Session, Template, dose }
 
@@ -114,11 +114,6 @@ pub proof fn a_true_reading_is_near(lifter: Lifter) {
   claim (lifter.reading() - lifter.ability()).abs() * 100 <= lifter.ability()
 }
 
-// How far a reading can be from the truth, in parts in a thousand.
-pub fn reading_spread(gym: Gym) -> u8 {
-  if gym.has(:sensor) { 5 } else { 10 }
-}
-
 pub fn Lifter.spend_day(edit self, activity: Activity, gym: Gym, seed: Seed, journey: Journey = 0) {
   // The past is never rewritten, and nothing else about the lifter changes.
   claim @log.size == old @log.size + 1 and @log[..old @log.size] == old @log
@@ -129,11 +124,13 @@ pub fn Lifter.spend_day(edit self, activity: Activity, gym: Gym, seed: Seed, jou
   // The reading is within 1% of what they could really lift, or half that with the sensor.
   claim @is_read_truly()
   claim (@reading() - @ability()).abs() * (if gym.has(:sensor) { 200 } else { 100 }) <= @ability()
+  claim @log[@log.size - 1].by_sensor == gym.has(:sensor)
 
   today = dose(activity, gym, journey: journey)
   truth = total_with(@person, body_after(@rates, @log).after_day(@rates, today))
-  reading = vary(truth, luck(seed, @person, @log.size), reading_spread(gym))
-  @log.push(Entry { activity, dose: today, reading })
+  by_sensor = gym.has(:sensor)
+  reading = vary(truth, luck(seed, @person, @log.size), reading_spread(by_sensor))
+  @log.push(Entry { activity, dose: today, reading, by_sensor })
 
   // The log that they now have leaves the total that the reading was taken from.
   prove @log.map(entry => entry.dose)[..@log.size - 1] == (old @log).map(entry => entry.dose)

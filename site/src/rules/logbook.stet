@@ -6,7 +6,12 @@ import ./training { Activity, saturday }
 part proofs/logbook
 
 // One day. The reading is an estimate of the lifter's total, taken on the morning after.
-pub data Entry is Json { activity: Activity, dose: Dose, reading: Grams }
+pub data Entry is Json { activity: Activity, dose: Dose, reading: Grams, by_sensor: Bool = false }
+
+// How far a reading can be from the truth, in parts in a thousand.
+pub fn reading_spread(by_sensor: Bool) -> u8 {
+  if by_sensor { 5 } else { 10 }
+}
 
 // The body that someone with these rates has after everything in the log.
 pub fn body_after(rates: Rates, log: [Entry]) -> Body {

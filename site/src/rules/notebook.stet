@@ -1,7 +1,7 @@
 // The coach's notebook. It draws a line through a log from a guess at the rates, and carries that
 // line into the days ahead. It's never given the true rates, so a bad guess makes a bad forecast.
 import ./body { Body, Dose, Rates }
-import ./logbook { Entry, body_after }
+import ./logbook { Entry, body_after, reading_spread }
 
 // The notebook shows the last six weeks, and judges a guess by them.
 pub const days_shown = 42
@@ -56,6 +56,19 @@ pub fn Sketch.miss(self) -> Int {
   sum / max(@entries.size, 1)
 }
 
+// Whether the line could be the truth, if it were moved up or down: no reading would then be
+// further from it than a reading can be.
+fn Sketch.could_be_true(self) -> Bool {
+  var lowest = Int.min_value(), highest = Int.max_value()
+  for at, entry in @entries {
+    spread = Int(reading_spread(entry.by_sensor))
+    lowest = max(lowest, entry.reading * 1000 / (1000 + spread) - @past[at].total)
+    highest = min(highest, entry.reading * 1000 / (1000 - spread) - @past[at].total)
+  }
+
+  lowest <= highest
+}
+
 // The guess whose line misses the readings by least.
 pub fn best_fit(log: [Entry]) -> Rates {
   guesses =
@@ -64,7 +77,9 @@ pub fn best_fit(log: [Entry]) -> Rates {
 }
 
 // Readings are never exact, so a guess fits well if it misses by little more than the best one
-// does.
+// does. A wrong guess can follow their errors and beat the truth by more than that, so one that the
+// readings don't rule out fits well too.
 pub fn fits_well(guess: Rates, best: Rates, log: [Entry]) -> Bool {
-  sketch(guess, log).miss() * 100 <= sketch(best, log).miss() * 120
+  drawn = sketch(guess, log)
+  drawn.miss() * 100 <= sketch(best, log).miss() * 120 or drawn.could_be_true()
 }
