@@ -1,4 +1,4 @@
-import test_tabs { css }
+import test_tabs { css, wait }
 import ../helpers { open_game, saved_game, text_of, train_week }
 import ../rules/careers { Coach, big_meets, career }
 import ../rules/game { Game }
@@ -72,4 +72,28 @@ test "a free week tells the field that next week's meet then has" {
   expect notice.ends_with(
     "the Regionals, where the field totals about {weakest} to {strongest} kg."
   )
+}
+
+test "the keyboard can find out what a way of traveling does" {
+  tab = open_game(in_week(3))
+  tab.focus("Enter Mei")
+  tab.press("tab")
+  for words in ["Cramped", "Less than half as tiring", "doesn't tire at all"] {
+    wait(1s)
+    expect tab.has_text(css("body"), words)
+    tab.press("right")
+  }
+}
+
+test "the keyboard can find out what a later meet costs" {
+  tab = open_game(Game(1))
+  tab.focus("How to play")
+  var seen = ""
+  while not tab.is_focused("Training") {
+    tab.press("tab")
+    wait(1s)
+    seen += tab.screen()
+  }
+
+  expect seen.contains("Regionals: 2 hours away, and $30 a lifter.")
 }
