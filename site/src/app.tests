@@ -1,5 +1,5 @@
 import json
-import test_tabs { css, open_tab, wait }
+import test_tabs { css, open_tab, role, wait }
 import ./helpers { open_game, open_save, saved_game, text_of, train_week }
 import ./rules/careers { Coach, big_meets }
 import ./rules/game { Game, at_the_church_hall }
@@ -101,6 +101,27 @@ test "starting over asks first, and leaves nothing of the old career" {
   wait(1s)
   expect tab.texts(css(".top-bar dd")) == ["1 of 3", "1", "$0", "$120"]
   expect text_of(tab, "#log h2") == "Ada's log" and not tab.is_visible("Got it")
+}
+
+// One game for each screen, and for each kind of week at the club.
+fn every_screen() -> List<Game> {
+  var call = at_the_church_hall([:ada]), podium = at_the_church_hall([:ada])
+  while call.board()?.next_up()?.person != :ada { call.let_lift() }
+  podium.let_finish()
+  [0, 1, 6, 12].map(weeks => careers.career(1, weeks, Coach { meets: big_meets })) + [call, podium]
+}
+
+test "Tab brings up every tooltip that the mouse can" {
+  set_time_limit(2m)
+  tab = open_game(each(every_screen()))
+  var shown = Set<Text>()
+  for _ in 0..tab.count(css("button, input, [tabindex]")) {
+    tab.press("tab")
+    wait(400ms)
+    for tip in tab.texts(role(:tooltip)) { shown.add(tip) }
+  }
+
+  expect shown.size == tab.count(css("[data-tip], [title]"))
 }
 
 test "clicking about at random never breaks the page" {
