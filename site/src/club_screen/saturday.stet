@@ -82,6 +82,7 @@ view Entries(trip: Trip) {
       <span class="eyebrow">"Travel"</span>
       <div class="choices">
         for travel in Travel.all { <TravelChoice travel={travel} trip={trip}/> }
+        <small class="comfort">"{comfort(trip.travel)} The fare is for each lifter."</small>
       </div>
     </fieldset>
   }
@@ -109,7 +110,7 @@ table comfort(travel: Travel) -> Str {
 }
 
 view TravelChoice(travel: Travel, trip: Trip) {
-  <label data-tip="{comfort(travel)} The fare is for each lifter.">
+  <label>
     <input
       type="radio"
       name="travel"

@@ -27,4 +27,4 @@ li[aria-current] { border: 1px solid var(--foreground); background: var(--foregr
 
 small { position: absolute; right: 0.45rem; bottom: 0.35rem; color: inherit; font-size: 0.68rem; opacity: 0.75 }
 .title { font-size: 0.74rem; white-space: nowrap }
-.purse { font-size: 1.1rem }
+.purse { font-size: 1.1rem; outline-offset: 0 }

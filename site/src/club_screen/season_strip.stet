@@ -18,7 +18,7 @@ pub view SeasonStrip() {
     Window.scroll("season-strip", max(0, career.game.week - @first - 1) * average_week_width, 0)
   }
 
-  <ol id="season-strip" aria-label="This season's meets" tabindex="0">
+  <ol id="season-strip" aria-label="This season's meets">
     for week in @first..@first + weeks_per_season {
       <li
         class.past={week < career.game.week}
@@ -36,7 +36,7 @@ view Fixture(meet: Meet, week: Week) {
   live placings = career.game.club.books.placings.filter(placing => placing.week == week)
 
   <span class="title">{meet.title}</span>
-  <b class="figure purse" data-tip="{meet.title}: {details(meet, week)}">
+  <b class="figure purse" tabindex="0" data-tip="{meet.title}: {details(meet, week)}">
     if week >= career.game.week {
       {dollars(meet.prize(1))}
     } else if @placings.filter_map(placing => placing.place).min() is some(place) {
