@@ -153,3 +153,10 @@ test "every screen fits a phone, and a meet starts at the top" {
   wait(1s)
   expect tab.is_visible("Start a new career") and not tab.overflows_horizontally(css("html"))
 }
+
+test "a rich club's cash is all in sight on a small phone" {
+  tab = open_game(careers.career(10, 34, Coach { meets: big_meets, studies: true }))
+  tab.resize(320, 640)
+  cash = tab.bounding_box(css("#cash"))
+  expect cash.x + cash.width <= 320.0
+}
