@@ -134,7 +134,7 @@ test "clicking about at random never breaks the page" {
 test "every screen fits a phone, and a meet starts at the top" {
   set_time_limit(2m)
   tab = open_game(careers.career(10, 35, Coach { meets: big_meets, studies: true }))
-  tab.resize(360, 740)
+  tab.resize(each(320, 360), 740)
   for desk in ["Equipment", "Results", "Training"] {
     tab.click(desk)
     expect not tab.overflows_horizontally(css("html"))
