@@ -20,6 +20,6 @@ button:hover { background: #3a332d }
 
 @media (width < 50rem) {
   h1 { font-size: 1.3rem }
-  dl { order: 1; width: 100%; gap: 0.5rem; justify-content: space-between }
+  dl { order: 1; flex-wrap: wrap; width: 100%; gap: 0 0.5rem; justify-content: space-between }
   dd { font-size: 1.1rem }
 }

@@ -33,3 +33,8 @@
   .attempts { gap: 2px }
   .attempts > * { width: 1.7rem; font-size: 0.92rem }
 }
+
+@media (width < 22rem) {
+  .scoreboard :global(:is(td, th)) { padding-inline: 0.1rem; font-size: 0.72rem }
+  .attempts > * { width: 1.45rem; font-size: 0.85rem }
+}
