@@ -52,6 +52,10 @@ pub type Game {
   claim every pub method except [collect] {
     if old @phase is :competing(_) { has_same_week(old self, self) }
   }
+  // No other move goes from planning to a meet or a review, or back, so no week is played twice.
+  claim every pub method except [train, call, let_lift, let_finish, collect, start_season] {
+    @phase == old @phase
+  }
   // Only an attempt changes the scoreboard.
   claim every pub method except [call, let_lift, let_finish, collect] {
     if old @phase is :competing(_) { @phase == old @phase }

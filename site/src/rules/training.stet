@@ -63,6 +63,9 @@ pub proof fn training_costs_tomorrow(body: Body, rates: Rates, gym: Gym, session
   spec trained = body.after_day(rates, dose(:trained(session), gym))
   spec rested = body.after_day(rates, dose(:trained(:rest), gym))
   claim trained.form() < rested.form()
+
+  // But they have more strength, counting what's still to come.
+  claim trained.fitness + trained.banked > rested.fitness + rested.banked
 }
 
 // Whatever the rates, the gym and the days between, a lifter comes to the Saturday after a meet
