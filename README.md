@@ -12,6 +12,19 @@ been tried in Chromium.
     stet prove          # proves the claims
     stet release        # writes the site to site/dist
 
+## Questions for the owner
+
+1. **May a club chase every purse with a spare lifter?** Meets wear the lifter, and not the club. A coach
+   who picks five meets a season for their best three, and sends Mei to the other four, is at all 27 meets
+   and wins a title on 10 of seeds 0 to 12. That's allowed today. Stopping it needs a cost to the whole
+   club, such as less training at home while the coach is away.
+2. **Should a save that's been edited by hand be refused?** Today it opens, so it can cheat, or leave a
+   panel that can't be drawn. Refusing it would also refuse honest saves after a change to the calendar
+   or the rates.
+3. **Does a log have to settle the exact rates?** Today several guesses fit. The best is the true one for
+   about half of new lifters, and for under a tenth after months of one routine without the sensor,
+   though its forecast is still good. Judging the whole log, and not its last six weeks, should help.
+
 ## How to play
 
 1. **Plan the week.** Click a day to change its session, or press Build, Taper or Recover.
@@ -44,8 +57,8 @@ a step down in the "If not tired" line.
 
 | Rule | Proved | Only tested |
 |-|-|-|
-| Tiredness comes at once, and strength later | A session adds no fitness that day, but always banks a gain, and each night a fifth of what's banked becomes fitness. A lifter who trains has worse form the next morning than one who rests. A night takes at least a tenth of the tiredness, and at most a hundredth of the fitness. | That a hard day pays within a month, for all 125 sets of rates, and that a peak comes and goes. |
-| Rates differ, and must be learned | No two lifters in a club have the same rates, and no move changes them. The forecast is the same whatever the true rates and the seed are. | That the right guess fits a log and forecasts Saturday. That the screens and the chart's lines give away neither the rates nor the luck before the career ends. |
+| Tiredness comes at once, and strength later | A session adds no fitness that day, but always banks a gain, and each night a fifth of what's banked becomes fitness. A lifter who trains has worse form the next morning than one who rests, and more strength once what's banked is counted. A night takes at least a tenth of the tiredness, and at most a hundredth of the fitness. | That a hard day pays within a month, for all 125 sets of rates, and that a peak comes and goes. |
+| Rates differ, and must be learned | No two lifters in a club have the same rates, and no move changes them. The forecast is the same whatever the true rates and the seed are. | That the right guess is always called a good fit, and that a good fit forecasts a taper within 2% on 52 sample logs. That the screens and the chart's lines give away neither the rates nor the luck before the career ends. |
 | Performance comes from training and recovery | A lifter's total is their talent plus their fitness, less all their tiredness and wear, but never under half their talent. That depends only on their talent, their rates and the doses in their log. A week logs each planned day once, in order, and a rest on Sunday. Those who are entered, and nobody else, have the journey on Friday and a meet on Saturday. Nothing else adds to a lifter's log, and nothing rewrites one. | How much work and care each session and each piece of equipment gives. |
 | Luck is small, and seeded | Each attempt is judged by that lifter's true ability, with luck that's fixed by the seed, the lifter, the week and the attempt. A weight 2% inside their ability always goes up, and one over 2% beyond it never does. A lighter bar or a stronger lifter never turns a good lift into a miss. A reading is within 1% of the truth, or half that if it's taken with the sensor, so "Safe" and "Out of reach" are never wrong. The page draws no random number but a new career's seed. | That luck does vary, and evens out. That the same seed and moves give the same game through any reloads. |
 | Only the best good attempt counts, in whole kilograms | There are at most three attempts at a lift, and the weight never goes down. An attempt puts its weight and outcome on the next lifter's card, and changes nothing else. The first round goes by the warm-ups, and in each round after it, whoever is behind lifts first. A finished total is the best good snatch plus the best good jerk, or nothing if either is missing. A lifter's place is one more than the number who have a bigger total or reached the same one first, and no two share a place. Skipping to the end always finishes the meet. | That the scoreboard shows it. |
@@ -65,9 +78,10 @@ version keeps these rules. Tests try both, and play one such save to its end.
 debt, or if a number is out of its range. The rest isn't checked, so a save that's edited by hand can
 cheat.
 
-**The page.** Nothing is proved about what it draws, or which move a button makes. Page tests read back
-its figures, its chart and its scoreboard, and try double clicks, reloads in the middle of a lift, two
-tabs at once, a tab that has fallen behind and a phone's screen.
+**The page.** Nothing is proved about what it draws, or which move a button makes. The compiler checks
+that only one function saves, and tests check that it refuses each press from a tab that has fallen
+behind. Page tests also read back the figures, the chart and the scoreboard, and try double clicks,
+reloads in the middle of a lift, a full storage, tooltips by keyboard and screens 320 pixels wide.
 
 ## What the brief left open
 
@@ -82,6 +96,8 @@ tabs at once, a tab that has fallen behind and a phone's screen.
   them.
 - A meet that was logged by a version of the game without wear leaves none, so the lifters in such a
   saved career keep their strength.
+- A guess is "a good fit" if it misses by at most a fifth more than the best one, or if no reading rules
+  it out. The sensor's readings rule out more.
 - The seed deals out one of thirteen hands of rates. They're told when the career ends.
 
 ## The code
