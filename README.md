@@ -12,19 +12,6 @@ been tried in Chromium.
     stet prove          # proves the claims
     stet release        # writes the site to site/dist
 
-## Questions for the owner
-
-1. **May a club chase every purse with a spare lifter?** Meets wear the lifter, and not the club. A coach
-   who picks five meets a season for their best three, and sends Mei to the other four, is at all 27 meets
-   and wins a title on 10 of seeds 0 to 12. That's allowed today. Stopping it needs a cost to the whole
-   club, such as less training at home while the coach is away.
-2. **Should a save that's been edited by hand be refused?** Today it opens, so it can cheat, or leave a
-   panel that can't be drawn. Refusing it would also refuse honest saves after a change to the calendar
-   or the rates.
-3. **Does a log have to settle the exact rates?** Today several guesses fit. The best is the true one for
-   about half of new lifters, and for under a tenth after months of one routine without the sensor,
-   though its forecast is still good. Judging the whole log, and not its last six weeks, should help.
-
 ## How to play
 
 1. **Plan the week.** Click a day to change its session, or press Build, Taper or Recover.
@@ -92,13 +79,18 @@ reloads in the middle of a lift, a full storage, tooltips by keyboard and screen
 - A plan carries over to the next week. After a meet, a lifter goes back to their last plan at home.
 - Three meets a season are free, and there's no rent, so a club with no money can always go on.
   The meets that charge a fee draw a stronger field each season, up to that of the Nationals.
+- A club may send a spare lifter to the small meets. It's the lifter who chases every purse that loses
+  the peak.
 - Rivals train by the same model, with average rates and a fixed routine. Their meets don't tire or wear
   them.
 - A meet that was logged by a version of the game without wear leaves none, so the lifters in such a
   saved career keep their strength.
 - A guess is "a good fit" if it misses by at most a fifth more than the best one, or if no reading rules
   it out. The sensor's readings rule out more.
-- The seed deals out one of thirteen hands of rates. They're told when the career ends.
+- A log needn't settle the exact rates, so long as a good fit forecasts well.
+- The seed deals out one of thirteen hands of rates. They're told when the career ends. A reload before
+  the first move may deal new ones.
+- A save that's edited by hand needn't be refused.
 
 ## The code
 
