@@ -121,7 +121,7 @@ test "Tab brings up every tooltip that the mouse can" {
     for tip in tab.texts(role(:tooltip)) { shown.add(tip) }
   }
 
-  expect shown.size == tab.count(css("[data-tip], [title]"))
+  expect shown.size == tab.count(css("[data-tip], [title], #season-strip .purse"))
 }
 
 test "clicking about at random never breaks the page" {
