@@ -17,8 +17,9 @@ been tried in Chromium.
 1. **Plan the week.** Click a day to change its session, or press Build, Taper or Recover.
 2. **Read the logs.** Each lifter gains, tires and recovers at hidden rates. Move the sliders until
    the red line follows their dots. The forecast for Saturday is only as good as that guess.
-3. **Pick your meets.** Enter up to three lifters, and choose how they travel. Each meet has a cost,
-   which is told below.
+3. **Pick your meets.** Tap, click, hover over or Tab to a meet in the calendar for its distance, fee
+   and field. Enter up to three lifters, and choose how they travel. Each meet has a cost, which is
+   told below.
 4. **Call the weights.** There are three attempts at the snatch and three at the clean and jerk.
 5. **Spend the prize money** on equipment, massages and bigger premises, and sign the recruits that
    it attracts.
@@ -88,6 +89,8 @@ reloads in the middle of a lift, a full storage, tooltips by keyboard and screen
 - A guess is "a good fit" if it misses by at most a fifth more than the best one, or if no reading rules
   it out. The sensor's readings rule out more.
 - A log needn't settle the exact rates, so long as a good fit forecasts well.
+- A meet's details stay until the coach picks another, taps elsewhere, presses Escape or moves the focus
+  on. Hovering over another meet shows that one's instead, until the mouse leaves it.
 - The seed deals out one of thirteen hands of rates. They're told when the career ends. A reload before
   the first move may deal new ones.
 - A save that's edited by hand needn't be refused.
@@ -102,6 +105,7 @@ reloads in the middle of a lift, a full storage, tooltips by keyboard and screen
 | club_screen/, meet_screen/, review_screen.stet | The three screens |
 | drawing/ | The lifters, the bar, the gym, the hall and the chart |
 
-The page uses Stet's look, tabs, dialogs, tooltips and data tables. The planner isn't a data table,
-since it's a set of buttons with nothing to sort or select. There are no toasts, since each result
+The page uses Stet's look, tabs, dialogs, floating panels and data tables. A meet's details aren't in
+its tooltips or hover cards, which a tap doesn't open, or its popovers, which Tab and hovering don't.
+The planner isn't a data table, since it's a set of buttons with nothing to sort or select. There are no toasts, since each result
 has a screen of its own, and no shortcuts, since the arrow keys and Enter already work the weight.

@@ -1,6 +1,5 @@
 // Peak on Saturday: coach a weightlifting club from a garage to the Nationals.
 import widgets/dialog
-import widgets/tooltips
 import ./career
 import ./club_screen/club_screen { ClubScreen }
 import ./help { Help }
@@ -40,7 +39,6 @@ view Page() {
       <ClubScreen key={career.game.seed}/>
     }
     <dialog.ConfirmDialog/>
-    <tooltips.Tooltips/>
   </div>
 }
 
