@@ -1,6 +1,8 @@
 import test_tabs { BrowserTab, css, wait }
 import ../helpers { open_game, saved_game, text_of }
+import ../rules/careers { Coach }
 import ../rules/game { Game }
+import ../rules/training { Session }
 
 with test_tabs
 
@@ -40,4 +42,66 @@ test "the focus stays on a week that the club can't pay for, and Enter does noth
   expect tab.count(css(".day.now")) == 0
   wait(2s)
   expect text_of(tab, "#week") == "2" and text_of(tab, "#cash") == "$48"
+}
+
+type Pressing =
+  | click
+  | double_click
+  | enter
+  | space
+  | held_enter
+  | held_space
+  | both_keys
+  | impatient
+
+fn press_train(tab: BrowserTab, how: Pressing) {
+  match how {
+    :click => tab.click(css(".go-bar button"))
+    :double_click => tab.double_click(css(".go-bar button"))
+    :enter | :space => tab.press(how.name)
+    :held_enter => hold(tab, "enter", 5)
+    :held_space => hold(tab, "space", 5)
+    :both_keys => {
+      tab.press("enter")
+      hold(tab, "space", 3)
+    }
+    :impatient => for key in ["enter", "space", "enter", "enter"] {
+      tab.press(key)
+      wait(500ms)
+    }
+  }
+
+  wait(4s)
+}
+
+test "however it's pressed, the button trains one week if the club can pay, and keeps the focus" {
+  set_time_limit(2m)
+  how = each(Pressing.all)
+  var game = Game(1)
+  game.set_plan(:ada, each([Session.solid; 6], [Session.massage; 6]))
+  tab = open_game(game)
+  tab.focus("Train the week")
+  for _ in 0..3 {
+    press_train(tab, how)
+    _ = game.train()
+    expect saved_game(tab) == game and tab.is_focused("Train the week")
+  }
+}
+
+test "a focus that's moved while the week goes by stays where it was put" {
+  tab = open_game(Game(1))
+  tab.press_in("Train the week", "enter")
+  tab.press("shift+tab")
+  wait(2s)
+  expect text_of(tab, "#week") == "2" and tab.is_focused("Recovers")
+}
+
+test "a review, and the season after it, begin with no focus" {
+  tab = open_game(careers.career(1, 11, Coach { meets: [] }))
+  tab.focus("Train the week")
+  hold(tab, "enter", 5)
+  expect tab.count(css(":focus")) == 0
+  tab.press_in("Start season 2", "enter")
+  wait(1s)
+  expect text_of(tab, "#week") == "1" and tab.count(css(":focus")) == 0
 }
