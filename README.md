@@ -24,6 +24,9 @@ been tried in Chromium.
 5. **Spend the prize money** on equipment, massages and bigger premises, and sign the recruits that
    it attracts.
 
+"Train the week" keeps the focus from week to week, even when the club can't pay. A held key trains one
+week, and a press while a week is going by does nothing.
+
 The career is saved in the browser after every move. "Start over" is under "How to play". A
 move is only made on the game that's on the screen. In a tab that has missed another's saves, the first
 move does nothing but bring it up to date. A question that's left open does nothing once its week is over.

@@ -60,6 +60,7 @@ pub view ClubScreen() {
 view GoBar() {
   live bill = career.game.bill()
   live shortfall = @bill.total() - career.game.club.books.cash()
+  live can_train = @shortfall <= 0 and not career.train.running
   live items = [("entries", @bill.entries), ("travel", @bill.fares), ("massages", @bill.massages)]
     .filter(((_, amount)) => amount > 0)
     .map(((item, amount)) => "{item} {dollars(amount)}")
@@ -78,10 +79,16 @@ view GoBar() {
         <strong class="danger">" You're {dollars(@shortfall)} short."</strong>
       }
     </p>
+    // A button that's really disabled would lose the focus.
     <button
       class="primary"
-      disabled={@shortfall > 0 or career.train.running}
-      on.click={career.train()}
+      aria-disabled={not @can_train}
+      on.click={if @can_train { career.train() }}
+      on.keydown={
+        if event.key is "Enter" | " " and (event.repeat or not @can_train) {
+          event.prevent_default()
+        }
+      }
     >
       if career.game.has_entries() { "Train, then compete" } else { "Train the week" }
     </button>
