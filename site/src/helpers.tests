@@ -38,3 +38,14 @@ pub fn train_week(tab: BrowserTab, button: Str = "Train the week") {
   tab.click(button)
   wait(2s)
 }
+
+// Holds a key down while it repeats.
+pub fn hold(tab: BrowserTab, key: Str, seconds: Int) {
+  tab.key_down(key)
+  for _ in 0..seconds * 10 {
+    wait(100ms)
+    tab.key_repeat(key)
+  }
+
+  tab.key_up(key)
+}

@@ -1,20 +1,10 @@
 import test_tabs { BrowserTab, css, wait }
-import ../helpers { open_game, saved_game, text_of }
+import ../helpers { hold, open_game, saved_game, text_of }
 import ../rules/careers { Coach }
 import ../rules/game { Game }
 import ../rules/training { Session }
 
 with test_tabs
-
-fn hold(tab: BrowserTab, key: Str, seconds: Int) {
-  tab.key_down(key)
-  for _ in 0..seconds * 10 {
-    wait(100ms)
-    tab.key_repeat(key)
-  }
-
-  tab.key_up(key)
-}
 
 test "the focus stays on Train the week, and holding Enter trains just one" {
   tab = open_game(Game(1))
@@ -104,4 +94,17 @@ test "a review, and the season after it, begin with no focus" {
   tab.press_in("Start season 2", "enter")
   wait(1s)
   expect text_of(tab, "#week") == "1" and tab.count(css(":focus")) == 0
+}
+
+test "Enter that's held from Train, then compete doesn't call a weight at the meet" {
+  var game = Game(1)
+  game.set_entered(:ada, true)
+  tab = open_game(game)
+  tab.set_frame_rate(5)
+  tab.focus("Train, then compete")
+  hold(tab, "enter", 20)
+
+  expect game.train()
+  while game.board()?.next_up()?.person != :ada { game.let_lift() }
+  expect saved_game(tab) == game and tab.is_focused("Weight")
 }
