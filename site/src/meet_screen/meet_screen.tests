@@ -1,7 +1,7 @@
 import json
 import test_tabs { BrowserTab, becomes_true, css, open_tab, role, wait }
 import ../career { storage_key }
-import ../helpers { open_game, saved_game, text_of }
+import ../helpers { hold, open_game, saved_game, text_of }
 import ../rules/game { Game, at_the_church_hall }
 
 with test_tabs
@@ -179,4 +179,15 @@ test "the arrow keys and Enter call a weight" {
   tab.press("enter")
   wait(4s)
   expect adas_attempts(tab) == ["79"]
+}
+
+test "a key that's held on either way to call a weight takes one attempt" {
+  (control, key) = each(("Weight", "enter"), ("Lift 80 kg", "enter"), ("Lift 80 kg", "space"))
+  tab = open_game(adas_opener())
+  tab.set_frame_rate(5)
+  tab.click("Watch the rivals lift")
+  tab.focus(control)
+  hold(tab, key, 12)
+  wait_for_call(tab)
+  expect adas_attempts(tab) == ["80"]
 }
