@@ -24,8 +24,8 @@ been tried in Chromium.
 5. **Spend the prize money** on equipment, massages and bigger premises, and sign the recruits that
    it attracts.
 
-"Train the week" keeps the focus from week to week, even when the club can't pay. A held key trains one
-week, and a press while a week is going by does nothing.
+"Train the week" keeps the focus from week to week, even when the club can't pay. A press while a week is
+going by does nothing. A held key trains one week, or takes one attempt, and no more.
 
 The career is saved in the browser after every move. "Start over" is under "How to play". A
 move is only made on the game that's on the screen. In a tab that has missed another's saves, the first

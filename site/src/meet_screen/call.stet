@@ -41,7 +41,7 @@ pub view Call(
           max={offered.heaviest}
           value={edit @kilos}
           autofocus
-          on.keydown.enter.prevent={on.lift()}
+          on.keydown.enter.prevent={if not event.repeat { on.lift() }}
         />
         <div class="bands" aria-hidden="true">
           for weight in offered.all() { <span class="odds-{odds(weight, warm_up).name}"></span> }
