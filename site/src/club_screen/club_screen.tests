@@ -1,6 +1,6 @@
 import test_tabs { BrowserTab, css, wait }
-import ../helpers { hold, open_game, saved_game, text_of }
-import ../rules/careers { Coach }
+import ../helpers { hold, is_on_screen, open_game, saved_game, text_of }
+import ../rules/careers { Coach, big_meets }
 import ../rules/game { Game }
 import ../rules/training { Session }
 
@@ -107,4 +107,42 @@ test "Enter that's held from Train, then compete doesn't call a weight at the me
   expect game.train()
   while game.board()?.next_up()?.person != :ada { game.let_lift() }
   expect saved_game(tab) == game and tab.is_focused("Weight")
+}
+
+// Whether the control that has the focus is all in the window, and above the bottom bar.
+fn is_focus_in_sight(tab: BrowserTab, width: Int) -> Bool {
+  control = css(".club :is(button, input):focus")
+  bar_top = tab.bounding_box(css(".go-bar")).y.to_int() else panic("the bar is in the window")
+  tab.count(control) == 0 or is_on_screen(tab, control, width, bar_top)
+}
+
+// Goes by Tab from the top of the page to the bottom bar, and by Shift+Tab back again.
+fn tab_down_and_up(game: Game, width: Int, height: Int, desk: Str = "Training") {
+  tab = open_game(game)
+  tab.resize(width, height)
+  tab.click(desk)
+  tab.focus("How to play")
+  for (key, end) in [("tab", ".go-bar button"), ("shift+tab", ".top-bar button")] {
+    while not tab.is_focused(css(end)) {
+      tab.press(key)
+      expect is_focus_in_sight(tab, width)
+    }
+  }
+}
+
+fn six_lifters(week: Int) -> Game {
+  game = careers.career(10, week - 1, Coach { meets: big_meets, studies: true })
+  expect game.club.lifters.size == 6
+  game
+}
+
+test "the focus is never under the bottom bar in a new career" {
+  set_time_limit(3m)
+  (width, height) = each((800, 600), (390, 800), (320, 640))
+  tab_down_and_up(Game(1), width, height)
+}
+
+test "the focus is never under the bottom bar beside a long list of lifters" {
+  set_time_limit(3m)
+  tab_down_and_up(six_lifters(35), 1366, 768)
 }
