@@ -146,3 +146,29 @@ test "the focus is never under the bottom bar beside a long list of lifters" {
   set_time_limit(3m)
   tab_down_and_up(six_lifters(35), 1366, 768)
 }
+
+// The side column sticks, and with a recruit at the door it's taller than these windows.
+test "whatever the keyboard reaches is in sight, at any desk and in any window" {
+  set_time_limit(3m)
+  with_recruit = careers.career(1, 6, Coach { meets: big_meets, invests: false })
+  (game, desk, width, height) = each(
+    (with_recruit, "Training", 1000, 500),
+    (with_recruit, "Equipment", 1366, 768),
+    (six_lifters(35), "Equipment", 320, 480),
+    (six_lifters(36), "Results", 1366, 600),
+  )
+  tab_down_and_up(game, width, height, desk: desk)
+}
+
+test "a press that makes the bottom bar taller doesn't hide the control that was pressed" {
+  tab = open_game(Game(1))
+  tab.resize(320, 640)
+  tab.press_in("Mei's log", "tab")
+  (day, bar) = (tab.bounding_box(css(":focus")), tab.bounding_box(css(".go-bar")))
+  tab.scroll_by(css(":focus"), 0.0, day.y + day.height + 2.0 - bar.y)
+  expect is_focus_in_sight(tab, 320)
+
+  tab.press("enter")
+  expect tab.bounding_box(css(".go-bar")).height > bar.height + 2.0
+  expect tab.is_focused("Mei, Monday: Massage") and is_focus_in_sight(tab, 320)
+}
