@@ -25,7 +25,8 @@ been tried in Chromium.
    it attracts.
 
 "Train the week" keeps the focus from week to week, even when the club can't pay. A press while a week is
-going by does nothing. A held key trains one week, or takes one attempt, and no more.
+going by does nothing. A held key trains one week, or takes one attempt, and no more. The page scrolls
+to keep whatever the keyboard reaches clear of the bottom bar.
 
 The career is saved in the browser after every move. "Start over" is under "How to play". A
 move is only made on the game that's on the screen. In a tab that has missed another's saves, the first
@@ -106,6 +107,7 @@ reloads in the middle of a lift, a full storage, tooltips by keyboard and screen
 | rules/soundness.stet | What every move is proved to keep true. The longer proofs are in rules/proofs/. |
 | career.stet | The saved game, and the moves that the page makes on it |
 | club_screen/, meet_screen/, review_screen.stet | The three screens |
+| bottom_bar.stet | What stays at the foot of the window, and keeping the focus clear of it |
 | drawing/ | The lifters, the bar, the gym, the hall and the chart |
 
 The page uses Stet's look, tabs, dialogs, floating panels and data tables. A meet's details aren't in

@@ -21,8 +21,6 @@
 .desk :global([role=tabpanel]) { min-width: 0; margin: 0; padding: 0 }
 
 .go-bar {
-  position: sticky;
-  bottom: 0;
   display: flex;
   gap: 1rem;
   align-items: center;

@@ -1,5 +1,6 @@
 // The screen on which the coach plans a week.
 import widgets/tabs
+import ../bottom_bar { BottomBar }
 import ../career
 import ../drawing/gym { GymScene }
 import ../rules/people { Person }
@@ -54,7 +55,7 @@ pub view ClubScreen() {
       if career.game.club.next_recruit() is some(recruit) { <Doorstep recruit={recruit}/> }
     </div>
   </main>
-  <GoBar/>
+  <BottomBar><GoBar/></BottomBar>
 }
 
 view GoBar() {

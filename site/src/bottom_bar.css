@@ -1,0 +1,1 @@
+#bottom-bar { position: sticky; bottom: 0 }
