@@ -1,7 +1,7 @@
 // Two tabs share one career. One that's frozen in the background misses what the other saves.
 import json
 import test_tabs { BrowserTab, css, role, wait }
-import ./helpers { open_game, saved_game, text_of, train_week }
+import ./helpers { is_on_screen, open_game, saved_game, text_of, train_week }
 import ./rules/careers { Coach, big_meets }
 
 with test_tabs
@@ -196,4 +196,22 @@ test "a tab that catches up with a meet shows just what a reload would" {
   caught_up = tab.screen()
   tab.reload()
   expect caught_up == tab.screen()
+}
+
+const apology = "Another tab has changed the game, so that did nothing. You're now up to date."
+
+fn alerts(tab: BrowserTab) -> List<Text> { tab.texts(role(:alert)) }
+
+test "a tab that's behind says that its press did nothing, until the next move" {
+  tab = open_game(Game(1))
+  tab.resize(390, 800)
+  newer = careers.career(1, 4, nobody_goes)
+  save_elsewhere(tab, newer, is_heard: false)
+  tab.scroll_by(css("#top"), 0.0, 5000.0)
+  train_week(tab)
+  expect text_of(tab, "#week") == "5" and saved_game(tab) == newer
+  expect alerts(tab) == [apology] and is_on_screen(tab, role(:alert), 390, 800)
+
+  train_week(tab)
+  expect text_of(tab, "#week") == "6" and alerts(tab) == []
 }
