@@ -1,12 +1,17 @@
 // Two tabs share one career. One that's frozen in the background misses what the other saves.
 import json
-import test_tabs { BrowserTab, css, role, wait }
+import test_tabs { BrowserTab, css, open_tab, role, wait }
 import ./helpers { is_on_screen, open_game, saved_game, text_of, train_week }
 import ./rules/careers { Coach, big_meets }
+import ./rules/game { at_the_church_hall }
 
 with test_tabs
 
 const nobody_goes = Coach { meets: [], invests: false }
+
+const apology = "Another tab has changed the game, so that did nothing. You're now up to date."
+
+fn alerts(tab: BrowserTab) -> List<Text> { tab.texts(role(:alert)) }
 
 // A free meet, at the moment of this lifter's first attempt.
 fn opener(seed: Seed, week: Week, person: Person) -> Game {
@@ -119,7 +124,7 @@ test "every press changes the game that's on the screen" {
   tab = open_game(offering(press))
   begin(tab, press)
   finish(tab, press)
-  expect saved_game(tab) != offering(press)
+  expect saved_game(tab) != offering(press) and alerts(tab) == []
 }
 
 test "no press changes a game that its tab hasn't seen" {
@@ -130,7 +135,7 @@ test "no press changes a game that its tab hasn't seen" {
   save_elsewhere(tab, newer, is_heard: false)
   begin(tab, press)
   finish(tab, press)
-  expect saved_game(tab) == newer
+  expect saved_game(tab) == newer and alerts(tab) == [apology]
 }
 
 test "a press that waits or asks isn't carried into another week or career" {
@@ -142,7 +147,7 @@ test "a press that waits or asks isn't carried into another week or career" {
   save_elsewhere(tab, Game(3))
   save_elsewhere(tab, newer)
   finish(tab, press)
-  expect saved_game(tab) == newer
+  expect saved_game(tab) == newer and alerts(tab) == [apology]
 }
 
 test "a tab whose saves fail isn't taken to be behind" {
@@ -150,6 +155,7 @@ test "a tab whose saves fail isn't taken to be behind" {
   tab.set_storage_full(true)
   for _ in 0..2 { train_week(tab) }
   expect text_of(tab, "#week") == "3" and saved_game(tab).week == 0
+  expect not alerts(tab).has(apology)
 
   tab.set_storage_full(false)
   train_week(tab)
@@ -193,14 +199,11 @@ test "a tab that catches up with a meet shows just what a reload would" {
     return
   }
 
-  caught_up = tab.screen()
+  expect alerts(tab) == if how == :by_calling { [apology] } else { [] }
+  caught_up = tab.screen().replace("\n{apology}", "")
   tab.reload()
   expect caught_up == tab.screen()
 }
-
-const apology = "Another tab has changed the game, so that did nothing. You're now up to date."
-
-fn alerts(tab: BrowserTab) -> List<Text> { tab.texts(role(:alert)) }
 
 test "a tab that's behind says that its press did nothing, until the next move" {
   tab = open_game(Game(1))
@@ -214,4 +217,142 @@ test "a tab that's behind says that its press did nothing, until the next move" 
 
   train_week(tab)
   expect text_of(tab, "#week") == "6" and alerts(tab) == []
+}
+
+// A tab whose press was dropped, and which has caught up with this game.
+fn told_of(newer: Game) -> BrowserTab {
+  tab = open_game(Game(9))
+  save_elsewhere(tab, newer, is_heard: false)
+  begin(tab, :template)
+  expect alerts(tab) == [apology]
+  tab
+}
+
+test "any move takes the notice away, and so does a reload" {
+  set_time_limit(2m)
+  press = each(Press.all)
+  tab = told_of(offering(press))
+  wait(1m)
+  expect alerts(tab) == [apology]
+  begin(tab, press)
+  finish(tab, press)
+  expect alerts(tab) == []
+
+  save_elsewhere(tab, Game(9))
+  save_elsewhere(tab, Game(10), is_heard: false)
+  tab.click("Enter Ada")
+  expect alerts(tab) == [apology] and not tab.is_checked("Enter Ada")
+  tab.reload()
+  expect alerts(tab) == []
+}
+
+test "a press is told if another tab gets there first in the same week" {
+  set_time_limit(2m)
+  var broke = Game(1), last_meet = careers.career(1, 11, nobody_goes)
+  for person in [Person.ada, Person.mei] { broke.set_plan(person, [:massage; 6]) }
+  last_meet.set_entered(:ada, true)
+  expect last_meet.train()
+  last_meet.let_finish()
+  var skipped = opener(1, 0, :ada), collected = copy last_meet
+  skipped.let_finish()
+  collected.collect()
+
+  (press, before, newer) = each<(Press, Game, Game)>(
+    (:training, Game(1), opener(1, 0, :ada)),
+    (:training, Game(1), broke),
+    (:skipping, opener(1, 0, :ada), skipped),
+    (:going_home, last_meet, collected),
+  )
+  tab = open_game(before)
+  begin(tab, press)
+  save_elsewhere(tab, newer)
+  finish(tab, press)
+  expect saved_game(tab) == newer and alerts(tab) == [apology]
+}
+
+test "a press is told even if something else has caught its tab up meanwhile" {
+  tab = open_game(Game(1))
+  save_elsewhere(tab, offering(:training), is_heard: false)
+  begin(tab, :training)
+  begin(tab, :slider)
+  finish(tab, :training)
+  expect saved_game(tab) == offering(:training) and alerts(tab) == [apology]
+}
+
+test "a press that still works after another tab's move says nothing" {
+  tab = open_game(Game(1))
+  var newer = Game(1)
+  newer.set_plan(:mei, [:rest; 6])
+  begin(tab, :training)
+  save_elsewhere(tab, newer)
+  finish(tab, :training)
+  expect newer.train()
+  expect saved_game(tab) == newer and alerts(tab) == []
+}
+
+test "a double click says nothing of another tab, and nor does a tab that only follows it" {
+  set_time_limit(2m)
+  (press, button) = each<(Press, Text)>(
+    (:training, "Train the week"),
+    (:going_home, css(".home")),
+    (:next_season, "Start season 2"),
+  )
+  tab = open_game(offering(press))
+  follower = open_tab("/")
+  always(
+    () => alerts(tab) == [] and alerts(follower) == [],
+    () => {
+      tab.double_click(button)
+      wait(3s)
+    },
+  )
+  expect saved_game(tab) != offering(press) and text_of(follower, "#week") == text_of(tab, "#week")
+}
+
+test "a press that does nothing for this tab's own reasons doesn't blame another" {
+  tab = open_game(Game(2))
+  save_elsewhere(tab, Game(1))
+  tab.click("Build week for Ada")
+  expect alerts(tab) == []
+
+  begin(tab, :training)
+  begin(tab, :starting_over)
+  wait(2s)
+  finish(tab, :starting_over)
+  expect (saved_game(tab).seed, saved_game(tab).week) == (1, 1) and alerts(tab) == []
+}
+
+test "a rival's lift doesn't bring the notice up, or take it away" {
+  following = open_game(at_the_church_hall([:ada]))
+  following.set_frame_rate(5)
+  save_elsewhere(following, opener(2, 0, :mei), is_heard: false)
+  always(() => alerts(following) == [], () => wait(1s))
+  expect text_of(following, ".desk h2") == "Mei Tolland"
+  following.close()
+
+  told = told_of(at_the_church_hall([:ada]))
+  told.set_frame_rate(5)
+  wait(20s)
+  expect text_of(told, ".desk h2") == "Ada Okafor" and alerts(told) == [apology]
+}
+
+// In a test, the page's own code measures its headings as if they weren't in capitals. At 320
+// pixels that changes where they wrap, and so where the page thinks that a meet's controls are.
+test "the notice is in sight on every screen however it's scrolled, and hides no control from Tab" {
+  set_time_limit(2m)
+  tab = told_of(offering(each<Press>(:training, :call, :going_home, :next_season)))
+  tab.resize(390, 480)
+  for distance in [-5000.0, 300.0, 5000.0] {
+    tab.scroll_by(role(:alert), 0.0, distance)
+    expect is_on_screen(tab, role(:alert), 390, 480)
+  }
+
+  tab.focus("How to play")
+  for _ in 0..min(15, tab.count(css("main :is(button, input):enabled"))) {
+    tab.press("tab")
+    control = css(":is(button, input):focus")
+    if tab.count(control) == 1 {
+      expect not tab.bounding_box(control).overlaps(tab.bounding_box(role(:alert)))
+    }
+  }
 }
