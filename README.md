@@ -32,6 +32,9 @@ The career is saved in the browser after every move. "Start over" is under "How 
 move is only made on the game that's on the screen. In a tab that has missed another's saves, the first
 move does nothing but bring it up to date. A question that's left open does nothing once its week is over.
 
+When a press does nothing because of another tab, a notice at the foot of the window says so, until the
+coach's next move in that tab or a reload. A rival's lift neither brings it up nor takes it away.
+
 ### What a meet costs
 
 A meet builds nothing, and tires a lifter more than any session. It also wears 14 kg off their total.
@@ -72,8 +75,15 @@ cheat.
 
 **The page.** Nothing is proved about what it draws, or which move a button makes. The compiler checks
 that only one function saves, and tests check that it refuses each press from a tab that has fallen
-behind. Page tests also read back the figures, the chart and the scoreboard, and try double clicks,
-reloads in the middle of a lift, a full storage, tooltips by keyboard and screens 320 pixels wide.
+behind, and says so. These two rules must always hold, and are only tested:
+
+- Whatever a mouse can read about a meet, a finger and a keyboard can too, and reading never changes the
+  game.
+- One press trains one week at most, and only on the game that's shown.
+
+Page tests also read back the figures, the chart and the scoreboard, measure where the focus is after
+each Tab, and try double clicks, held keys, reloads in the middle of a lift, a full storage and screens
+320 pixels wide. They check that the notice is an alert, but it hasn't been tried with a screen reader.
 
 ## What the brief left open
 
@@ -112,5 +122,7 @@ reloads in the middle of a lift, a full storage, tooltips by keyboard and screen
 
 The page uses Stet's look, tabs, dialogs, floating panels and data tables. A meet's details aren't in
 its tooltips or hover cards, which a tap doesn't open, or its popovers, which Tab and hovering don't.
-The planner isn't a data table, since it's a set of buttons with nothing to sort or select. There are no toasts, since each result
-has a screen of its own, and no shortcuts, since the arrow keys and Enter already work the weight.
+The planner isn't a data table, since it's a set of buttons with nothing to sort or select. There are no
+toasts, since each result has a screen of its own, and the notice about another tab lasts until the
+next move, so it mustn't cover any control. There are no shortcuts, since the arrow keys and Enter
+already work the weight.

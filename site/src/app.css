@@ -18,6 +18,8 @@ button { border: 1px solid #5a5047; color: inherit }
 button:hover { background: #3a332d }
 #cash { color: var(--yellow) }
 
+#dropped { padding-inline: max(1rem, 50% - 39rem); border-radius: 0; font-weight: 600 }
+
 @media (width < 50rem) {
   h1 { font-size: 1.3rem }
   dl { order: 1; flex-wrap: wrap; width: 100%; gap: 0 0.5rem; justify-content: space-between }

@@ -1,7 +1,8 @@
 // Peak on Saturday: coach a weightlifting club from a garage to the Nationals.
 import widgets/dialog
+import ./bottom_bar { BottomBar }
 import ./career
-import ./club_screen/club_screen { ClubScreen }
+import ./club_screen/club_screen { ClubScreen, GoBar }
 import ./help { Help }
 import ./meet_screen/meet_screen { MeetScreen }
 import ./review_screen { ReviewScreen }
@@ -16,6 +17,7 @@ claim never uses Storage.set except [career.make_move]
 
 view Page() {
   live meet = if career.game.board() is none { none } else { career.game.trip?.meet }
+  live is_at_club = career.game.phase == :planning
 
   task start_each_screen_at_the_top {
     restart on @meet, career.game.phase == :season_over
@@ -37,6 +39,17 @@ view Page() {
       <ReviewScreen/>
     } else {
       <ClubScreen key={career.game.seed}/>
+    }
+    if @is_at_club or career.dropped_presses > 0 {
+      <BottomBar>
+        if career.dropped_presses > 0 {
+          // With a new key, a screen reader announces it again.
+          <p key={career.dropped_presses} id="dropped" class="alert warning" role="alert">
+            "Another tab has changed the game, so that did nothing. You're now up to date."
+          </p>
+        }
+        if @is_at_club { <GoBar/> }
+      </BottomBar>
     }
     <dialog.ConfirmDialog/>
   </div>

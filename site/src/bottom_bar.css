@@ -1,1 +1,1 @@
-#bottom-bar { position: sticky; bottom: 0 }
+#bottom-bar { position: sticky; bottom: 0; background: var(--sheet) }

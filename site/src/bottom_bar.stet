@@ -15,9 +15,9 @@ pub view BottomBar(children: view()) {
     }
   }
 
-  // A move can make the bar taller.
+  // A press can make the bar taller.
   task uncover_the_focus {
-    restart on career.game
+    restart on career.game, career.dropped_presses
 
     await next_draw()
     control = page.rect(keyboard_focus) else return

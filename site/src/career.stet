@@ -12,7 +12,8 @@ import ./rules/training { Plan, Weekday }
 pub const storage_key = "peak-on-saturday"
 
 var first_seed = new_seed()
-live saved = storage.slot(storage_key, Game(@first_seed))
+var outside_saves = 0
+live saved = storage.slot(storage_key, Game(@first_seed), on.outside_change: @outside_saves += 1)
 pub live game = @saved.value
 pub live was_unreadable = @saved.is_unreadable
 
@@ -23,17 +24,37 @@ pub type Occasion { seed: Seed, week: Week }
 
 pub live occasion = Occasion { seed: @game.seed, week: @game.week }
 
+// How things stood at the start of a press that waits, or asks first.
+pub type Outset { occasion: Occasion, outside_saves: Int }
+
+pub live outset = Outset { occasion: @occasion, outside_saves: @outside_saves }
+
+// How many presses in a row have done nothing because of another tab.
+pub var dropped_presses = 0
+
 // A move is only made on the game that's on the screen, since another tab may have saved one that
-// this tab hasn't heard of. One that has waited, or asked first, also needs that to be the week in
-// which it began. Otherwise this tab just catches up, and the result is false.
-fn make_move(move: pure fn(edit Game), began: Occasion? = none) -> ignorable Bool {
-  if began is some(then) and then != @occasion { return false }
+// this tab hasn't heard of. Otherwise this tab just catches up, and the result is false. A press
+// that has waited, or asked first, also does nothing once the week in which it began is over.
+fn make_move(
+  move: pure fn(edit Game),
+  began: Outset? = none,
+  is_pressed: Bool = true,
+) -> ignorable Bool {
+  then = began else @outset
+  is_in_time = then.occasion == @occasion
   shown = @game
-  @saved.change(it => {
+  was_up_to_date = @saved.change(it => {
     if it != shown { return false }
-    move(edit it)
+    if is_in_time { move(edit it) }
     true
   })
+
+  if is_pressed {
+    was_overtaken = then.outside_saves != @outside_saves and @game == shown
+    @dropped_presses = if was_overtaken or not was_up_to_date { @dropped_presses + 1 } else { 0 }
+  }
+
+  was_up_to_date
 }
 
 pub fn set_plan(person: Person, plan: Plan) { make_move(it => it.set_plan(person, plan)) }
@@ -56,7 +77,7 @@ pub var day_shown: Weekday? = none
 pub action train() {
   skip if running
 
-  began = @occasion
+  began = @outset
   for day in 0..if @game.has_entries() { 5 } else { 6 } {
     @day_shown = day
     await sleep(300ms)
@@ -66,31 +87,34 @@ pub action train() {
   make_move(it => _ = it.train(), began: began)
 }
 
-// Takes one attempt, at the lifter's own choice of weight if there's none given. Returns false if
-// this tab was behind.
+// Takes one attempt. With no weight, it's a rival's own choice, and the coach has pressed nothing.
+// Returns false if this tab was behind.
 pub fn attempt(kilos: Kilos?) -> Bool {
-  make_move(it => if kilos is some(called) { it.call(called) } else { it.let_lift() })
+  make_move(
+    it => if kilos is some(called) { it.call(called) } else { it.let_lift() },
+    is_pressed: kilos is not none,
+  )
 }
 
-pub fn let_finish(began: Occasion) { make_move(it => it.let_finish(), began: began) }
+pub fn let_finish(began: Outset) { make_move(it => it.let_finish(), began: began) }
 
 // A button that leads to another screen waits this long, or the second half of a double click would
 // press whatever takes its place.
 const double_click_time = 300ms
 
 pub fn collect() {
-  began = @occasion
+  began = @outset
   await sleep(double_click_time)
   make_move(it => it.collect(), began: began)
 }
 
 pub fn start_season() {
-  began = @occasion
+  began = @outset
   await sleep(double_click_time)
   make_move(it => it.start_season(), began: began)
 }
 
-pub fn start_over(began: Occasion) {
+pub fn start_over(began: Outset) {
   await sleep(double_click_time)
   train.stop()
   @day_shown = none

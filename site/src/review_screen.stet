@@ -40,7 +40,7 @@ pub view ReviewScreen() {
       }
     </ul>
     if @is_over {
-      <button class="primary" on.click={await career.start_over(career.occasion)}>
+      <button class="primary" on.click={await career.start_over(career.outset)}>
         "Start a new career"
       </button>
     } else {

@@ -1,6 +1,5 @@
 // The screen on which the coach plans a week.
 import widgets/tabs
-import ../bottom_bar { BottomBar }
 import ../career
 import ../drawing/gym { GymScene }
 import ../rules/people { Person }
@@ -55,10 +54,9 @@ pub view ClubScreen() {
       if career.game.club.next_recruit() is some(recruit) { <Doorstep recruit={recruit}/> }
     </div>
   </main>
-  <BottomBar><GoBar/></BottomBar>
 }
 
-view GoBar() {
+pub view GoBar() {
   live bill = career.game.bill()
   live shortfall = @bill.total() - career.game.club.books.cash()
   live can_train = @shortfall <= 0 and not career.train.running
