@@ -48,6 +48,35 @@ seasons, so the Church Hall Open is the week after the Nationals.
 Enter a lifter, and their chart shows all of this. Wear counts as tiredness there, and lost fitness is
 a step down in the "If not tired" line.
 
+### Planning the season
+
+"Season" shows every lifter's weeks, from this one to week 12. This week is the same there as under
+"Training", and can be changed in either.
+
+- **Plans.** A later week can be pencilled in as Build, Taper or Recover, day by day, or as a copy of the
+  week before. "Usual" rubs it out, even once its week has come. A week with nothing pencilled follows the
+  lifter's usual plan, which is their latest plan at home that wasn't pencilled, counting this week's. A
+  pencilled week never becomes the usual plan, even if it's changed after it comes.
+- **Meets.** Up to three lifters can be booked for a later meet. They go by van unless the coach chooses
+  otherwise, and the meet takes Saturday's session.
+- **When a week comes,** its plans, bookings and travel are already set, and can still be changed. Nothing
+  is paid before it's trained. If the club can't pay, it's short, and nobody is withdrawn for it.
+- **The forecast** for each Saturday morning is today's, carried on through everything that's planned,
+  with the equipment that's owned now. The chosen lifter's is drawn day by day, with their meets against
+  each field's range. Whoever is going to a meet is told how many of its rivals they'd beat, in whole
+  kilograms, where a tie doesn't beat. They're warned if it's the week after a meet of their own.
+- **The money.** Each week shows its bill, and what's left after it if nothing is won. If the first week
+  that the club couldn't pay for is a later one, the bottom bar names it. Equipment whose price would
+  leave a week unpaid names the first such week. Neither warning stops anything.
+
+A new recruit, a new season, a new career and a career from an earlier version all start with nothing
+planned ahead. Three rules must always hold:
+
+- The season that's shown is the season that's played. Left alone, each week has exactly the days,
+  entries, travel and bill that were shown for it.
+- Planning a later week changes nothing before that week: no cash, log, plan or forecast.
+- No forecast gives away a lifter's true rates, or the luck to come.
+
 ## The rules, and how each is checked
 
 | Rule | Proved | Only tested |
@@ -91,7 +120,13 @@ each Tab, and try double clicks, held keys, reloads in the middle of a lift, a f
   and not by the rising bar of the real sport. So each call is followed at once by its lift.
 - Three misses at either lift leave no total. The first five places are paid.
 - A tired lifter gets less from a session. Sunday is always a rest.
-- A plan carries over to the next week. After a meet, a lifter goes back to their last plan at home.
+- A plan carries over to the next week. After a meet or a pencilled week, a lifter goes back to their
+  usual plan.
+- A copy of the week before is taken once, and doesn't follow later changes to that week. A pencilled
+  plan stays as it is even if it matched the usual one.
+- Withdrawing from a meet leaves that week's plan and travel as they are, and "Usual" leaves its bookings.
+- A shortfall carries on into the weeks after it, and each says how far short the club would be by then.
+  Equipment's warning counts this week too, and a week that would be unpaid anyway.
 - Three meets a season are free, and there's no rent, so a club with no money can always go on.
   The meets that charge a fee draw a stronger field each season, up to that of the Nationals.
 - A club may send a spare lifter to the small meets. It's the lifter who chases every purse that loses
