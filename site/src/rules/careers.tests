@@ -174,7 +174,7 @@ fn total_at_nationals(seed: Seed, coach: Coach, gym: Gym = Gym {}, season: Int =
     trip = meet.map(it => Trip { meet: it, party: [:ada], travel: coach.travel })
     is_tapering = meet is some(today) and coach.tapers_for.has(today)
     lifter.plan = if is_tapering { Template.taper.plan } else { coach.routine }
-    for day in days_for(lifter, trip)[..if week == last_week { saturday } else { 7 }] {
+    for day in days_for(lifter.program(), trip)[..if week == last_week { saturday } else { 7 }] {
       lifter.spend_day(day.activity, gym, seed, journey: day.journey)
     }
   }

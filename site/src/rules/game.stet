@@ -15,7 +15,7 @@ import ./people { Person }
 import ./rivals
 import ./scoreboard { Scoreboard, is_recorded }
 import ./tactics
-import ./training { Plan, saturday }
+import ./training { Plan, Program, saturday }
 import ./week { Bill, Trip, bill_for, cost_of_week, days_for, has_logged, most_entries }
 
 part soundness
@@ -132,7 +132,9 @@ pub fn Game.sign(edit self, person: Person) -> Bool {
   @phase == :planning and @club.sign(person, @seed)
 }
 
-pub fn Game.bill(self) -> Bill { bill_for(@club.lifters, @trip) }
+pub fn Game.programs(self) -> List<Program> { @club.lifters.map(lifter => lifter.program()) }
+
+pub fn Game.bill(self) -> Bill { bill_for(@programs(), @trip) }
 
 // Pays for the week and plays it out, stopping on Saturday morning if anyone is competing.
 pub fn Game.train(edit self) -> Bool {
@@ -142,7 +144,7 @@ pub fn Game.train(edit self) -> Bool {
   }
 
   claim if result {
-    @club.books.spent == old @club.books.spent + cost_of_week(old @club.lifters, old @trip)
+    @club.books.spent == old @club.books.spent + cost_of_week(old @programs(), old @trip)
   }
 
   claim if not result { identical(self, old self) }
@@ -193,7 +195,7 @@ fn Game.spend_days(edit self, from: Int, to: Int) {
   claim identical(self, Game { ..old self, club: Club { ..old @club, lifters: @club.lifters } })
 
   for edit lifter in @club.lifters {
-    for day in days_for(lifter, @trip)[from..to] {
+    for day in days_for(lifter.program(), @trip)[from..to] {
       lifter.spend_day(day.activity, @club.gym, @seed, journey: day.journey)
     }
   }

@@ -5,7 +5,7 @@ import ./chance { Seed, luck, vary }
 import ./gear { Gym }
 import ./logbook { Entry, body_after, reading_spread }
 import ./people { Person }
-import ./training { Activity, Journey, Plan, Session, Template, dose }
+import ./training { Activity, Journey, Plan, Program, Session, Template, dose }
 
 // Each of these has a strength and a weakness. The seed deals them out.
 const temperaments = [
@@ -138,6 +138,8 @@ pub fn Lifter.spend_day(edit self, activity: Activity, gym: Gym, seed: Seed, jou
     == body_after(@rates, old @log).after_day(@rates, today)
   prove @ability() == truth and @reading() == reading
 }
+
+pub fn Lifter.program(self) -> Program { Program { person: @person, plan: @plan } }
 
 // A plan carries over to the next week, unless it was for a meet. Nobody tapers twice by accident.
 pub fn Lifter.end_week(edit self, has_competed: Bool) {

@@ -66,7 +66,7 @@ fn after_weeks(seed: Seed, weeks: [LoggedWeek]) -> Lifter {
   for week in weeks {
     lifter.plan = week.plan
     trip = if week.has_meet { some(Trip { meet: :casino, party: [:mei] }) } else { none }
-    for day in days_for(lifter, trip) {
+    for day in days_for(lifter.program(), trip) {
       lifter.spend_day(day.activity, week.gym, seed, journey: day.journey)
     }
   }

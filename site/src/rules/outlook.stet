@@ -9,7 +9,7 @@ import ./week { Day, days_for }
 pub data Outlook { sketch: Sketch, planned: List<Activity> }
 
 pub fn outlook(game: Game, lifter: Lifter) -> Outlook {
-  week = days_for(lifter, game.trip)
+  week = days_for(lifter.program(), game.trip)
   days = week + List.filled(7, Day { activity: :trained(:rest) })
   doses = days.map(day => dose(day.activity, game.club.gym, journey: day.journey))
   Outlook {

@@ -2,6 +2,7 @@
 import json { Json }
 import ./body { Body, Care, Dose, Load, Rates, extra_strain_never_pays, nobody_catches_up }
 import ./gear { Gym }
+import ./people { Person }
 
 pub table Session | title: Str | work: u8 | strain: u8 | care: u8 | price: u8 | effect: Str {
   rest            | "Rest"     | 0        | 0          | 0        | 0         | "Tiredness fades."
@@ -36,6 +37,9 @@ pub fn dose(activity: Activity, gym: Gym, journey: Journey = 0) -> Dose {
 // Monday to Saturday. Sunday is always a rest.
 pub type Plan = [Session; 6]
 pub type Weekday = Int where 0 <= it < 6
+
+// One lifter's plan for one week.
+pub data Program { person: Person, plan: Plan }
 
 pub const friday = 4
 pub const saturday = 5

@@ -5,7 +5,7 @@ import ./gear { Gym }
 import ./lifter { Lifter }
 import ./logbook { Entry }
 import ./people { Person }
-import ./training { Activity, Journey, Session, dose, friday, saturday }
+import ./training { Activity, Journey, Plan, Program, Session, dose, friday, saturday }
 
 pub const most_entries = 3
 
@@ -16,12 +16,12 @@ pub data Trip is Json { meet: Meet, party: List<Person> = [], travel: Travel = :
 pub data Day { activity: Activity, journey: Journey = 0 }
 
 // What a lifter is down for on a day of the week, counting from Monday at 0.
-pub spec fn planned_day(lifter: Lifter, trip: Trip?, day: Int) -> Day {
+pub spec fn planned_day(program: Program, trip: Trip?, day: Int) -> Day {
   if not 0 <= day < 6 { return Day { activity: :trained(:rest) } }
-  session = Activity.trained(lifter.plan[day])
+  session = Activity.trained(program.plan[day])
   match trip {
-    some(it) if it.party.has(lifter.person) and day == 5 => Day { activity: :competed }
-    some(it) if it.party.has(lifter.person) and day == 4 => Day {
+    some(it) if it.party.has(program.person) and day == 5 => Day { activity: :competed }
+    some(it) if it.party.has(program.person) and day == 4 => Day {
       activity: session,
       journey: it.meet.hours_away * it.travel.strain_per_hour,
     }
@@ -43,7 +43,7 @@ pub spec fn has_logged(
     and from <= to
     and log[..before.log.size] == before.log
     and every day in from..to {
-      is_entry_for(log[before.log.size + day - from], planned_day(before, trip, day), gym)
+      is_entry_for(log[before.log.size + day - from], planned_day(before.program(), trip, day), gym)
     }
 }
 
@@ -52,13 +52,13 @@ spec fn is_entry_for(entry: Entry, day: Day, gym: Gym) -> Bool {
 }
 
 // From Monday to Sunday. Those who compete travel on Friday evening.
-pub fn days_for(lifter: Lifter, trip: Trip?) -> List<Day> {
+pub fn days_for(program: Program, trip: Trip?) -> List<Day> {
   claim result.size == 7
-  claim every day in 0..7 { result[day] == planned_day(lifter, trip, day) }
+  claim every day in 0..7 { result[day] == planned_day(program, trip, day) }
 
-  var days = lifter.plan.map(session => Day { activity: :trained(session) })
+  var days = program.plan.map(session => Day { activity: :trained(session) })
   days.push(Day { activity: :trained(:rest) })
-  if trip is some(going) and going.party.has(lifter.person) {
+  if trip is some(going) and going.party.has(program.person) {
     days[friday].journey = going.meet.journey(going.travel)
     days[saturday].activity = :competed
   }
@@ -72,21 +72,21 @@ pub fn Bill.total(self) -> Int { @massages + @entries + @fares }
 
 // What a week should cost: every massage that's really taken, and a fee and a fare for each who
 // goes.
-pub spec fn cost_of_week(lifters: [Lifter], trip: Trip?) -> Int {
-  lifters.sum(lifter => massages_taken(lifter, trip) * Session.massage.price) + match trip {
+pub spec fn cost_of_week(programs: [Program], trip: Trip?) -> Int {
+  programs.sum(program => massages_taken(program, trip) * Session.massage.price) + match trip {
     some(it) => it.party.size * (it.meet.fee + it.meet.hours_away * it.travel.fare_per_hour)
     none => 0
   }
 }
 
-spec fn massages_taken(lifter: Lifter, trip: Trip?) -> Int {
-  [0, 1, 2, 3, 4, 5, 6].count(day => planned_day(lifter, trip, day).activity == :trained(:massage))
+spec fn massages_taken(program: Program, trip: Trip?) -> Int {
+  [0, 1, 2, 3, 4, 5, 6].count(day => planned_day(program, trip, day).activity == :trained(:massage))
 }
 
-pub fn bill_for(lifters: [Lifter], trip: Trip?) -> Bill {
-  claim result.massages + result.entries + result.fares == cost_of_week(lifters, trip)
+pub fn bill_for(programs: [Program], trip: Trip?) -> Bill {
+  claim result.massages + result.entries + result.fares == cost_of_week(programs, trip)
 
-  massages = lifters.sum(lifter => cost_of_massages(lifter, trip))
+  massages = programs.sum(program => cost_of_massages(program, trip))
   going = trip else return Bill { massages, entries: 0, fares: 0 }
   Bill {
     massages,
@@ -95,10 +95,10 @@ pub fn bill_for(lifters: [Lifter], trip: Trip?) -> Bill {
   }
 }
 
-fn cost_of_massages(lifter: Lifter, trip: Trip?) -> Int {
-  claim result == massages_taken(lifter, trip) * Session.massage.price
+fn cost_of_massages(program: Program, trip: Trip?) -> Int {
+  claim result == massages_taken(program, trip) * Session.massage.price
 
-  days_for(lifter, trip).sum(price_of)
+  days_for(program, trip).sum(price_of)
 }
 
 fn price_of(day: Day) -> Int {
@@ -109,18 +109,15 @@ fn price_of(day: Day) -> Int {
 }
 
 test "only those who go pay, travel and miss Saturday's session" {
-  var lifters = [Lifter(:ada, 1), Lifter(:mei, 1)]
-  for edit lifter in lifters {
-    lifter.plan = [:heavy, :rest, :rest, :rest, :massage, :massage]
-  }
-
+  plan: Plan = [:heavy, :rest, :rest, :rest, :massage, :massage]
+  programs = [Program { person: :ada, plan }, Program { person: :mei, plan }]
   trip = Trip { meet: :regionals, party: [:ada], travel: :train }
 
-  expect bill_for(lifters, trip) == Bill { massages: 36, entries: 30, fares: 28 }
-  expect days_for(lifters[0], trip)[friday..] == [
+  expect bill_for(programs, trip) == Bill { massages: 36, entries: 30, fares: 28 }
+  expect days_for(programs[0], trip)[friday..] == [
     Day { activity: :trained(:massage), journey: 40 },
     Day { activity: :competed },
     Day { activity: :trained(:rest) },
   ]
-  expect days_for(lifters[1], trip) == days_for(lifters[1], none)
+  expect days_for(programs[1], trip) == days_for(programs[1], none)
 }
