@@ -14,6 +14,8 @@ pub type Week = Int where 0 <= it < weeks_per_season * seasons
 pub fn season_of(week: Week) -> Int { week / weeks_per_season + 1 }
 pub fn week_in_season(week: Week) -> Int { week % weeks_per_season + 1 }
 
+pub fn last_week_of_season(week: Week) -> Week { season_of(week) * weeks_per_season - 1 }
+
 pub type Hours = Int where 0 <= it <= 4
 
 // `standard` is how far up the list of rivals the field starts.

@@ -3,7 +3,9 @@
 import json { Json }
 import ./body { Grams, Rates }
 import ./books { owed, placings_from }
-import ./calendar { Travel, Week, meet_in, season_of, seasons, week_in_season, weeks_per_season }
+import ./calendar {
+  Travel, Week, last_week_of_season, meet_in, season_of, seasons, week_in_season, weeks_per_season,
+}
 import ./card { Card, Kilos }
 import ./chance { Luck, Seed, luck }
 import ./club { Club }
@@ -18,6 +20,7 @@ import ./tactics
 import ./training { Plan, Program, saturday }
 import ./week { Bill, Trip, bill_for, cost_of_week, days_for, has_logged, most_entries }
 
+part later_weeks
 part soundness
 part proofs/game
 
@@ -386,6 +389,7 @@ fn Game.finish_week(edit self) {
 fn Game.start_next_week(edit self) {
   @week += 1
   @trip = trip_in(@week)
+  for edit lifter in @club.lifters { lifter.start_week(@week) }
   @phase = :planning
 }
 

@@ -1,6 +1,7 @@
 // One of the club's lifters. Their strength isn't stored: it's worked out from their log.
 import json { Json }
 import ./body { Body, Grams, Rates, day_by_day }
+import ./calendar { Week }
 import ./chance { Seed, luck, vary }
 import ./gear { Gym }
 import ./logbook { Entry, body_after, reading_spread }
@@ -41,7 +42,11 @@ pub type Lifter {
   pub readonly log: List<Entry>,
   pub readonly rates: Rates,
   pub plan: Plan,
-  // The plan from the last week in which they stayed at home.
+  // Whether this week's plan was pencilled in before the week came.
+  pub readonly is_pencilled: Bool = false,
+  // The plans that are pencilled in for later weeks.
+  pub pencilled: Map<Week, Plan> = Map(),
+  // The plan from the last week that they spent at home, and that wasn't pencilled.
   routine: Plan,
   // The coach's guess at the rates, which changes only the forecasts.
   pub guess: Rates,
@@ -141,12 +146,31 @@ pub fn Lifter.spend_day(edit self, activity: Activity, gym: Gym, seed: Seed, jou
 
 pub fn Lifter.program(self) -> Program { Program { person: @person, plan: @plan } }
 
-// A plan carries over to the next week, unless it was for a meet. Nobody tapers twice by accident.
-pub fn Lifter.end_week(edit self, has_competed: Bool) {
-  claim identical(self, Lifter { ..old self, plan: @plan, routine: @routine })
-  claim @plan == @routine == (if has_competed { old @routine } else { old @plan })
+// A plan carries over to later weeks, unless it was for a meet or was pencilled. Nobody tapers
+// twice by accident.
+pub fn Lifter.usual_plan(self, is_competing: Bool) -> Plan {
+  if is_competing or @is_pencilled { @routine } else { @plan }
+}
 
-  if has_competed { @plan = @routine } else { @routine = @plan }
+pub fn Lifter.end_week(edit self, has_competed: Bool) {
+  claim identical(self, Lifter { ..old self, plan: @plan, routine: @routine, is_pencilled: false })
+  claim @plan
+    == @routine
+    == (if has_competed or old @is_pencilled { old @routine } else { old @plan })
+
+  @routine = @usual_plan(has_competed)
+  @plan = @routine
+  @is_pencilled = false
+}
+
+pub fn Lifter.start_week(edit self, week: Week) {
+  @plan = @pencilled.swap_remove(week) else return
+  @is_pencilled = true
+}
+
+pub fn Lifter.rub_out_this_week(edit self) {
+  if @is_pencilled { @plan = @routine }
+  @is_pencilled = false
 }
 
 // Two lifters of the same talent and rates who've had the same doses are exactly as strong,

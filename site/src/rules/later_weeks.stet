@@ -1,0 +1,29 @@
+// Planning the rest of the season. What's planned for a week takes effect when that week comes.
+part of game
+
+// Whether a week is after this one, and in the same season.
+pub fn Game.is_later(self, week: Week) -> Bool { @week < week <= last_week_of_season(@week) }
+
+// Whether a lifter's plan for this week or a later one was pencilled in.
+pub fn Game.is_pencilled(self, lifter: Lifter, week: Week) -> Bool {
+  if week == @week { lifter.is_pencilled } else { lifter.pencilled.has(week) }
+}
+
+// A lifter's plan for this week or a later one.
+pub fn Game.plan_for(self, lifter: Lifter, week: Week) -> Plan {
+  if week == @week { return lifter.plan }
+  lifter.pencilled.get(week) else lifter.usual_plan(@is_entered(lifter.person))
+}
+
+pub fn Game.pencil(edit self, person: Person, week: Week, plan: Plan) {
+  if @phase != :planning or not @is_later(week) { return }
+  if edit @club.lifter(person) is some(lifter) { lifter.pencilled[week] = plan }
+}
+
+// Puts a pencilled week back to the usual plan, even if it has come.
+pub fn Game.rub_out(edit self, person: Person, week: Week) {
+  if @phase != :planning { return }
+  if edit @club.lifter(person) is some(lifter) {
+    if week == @week { lifter.rub_out_this_week() } else { lifter.pencilled.swap_remove(week) }
+  }
+}
