@@ -18,7 +18,7 @@ import ./rivals
 import ./scoreboard { Scoreboard, is_recorded }
 import ./tactics
 import ./training { Plan, Program, saturday }
-import ./week { Bill, Trip, bill_for, cost_of_week, days_for, has_logged, most_entries }
+import ./week { Bill, Trip, bill_for, cost_of_week, days_for, has_logged }
 
 part later_weeks
 part soundness
@@ -33,6 +33,8 @@ pub type Game {
   pub readonly club: Club,
   // This is none in a week that has no meet.
   pub readonly trip: Trip?,
+  // What's been booked for this season's later meets.
+  later_trips: Map<Week, Trip> = Map(),
   pub readonly phase: Phase,
 }
   // Every move has to keep these, even one that's added later.
@@ -104,10 +106,7 @@ pub fn Game.set_entered(edit self, person: Person, is_entered: Bool) {
   }
 
   if @phase != :planning or @club.lifter(person) is none { return }
-  if edit @trip is some(trip) {
-    trip.party.retain(other => other != person)
-    if is_entered and trip.party.size < most_entries { trip.party.push(person) }
-  }
+  if edit @trip is some(trip) { trip.set_going(person, is_entered) }
 }
 
 pub fn Game.set_travel(edit self, travel: Travel) {
@@ -135,7 +134,7 @@ pub fn Game.sign(edit self, person: Person) -> Bool {
   @phase == :planning and @club.sign(person, @seed)
 }
 
-pub fn Game.programs(self) -> List<Program> { @club.lifters.map(lifter => lifter.program()) }
+fn Game.programs(self) -> List<Program> { @club.lifters.map(lifter => lifter.program()) }
 
 pub fn Game.bill(self) -> Bill { bill_for(@programs(), @trip) }
 
@@ -372,6 +371,7 @@ fn Game.finish_week(edit self) {
     ..old self,
     week: @week,
     trip: @trip,
+    later_trips: @later_trips,
     phase: @phase,
     club: Club { ..old @club, lifters: @club.lifters },
   })
@@ -388,7 +388,7 @@ fn Game.finish_week(edit self) {
 
 fn Game.start_next_week(edit self) {
   @week += 1
-  @trip = trip_in(@week)
+  @trip = @later_trips.swap_remove(@week) else trip_in(@week)
   for edit lifter in @club.lifters { lifter.start_week(@week) }
   @phase = :planning
 }

@@ -1,6 +1,10 @@
+import json
+import ./careers { Coach, big_meets, career }
 import ./game { Game }
+import ./lifter { Lifter }
 import ./people { Person }
 import ./training { Plan, Template }
+import ./week { Trip }
 
 const build = Template.build.plan
 const taper = Template.taper.plan
@@ -57,11 +61,89 @@ test "rubbing out a later week leaves no trace" {
   expect game == Game(1)
 }
 
-test "only the club's lifters' later weeks in this season can be pencilled" {
+test "only the club's lifters' later weeks in this season can be pencilled or booked" {
   var game = Game(1)
   play_week(edit game)
   before = game
   (person, week) = each<(Person, Int)>((:ada, 0), (:ada, 1), (:ada, 12), (:tomas, 5), (:pip, 5))
   game.pencil(person, week, taper)
+  game.set_booked(person, week, true)
   expect game == before
+}
+
+test "only a later meet can be booked, and nothing is planned during a meet" {
+  var game = Game(1)
+  game.set_booked(:ada, 1, true)
+  for week in [0, 1, 14] { game.book_travel(week, :hotel) }
+  expect game == Game(1)
+
+  game.pencil(:ada, 2, taper)
+  game.set_entered(:ada, true)
+  expect game.train()
+  before = game
+  game.pencil(:mei, 2, taper)
+  game.rub_out(:ada, 2)
+  game.set_booked(:ada, 2, true)
+  game.book_travel(2, :hotel)
+  expect game == before
+}
+
+test "a booking is an entry when its week comes, even if the club can't pay" {
+  var game = Game(1)
+  for person in people.founders { game.set_booked(person, 2, true) }
+  expect game.trip_for(2)?.travel == :van
+  game.book_travel(2, :hotel)
+  for _ in 0..2 { play_week(edit game) }
+  expect game.trip == Trip { meet: :dockyard, party: people.founders, travel: :hotel }
+  expect game.club.books.cash() == 120 and not game.train()
+
+  game.set_travel(:van)
+  play_week(edit game)
+  expect game.trip == Trip { meet: :market }
+}
+
+test "a fourth lifter can't be booked until one is withdrawn" {
+  var game = career(1, 9, Coach { meets: big_meets })
+  for lifter in copy game.club.lifters { game.set_booked(lifter.person, 11, true) }
+  expect game.trip_for(11)?.party == [:ada, :bruno, :mei]
+  game.set_booked(:bruno, 11, false)
+  game.set_booked(:tomas, 11, true)
+  expect game.trip_for(11)?.party == [:ada, :mei, :tomas]
+}
+
+fn has_nothing_planned(game: Game, lifters: [Lifter]) -> Bool {
+  for week in game.week..=calendar.last_week_of_season(game.week) {
+    if lifters.any(it => game.is_pencilled(it, week) or game.is_going(it.person, week)) {
+      return false
+    }
+  }
+
+  true
+}
+
+test "a new season starts with the usual plan, and nothing planned ahead" {
+  var game = Game(1)
+  game.set_plan(:ada, all_light)
+  game.pencil(:ada, 11, taper)
+  game.set_booked(:ada, 11, each(true, false))
+  game.book_travel(11, :train)
+  expect not has_nothing_planned(game, game.club.lifters)
+  for _ in 0..12 { play_week(edit game) }
+  game.start_season()
+  expect game.club.lifters[0].plan == all_light and has_nothing_planned(game, game.club.lifters)
+  expect game.trip_for(23) == Trip { meet: :nationals }
+}
+
+test "so does a recruit" {
+  var game = career(1, 6, Coach { meets: big_meets, invests: false })
+  game.pencil(:tomas, 11, taper)
+  game.set_booked(:tomas, 11, true)
+  expect game.sign(:tomas) and has_nothing_planned(game, game.club.lifters[3..])
+}
+
+const career_before_wear: Str = embed "../career_before_wear.json"
+
+test "so does a career that an earlier version saved" {
+  game = json.decode<Game>(career_before_wear)
+  expect has_nothing_planned(game, game.club.lifters)
 }

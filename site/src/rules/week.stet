@@ -13,6 +13,12 @@ pub const most_entries = 3
 pub data Trip is Json { meet: Meet, party: List<Person> = [], travel: Travel = :van }
   where party.size <= most_entries
 
+// Nobody is added to a party that's full.
+pub fn Trip.set_going(edit self, person: Person, is_going: Bool) {
+  @party.retain(other => other != person)
+  if is_going and @party.size < most_entries { @party.push(person) }
+}
+
 pub data Day { activity: Activity, journey: Journey = 0 }
 
 // What a lifter is down for on a day of the week, counting from Monday at 0.
