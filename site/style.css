@@ -11,6 +11,7 @@
   --ink: #211c18;
   --chalk: #f6efe2;
   --form: light-dark(#c8372d, #f07a6c);
+  --caution: light-dark(#8a5300, #f0b92f);
   --fitness: light-dark(#2b62ad, #7fb0f0);
 
   /* The colors of competition plates, which the whole page borrows. */

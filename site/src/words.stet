@@ -1,4 +1,6 @@
 // How the page writes its numbers and days.
+import ./rules/budget { Shortfall }
+import ./rules/calendar { week_in_season }
 
 pub const weekdays: List<Text> = [
   "Monday", "Tuesday", "Wednesday", "Thursday", "Friday", "Saturday",
@@ -12,6 +14,10 @@ pub const tiring_words: List<Text> = [
 ]
 
 pub fn dollars(amount: Int) -> Text { "${amount.with_commas()}" }
+
+pub fn short_in_week(shortfall: Shortfall) -> Text {
+  "{dollars(shortfall.amount)} short in week {week_in_season(shortfall.week)}"
+}
 
 // To the nearest kilogram.
 pub fn whole_kilos(grams: Int) -> Int { (grams + 500).floor_div(1000) }

@@ -2,8 +2,9 @@
 import widgets/tabs
 import ../career
 import ../drawing/gym { GymScene }
+import ../rules/budget { budget, first_shortfall }
 import ../rules/people { Person }
-import ../words { dollars }
+import ../words { dollars, short_in_week }
 import ./log_page { LogPage }
 import ./planner { Planner }
 import ./results { Results }
@@ -76,6 +77,8 @@ pub view GoBar() {
       }
       if @shortfall > 0 {
         <strong class="danger">" You're {dollars(@shortfall)} short."</strong>
+      } else if first_shortfall(budget(career.game)) is some(later) {
+        <strong class="warning">" Without prizes, you're {short_in_week(later)}."</strong>
       }
     </p>
     // A button that's really disabled would lose the focus.

@@ -23,6 +23,7 @@ li h3 { font-size: 1.08rem; line-height: 1.2 }
 li p, small { color: var(--muted-foreground); font-size: 0.76rem; line-height: 1.25 }
 .offer { display: flex; gap: 0.5rem; align-items: center; min-height: 2rem; margin-top: 0.2rem }
 .offer button { flex: none }
+.offer .warning { color: var(--caution); font-weight: 600 }
 
 .doorstep {
   display: flex;

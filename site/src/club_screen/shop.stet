@@ -2,13 +2,16 @@
 import ../career
 import ../drawing/figure { Portrait }
 import ../drawing/furniture { GearPicture }
+import ../rules/budget { Balance, budget, first_shortfall }
 import ../rules/club { Recruit }
 import ../rules/gear { Gear }
-import ../words { dollars }
+import ../words { dollars, short_in_week }
 
 pub view Shop() {
+  live balances = budget(career.game)
+
   <ul class="shop" tabindex="-1">
-    for gear in Gear.all { <Item gear={gear}/> }
+    for gear in Gear.all { <Item gear={gear} balances={@balances}/> }
   </ul>
 }
 
@@ -19,8 +22,13 @@ table frame(gear: Gear) -> Str {
   else                            => "-100 -188 200 200"
 }
 
-view Item(gear: Gear) {
+view Item(gear: Gear, balances: List<Balance>) {
   live offer = career.game.club.offer(gear)
+  live shortfall = if @offer == :for_sale {
+    first_shortfall(balances, spending: gear.price)
+  } else {
+    none
+  }
 
   <li id="gear-{gear.name}">
     <svg viewBox={frame(gear)} aria-hidden="true"><GearPicture gear={gear}/></svg>
@@ -34,6 +42,7 @@ view Item(gear: Gear) {
           class="small"
           class.primary={@offer == :for_sale}
           aria-label="Buy the {gear.title.lower_ascii()}"
+          aria-describedby={if @shortfall is not none { "risk-{gear.name}" }}
           disabled={@offer != :for_sale or career.train.running}
           on.click={career.buy(gear)}
         >
@@ -44,6 +53,11 @@ view Item(gear: Gear) {
         :needs(first) => <small>"Needs the {first.title.lower_ascii()}"</small>
         :short_by(amount) => <small>"{dollars(amount)} short"</small>
         else => {}
+      }
+      if @shortfall is some(unpaid) {
+        <small id="risk-{gear.name}" class="warning">
+          "Would leave you {short_in_week(unpaid)}."
+        </small>
       }
     </div>
   </li>

@@ -39,3 +39,28 @@ test "winnings bring a recruit, who arrives with a log" {
   expect tab.count(css("#log .reading")) == 21 and saved_game(tab).club.lifters.size == 4
   expect tab.has_text(css("#recruit"), "Imani Frost will ask")
 }
+
+test "equipment whose price would leave a week unpaid says so, and can still be bought" {
+  var game = Game(1)
+  game.set_booked(:bruno, 11, true)
+  tab = open_game(game)
+  tab.click("Equipment")
+  expect text_of(tab, "#gear-laptop small") == "Would leave you $28 short in week 12."
+  expect text_of(tab, "#gear-rack small") == "Would leave you $58 short in week 12."
+  expect text_of(tab, "#gear-sensor small") == "$60 short"
+  expect not tab.has_text(css("#bill"), "short")
+
+  tab.click("Buy the old laptop")
+  expect text_of(tab, "#cash") == "$30" and text_of(tab, "#gear-laptop .offer") == "Owned"
+  expect text_of(tab, "#bill strong") == "Without prizes, you're $28 short in week 12."
+}
+
+test "the week that's named can be this one, and none is named if all can be paid for" {
+  var game = Game(1)
+  game.set_entered(:ada, true)
+  game.set_plan(:ada, [:massage, :rest, :rest, :rest, :rest, :rest])
+  tab = open_game(game)
+  tab.click("Equipment")
+  expect text_of(tab, "#gear-rack small") == "Would leave you $12 short in week 1."
+  expect tab.count(css("#gear-laptop small")) == 0
+}

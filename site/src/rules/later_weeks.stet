@@ -4,6 +4,11 @@ part of game
 // Whether a week is after this one, and in the same season.
 pub fn Game.is_later(self, week: Week) -> Bool { @week < week <= last_week_of_season(@week) }
 
+// From this week to the last of the season.
+pub fn Game.weeks_left(self) -> List<Week> {
+  List.filled_by(last_week_of_season(@week) - @week + 1, ahead => @week + ahead)
+}
+
 // Whether a lifter's plan for this week or a later one was pencilled in.
 pub fn Game.is_pencilled(self, lifter: Lifter, week: Week) -> Bool {
   if week == @week { lifter.is_pencilled } else { lifter.pencilled.has(week) }
