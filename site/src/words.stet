@@ -1,4 +1,5 @@
 // How the page writes its numbers and days.
+import ./rules/body { whole_kilos }
 import ./rules/budget { Shortfall }
 import ./rules/calendar { week_in_season }
 
@@ -18,9 +19,6 @@ pub fn dollars(amount: Int) -> Text { "${amount.with_commas()}" }
 pub fn short_in_week(shortfall: Shortfall) -> Text {
   "{dollars(shortfall.amount)} short in week {week_in_season(shortfall.week)}"
 }
-
-// To the nearest kilogram.
-pub fn whole_kilos(grams: Int) -> Int { (grams + 500).floor_div(1000) }
 
 pub fn kg(grams: Int) -> Text { "{whole_kilos(grams)} kg" }
 

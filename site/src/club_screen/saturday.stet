@@ -1,10 +1,10 @@
 // This week's meet: what it pays, who'll be there, and whom to send.
 import ../career
-import ../rules/calendar { Meet, Travel, Week, meet_in, season_of }
+import ../rules/calendar { Meet, Travel, Week, meet_in }
 import ../rules/lifter { Lifter }
-import ../rules/rivals
+import ../rules/rivals { field_totals }
 import ../rules/week { Trip, most_entries }
-import ../words { dollars, ordinal, whole_kilos }
+import ../words { dollars, ordinal }
 
 pub fn whereabouts(meet: Meet) -> Text {
   distance = if meet.hours_away == 0 {
@@ -18,14 +18,6 @@ pub fn whereabouts(meet: Meet) -> Text {
   } else {
     "{distance}, and {dollars(meet.fee)} a lifter."
   }
-}
-
-// What the rivals can total, from the strongest down.
-fn field_totals(meet: Meet, week: Week) -> List<Int> {
-  meet.rivals(season_of(week))
-    .map(rival => whole_kilos(rivals.ability(rival, week)))
-    .sorted()
-    .reversed()
 }
 
 pub fn field_range(meet: Meet, week: Week) -> Text {

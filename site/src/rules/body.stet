@@ -10,6 +10,9 @@ import json { Json }
 pub type Level = Int where 1 <= it <= 5
 pub type Grams = Int where 0 <= it
 
+// To the nearest kilogram.
+pub fn whole_kilos(grams: Int) -> Int { (grams + 500).floor_div(1000) }
+
 // The three ways in which lifters differ. The coach is never told them.
 pub data Rates is Json { gain: Level, tiring: Level, recovery: Level }
 

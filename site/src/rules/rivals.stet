@@ -1,7 +1,7 @@
 // How strong the other clubs' lifters are. They have bodies like anyone else's, and follow a modest
 // routine, with a taper for the meet. So they improve, but a well-run club can catch them.
-import ./body { Body, Dose, Grams, Rates }
-import ./calendar { Week }
+import ./body { Body, Dose, Grams, Rates, whole_kilos }
+import ./calendar { Meet, Week, season_of }
 import ./gear { Gym }
 import ./lifter { total_with }
 import ./people { Person }
@@ -21,6 +21,11 @@ pub fn ability(person: Person, week: Week) -> Grams {
   for _ in 0..weeks_of_head_start + week { body = body.after_days(rates, doses(routine + [:rest])) }
 
   total_with(person, body.after_days(rates, doses(Template.taper.plan[..saturday])))
+}
+
+// What a meet's rivals can total in whole kilograms, from the strongest down.
+pub fn field_totals(meet: Meet, week: Week) -> List<Int> {
+  meet.rivals(season_of(week)).map(rival => whole_kilos(ability(rival, week))).sorted().reversed()
 }
 
 test "rivals get stronger from season to season" {
