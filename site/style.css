@@ -24,6 +24,9 @@
 html, body, .dark { background: var(--paper) }
 :root:has(:modal) { overflow: hidden }
 
+/* The season's table keeps its heading in sight, which mustn't cover the focus. */
+:root:has(.season) { scroll-padding-top: 2.5rem }
+
 h1, h2, h3, .figure {
   margin: 0;
   font-family: var(--font-heading);

@@ -14,6 +14,8 @@ pub const tiring_words: List<Text> = [
   "very little", "a little", "as most do", "easily", "very easily",
 ]
 
+pub const back_to_back = "Back to back: costs up to 7 kg of fitness."
+
 pub fn dollars(amount: Int) -> Text { "${amount.with_commas()}" }
 
 pub fn short_in_week(shortfall: Shortfall) -> Text {

@@ -44,3 +44,11 @@
   .go-bar { justify-content: space-between; font-size: 0.85rem }
   .go-bar button { padding-inline: 1rem }
 }
+
+@media (width < 26rem) {
+  .desk :global([role=tablist]) { gap: 0.25rem; justify-content: space-between }
+
+  /* The bill and its warnings need the room. */
+  .go-bar { gap: 0.5rem; padding-inline: 0.5rem }
+  .go-bar button { width: 6.4rem; padding-inline: 0.5rem; line-height: 1.1; white-space: normal }
+}

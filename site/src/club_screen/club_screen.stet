@@ -9,12 +9,14 @@ import ./log_page { LogPage }
 import ./planner { Planner }
 import ./results { Results }
 import ./saturday { Saturday }
+import ./season { Season }
 import ./season_strip { SeasonStrip }
 import ./shop { Doorstep, Shop }
 import ./tips { Tip }
 
 table Desk  | title: Str {
   training  | "Training"
+  season    | "Season"
   equipment | "Equipment"
   results   | "Results"
 }
@@ -40,6 +42,7 @@ pub view ClubScreen() {
         <tabs.Panel id="desk">
           match @desk {
             :training => <Planner in_notebook={edit @in_notebook}/>
+            :season => <Season in_notebook={edit @in_notebook}/>
             :equipment => <Shop/>
             :results => <Results placings={career.game.club.books.placings}/>
           }

@@ -4,7 +4,7 @@ import ./game { Game }
 import ./week { bill_for }
 
 // `left` is the cash after the week is paid for, and is negative if the club would be short.
-pub data Balance { key week: Week, bill: Int, left: Int }
+pub data Balance { week: Week, bill: Int, left: Int }
 
 // From this week to the last of the season.
 pub fn budget(game: Game) -> List<Balance> {

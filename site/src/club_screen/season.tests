@@ -1,0 +1,81 @@
+import test_tabs { BrowserTab, css }
+import ../helpers { open_game, saved_game, text_of }
+import ../rules/careers { Coach, big_meets, career }
+import ../rules/game { Game }
+import ../rules/training { Template }
+
+with test_tabs
+
+pub fn open_season(game: Game, has_touch: Bool = false) -> BrowserTab {
+  tab = open_game(game, has_touch: has_touch)
+  tab.click("Season")
+  tab
+}
+
+// The third week of the last season, with six lifters and something planned for each.
+pub fn busy_season() -> Game {
+  var game = career(10, 26, Coach { meets: big_meets, studies: true })
+  expect game.club.lifters.size == 6
+  game.set_entered(:imani, true)
+  for week in 27..=35 {
+    for at, lifter in copy game.club.lifters {
+      if (week + at) % 3 == 0 or week == 35 { game.set_booked(lifter.person, week, true) }
+      if (week + at) % 6 == 0 { game.pencil(lifter.person, week, Template.taper.plan) }
+    }
+  }
+
+  game
+}
+
+// What one lifter's week shows, apart from its days.
+pub fn shown(tab: BrowserTab, person: Str, week: Int) -> List<Text> {
+  tab.texts(css("#cell-{person}-{week} :is(.total, .beats, .worn)"))
+}
+
+pub fn days(tab: BrowserTab, person: Str, week: Int) -> Text {
+  tab.attribute(css("#cell-{person}-{week} .days"), "aria-label") else panic("it has days")
+}
+
+pub fn money(tab: BrowserTab, week: Int) -> List<Text> { tab.texts(css("#money-{week} > *")) }
+
+pub fn forecasts(tab: BrowserTab, person: Str) -> List<Text> {
+  tab.texts(css("[id^=cell-{person}] .total"))
+}
+
+test "a new career's season has every week, costs nothing, and isn't changed by looking" {
+  tab = open_season(Game(1))
+  expect tab.texts(css(".season th")) == ["Week", "Ada", "Bruno", "Mei", "Money"]
+  expect forecasts(tab, "bruno")
+    == [185, 187, 191, 194, 197, 200, 203, 205, 208, 210, 212, 214].map(it => "{it} kg")
+  for week in 1..=12 { expect money(tab, week) == ["Costs nothing", "$120 left"] }
+  expect tab.count(css(".beats, .worn, .pencilled")) == 0
+
+  tab.click("Bruno, week 12")
+  expect text_of(tab, "#log h2") == "Bruno's log" and saved_game(tab) == Game(1)
+}
+
+test "each week shows its days, its meet and its money" {
+  var game = Game(1)
+  game.set_entered(:ada, true)
+  for week in [10, 11] { game.set_booked(:bruno, week, true) }
+  game.pencil(:bruno, 11, Template.taper.plan)
+  game.book_travel(10, :train)
+  game.pencil(:mei, 4, [:massage, :rest, :rest, :rest, :rest, :light])
+  tab = open_season(game)
+  expect shown(tab, "ada", 1) == ["176 kg", "Beats 3 of 5"] and shown(tab, "bruno", 1) == ["185 kg"]
+  expect days(tab, "bruno", 12) == "Solid, Light, Light, Rest, Rest, Meet"
+  expect days(tab, "mei", 5) == "Massage, Rest, Rest, Rest, Rest, Light"
+  expect tab.texts(css(".season .plan")) == ["Pencilled: By day", "Pencilled: Taper"]
+  expect tab.texts(css(".season .heading span"))[7..]
+    == ["Casino Cash Night by train", "Nationals by van"]
+  expect money(tab, 5) == ["Costs $12", "$108 left"] and money(tab, 11) == ["Costs $96", "$12 left"]
+  expect money(tab, 12) == ["Costs $58", "$46 short"]
+  expect shown(tab, "bruno", 12)[2] == "Back to back: costs up to 7 kg of fitness."
+  expect tab.count(css(".worn")) == 1
+}
+
+test "a later season starts from its own week, and ends at week 12" {
+  tab = open_season(busy_season())
+  expect tab.texts(css(".season .heading b")) == List.filled_by(10, i => "{i + 3}")
+  expect tab.count(css(".season .cell")) == 60
+}
