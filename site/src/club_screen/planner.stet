@@ -1,6 +1,7 @@
 // Each lifter's six days.
 import ../career
 import ../drawing/figure { Portrait }
+import ../rules/calendar { Week }
 import ../rules/lifter { Lifter }
 import ../rules/outlook { outlook }
 import ../rules/people { Person }
@@ -44,51 +45,83 @@ view LifterWeek(lifter: Lifter, is_chosen: Bool) {
       <small class="reading">"{kg(lifter.reading())} today"</small>
     </span>
   </button>
-  <div class="days">
-    for day in 0..6 {
-      if day == saturday and career.game.is_entered(lifter.person) {
-        <span class="day day-meet">"Meet"</span>
-      } else {
-        <DayButton lifter={lifter} day={day}/>
-      }
-    }
-  </div>
+  <Days lifter={lifter} week={career.game.week}/>
   <div class="outlook">
     <small>"Saturday"</small>
     <b class="figure forecast">{kg(@expected.total)}</b>
     <small class="tired">"{kg(@expected.fresh - @expected.total)} tired"</small>
   </div>
-  <div class="shortcuts">
-    for template in Template.all {
-      <button
-        class="ghost small"
-        aria-label="{template.title} week for {@name}"
-        aria-pressed={lifter.plan == template.plan}
-        on.click={career.set_plan(lifter.person, template.plan)}
-      >
-        {template.title}
-      </button>
+  <Shortcuts lifter={lifter} week={career.game.week}/>
+}
+
+pub view Days(lifter: Lifter, week: Week) {
+  <div class="days">
+    for day in 0..6 {
+      if day == saturday and career.game.is_going(lifter.person, week) {
+        <span class="day day-meet">"Meet"</span>
+      } else {
+        <DayButton lifter={lifter} week={week} day={day}/>
+      }
     }
   </div>
 }
 
-view DayButton(lifter: Lifter, day: Weekday) {
-  live session = lifter.plan[day]
+view DayButton(lifter: Lifter, week: Week, day: Weekday) {
+  live plan = career.game.plan_for(lifter, week)
+  live session = @plan[day]
 
   fn change_session() {
-    var plan = lifter.plan
-    plan[day] = Session.all[(Int(@session) + 1) % Session.all.size]
-    career.set_plan(lifter.person, plan)
+    var changed = copy @plan
+    changed[day] = Session.all[(Int(@session) + 1) % Session.all.size]
+    career.set_plan(lifter.person, week, changed)
   }
 
   <button
     class="plain day day-{@session.name}"
-    class.now={career.day_shown == day}
+    class.now={week == career.game.week and career.day_shown == day}
     aria-label="{lifter.person.first_name}, {weekdays[day]}: {@session.title}"
     on.click={change_session()}
   >
     {@session.title}
   </button>
+}
+
+pub view Shortcuts(lifter: Lifter, week: Week) {
+  live name = lifter.person.first_name
+  live is_later = week > career.game.week
+  live is_pencilled = career.game.is_pencilled(lifter, week)
+  live follows_usual = @is_later and not @is_pencilled
+
+  // This week only offers "Usual" if it was pencilled, but the button mustn't go with the focus.
+  var has_focus_on_usual = false
+
+  <div class="shortcuts">
+    for template in Template.all {
+      <button
+        class="ghost small"
+        aria-label="{template.title} week for {@name}"
+        aria-pressed={not @follows_usual and career.game.plan_for(lifter, week) == template.plan}
+        on.click={career.set_plan(lifter.person, week, template.plan)}
+      >
+        {template.title}
+      </button>
+    }
+    if @is_later or @is_pencilled or @has_focus_on_usual {
+      <button
+        class="ghost small"
+        aria-label="Usual week for {@name}"
+        aria-pressed={not @is_pencilled}
+        on.click={career.rub_out(lifter.person, week)}
+        on.focusin={@has_focus_on_usual = true}
+        on.focusout={@has_focus_on_usual = false}
+      >
+        "Usual"
+      </button>
+    }
+    if @is_pencilled and not @is_later {
+      <small class="pencil">"Pencilled, for this week only"</small>
+    }
+  </div>
 }
 
 view Legend() {

@@ -38,3 +38,19 @@ test "massages are billed, and a week that costs too much can't be trained" {
   train_week(tab)
   expect text_of(tab, "#cash") == "$0"
 }
+
+test "a pencilled week says so when it comes, and Usual rubs it out without losing the focus" {
+  var game = Game(1)
+  game.pencil(:mei, 1, [:light; 6])
+  tab = open_game(game)
+  expect not tab.is_visible("Usual week for Mei")
+  train_week(tab)
+  expect tab.texts(css("#plan-mei .day")) == List.filled(6, "Light")
+  expect tab.texts(css(".pencil")) == ["Pencilled, for this week only"]
+
+  tab.press_in("Usual week for Mei", "enter")
+  expect tab.texts(css("#plan-mei .day")) == ["Heavy", "Light", "Solid", "Light", "Heavy", "Solid"]
+  expect tab.is_focused("Usual week for Mei") and tab.count(css(".pencil")) == 0
+  tab.press("shift+tab")
+  expect tab.is_focused("Recover week for Mei") and not tab.is_visible("Usual week for Mei")
+}

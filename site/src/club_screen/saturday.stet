@@ -2,9 +2,10 @@
 import ../career
 import ../rules/calendar { Meet, Travel, Week, meet_in }
 import ../rules/lifter { Lifter }
+import ../rules/prospects { is_back_to_back }
 import ../rules/rivals { field_totals }
 import ../rules/week { Trip, most_entries }
-import ../words { dollars, ordinal }
+import ../words { back_to_back, dollars, ordinal }
 
 pub fn whereabouts(meet: Meet) -> Text {
   distance = if meet.hours_away == 0 {
@@ -67,6 +68,13 @@ view Entries(trip: Trip) {
       for lifter in career.game.club.lifters key lifter.person {
         <Entry lifter={lifter} trip={trip}/>
       }
+      for lifter in career.game.club.lifters key lifter.person {
+        if is_back_to_back(career.game, lifter, career.game.week) {
+          <small class="worn">
+            <b>{lifter.person.first_name}</b>" "<span>{back_to_back}</span>
+          </small>
+        }
+      }
     </div>
   </fieldset>
   if trip.meet.hours_away > 0 {
@@ -89,7 +97,7 @@ view Entry(lifter: Lifter, trip: Trip) {
       aria-label="Enter {lifter.person.first_name}"
       checked={@is_entered}
       disabled={not @is_entered and trip.party.size >= most_entries}
-      on.change={career.set_entered(lifter.person, checked)}
+      on.change={career.set_going(lifter.person, career.game.week, checked)}
     />
     {lifter.person.first_name}
   </label>
@@ -107,7 +115,7 @@ view TravelChoice(travel: Travel, trip: Trip) {
       type="radio"
       name="travel"
       checked={trip.travel == travel}
-      on.change={career.set_travel(travel)}
+      on.change={career.set_travel(career.game.week, travel)}
     />
     "{travel.title} {dollars(trip.meet.fare(travel))}"
   </label>

@@ -2,6 +2,7 @@ import test_tabs { css, wait }
 import ../helpers { open_game, saved_game, text_of, train_week }
 import ../rules/careers { Coach, big_meets, career }
 import ../rules/game { Game }
+import ../rules/people { Person }
 
 with test_tabs
 
@@ -96,4 +97,17 @@ test "the keyboard can find out what a later meet costs" {
   }
 
   expect seen.contains("Regionals: 2 hours away, and $30 a lifter.")
+}
+
+test "a lifter who's entered the week after a meet is warned beside the boxes" {
+  var game = in_week(3)
+  for person in [Person.ada, :mei] { game.set_entered(person, true) }
+  expect game.train()
+  game.let_finish()
+  game.collect()
+  tab = open_game(game)
+  tab.click("Enter Bruno")
+  expect tab.count(css(".worn")) == 0
+  tab.click("Enter Mei")
+  expect tab.texts(css(".saturday .worn")) == ["Mei Back to back: costs up to 7 kg of fitness."]
 }
