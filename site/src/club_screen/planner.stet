@@ -1,7 +1,7 @@
 // Each lifter's six days.
 import ../career
 import ../drawing/figure { Portrait }
-import ../rules/calendar { Week }
+import ../rules/calendar { Week, week_in_season }
 import ../rules/lifter { Lifter }
 import ../rules/outlook { outlook }
 import ../rules/people { Person }
@@ -11,9 +11,7 @@ import ../words { dollars, kg, weekdays }
 // Touching anything in a lifter's row opens their page of the notebook.
 pub view Planner(edit in_notebook: Person) {
   <fieldset class="planner" aria-label="This week's training" disabled={career.train.running}>
-    <div class="heads eyebrow" aria-hidden="true">
-      for name in weekdays { <span>{name.first_bytes(3)}</span> }
-    </div>
+    <DayNames/>
     for lifter in career.game.club.lifters key lifter.person {
       <div
         class="lifter"
@@ -25,7 +23,7 @@ pub view Planner(edit in_notebook: Person) {
         <LifterWeek lifter={lifter} is_chosen={@in_notebook == lifter.person}/>
       </div>
     }
-    <Legend/>
+    <Legend hint="Click a day to change it."/>
   </fieldset>
 }
 
@@ -52,6 +50,12 @@ view LifterWeek(lifter: Lifter, is_chosen: Bool) {
     <small class="tired">"{kg(@expected.fresh - @expected.total)} tired"</small>
   </div>
   <Shortcuts lifter={lifter} week={career.game.week}/>
+}
+
+pub view DayNames() {
+  <div class="heads eyebrow" aria-hidden="true">
+    for name in weekdays { <span>{name.first_bytes(3)}</span> }
+  </div>
 }
 
 pub view Days(lifter: Lifter, week: Week) {
@@ -106,6 +110,15 @@ pub view Shortcuts(lifter: Lifter, week: Week) {
         {template.title}
       </button>
     }
+    if @is_later {
+      <button
+        class="ghost small"
+        aria-label="Copy week {week_in_season(week - 1)} for {@name}"
+        on.click={career.set_plan(lifter.person, week, career.game.plan_for(lifter, week - 1))}
+      >
+        "Copy week {week_in_season(week - 1)}"
+      </button>
+    }
     if @is_later or @is_pencilled or @has_focus_on_usual {
       <button
         class="ghost small"
@@ -124,9 +137,9 @@ pub view Shortcuts(lifter: Lifter, week: Week) {
   </div>
 }
 
-view Legend() {
+pub view Legend(hint: Str) {
   <ul class="legend">
-    <li>"Click a day to change it."</li>
+    <li>{hint}</li>
     for session in Session.all {
       <li class="key day-{session.name}">
         <b>

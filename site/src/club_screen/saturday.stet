@@ -60,16 +60,29 @@ view Entries(trip: Trip) {
       </li>
     }
   </ol>
+  <Party trip={trip} week={career.game.week}/>
+}
+
+// Who goes, and how. The season has a second set of these, whose labels name their meet.
+pub view Party(trip: Trip, week: Week, names_meet: Bool = false) {
+  live verb = if week == career.game.week { "Enter" } else { "Book" }
+  live purpose = if names_meet { " for the {trip.meet.title}" } else { "" }
+
   <fieldset aria-label="Who goes" disabled={career.train.running}>
     <span class="eyebrow">
-      "Enter" if career.game.club.lifters.size > most_entries { " up to {most_entries}" }
+      {@verb} if career.game.club.lifters.size > most_entries { " up to {most_entries}" }
     </span>
     <div class="choices">
       for lifter in career.game.club.lifters key lifter.person {
-        <Entry lifter={lifter} trip={trip}/>
+        <Entry
+          lifter={lifter}
+          trip={trip}
+          week={week}
+          label="{@verb} {lifter.person.first_name}{@purpose}"
+        />
       }
       for lifter in career.game.club.lifters key lifter.person {
-        if is_back_to_back(career.game, lifter, career.game.week) {
+        if is_back_to_back(career.game, lifter, week) {
           <small class="worn">
             <b>{lifter.person.first_name}</b>" "<span>{back_to_back}</span>
           </small>
@@ -81,23 +94,25 @@ view Entries(trip: Trip) {
     <fieldset aria-label="How they travel" disabled={career.train.running}>
       <span class="eyebrow">"Travel"</span>
       <div class="choices">
-        for travel in Travel.all { <TravelChoice travel={travel} trip={trip}/> }
+        for travel in Travel.all {
+          <TravelChoice travel={travel} trip={trip} week={week} purpose={@purpose}/>
+        }
         <small class="comfort">"{comfort(trip.travel)} The fare is for each lifter."</small>
       </div>
     </fieldset>
   }
 }
 
-view Entry(lifter: Lifter, trip: Trip) {
+view Entry(lifter: Lifter, trip: Trip, week: Week, label: Str) {
   live is_entered = trip.party.has(lifter.person)
 
   <label>
     <input
       type="checkbox"
-      aria-label="Enter {lifter.person.first_name}"
+      aria-label={label}
       checked={@is_entered}
       disabled={not @is_entered and trip.party.size >= most_entries}
-      on.change={career.set_going(lifter.person, career.game.week, checked)}
+      on.change={career.set_going(lifter.person, week, checked)}
     />
     {lifter.person.first_name}
   </label>
@@ -109,14 +124,17 @@ table comfort(travel: Travel) -> Str {
   :hotel => "Go early and sleep there, which doesn't tire at all."
 }
 
-view TravelChoice(travel: Travel, trip: Trip) {
+view TravelChoice(travel: Travel, trip: Trip, week: Week, purpose: Str) {
+  live words = "{travel.title} {dollars(trip.meet.fare(travel))}"
+
   <label>
     <input
       type="radio"
-      name="travel"
+      name={if purpose.is_empty() { "travel" } else { "season-travel" }}
+      aria-label="{@words}{purpose}"
       checked={trip.travel == travel}
-      on.change={career.set_travel(career.game.week, travel)}
+      on.change={career.set_travel(week, travel)}
     />
-    "{travel.title} {dollars(trip.meet.fare(travel))}"
+    {@words}
   </label>
 }

@@ -1,4 +1,6 @@
-.season { container-type: inline-size; overflow: visible; border: 0; border-radius: 0 }
+.hint { margin-block: 0.2rem 0.4rem; color: var(--muted-foreground); font-size: 0.8rem }
+
+.season { container-type: inline-size; outline: none; overflow: visible; border: 0; border-radius: 0 }
 .season :global(table) { width: 100%; table-layout: fixed }
 .season :global(tr) { --row-background: var(--sheet) }
 .season :global(:is(th, td)) { height: auto; padding: 2px; vertical-align: top; white-space: normal }
@@ -35,12 +37,14 @@ small { color: var(--muted-foreground); font-size: 0.72rem; font-weight: 400 }
 .cell.going { border-color: var(--input); background: var(--paper) }
 .cell.pencilled { border: 1px dashed var(--foreground) }
 
+.cell[aria-expanded=true] { border-color: var(--red); background: var(--selected); box-shadow: 0 0 0 1px var(--red) }
+
 .about { display: grid; grid-template-columns: minmax(0, 1fr); gap: 2px }
 .who { display: none }
 .total { font-size: 1.1rem }
 .plan { display: flex; gap: 0.2rem; align-items: center }
 .plan :global(svg) { width: 0.7rem; height: 0.7rem }
-.beats { color: var(--foreground); font-weight: 700 }
+.pencilled .plan { color: var(--foreground) }
 .worn { color: var(--caution); font-size: 0.68rem; font-weight: 600 }
 
 .days { display: grid; grid-template-columns: repeat(6, minmax(0, 1fr)); gap: 1px; max-width: 7.5rem }
@@ -54,6 +58,7 @@ small { color: var(--muted-foreground); font-size: 0.72rem; font-weight: 400 }
   .season :global(td) { display: grid; grid-column: span 2; border: 0 }
   .season :global(td:first-child) { grid-area: 1 / 1 / 2 / 5 }
   .season :global(td:last-child) { grid-area: 1 / 5 / 2 / 7 }
+  .season tr.editing { display: block; padding: 0; border: 0 }
   .heading { font-size: 0.9rem }
   .heading small { display: inline }
   .cell { display: grid; place-content: start stretch }

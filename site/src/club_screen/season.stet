@@ -4,13 +4,14 @@ import icons { Icon }
 import extra/data_table
 import ../career
 import ../rules/budget { budget }
-import ../rules/calendar { Meet, Week, week_in_season }
+import ../rules/calendar { Week, week_in_season }
 import ../rules/lifter { Lifter }
 import ../rules/people { Person }
-import ../rules/prospects { is_back_to_back, prospects, rivals_beaten }
-import ../rules/rivals { field_totals }
+import ../rules/prospects { is_back_to_back, prospects }
 import ../rules/training { Plan, Template, saturday }
 import ../words { back_to_back, dollars, kg }
+import ./planner { Legend }
+import ./week_editor { Beats, WeekEditor }
 
 data Row { week: Int, bill: Int, left: Int }
 
@@ -28,29 +29,84 @@ pub view Season(edit in_notebook: Person) {
   live rows = budget(career.game).map(it => Row { week: it.week, bill: it.bill, left: it.left })
   live table = data_table.table(@rows, row => "{row.week}", @columns)
 
+  // The chosen lifter's plan for this week is open for changes, under that week's row.
+  var open_week: Week? = none
+
+  fn open(person: Person, week: Week) {
+    @in_notebook = person
+    @open_week = week
+    Window.focus("week-editor")
+    Window.scroll_into_view("week-editor")
+  }
+
+  fn close(week: Week) {
+    @open_week = none
+    Window.focus(cell_id(@in_notebook, week))
+  }
+
+  // The arrow keys are a quicker way across the table than Tab.
+  fn go_to(at: Int, week: Int) {
+    lifter = @lifters.get(at) else return
+    if career.game.weeks_left().first_where(it => it == week) is some(found) {
+      Window.focus(cell_id(lifter.person, found))
+    }
+  }
+
+  <p class="hint">
+    "Saturday's forecast for each week, and the cash that's left if nothing is won. Pick a lifter's week to plan it, or to book its meet."
+  </p>
   <data_table.Table
     table={@table}
     label="The rest of the season"
     cards={false}
     class="season"
     class.crowded={@lifters.size > 3}
+    tabindex="-1"
   >
-    view cell(row, field) {
-      if field == "week" {
-        <WeekHeading week={row.week}/>
-      } else if field == "bill" {
-        <Money row={row}/>
-      } else if @lifters.find_where(it => it.person.name == field) is some(at) {
-        <LifterWeek
-          lifter={@lifters[at]}
-          week={row.week}
-          forecast={@expected[at].saturday(row.week)}
-          on.click={@in_notebook = @lifters[at].person}
-        />
+    view row(index, row) {
+      <data_table.TableRow table={@table} index={index} row={row}>
+        view cell(record, field) {
+          week = record.week
+          if field == "week" {
+            <WeekHeading week={week}/>
+          } else if field == "bill" {
+            <Money row={record}/>
+          } else if @lifters.find_where(it => it.person.name == field) is some(at) {
+            person = @lifters[at].person
+            is_open = @open_week == week and @in_notebook == person
+            <LifterWeek
+              lifter={@lifters[at]}
+              week={week}
+              forecast={@expected[at].saturday(week)}
+              aria-expanded={is_open}
+              on.click={if is_open { close(week) } else { open(person, week) }}
+              on.keydown.left.prevent={go_to(at - 1, week)}
+              on.keydown.right.prevent={go_to(at + 1, week)}
+              on.keydown.up.prevent={go_to(at, week - 1)}
+              on.keydown.down.prevent={go_to(at, week + 1)}
+            />
+          }
+        }
+      </data_table.TableRow>
+      if @open_week == row.record.week
+          and @lifters.find_where(it => it.person == @in_notebook) is some(at) {
+        <tr class="editing">
+          <td colspan={@columns.size}>
+            <WeekEditor
+              lifter={@lifters[at]}
+              week={row.record.week}
+              forecast={@expected[at].saturday(row.record.week)}
+              on.close={close(row.record.week)}
+            />
+          </td>
+        </tr>
       }
     }
   </data_table.Table>
+  <Legend hint="A star is a meet, and a dashed week is pencilled."/>
 }
+
+fn cell_id(person: Person, week: Week) -> HtmlName { "cell-{person.name}-{week_in_season(week)}" }
 
 view WeekHeading(week: Week) {
   <div class="heading" id="heading-{week_in_season(week)}" class.now={week == career.game.week}>
@@ -92,7 +148,7 @@ view LifterWeek(lifter: Lifter, week: Week, forecast: Int, ...button) {
   live is_pencilled = career.game.is_pencilled(lifter, week)
 
   <button
-    id="cell-{@person.name}-{week_in_season(week)}"
+    id={cell_id(@person, week)}
     class="plain cell"
     class.going={@meet is not none}
     class.pencilled={@is_pencilled}
@@ -104,12 +160,18 @@ view LifterWeek(lifter: Lifter, week: Week, forecast: Int, ...button) {
       <small class="who">{@person.first_name}</small>
       <b class="figure total">{kg(forecast)}</b>
       <Days plan={@plan} has_meet={@meet is not none}/>
-      if @is_pencilled {
-        <small class="plan">
+      // This line is always there, or the editor would move under the pointer when a day is
+      // changed.
+      <small class="plan">
+        if @is_pencilled {
           <Icon name={icons.pencil}/><span class="sr-only">"Pencilled: "</span>
+        }
+        if @is_pencilled or week == career.game.week {
           {Template.all.first_where(it => it.plan == @plan)?.title else "By day"}
-        </small>
-      }
+        } else {
+          "Usual"
+        }
+      </small>
       if @meet is some(today) { <Beats meet={today} week={week} forecast={forecast}/> }
       if is_back_to_back(career.game, lifter, week) { <small class="worn">{back_to_back}</small> }
     </span>
@@ -129,10 +191,4 @@ view Days(plan: Plan, has_meet: Bool) {
       }
     }
   </span>
-}
-
-view Beats(meet: Meet, week: Week, forecast: Int) {
-  live field = field_totals(meet, week)
-
-  <small class="beats">"Beats {rivals_beaten(@field, forecast)} of {@field.size}"</small>
 }

@@ -65,7 +65,7 @@ test "each week shows its days, its meet and its money" {
   expect shown(tab, "ada", 1) == ["176 kg", "Beats 3 of 5"] and shown(tab, "bruno", 1) == ["185 kg"]
   expect days(tab, "bruno", 12) == "Solid, Light, Light, Rest, Rest, Meet"
   expect days(tab, "mei", 5) == "Massage, Rest, Rest, Rest, Rest, Light"
-  expect tab.texts(css(".season .plan")) == ["Pencilled: By day", "Pencilled: Taper"]
+  expect tab.texts(css(".pencilled .plan")) == ["Pencilled: By day", "Pencilled: Taper"]
   expect tab.texts(css(".season .heading span"))[7..]
     == ["Casino Cash Night by train", "Nationals by van"]
   expect money(tab, 5) == ["Costs $12", "$108 left"] and money(tab, 11) == ["Costs $96", "$12 left"]

@@ -1,0 +1,179 @@
+import test_tabs { BrowserTab, css, wait }
+import ../helpers { saved_game, text_of, train_week }
+import ../rules/careers { Coach, big_meets, career }
+import ../rules/game { Game }
+import ./season { days, forecasts, money, open_season, shown }
+
+with test_tabs
+
+const warning = "Back to back: costs up to 7 kg of fitness."
+
+fn click_all(tab: BrowserTab, targets: [Str]) {
+  for target in targets { tab.click(target) }
+}
+
+fn shortfall(tab: BrowserTab) -> List<Text> { tab.texts(css("#bill strong")) }
+
+fn compete(tab: BrowserTab) {
+  tab.set_frame_rate(5)
+  train_week(tab, button: "Train, then compete")
+  click_all(tab, ["Skip to the end", "Skip", css(".home")])
+  wait(1s)
+}
+
+// Each step is made by `press`, which is given the label of a control.
+pub fn peak_for_the_nationals(tab: BrowserTab, press: fn(Str)) {
+  earlier = forecasts(tab, "bruno")[..11].list()
+  press("Bruno, week 12")
+  for (control, total, beats, bill, left) in [
+    ("Book Bruno for the Nationals", 211, 0, 58, 62),
+    ("Taper week for Bruno", 217, 1, 58, 62),
+    ("Hotel $64 for the Nationals", 220, 2, 114, 6),
+  ] {
+    press(control)
+    expect shown(tab, "bruno", 12) == ["{total} kg", "Beats {beats} of 5"]
+    expect text_of(tab, "#week-editor header p") == "Saturday {total} kg Beats {beats} of 5"
+    expect money(tab, 12) == ["Costs ${bill}", "${left} left"]
+    expect forecasts(tab, "bruno")[..11] == earlier and text_of(tab, "#cash") == "$120"
+    expect tab.texts(css(".season .money span"))[..11] == List.filled(11, "$120 left")
+  }
+}
+
+test "a booking, a taper and a hotel each show in their own week, and in none before it" {
+  tab = open_season(Game(1))
+  peak_for_the_nationals(tab, control => tab.click(control))
+}
+
+test "the Casino is back to back with the Nationals, and the Gala isn't" {
+  tab = open_season(Game(1))
+  click_all(tab, ["Bruno, week 12", "Book Bruno for the Nationals", "Taper week for Bruno"])
+  click_all(tab, ["Bruno, week 11", "Book Bruno for the Casino Cash Night"])
+  expect shown(tab, "bruno", 11) == ["206 kg", "Beats 2 of 5"] and money(tab, 11)[0] == "Costs $56"
+  expect shown(tab, "bruno", 12) == ["206 kg", "Beats 0 of 5", warning]
+  expect money(tab, 12)[1] == "$6 left"
+
+  tab.click("Book Bruno for the Casino Cash Night")
+  click_all(tab, ["Bruno, week 10", "Book Bruno for the Miners' Gala"])
+  expect forecasts(tab, "bruno")[9..] == ["210 kg", "203 kg", "215 kg"]
+  expect tab.count(css(".worn")) == 0
+}
+
+test "the forecasts follow the sliders" {
+  tab = open_season(Game(1))
+  for (name, levels) in [("Bruno", [2, 4, 5]), ("Mei", [4, 2, 1])] {
+    click_all(tab, ["{name}, week 12", "Book {name} for the Nationals", "Taper week for {name}"])
+    for at, slider in ["Gains", "Tires", "Recovers"] { tab.type(slider, "{levels[at]}") }
+  }
+
+  expect shown(tab, "bruno", 12)[0] == "220 kg" and shown(tab, "mei", 12)[0] == "194 kg"
+  for name in ["Bruno", "Mei"] { click_all(tab, ["{name}, week 11", "Taper week for {name}"]) }
+  expect shown(tab, "bruno", 12)[0] == "218 kg" and shown(tab, "mei", 12)[0] == "197 kg"
+}
+
+test "what's planned is saved, comes with its week, and then gives way to the usual plan" {
+  tab = open_season(Game(1))
+  click_all(tab, ["Mei, week 1", "Mei, Monday: Heavy", "Mei, Monday: Massage"])
+  for week in 1..=12 {
+    expect days(tab, "mei", week) == "Rest, Light, Solid, Light, Heavy, Solid"
+  }
+
+  click_all(tab, ["Mei, week 2", "Recover week for Mei", "Bruno, week 2", "Taper week for Bruno"])
+  click_all(tab, ["Bruno, week 3", "Copy week 2 for Bruno", "Book Bruno for the Dockyard Cup"])
+  tab.click("Train $14 for the Dockyard Cup")
+  tab.reload()
+
+  train_week(tab)
+  expect tab.texts(css("#plan-mei .day")) == ["Rest", "Rest", "Light", "Light", "Solid", "Solid"]
+  expect tab.texts(css("#plan-bruno .day")) == ["Solid", "Light", "Light", "Rest", "Rest", "Rest"]
+  tab.click("Mei, Monday: Rest")
+  train_week(tab)
+  expect tab.texts(css("#plan-mei .day")) == ["Rest", "Light", "Solid", "Light", "Heavy", "Solid"]
+  expect tab.texts(css("#plan-bruno .day")) == ["Solid", "Light", "Light", "Rest", "Rest", "Meet"]
+  expect tab.is_checked("Enter Bruno") and tab.is_checked("Train $14")
+  expect text_of(tab, "#bill") == "This week costs $29: entries $15, travel $14."
+  expect text_of(tab, "#cash") == "$120"
+
+  compete(tab)
+  expect tab.texts(css("#plan-bruno .day"))
+    == ["Heavy", "Light", "Solid", "Light", "Heavy", "Solid"]
+  expect text_of(tab, "#week") == "4" and tab.has_text(css("#bill"), "Nobody is entered")
+}
+
+test "a week that can't be paid for stops nothing until it comes, and nobody is withdrawn" {
+  tab = open_season(Game(1))
+  tab.click("Ada, week 3")
+  for name in ["Ada", "Bruno", "Mei"] { tab.click("Book {name} for the Dockyard Cup") }
+  tab.click("Hotel $32 for the Dockyard Cup")
+  expect money(tab, 3) == ["Costs $141", "$21 short"]
+  expect shortfall(tab) == ["Without prizes, you're $21 short in week 3."]
+
+  for _ in 0..2 { train_week(tab) }
+  expect ["Ada", "Bruno", "Mei"].all(name => tab.is_checked("Enter {name}"))
+  expect shortfall(tab) == ["You're $21 short."]
+  before = saved_game(tab)
+  tab.press_in("Train, then compete", "enter")
+  wait(2s)
+  expect saved_game(tab) == before
+
+  // The two sets of buttons for this week's travel agree.
+  tab.click("Van $4 for the Dockyard Cup")
+  expect tab.is_checked("Van $4") and tab.is_checked("Van $4 for the Dockyard Cup")
+  expect money(tab, 3) == ["Costs $57", "$63 left"] and shortfall(tab) == []
+  train_week(tab, button: "Train, then compete")
+  expect text_of(tab, "#cash") == "$63"
+}
+
+test "pencilled massages are billed, and Usual rubs them out but leaves the booking" {
+  tab = open_season(Game(1))
+  click_all(tab, ["Bruno, week 12", "Taper week for Bruno"])
+  for day in ["Friday", "Saturday"] {
+    for session in ["Rest", "Light", "Solid", "Heavy"] { tab.click("Bruno, {day}: {session}") }
+  }
+
+  tab.click("Book Bruno for the Nationals")
+  expect money(tab, 12)[0] == "Costs $70"
+  tab.click("Mei, week 5")
+  for day in 1..=6 {
+    button = css("#week-editor .day:nth-child({day})")
+    while tab.texts(button) != ["Massage"] { tab.click(button) }
+  }
+
+  expect money(tab, 5) == ["Costs $72", "$48 left"]
+  expect shortfall(tab) == ["Without prizes, you're $22 short in week 12."]
+  click_all(tab, ["Usual week for Mei", "Bruno, week 12", "Usual week for Bruno"])
+  expect tab.is_checked("Book Bruno for the Nationals") and shortfall(tab) == []
+  expect money(tab, 12) == ["Costs $58", "$62 left"] and tab.count(css(".pencilled")) == 0
+}
+
+test "only three can be booked" {
+  tab = open_season(career(1, 9, Coach { meets: big_meets }))
+  tab.click("Tomas, week 12")
+  for name in ["Ada", "Bruno", "Mei"] { tab.click("Book {name} for the Nationals") }
+  expect tab.is_disabled("Book Tomas for the Nationals")
+  click_all(tab, ["Book Ada for the Nationals", "Book Tomas for the Nationals"])
+  expect saved_game(tab).trip_for(11)?.party == [:bruno, :mei, :tomas]
+}
+
+test "a new season has nothing planned, and its first meet is back to back with the Nationals" {
+  tab = open_season(career(1, 10, Coach { meets: [], invests: false }))
+  click_all(tab, ["Ada, week 12", "Book Ada for the Nationals", "Taper week for Ada"])
+  train_week(tab)
+  compete(tab)
+  tab.click("Start season 2")
+  wait(1s)
+  tab.click("Season")
+  expect days(tab, "ada", 1) == "Heavy, Light, Solid, Light, Heavy, Solid"
+  expect tab.count(css(".pencilled, .going")) == 0
+
+  click_all(tab, ["Enter Ada", "Mei, week 1", "Enter Mei for the Church Hall Open"])
+  expect tab.texts(css(".saturday .worn")) == ["Ada {warning}"] and tab.is_checked("Enter Mei")
+  expect shown(tab, "ada", 1).has(warning) and shown(tab, "mei", 1).size == 2
+}
+
+test "nothing can be planned while a week goes by" {
+  tab = open_season(Game(1))
+  click_all(tab, ["Ada, week 3", "Train the week"])
+  expect tab.is_disabled("Taper week for Ada") and tab.is_disabled("Book Ada for the Dockyard Cup")
+  wait(2s)
+  expect not tab.is_disabled("Taper week for Ada")
+}
