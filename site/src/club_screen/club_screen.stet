@@ -10,6 +10,7 @@ import ./planner { Planner }
 import ./results { Results }
 import ./saturday { Saturday }
 import ./season { Season }
+import ./season_forecast { SeasonForecast }
 import ./season_strip { SeasonStrip }
 import ./shop { Doorstep, Shop }
 import ./tips { Tip }
@@ -21,9 +22,22 @@ table Desk  | title: Str {
   results   | "Results"
 }
 
+// club_screen.css has the same width.
+const one_column = "(width < 62rem)"
+
 pub view ClubScreen() {
   var desk = Desk.training
   var in_notebook = Person.ada
+
+  // The season's chart goes beside its table if there's room, where it stays in sight.
+  var has_one_column = Window.matches_media(one_column)
+
+  task follow_the_window {
+    loop {
+      await Window.wait_for(["resize"])
+      @has_one_column = Window.matches_media(one_column)
+    }
+  }
 
   <main class="club">
     <SeasonStrip/>
@@ -42,7 +56,10 @@ pub view ClubScreen() {
         <tabs.Panel id="desk">
           match @desk {
             :training => <Planner in_notebook={edit @in_notebook}/>
-            :season => <Season in_notebook={edit @in_notebook}/>
+            :season => {
+              if @has_one_column { <SeasonForecast in_notebook={edit @in_notebook}/> }
+              <Season in_notebook={edit @in_notebook}/>
+            }
             :equipment => <Shop/>
             :results => <Results placings={career.game.club.books.placings}/>
           }
@@ -52,6 +69,9 @@ pub view ClubScreen() {
     <div class="column side">
       <Tip/>
       <Saturday/>
+      if @desk == :season and not @has_one_column {
+        <SeasonForecast class="panel" in_notebook={edit @in_notebook}/>
+      }
       if career.game.club.lifter(@in_notebook) is some(lifter) {
         <LogPage key={lifter.person} lifter={lifter}/>
       }

@@ -6,37 +6,43 @@ import ../words { kg }
 
 const left = 30.0
 const right = 474.0
-const top = 16.0
-const bottom = 158.0
+pub const top = 16.0
+pub const bottom = 158.0
 const floor = 192.0
 
 // The picture has this many days across it, and runs from `low` to `high` kilograms.
-data Scale { days: Int, low: Int, high: Int, step: Int }
+pub type Scale { days: Int, low: Int, high: Int, step: Int }
 
-fn scale_for(outlook: Outlook) -> Scale {
+fn log_scale(outlook: Outlook) -> Scale {
   line = outlook.sketch.past + outlook.sketch.ahead
   grams = outlook.sketch.entries.map(entry => entry.reading)
     + line.flat_map(morning => [morning.total, morning.fresh])
+  scale_for(grams, line.size)
+}
+
+pub fn scale_for(grams: [Int], days: Int) -> Scale {
   (least, most) = (grams.min() else 0, grams.max() else 0)
   step = if most - least > 60_000 { 20 } else if most - least > 25_000 { 10 } else { 5 }
   low = least.floor_div(step * 1000) * step
-  Scale { days: line.size, low, high: (most.floor_div(step * 1000) + 1) * step, step }
+  Scale { days, low, high: (most.floor_div(step * 1000) + 1) * step, step }
 }
 
 // Where the morning after this many days is.
-fn Scale.x(self, days: Int) -> F64 { (left + (right - left) * F64(days) / F64(@days)).round_to(1) }
+pub fn Scale.x(self, days: Int) -> F64 {
+  (left + (right - left) * F64(days) / F64(@days)).round_to(1)
+}
 
-fn Scale.y(self, grams: Int) -> F64 {
+pub fn Scale.y(self, grams: Int) -> F64 {
   (bottom - (bottom - top) * (F64(grams) / 1000.0 - F64(@low)) / F64(@high - @low)).round_to(1)
 }
 
 // The points of a line whose first value is for the morning after day `first`, counting from 0.
-fn Scale.points(self, first: Int, grams: [Int]) -> List<Text> {
+pub fn Scale.points(self, first: Int, grams: [Int]) -> List<Text> {
   List.filled_by(grams.size, i => "{@x(first + i + 1)},{@y(grams[i])}")
 }
 
 pub view LogChart(outlook: Outlook, name: Str) {
-  live scale = scale_for(outlook)
+  live scale = log_scale(outlook)
   live today = outlook.sketch.entries.size
 
   <svg
@@ -51,16 +57,7 @@ pub view LogChart(outlook: Outlook, name: Str) {
       y={top}
       height={floor - top}
     />
-    for kilos in @scale.low..=@scale.high by @scale.step {
-      <line
-        class="grid"
-        x1={left}
-        x2={right}
-        y1={@scale.y(kilos * 1000)}
-        y2={@scale.y(kilos * 1000)}
-      />
-      <text class="tick" x={left - 5.0} y={@scale.y(kilos * 1000) + 3.5}>{kilos}</text>
-    }
+    <Gridlines scale={@scale}/>
     <Lines scale={@scale} line={outlook.sketch.past + outlook.sketch.ahead} today={@today}/>
     for day, entry in outlook.sketch.entries key day {
       <circle class="reading" cx={@scale.x(day + 1)} cy={@scale.y(entry.reading)} r="2.7"/>
@@ -80,6 +77,13 @@ pub view LogChart(outlook: Outlook, name: Str) {
     </text>
     <text class="tick" x={right} y="205">"if resting"</text>
   </svg>
+}
+
+pub view Gridlines(scale: Scale) {
+  for kilos in scale.low..=scale.high by scale.step {
+    <line class="grid" x1={left} x2={right} y1={scale.y(kilos * 1000)} y2={scale.y(kilos * 1000)}/>
+    <text class="tick" x={left - 5.0} y={scale.y(kilos * 1000) + 3.5}>{kilos}</text>
+  }
 }
 
 view Lines(scale: Scale, line: List<Morning>, today: Int) {

@@ -1,0 +1,52 @@
+// The chart of the chosen lifter's season, and the buttons that choose whose it is.
+import ../career
+import ../drawing/season_chart { Fixture, SeasonChart }
+import ../rules/game { Game }
+import ../rules/people { Person }
+import ../rules/prospects { prospects }
+import ../rules/rivals { field_totals }
+
+fn fixtures(game: Game, person: Person) -> List<Fixture> {
+  game.weeks_left().filter_map(week => {
+    trip = try game.trip_for(week)
+    if not trip.party.has(person) { return none }
+    [strongest, .., weakest] =
+      field_totals(trip.meet, week) else panic("every meet has five rivals")
+    Fixture { week, title: trip.meet.title, weakest, strongest }
+  })
+}
+
+pub view SeasonForecast(edit in_notebook: Person, ...section) {
+  live name = @in_notebook.first_name
+
+  <section id="season-forecast" aria-label="The season's forecast" ...>
+    <header>
+      <h2>"{@name}'s season"</h2>
+      <ul class="keys">
+        <li class="form">"Forecast"</li>
+        <li class="meet">"Meet"</li>
+        <li class="field">"Its field"</li>
+      </ul>
+    </header>
+    if career.game.club.lifter(@in_notebook) is some(lifter) {
+      <SeasonChart
+        expected={prospects(career.game, lifter)}
+        weeks={career.game.weeks_left()}
+        meets={fixtures(career.game, lifter.person)}
+        name={@name}
+      />
+    }
+    <div class="names">
+      for lifter in career.game.club.lifters key lifter.person {
+        <button
+          class="ghost small"
+          aria-label="{lifter.person.first_name}'s season"
+          aria-pressed={@in_notebook == lifter.person}
+          on.click={@in_notebook = lifter.person}
+        >
+          {lifter.person.first_name}
+        </button>
+      }
+    </div>
+  </section>
+}

@@ -1,0 +1,74 @@
+import test_tabs { BrowserTab, css }
+import ../drawing/chart { bottom, top }
+import ../helpers { saved_game, text_of }
+import ../rules/careers { Coach, career }
+import ../rules/training { Template }
+import ./season { open_season }
+
+with test_tabs
+
+fn number(tab: BrowserTab, selector: Str, attribute: Str) -> F64 {
+  tab.attribute(css("#season-forecast {selector}"), attribute)?.to_float()
+    else panic("{selector} has no {attribute}")
+}
+
+// How high each point of the line is, from today on.
+fn heights(tab: BrowserTab) -> List<F64> {
+  points = tab.attribute(css(".season-line"), "points") else panic("there's no line")
+  points.split(' ').list().map(point => point.cut(',').1?.to_float() else panic("it's a point"))
+}
+
+// Reads a height off the chart's own axis.
+fn kilos_at(tab: BrowserTab, y: F64) -> Int {
+  [low, .., high] = tab.texts(css("#season-forecast .tick")).filter_map(tick => tick.to_float())
+    else panic("there's no axis")
+  (low + (high - low) * (bottom - y) / (bottom - top)).round().to_int() else panic("it's a number")
+}
+
+fn brunos_nationals() -> Game {
+  var game = Game(1)
+  game.set_booked(:bruno, 11, true)
+  game.pencil(:bruno, 11, Template.taper.plan)
+  game.set_booked(:ada, 5, true)
+  game
+}
+
+test "the chart has every day to week 12, and the chosen lifter's meets against their fields" {
+  tab = open_season(brunos_nationals())
+  tab.resize(each(390, 1366), 800)
+  tab.click("Bruno's season")
+  expect text_of(tab, "#log h2") == "Bruno's log" and saved_game(tab) == brunos_nationals()
+  expect tab.attribute(css("#season-forecast svg"), "aria-label")
+    == "Bruno's forecast to week 12. Nationals: 217 kg, against 211 to 245 kg."
+
+  line = heights(tab)
+  expect line.size == 1 + 12 * 7
+  expect [5, 12, 75, 82].map(day => kilos_at(tab, line[day])) == [185, 187, 212, 217]
+  expect number(tab, "circle", "cy") == line[82] and text_of(tab, "#season-forecast .flag") == "217"
+  expect number(tab, "circle", "cx") == number(tab, ".week:nth-last-of-type(2)", "x")
+
+  strongest = number(tab, "rect", "y")
+  expect kilos_at(tab, strongest) == 245
+  expect kilos_at(tab, strongest + number(tab, "rect", "height")) == 211
+}
+
+test "it follows the sliders and the plans, while the log's chart keeps to this week" {
+  tab = open_season(brunos_nationals())
+  tab.click("Bruno, week 2")
+  (line, log) = (heights(tab), tab.attribute(css("#log .forecast"), "points"))
+  tab.click("Recover week for Bruno")
+  expect heights(tab) != line and tab.attribute(css("#log .forecast"), "points") == log
+
+  tab.click("Usual week for Bruno")
+  for (slider, level) in [("Gains", "2"), ("Tires", "4"), ("Recovers", "5")] {
+    tab.type(slider, level)
+  }
+
+  expect text_of(tab, "#season-forecast .flag") == "220"
+}
+
+test "in the last week it has just that week" {
+  tab = open_season(career(1, 11, Coach { meets: [] }))
+  expect heights(tab).size == 8 and tab.texts(css("#season-forecast .week")) == ["12"]
+  expect tab.count(css("#season-forecast circle")) == 0
+}
