@@ -87,6 +87,26 @@ test "How to play says what a meet costs" {
   expect tab.has_text(css(".help"), "a meet the week after another costs 7 kg of fitness")
 }
 
+test "How to play explains planning ahead" {
+  tab = open_game(Game(1))
+  tab.click("How to play")
+  expect tab.has_text(css(".help"), "Pick a lifter's week to pencil in a plan")
+  expect tab.has_text(css(".help"), "Nothing is paid until the week is trained")
+}
+
+test "a new career has nothing planned ahead" {
+  var game = Game(1)
+  game.pencil(:ada, 11, [:rest; 6])
+  game.set_booked(:ada, 11, true)
+  tab = open_game(game)
+  for button in ["Season", "How to play", "Start over"] { tab.click(button) }
+  expect tab.count(css(".pencilled.going")) == 1
+  tab.click("Start again")
+  wait(1s)
+  tab.click("Season")
+  expect tab.count(css(".cell")) == 36 and tab.count(css(".pencilled, .going")) == 0
+}
+
 test "starting over asks first, and leaves nothing of the old career" {
   tab = open_game(careers.career(1, 9, Coach { meets: big_meets }))
   expect tab.count(css("#tip")) == 0
@@ -135,7 +155,7 @@ test "every screen fits a phone, and a meet starts at the top" {
   set_time_limit(2m)
   tab = open_game(careers.career(10, 35, Coach { meets: big_meets, studies: true }))
   tab.resize(each(320, 360), 740)
-  for desk in ["Equipment", "Results", "Training"] {
+  for desk in ["Season", "Equipment", "Results", "Training"] {
     tab.click(desk)
     expect not tab.overflows_horizontally(css("html"))
   }

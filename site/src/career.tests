@@ -52,6 +52,11 @@ type Press =
   | best_fit
   | entry
   | travel
+  | pencilling
+  | copying
+  | rubbing_out
+  | booking
+  | later_travel
   | purchase
   | signing
   | training
@@ -73,8 +78,13 @@ fn offering(press: Press, seed: Seed = 1, season: Int = 1) -> Game {
   }
 
   if press == :going_home { played.let_finish() }
+  if press == :rubbing_out { played.pencil(:ada, start + 11, [:rest; 6]) }
   if press == :best_fit { expect played.buy(:laptop) }
   played
+}
+
+fn plan_the_nationals(tab: BrowserTab, control: Str) {
+  for target in ["Season", "Ada, week 12", control] { tab.click(target) }
 }
 
 // Goes as far as the last button, or the question before it.
@@ -86,6 +96,11 @@ fn begin(tab: BrowserTab, press: Press) {
     :best_fit => tab.click("Find the best fit")
     :entry => tab.click("Enter Ada")
     :travel => tab.click("Hotel $32")
+    :pencilling => plan_the_nationals(tab, "Taper week for Ada")
+    :copying => plan_the_nationals(tab, "Copy week 11 for Ada")
+    :rubbing_out => plan_the_nationals(tab, "Usual week for Ada")
+    :booking => plan_the_nationals(tab, "Book Ada for the Nationals")
+    :later_travel => plan_the_nationals(tab, "Hotel $64 for the Nationals")
     :purchase => for button in ["Equipment", "Buy the squat rack"] { tab.click(button) }
     :signing => tab.click("Sign Tomas")
     :training => tab.click("Train the week")
@@ -217,6 +232,29 @@ test "a tab that's behind says that its press did nothing, until the next move" 
 
   train_week(tab)
   expect text_of(tab, "#week") == "6" and alerts(tab) == []
+}
+
+test "a tab that's behind books nobody, and keeps the focus even if the week has gone" {
+  (week, meet) = each((6, "Regionals"), (3, "Dockyard Cup"))
+  tab = open_game(Game(1))
+  for button in ["Season", "Ada, week {week}"] { tab.click(button) }
+  newer = careers.career(1, 4, nobody_goes)
+  save_elsewhere(tab, newer, is_heard: false)
+  tab.press_in("Book Ada for the {meet}", "space")
+  expect text_of(tab, "#week") == "5" and saved_game(tab) == newer and alerts(tab) == [apology]
+  expect tab.count(css(".going, [type=checkbox]:checked")) == 0
+  expect tab.count(css(".season:focus, .season :focus")) == 1
+}
+
+test "two tabs that plan by turns each see what the other has planned" {
+  first = open_game(Game(1))
+  second = open_tab("/")
+  plan_the_nationals(first, "Book Ada for the Nationals")
+  plan_the_nationals(second, "Book Mei for the Nationals")
+  first.click("Taper week for Ada")
+  for tab in [first, second] {
+    expect tab.count(css(".going")) == 2 and tab.count(css(".pencilled")) == 1 and alerts(tab) == []
+  }
 }
 
 // A tab whose press was dropped, and which has caught up with this game.

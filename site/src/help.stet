@@ -37,6 +37,10 @@ pub view Help(on.close) {
       <dd>
         "A meet tires a lifter, and also wears 14 kg off their total. That heals by 1 kg a night, and no rest, massage or hotel makes it quicker. If they compete again before it has healed, what's left comes out of their fitness, and has to be trained back. So a meet the week after another costs 7 kg of fitness, even in a new season, and one two weeks after costs none. Enter a lifter, and their chart shows it all."
       </dd>
+      <dt>"Plan"</dt>
+      <dd>
+        "Season shows everyone's forecast for each Saturday to week 12, and the cash that's left if nothing is won. Pick a lifter's week to pencil in a plan, to book up to three for its meet, or to choose their travel. It's all set when the week comes, and can still be changed. Nothing is paid until the week is trained, and nobody is withdrawn if you're short. A week with nothing pencilled follows the usual plan, which is the latest one at home that wasn't pencilled. Usual rubs a pencilled week out."
+      </dd>
       <dt>"Lift"</dt>
       <dd>
         "There are three attempts at the snatch, and three at the clean and jerk. The best good one of each makes the total, and three misses at either leave no total. The weight can never go down. Luck is worth 2% at most."

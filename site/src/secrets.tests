@@ -66,6 +66,28 @@ test "nothing at the club gives away the true rates, not even the laptop" {
   expect real == other
 }
 
+test "nor does the season's forecast, in its table or its chart" {
+  var game = career(u32(each(1, 10)), 5, Coach { meets: big_meets })
+  for lifter in copy game.club.lifters {
+    for week in [6, 10, 11] { game.set_booked(lifter.person, week, true) }
+    game.pencil(lifter.person, 11, [:rest; 6])
+  }
+
+  (real, other) = both_ways(game, tab => {
+    var seen = ""
+    tab.click("Season")
+    for lifter in game.club.lifters {
+      tab.click("{lifter.person.first_name}, week 12")
+      seen += tab.screen() + tab.texts(css(".season td")).join("\n")
+      seen += tab.attribute(css(".season-line"), "points") else panic("there's no line")
+    }
+
+    seen
+  })
+
+  expect real.contains("Beats") and real == other
+}
+
 test "the advice on a weight gives away neither the true ability nor the luck" {
   var game = at_the_church_hall([:ada], seed: u32(each(1, 10)))
   while game.board()?.next_up()?.person != :ada { game.let_lift() }
