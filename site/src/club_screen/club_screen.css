@@ -12,8 +12,12 @@
 
 .column { display: grid; grid-template-columns: minmax(0, 1fr); gap: 0.75rem }
 
-/* The notebook stays in sight beside a long list of lifters. */
+/* The notebook stays in sight beside a long list of lifters. It slides on a rail, below the calendar. */
+.rail { display: grid; grid-template-columns: minmax(0, 1fr); align-self: stretch; align-items: start }
 .side { position: sticky; top: min(0.75rem, 100dvh - 46rem) }
+
+/* Beside the season it sticks by its foot, which keeps the sliders in sight too. */
+.side:has(:global(#season-forecast)) { top: auto; bottom: 4.5rem; align-self: end; align-content: start; min-height: calc(100dvh - 5.25rem) }
 
 .scene { display: grid; overflow: hidden; border-radius: 12px }
 
@@ -36,7 +40,7 @@
   .club { grid-template-columns: minmax(0, 1fr); padding-inline: 0.5rem }
 
   /* In one column, the meet comes before the plan, and the notebook after it. */
-  .column { display: contents }
+  .column, .rail { display: contents }
   .club > :global(ol), .scene { order: -2 }
   .desk { order: 1 }
   .side > :global(:is(.log, .doorstep:not(.keen))) { order: 2 }

@@ -66,16 +66,18 @@ pub view ClubScreen() {
         </tabs.Panel>
       </section>
     </div>
-    <div class="column side">
-      <Tip/>
-      <Saturday/>
-      if @desk == :season and not @has_one_column {
-        <SeasonForecast class="panel" in_notebook={edit @in_notebook}/>
-      }
-      if career.game.club.lifter(@in_notebook) is some(lifter) {
-        <LogPage key={lifter.person} lifter={lifter}/>
-      }
-      if career.game.club.next_recruit() is some(recruit) { <Doorstep recruit={recruit}/> }
+    <div class="rail">
+      <div class="column side">
+        <Tip/>
+        <Saturday/>
+        if @desk == :season and not @has_one_column {
+          <SeasonForecast class="panel" in_notebook={edit @in_notebook}/>
+        }
+        if career.game.club.lifter(@in_notebook) is some(lifter) {
+          <LogPage key={lifter.person} lifter={lifter}/>
+        }
+        if career.game.club.next_recruit() is some(recruit) { <Doorstep recruit={recruit}/> }
+      </div>
     </div>
   </main>
 }

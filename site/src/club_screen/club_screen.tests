@@ -153,6 +153,7 @@ test "whatever the keyboard reaches is in sight, at any desk and in any window" 
   with_recruit = careers.career(1, 6, Coach { meets: big_meets, invests: false })
   (game, desk, width, height) = each(
     (with_recruit, "Training", 1000, 500),
+    (with_recruit, "Season", 1366, 768),
     (with_recruit, "Equipment", 1366, 768),
     (six_lifters(35), "Equipment", 320, 480),
     (six_lifters(36), "Results", 1366, 600),

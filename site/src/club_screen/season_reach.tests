@@ -1,0 +1,124 @@
+// The season by finger and by keyboard, in small windows.
+import test_tabs { BrowserTab, css }
+import ../helpers { is_on_screen, open_game }
+import ../rules/game { Game }
+import ./season { busy_season, open_season }
+import ./week_editor { peak_for_the_nationals }
+
+with test_tabs
+
+// Something has the focus, and it's clear of the bottom bar and of the table's own heading.
+fn expect_focus_in_sight(tab: BrowserTab, width: Int) {
+  focus = css(":focus")
+  bar_top = tab.bounding_box(css(".go-bar")).y.to_int() else panic("the bar is in the window")
+  expect tab.count(focus) == 1
+
+  // Tab stops on the whole panel too, which is taller than the window, and so shows its top.
+  if tab.is_focused(css("[role=tabpanel]")) {
+    expect 0.0 <= tab.bounding_box(focus).y < F64(bar_top) / 2.0
+    return
+  }
+
+  expect is_on_screen(tab, focus, width, bar_top)
+  if tab.is_visible(css(".season th:first-child")) and tab.count(css(".season :focus")) == 1 {
+    heading = tab.bounding_box(css(".season th:first-child"))
+    expect tab.bounding_box(focus).y >= heading.y + heading.height
+  }
+}
+
+test "a finger can plan a peak on a small phone" {
+  set_time_limit(2m)
+  tab = open_game(Game(1), has_touch: true)
+  tab.resize(320, 640)
+  tab.tap("Season")
+  peak_for_the_nationals(tab, control => {
+    tab.tap(control)
+    expect not tab.overflows_horizontally(css("html"))
+    if control == "Bruno, week 12" { expect_focus_in_sight(tab, 320) }
+  })
+
+  tab.tap("Done")
+  expect tab.count(css("#week-editor")) == 0 and tab.is_focused("Bruno, week 12")
+}
+
+test "so can the keyboard alone, and its focus is never lost or hidden" {
+  set_time_limit(3m)
+  tab = open_game(Game(1))
+  tab.resize(800, 600)
+  while not tab.is_focused("Training") { tab.press("tab") }
+  tab.press("right")
+  peak_for_the_nationals(tab, control => {
+    is_travel = control.starts_with("Hotel")
+    stop = if is_travel { "Van $8 for the Nationals" } else { control }
+    while not tab.is_focused(stop) {
+      tab.press(if control.starts_with("Taper") { "shift+tab" } else { "tab" })
+      expect_focus_in_sight(tab, 800)
+    }
+
+    tab.press(if is_travel { "right" } else { "space" })
+    if is_travel { tab.press("right") }
+    expect_focus_in_sight(tab, 800)
+    expect not tab.overflows_horizontally(css("html"))
+  })
+
+  tab.press("escape")
+  expect tab.count(css("#week-editor")) == 0 and tab.is_focused("Bruno, week 12")
+  expect_focus_in_sight(tab, 800)
+}
+
+test "the arrow keys cross six lifters' weeks, in sight all the way, and stop at the edges" {
+  set_time_limit(3m)
+  (width, height) = each((320, 640), (1366, 768))
+  tab = open_season(busy_season())
+  tab.resize(width, height)
+  tab.focus("Ada, week 3")
+  for (key, presses, end) in [
+    ("down", 10, "Ada, week 12"),
+    ("right", 6, "Sigrid, week 12"),
+    ("up", 10, "Sigrid, week 3"),
+    ("left", 6, "Ada, week 3"),
+  ] {
+    for _ in 0..presses {
+      tab.press(key)
+      expect_focus_in_sight(tab, width)
+    }
+
+    expect tab.is_focused(end)
+  }
+}
+
+test "six lifters' weeks fit at any width, with a week open" {
+  set_time_limit(2m)
+  tab = open_season(busy_season())
+  tab.click("Mei, week 12")
+  for width in [320, 480, 560, 730, 800, 1000, 1366] {
+    tab.resize(width, 700)
+    for box in ["html", ".season", "#cell-mei-12", "#week-editor", "[role=tablist]"] {
+      expect not tab.overflows_horizontally(css(box))
+    }
+  }
+}
+
+test "in a wide window the chart and the sliders stay in sight, and never cover the calendar" {
+  tab = open_season(busy_season())
+  tab.resize(1366, 768)
+  expect not tab.bounding_box(css(".side")).overlaps(tab.bounding_box(css("#season-strip")))
+  tab.click("Mei, week 8")
+  expect is_on_screen(tab, css("#season-forecast svg"), 1366, 700)
+    and is_on_screen(tab, "Gains", 1366, 700)
+}
+
+test "a day stays under the pointer when its first change pencils the week in" {
+  tab = open_season(Game(1))
+  tab.click("Ada, week 2")
+  before = tab.bounding_box("Ada, Monday: Heavy")
+  tab.click("Ada, Monday: Heavy")
+  expect tab.bounding_box("Ada, Monday: Massage") == before
+}
+
+test "clicking about the season at random never breaks the page" {
+  set_time_limit(2m)
+  tab = open_season(busy_season())
+  tab.set_frame_rate(5)
+  tab.run_random_steps(60)
+}
