@@ -1,23 +1,24 @@
 // The chart of the chosen lifter's season, and the buttons that choose whose it is.
 import ../career
 import ../drawing/season_chart { Fixture, SeasonChart }
-import ../rules/game { Game }
+import ../rules/calendar { Week, meet_in }
 import ../rules/people { Person }
 import ../rules/prospects { prospects }
 import ../rules/rivals { field_totals }
 
-fn fixtures(game: Game, person: Person) -> List<Fixture> {
-  game.weeks_left().filter_map(week => {
-    trip = try game.trip_for(week)
-    if not trip.party.has(person) { return none }
-    [strongest, .., weakest] =
-      field_totals(trip.meet, week) else panic("every meet has five rivals")
-    Fixture { week, title: trip.meet.title, weakest, strongest }
-  })
+fn fixture(week: Week) -> Fixture? {
+  meet = try meet_in(week)
+  [strongest, .., weakest] = field_totals(meet, week) else panic("every meet has five rivals")
+  Fixture { week, title: meet.title, weakest, strongest }
 }
 
 pub view SeasonForecast(edit in_notebook: Person, ...section) {
   live name = @in_notebook.first_name
+
+  // Fields are slow to work out, so they mustn't follow every move of a slider.
+  live meet_weeks =
+    career.game.weeks_left().filter(week => career.game.is_going(@in_notebook, week))
+  live meets = @meet_weeks.filter_map(fixture)
 
   <section id="season-forecast" aria-label="The season's forecast" ...>
     <header>
@@ -32,7 +33,7 @@ pub view SeasonForecast(edit in_notebook: Person, ...section) {
       <SeasonChart
         expected={prospects(career.game, lifter)}
         weeks={career.game.weeks_left()}
-        meets={fixtures(career.game, lifter.person)}
+        meets={@meets}
         name={@name}
       />
     }
