@@ -65,11 +65,26 @@ pub type Game {
   claim every pub method except [call, let_lift, let_finish, collect] {
     if old @phase is :competing(_) { @phase == old @phase }
   }
+  // The season that's shown is the season that's played. Only planning changes what a week holds.
+  claim every pub method except [
+    set_plan,
+    set_entered,
+    set_travel,
+    pencil,
+    rub_out,
+    set_booked,
+    book_travel,
+  ] {
+    if (old self).is_sound() { keeps_to_the_season(old self, self) }
+  }
+  claim every pub method except [set_guess] {
+    every i, was in old @club.lifters { @club.lifters[i].guess == was.guess }
+  }
 
 pub Game is Json
 
 pub fn Game.new(seed: Seed) -> Game {
-  claim result.is_sound()
+  claim result.is_sound() and result.has_nothing_planned()
 
   Game { seed, week: 0, club: Club(seed), trip: trip_in(0), phase: :planning }
 }
@@ -130,6 +145,12 @@ pub fn Game.buy(edit self, gear: Gear) -> Bool {
 pub fn Game.sign(edit self, person: Person) -> Bool {
   claim result == (old @phase == :planning and old @club.would_join(person))
   claim if result { @club.has(person) } else { identical(self, old self) }
+
+  // A recruit starts with nothing planned.
+  claim if result and (old self).is_sound() {
+    @club.lifters[@club.lifters.size - 1].has_nothing_pencilled()
+      and every week: Week { not @is_going(person, week) }
+  }
 
   @phase == :planning and @club.sign(person, @seed)
 }
@@ -194,6 +215,7 @@ fn Game.spend_days(edit self, from: Int, to: Int) {
   proved require 0 <= from < to <= 7
   claim logs_days(old self, self, from, to)
   claim every lifter in @club.lifters { lifter.is_read_truly() }
+  claim every i, was in old @club.lifters { @club.lifters[i].differs_only_in_log(was) }
   claim identical(self, Game { ..old self, club: Club { ..old @club, lifters: @club.lifters } })
 
   for edit lifter in @club.lifters {
@@ -378,7 +400,8 @@ fn Game.finish_week(edit self) {
 
   claim has_ended_week(old self, self)
   claim follows(old self, self)
-  claim if (old self).is_sound_on_saturday() { @is_sound() }
+  claim if (old self).is_sound_on_saturday() { @is_sound() and keeps_to_the_season(old self, self) }
+  claim every i, was in old @club.lifters { @club.lifters[i].guess == was.guess }
 
   @spend_days(saturday, 7)
   for edit lifter in @club.lifters { lifter.end_week(@trip?.party.has(lifter.person) else false) }
@@ -401,6 +424,8 @@ pub fn Game.start_season(edit self) {
   } else {
     identical(self, old self)
   }
+
+  claim if (old self).is_sound() and @week != old @week { @has_nothing_planned() }
 
   if @phase == :season_over and not @is_over() { @start_next_week() }
 }

@@ -6,6 +6,8 @@ pub fn Game.is_later(self, week: Week) -> Bool { @week < week <= last_week_of_se
 
 // From this week to the last of the season.
 pub fn Game.weeks_left(self) -> List<Week> {
+  claim result.size == 12 - @week % 12 and every ahead, week in result { week == @week + ahead }
+
   List.filled_by(last_week_of_season(@week) - @week + 1, ahead => @week + ahead)
 }
 
@@ -21,6 +23,10 @@ pub fn Game.plan_for(self, lifter: Lifter, week: Week) -> Plan {
 }
 
 pub fn Game.programs_for(self, week: Week) -> List<Program> {
+  claim result.size == @club.lifters.size and every i, lifter in @club.lifters {
+    result[i].person == lifter.person and result[i].plan == @plan_for(lifter, week)
+  }
+
   @club.lifters.map(lifter => Program { person: lifter.person, plan: @plan_for(lifter, week) })
 }
 
@@ -35,12 +41,33 @@ pub fn Game.is_going(self, person: Person, week: Week) -> Bool {
 }
 
 pub fn Game.pencil(edit self, person: Person, week: Week, plan: Plan) {
+  claim changes_no_other_week(old self, self, week) and @trip_for(week) == old @trip_for(week)
+  claim every i, was in old @club.lifters {
+    spec is_asked = was.person == person and old @phase == :planning and old @is_later(week)
+    not (old self).is_sound()
+      or @plan_for(@club.lifters[i], week)
+        == (if is_asked { plan } else { (old self).plan_for(was, week) })
+  }
+
   if @phase != :planning or not @is_later(week) { return }
   if edit @club.lifter(person) is some(lifter) { lifter.pencilled[week] = plan }
 }
 
 // Puts a pencilled week back to the usual plan, even if it has come.
 pub fn Game.rub_out(edit self, person: Person, week: Week) {
+  claim changes_no_other_week(old self, self, week) and @trip_for(week) == old @trip_for(week)
+  claim every i, was in old @club.lifters {
+    spec is_asked =
+      was.person == person and old @phase == :planning and (old self).is_pencilled(was, week)
+    not (old self).is_sound()
+      or if is_asked {
+        not @is_pencilled(@club.lifters[i], week)
+          and @plan_for(@club.lifters[i], week) == was.usual_plan(old @is_entered(person))
+      } else {
+        @plan_for(@club.lifters[i], week) == (old self).plan_for(was, week)
+      }
+  }
+
   if @phase != :planning { return }
   if edit @club.lifter(person) is some(lifter) {
     if week == @week { lifter.rub_out_this_week() } else { lifter.pencilled.swap_remove(week) }
@@ -48,6 +75,19 @@ pub fn Game.rub_out(edit self, person: Person, week: Week) {
 }
 
 pub fn Game.set_booked(edit self, person: Person, week: Week, is_booked: Bool) {
+  claim changes_no_other_week(old self, self, week) and identical(@club, old @club)
+  claim @trip_for(week)?.travel == old @trip_for(week)?.travel
+  claim every other: Person {
+    other == person or @is_going(other, week) == old @is_going(other, week)
+  }
+
+  claim if old @phase == :planning
+      and old @is_later(week)
+      and old @club.has(person)
+      and old @trip_for(week) is some(was) {
+    @is_going(person, week) == (is_booked and (was.party.has(person) or was.party.size < 3))
+  }
+
   if @phase != :planning or not @is_later(week) or @club.lifter(person) is none { return }
   var trip = @trip_for(week) else return
   trip.set_going(person, is_booked)
@@ -55,7 +95,17 @@ pub fn Game.set_booked(edit self, person: Person, week: Week, is_booked: Bool) {
 }
 
 pub fn Game.book_travel(edit self, week: Week, travel: Travel) {
+  claim changes_no_other_week(old self, self, week) and identical(@club, old @club)
+  claim if old @phase == :planning and old @is_later(week) and old @trip_for(week) is some(was) {
+    @trip_for(week) == Trip { ..was, travel }
+  }
+
   if @phase != :planning or not @is_later(week) { return }
   trip = @trip_for(week) else return
   @later_trips[week] = Trip { ..trip, travel }
+}
+
+// What the season shows for this week is what `train` goes by.
+pub proof fn this_week_is_as_shown(game: Game) {
+  claim game.programs_for(game.week) == game.programs() and game.trip_for(game.week) == game.trip
 }

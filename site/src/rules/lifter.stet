@@ -67,7 +67,7 @@ pub fn Lifter.new(person: Person, seed: Seed) -> Lifter {
   claim result.person == person and result.rates == rates_for(seed, person)
   claim result.log.size == 21 and result.log.all(entry => not entry.dose.is_all_out)
 
-  claim result.is_read_truly()
+  claim result.is_read_truly() and result.has_nothing_pencilled()
 
   // The first guess is the same for everyone, so it gives nothing away.
   claim result.guess == Rates { gain: 3, tiring: 3, recovery: 3 }
@@ -144,6 +144,14 @@ pub fn Lifter.spend_day(edit self, activity: Activity, gym: Gym, seed: Seed, jou
   prove @ability() == truth and @reading() == reading
 }
 
+pub spec fn Lifter.has_nothing_pencilled(self) -> Bool {
+  not @is_pencilled and every week: Week { not @pencilled.has(week) }
+}
+
+pub spec fn Lifter.differs_only_in_log(self, was: Lifter) -> Bool {
+  identical(self, Lifter { ..was, log: @log })
+}
+
 pub fn Lifter.program(self) -> Program { Program { person: @person, plan: @plan } }
 
 // A plan carries over to later weeks, unless it was for a meet or was pencilled. Nobody tapers
@@ -164,6 +172,19 @@ pub fn Lifter.end_week(edit self, has_competed: Bool) {
 }
 
 pub fn Lifter.start_week(edit self, week: Week) {
+  claim identical(self, Lifter {
+    ..old self,
+    plan: @plan,
+    is_pencilled: @is_pencilled,
+    pencilled: @pencilled,
+  })
+
+  claim @plan == ((old @pencilled).get(week) else old @plan)
+  claim @is_pencilled == (old @is_pencilled or (old @pencilled).has(week))
+  claim every other: Week {
+    @pencilled.get(other) == (if other == week { none } else { (old @pencilled).get(other) })
+  }
+
   @plan = @pencilled.swap_remove(week) else return
   @is_pencilled = true
 }

@@ -1,6 +1,6 @@
 // The coach's notebook. It draws a line through a log from a guess at the rates, and carries that
 // line into the days ahead. It's never given the true rates, so a bad guess makes a bad forecast.
-import ./body { Body, Dose, Rates }
+import ./body { Body, Dose, Rates, day_by_day }
 import ./logbook { Entry, body_after, reading_spread }
 
 // The notebook shows the last six weeks, and judges a guess by them.
@@ -25,15 +25,43 @@ pub fn sketch(guess: Rates, log: [Entry], planned: [Dose] = []) -> Sketch {
   first_shown = max(0, log.size - days_shown)
   entries = log[first_shown..]
   start = body_after(guess, log[..first_shown])
-  bodies = each_morning(start, guess, entries.map(entry => entry.dose) + planned)
-  level = level_of(entries, bodies)
-  line = bodies.map(body => Morning { total: level + body.form(), fresh: level + body.fitness })
-  Sketch { entries, past: line[..entries.size], ahead: line[entries.size..] }
+  past = each_morning(start, guess, entries.map(entry => entry.dose))
+  ahead = each_morning(past.last() else start, guess, planned)
+  level = level_of(entries, past)
+  Sketch {
+    entries,
+    past: past.map(body => morning(body, level)),
+    ahead: ahead.map(body => morning(body, level)),
+  }
+}
+
+// A day that's planned changes no morning before it.
+pub proof fn the_line_looks_no_further(
+  guess: Rates,
+  log: [Entry],
+  one: [Dose],
+  other: [Dose],
+  day: Int,
+) {
+  require 0 <= day < min(one.size, other.size) and one[..day + 1] == other[..day + 1]
+  claim if sketch(guess, log, planned: one) returns drawn
+      and sketch(guess, log, planned: other) returns redrawn {
+    drawn.past == redrawn.past and drawn.ahead[day] == redrawn.ahead[day]
+  }
+}
+
+fn morning(body: Body, level: Int) -> Morning {
+  Morning { total: level + body.form(), fresh: level + body.fitness }
 }
 
 fn each_morning(start: Body, rates: Rates, doses: [Dose]) -> List<Body> {
+  claim result.size == doses.size
+  claim every day, body in result { day_by_day(start, rates, doses[..day + 1]) == body }
+
   var body = start, bodies = List<Body>()
-  for dose in doses {
+  for day, dose in doses {
+    invariant day_by_day(start, rates, doses[..day]) == body
+
     body = body.after_day(rates, dose)
     bodies.push(body)
   }

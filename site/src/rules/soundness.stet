@@ -7,20 +7,36 @@ part of game
 pub spec fn Game.is_sound(self) -> Bool {
   @club.is_sound(@seed)
     and @has_sound_trip()
+    and @has_sound_later_weeks()
     and @has_sound_phase()
     and @has_logs_up_to(if @phase is :competing(_) { saturday } else { 0 })
 }
 
 spec fn Game.is_sound_on_saturday(self) -> Bool {
-  @club.is_sound(@seed) and @has_sound_trip() and @has_logs_up_to(saturday)
+  @club.is_sound(@seed)
+    and @has_sound_trip()
+    and @has_sound_later_weeks()
+    and @has_logs_up_to(saturday)
 }
 
-// The trip is to this week's meet, and only takes the club's lifters, once each.
 spec fn Game.has_sound_trip(self) -> Bool {
   trip = @trip else return meet_in(@week) is none
-  meet_in(@week) == trip.meet
+  @is_sound_trip(trip, @week)
+}
+
+// A trip is to its own week's meet, and only takes the club's lifters, once each.
+spec fn Game.is_sound_trip(self, trip: Trip, week: Week) -> Bool {
+  meet_in(week) == trip.meet
     and trip.party.all_distinct(person => person)
     and every person in trip.party { @club.has(person) }
+}
+
+// Nothing is planned ahead for a week that has come, or for another season.
+spec fn Game.has_sound_later_weeks(self) -> Bool {
+  (every week, trip in @later_trips { @is_later(week) and @is_sound_trip(trip, week) })
+    and every lifter in @club.lifters {
+      every week, _ in lifter.pencilled { @is_later(week) }
+    }
 }
 
 // Every log keeps step with the calendar, and ends with a reading that's within 1% of the truth.
@@ -40,6 +56,7 @@ spec fn Game.has_sound_phase(self) -> Bool {
       and board.is_sound()
       and is_permutation(board.field(), trip.party + trip.meet.rivals(season_of(@week)))
     :season_over => week_in_season(@week) == weeks_per_season
+      and every lifter in @club.lifters { not lifter.is_pencilled }
   }
 }
 
@@ -67,6 +84,32 @@ spec fn has_same_week(before: Game, after: Game) -> Bool {
     and after.club.gym == before.club.gym
     and after.club.lifters.size == before.club.lifters.size
     and every i, was in before.club.lifters { after.club.lifters[i].plan == was.plan }
+}
+
+// Whether a week has the same entries and travel, and the same plan for everyone who was there.
+pub spec fn has_same_plans(before: Game, after: Game, week: Week) -> Bool {
+  after.trip_for(week) == before.trip_for(week)
+    and after.club.lifters.size >= before.club.lifters.size
+    and every i, was in before.club.lifters {
+      after.plan_for(after.club.lifters[i], week) == before.plan_for(was, week)
+    }
+}
+
+// Whether every week of the season that's still to be played is just as it was shown before.
+spec fn keeps_to_the_season(before: Game, after: Game) -> Bool {
+  after.phase == :season_over or every week: Week {
+    not after.week <= week <= last_week_of_season(before.week)
+      or has_same_plans(before, after, week)
+  }
+}
+
+spec fn changes_no_other_week(before: Game, after: Game, week: Week) -> Bool {
+  every other: Week { other == week or has_same_plans(before, after, other) }
+}
+
+spec fn Game.has_nothing_planned(self) -> Bool {
+  (every week: Week { not @later_trips.has(week) })
+    and every lifter in @club.lifters { lifter.has_nothing_pencilled() }
 }
 
 pub proof fn no_club_has_two_alike(game: Game, one: Lifter, other: Lifter) {

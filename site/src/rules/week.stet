@@ -15,6 +15,13 @@ pub data Trip is Json { meet: Meet, party: List<Person> = [], travel: Travel = :
 
 // Nobody is added to a party that's full.
 pub fn Trip.set_going(edit self, person: Person, is_going: Bool) {
+  claim identical(self, Trip { ..old self, party: @party })
+  claim every other: Person {
+    other == person or @party.has(other) == (old @party).has(other)
+  }
+
+  claim if (old @party).all_distinct(it => it) { @party.all_distinct(it => it) }
+
   @party.retain(other => other != person)
   if is_going and @party.size < most_entries { @party.push(person) }
 }
