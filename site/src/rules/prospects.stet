@@ -80,7 +80,6 @@ pub proof fn forecast_looks_no_further(
 
   if doses_ahead(game, lifter) returns doses
       and doses_ahead(other_game, other) returns other_doses {
-    prove every earlier in 0..=day { doses[earlier] == other_doses[earlier] }
     the_line_looks_no_further(lifter.guess, lifter.log, doses, other_doses, day)
   }
 }
