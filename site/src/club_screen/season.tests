@@ -79,3 +79,15 @@ test "a later season starts from its own week, and ends at week 12" {
   expect tab.texts(css(".season .heading b")) == List.filled_by(10, i => "{i + 3}")
   expect tab.count(css(".season .cell")) == 60
 }
+
+test "a recruit gets a column before the money, with nothing planned in it" {
+  var game = career(1, 6, Coach { meets: big_meets, invests: false })
+  game.pencil(:mei, 11, Template.taper.plan)
+  game.set_booked(:mei, 11, true)
+  tab = open_season(game)
+  tab.click("Sign Tomas")
+  expect tab.texts(css(".season th")) == ["Week", "Ada", "Bruno", "Mei", "Tomas", "Money"]
+  expect tab.texts(css("[id^=cell-tomas] .plan"))
+    == ["Build", "Usual", "Usual", "Usual", "Usual", "Usual"]
+  expect tab.count(css(".going")) == 1 and shown(tab, "tomas", 12).size == 1
+}
