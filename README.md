@@ -19,7 +19,7 @@ been tried in Chromium.
    the red line follows their dots. The forecast for Saturday is only as good as that guess.
 3. **Pick your meets.** Tap, click, hover over or Tab to a meet in the calendar for its distance, fee
    and field. Enter up to three lifters, and choose how they travel. Each meet has a cost, which is
-   told below.
+   told below. "Season" lets you plan and book ahead, and see what comes of it.
 4. **Call the weights.** There are three attempts at the snatch and three at the clean and jerk.
 5. **Spend the prize money** on equipment, massages and bigger premises, and sign the recruits that
    it attracts.
@@ -51,7 +51,8 @@ a step down in the "If not tired" line.
 ### Planning the season
 
 "Season" shows every lifter's weeks, from this one to week 12. This week is the same there as under
-"Training", and can be changed in either.
+"Training", and can be changed in either. Pick a lifter's week to open it for changes, and press "Done" or
+Escape to close it. Tab and the arrow keys both move among the weeks.
 
 - **Plans.** A later week can be pencilled in as Build, Taper or Recover, day by day, or as a copy of the
   week before. "Usual" rubs it out, even once its week has come. A week with nothing pencilled follows the
@@ -89,6 +90,8 @@ planned ahead. Three rules must always hold:
 | Rivals go by the scoreboard and their own ability | A rival only ever takes their own choice of weight, and the coach's call does nothing on their turn. Given the same scoreboard in the same week, they make the same call, whatever the seed or the club's logs. The call is legal, and at most 2% beyond their ability unless nothing lighter is allowed. With a total in hand and one lift left, they call enough to pass everyone whom their ability can. | What they call before that last lift, and how strong they are from week to week. |
 | Chasing every purse spoils a peak | A meet is a day of rest with strain and wear added, and a journey only adds strain. Any extra strain is still felt the next morning. A body that these have put behind another never gets ahead on the same training, and a week after a meet its form is at least 7 kg worse than if it had rested that day. At any meet, a lifter has 7 kg of wear if they competed the week before, and otherwise none. A meet takes the wear that's left out of their fitness, as far as that goes, and no session takes any. | That the chart foretells all this. That going to all nine meets, and not to five, costs at least 8 kg at the first Nationals on Build or Solid, and 5 kg on any routine in any season, with or without tapers. That on seeds 0 to 12, simple coaches who enter every meet win a title in at most 2 careers, however they taper and travel, and one who picks five meets and trains Solid wins in at least 8. |
 | The club lives on prize money | Cash is never negative. It only comes from a meet, and only goes on a week or a purchase. A week costs exactly the massages that are taken, and a fee and a fare for each who goes. Its plans can't be changed once it's paid for. A purchase costs exactly its price, and a refusal costs nothing. A meet is paid once, when it's over, and each of the club's lifters gets the prize for their own place. A recruit signs only with enough winnings and room. A week, a purchase or a signing that's allowed is never refused. | The prizes themselves, what has to wait for the arch, how much room there is, and when each recruit comes. |
+| The season that's shown is the one that's played | Only a move that plans can change a week's plans, entries or travel. Through any other, including the weeks and meets before it, they stay as they were shown, and are what's logged and paid for when it's trained. Each week's bill is what those cost, and what's left is the cash less the bills so far. The week that's named as unpaid is the first that is. A pencil, a rubbing out, a booking or a choice of travel that's allowed takes effect, and at most three go to a meet. A week that's pencilled or spent at a meet leaves the usual plan as it was. A new career, season or recruit has nothing planned ahead. | That the usual plan is the latest one at home, against a plain model of seasons that are planned at random. Copying a week, which the page does. That an earlier version's save has nothing planned, and when each warning shows. |
+| Planning changes nothing earlier, and forecasts keep the secrets | Planning a later week changes no other week's plans, entries or travel, and no cash, log, equipment or guess. A morning's forecast depends only on the lifter's log, the coach's guess, the equipment and what's planned up to that week. So it's the same whatever is planned after that, and whatever the true rates and the seed are. | The forecast's figures: that they carry on from today's, and with the true rates are within 1% of each Saturday in 13 sample seasons. How many rivals are beaten. That "Back to back" is shown for just those who will come to a meet with wear. |
 
 It's also proved that the plates chosen for a bar add up to its weight.
 
@@ -110,7 +113,7 @@ behind, and says so. These two rules must always hold, and are only tested:
   game.
 - One press trains one week at most, and only on the game that's shown.
 
-Page tests also read back the figures, the chart and the scoreboard, measure where the focus is after
+Page tests also read back the figures, the charts, the season and the scoreboard, measure where the focus is after
 each Tab, and try double clicks, held keys, reloads in the middle of a lift, a full storage and screens
 320 pixels wide. They check that the notice is an alert, but it hasn't been tried with a screen reader.
 
@@ -127,6 +130,8 @@ each Tab, and try double clicks, held keys, reloads in the middle of a lift, a f
 - Withdrawing from a meet leaves that week's plan and travel as they are, and "Usual" leaves its bookings.
 - A shortfall carries on into the weeks after it, and each says how far short the club would be by then.
   Equipment's warning counts this week too, and a week that would be unpaid anyway.
+- This week only offers "Usual" if it was pencilled, under "Training" as well as "Season". It has no copy
+  of the week before. A meet that's a walk away has no travel to choose, in any week.
 - Three meets a season are free, and there's no rent, so a club with no money can always go on.
   The meets that charge a fee draw a stronger field each season, up to that of the Nationals.
 - A club may send a spare lifter to the small meets. It's the lifter who chases every purse that loses
@@ -134,7 +139,7 @@ each Tab, and try double clicks, held keys, reloads in the middle of a lift, a f
 - Rivals train by the same model, with average rates and a fixed routine. Their meets don't tire or wear
   them.
 - A meet that was logged by a version of the game without wear leaves none, so the lifters in such a
-  saved career keep their strength.
+  saved career keep their strength. They're still warned of a meet the week after it.
 - A guess is "a good fit" if it misses by at most a fifth more than the best one, or if no reading rules
   it out. The sensor's readings rule out more.
 - A log needn't settle the exact rates, so long as a good fit forecasts well.
@@ -149,14 +154,17 @@ each Tab, and try double clicks, held keys, reloads in the middle of a lift, a f
 | In site/src | |
 |-|-|
 | rules/ | The game, with no vars or views. Start at body.stet, and end at game.stet. |
+| rules/later_weeks.stet, budget.stet, prospects.stet | Planning ahead, and the season's money and forecasts |
 | rules/soundness.stet | What every move is proved to keep true. The longer proofs are in rules/proofs/. |
 | career.stet | The saved game, and the moves that the page makes on it |
 | club_screen/, meet_screen/, review_screen.stet | The three screens |
 | bottom_bar.stet | What stays at the foot of the window, and keeping the focus clear of it |
-| drawing/ | The lifters, the bar, the gym, the hall and the chart |
+| drawing/ | The lifters, the bar, the gym, the hall and the charts |
 
 The page uses Stet's look, tabs, dialogs, floating panels and data tables. A meet's details aren't in
 its tooltips or hover cards, which a tap doesn't open, or its popovers, which Tab and hovering don't.
+The season is a data table, without its grid, whose cells hold one value each and not a week's plan. A week
+opens under its own row and not in a dialog, which would cover the figures that it changes.
 The planner isn't a data table, since it's a set of buttons with nothing to sort or select. There are no
 toasts, since each result has a screen of its own, and the notice about another tab lasts until the
 next move, so it mustn't cover any control. There are no shortcuts, since the arrow keys and Enter
