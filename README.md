@@ -56,8 +56,12 @@ Escape to close it. Tab and the arrow keys both move among the weeks.
 
 - **Plans.** A later week can be pencilled in as Build, Taper or Recover, day by day, or as a copy of the
   week before. "Usual" rubs it out, even once its week has come. A week with nothing pencilled follows the
-  lifter's usual plan, which is their latest plan at home that wasn't pencilled, counting this week's. A
-  pencilled week never becomes the usual plan, even if it's changed after it comes.
+  lifter's usual plan, which is the latest that was made usual, or set at home and not pencilled, counting
+  this week's. Only "Make usual" turns a pencilled week into the usual plan, even once it has come.
+- **"Make usual"** is offered in any pencilled week, and in this week for a lifter who's entered. It makes
+  all six of that week's sessions the usual plan from that week on, and into the next season. The week is
+  no longer pencilled. Other pencilled weeks keep their own plans, and so does every week before it.
+  Changing this week at home, when it isn't pencilled, replaces it. Changing a meet week doesn't.
 - **Meets.** Up to three lifters can be booked for a later meet. They go by van unless the coach chooses
   otherwise, and the meet takes Saturday's session.
 - **When a week comes,** its plans, bookings and travel are already set, and can still be changed. Nothing
@@ -71,12 +75,15 @@ Escape to close it. Tab and the arrow keys both move among the weeks.
   leave a week unpaid names the first such week. Neither warning stops anything.
 
 A new recruit, a new season, a new career and a career from an earlier version all start with nothing
-planned ahead. Three rules must always hold:
+planned ahead. Five rules must always hold:
 
 - The season that's shown is the season that's played. Left alone, each week has exactly the days,
   entries, travel and bill that were shown for it.
 - Planning a later week changes nothing before that week: no cash, log, plan or forecast.
 - No forecast gives away a lifter's true rates, or the luck to come.
+- A plan that's been made usual stays usual through meets, reloads and new seasons, until the coach
+  replaces it.
+- "Make usual" never changes another lifter's plans, who goes to a meet, or how they travel.
 
 ## The rules, and how each is checked
 
@@ -127,6 +134,12 @@ each Tab, and try double clicks, held keys, reloads in the middle of a lift, a f
   usual plan.
 - A copy of the week before is taken once, and doesn't follow later changes to that week. A pencilled
   plan stays as it is even if it matched the usual one.
+- A later week that's made usual is the usual plan from that week on, and not at once, since planning a
+  later week must change nothing before it. "Usual" on an earlier week gives the plan from before.
+- Such a plan can be replaced before its week comes, like any other: by changing this week at home, or by
+  making an earlier week usual. Pressing the plan that this week already has changes nothing.
+- Whether a change to this week replaces the usual plan goes by where the week is spent. So entering a
+  lifter after the change brings the usual plan back, and withdrawing them after it replaces it.
 - Withdrawing from a meet leaves that week's plan and travel as they are, and "Usual" leaves its bookings.
 - A shortfall carries on into the weeks after it, and each says how far short the club would be by then.
   Equipment's warning counts this week too, and a week that would be unpaid anyway.
