@@ -72,6 +72,7 @@ pub type Game {
     set_travel,
     pencil,
     rub_out,
+    make_usual,
     set_booked,
     book_travel,
   ] {

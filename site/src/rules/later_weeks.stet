@@ -74,6 +74,16 @@ pub fn Game.rub_out(edit self, person: Person, week: Week) {
   }
 }
 
+// Any other week already has the usual plan.
+pub fn Game.can_make_usual(self, lifter: Lifter, week: Week) -> Bool {
+  @is_pencilled(lifter, week) or (week == @week and @is_entered(lifter.person))
+}
+
+pub fn Game.make_usual(edit self, person: Person, week: Week) {
+  if @phase != :planning or not @can_make_usual(@club.lifter(person) else return, week) { return }
+  if week == @week and edit @club.lifter(person) is some(lifter) { lifter.make_this_week_usual() }
+}
+
 pub fn Game.set_booked(edit self, person: Person, week: Week, is_booked: Bool) {
   claim changes_no_other_week(old self, self, week) and identical(@club, old @club)
   claim @trip_for(week)?.travel == old @trip_for(week)?.travel

@@ -28,7 +28,7 @@ test "later weeks follow this week's plan, unless it's for a meet or they're pen
   expect [0, 1, 3].map(week => adas_plan(game, week)) == [all_light, build, build]
 }
 
-test "a pencilled week never becomes the usual plan, even if it's changed after it comes" {
+test "a pencilled week doesn't become the usual plan by itself, even if it's changed after it comes" {
   var game = Game(1)
   game.set_plan(:ada, all_light)
   game.pencil(:ada, 1, taper)
@@ -51,6 +51,46 @@ test "a week that's rubbed out once it has come is an ordinary week again" {
   game.set_plan(:ada, all_light)
   game.rub_out(:ada, 1)
   expect adas_plan(game, 1) == all_light and adas_plan(game, 2) == all_light
+}
+
+test "a meet week that's made usual keeps all six days, and later changes to it aren't kept" {
+  var game = Game(1)
+  game.set_entered(:ada, true)
+  game.set_plan(:ada, all_light)
+  game.make_usual(:ada, 0)
+  game.set_plan(:ada, taper)
+  expect adas_plan(game, 0) == taper and adas_plan(game, 1) == all_light
+  play_week(edit game)
+  expect game.club.lifters.map(it => it.plan) == [all_light, build, build]
+}
+
+test "a pencilled week that's made usual once it has come is an ordinary week again" {
+  var game = Game(1)
+  game.pencil(:ada, 1, all_light)
+  game.pencil(:ada, 3, taper)
+  play_week(edit game)
+  game.make_usual(:ada, 1)
+  expect [1, 2, 3].map(week => adas_plan(game, week)) == [all_light, all_light, taper]
+  game.set_plan(:ada, build)
+  expect [1, 2, 3].map(week => adas_plan(game, week)) == [build, build, taper]
+}
+
+test "no other week can be made usual, and none can during a meet" {
+  var game = Game(1)
+  game.set_plan(:ada, all_light)
+  game.set_booked(:ada, 2, true)
+  game.set_entered(:mei, true)
+  game.set_plan(:mei, taper)
+  game.pencil(:mei, 2, taper)
+  (person, week) = each<(Person, Int)>((:ada, 0), (:ada, 2), (:mei, 1), (:mei, 14), (:tomas, 0))
+  before = game
+  game.make_usual(person, week)
+  expect game == before
+
+  expect game.train()
+  at_the_meet = game
+  for offered in [0, 2] { game.make_usual(:mei, offered) }
+  expect game == at_the_meet
 }
 
 test "rubbing out a later week leaves no trace" {

@@ -46,7 +46,7 @@ pub type Lifter {
   pub readonly is_pencilled: Bool = false,
   // The plans that are pencilled in for later weeks.
   pub pencilled: Map<Week, Plan> = Map(),
-  // The plan from the last week that they spent at home, and that wasn't pencilled.
+  // The plan that was last made usual, or that they last had at home without it being pencilled.
   routine: Plan,
   // The coach's guess at the rates, which changes only the forecasts.
   pub guess: Rates,
@@ -191,6 +191,11 @@ pub fn Lifter.start_week(edit self, week: Week) {
 
 pub fn Lifter.rub_out_this_week(edit self) {
   if @is_pencilled { @plan = @routine }
+  @is_pencilled = false
+}
+
+pub fn Lifter.make_this_week_usual(edit self) {
+  @routine = @plan
   @is_pencilled = false
 }
 
