@@ -100,7 +100,7 @@ pub fn Game.set_plan(edit self, person: Person, plan: Plan) {
     not (old self).is_sound() or @club.lifters[i].plan == (if is_asked { plan } else { was.plan })
   }
 
-  if @phase == :planning and edit @club.lifter(person) is some(lifter) { lifter.plan = plan }
+  if @phase == :planning and edit @club.lifter(person) is some(lifter) { lifter.set_plan(plan) }
 }
 
 pub fn Game.set_guess(edit self, person: Person, guess: Rates) {

@@ -16,10 +16,15 @@ pub fn Game.is_pencilled(self, lifter: Lifter, week: Week) -> Bool {
   if week == @week { lifter.is_pencilled } else { lifter.pencilled.has(week) }
 }
 
+// A lifter's usual plan in this week or a later one, whatever is pencilled over it.
+pub fn Game.usual_for(self, lifter: Lifter, week: Week) -> Plan {
+  lifter.usual_plan(week, @is_entered(lifter.person))
+}
+
 // A lifter's plan for this week or a later one.
 pub fn Game.plan_for(self, lifter: Lifter, week: Week) -> Plan {
   if week == @week { return lifter.plan }
-  lifter.pencilled.get(week) else lifter.usual_plan(@is_entered(lifter.person))
+  lifter.pencilled.get(week) else @usual_for(lifter, week)
 }
 
 pub fn Game.programs_for(self, week: Week) -> List<Program> {
@@ -62,7 +67,7 @@ pub fn Game.rub_out(edit self, person: Person, week: Week) {
     not (old self).is_sound()
       or if is_asked {
         not @is_pencilled(@club.lifters[i], week)
-          and @plan_for(@club.lifters[i], week) == was.usual_plan(old @is_entered(person))
+          and @plan_for(@club.lifters[i], week) == (old self).usual_for(was, week)
       } else {
         @plan_for(@club.lifters[i], week) == (old self).plan_for(was, week)
       }
@@ -81,7 +86,9 @@ pub fn Game.can_make_usual(self, lifter: Lifter, week: Week) -> Bool {
 
 pub fn Game.make_usual(edit self, person: Person, week: Week) {
   if @phase != :planning or not @can_make_usual(@club.lifter(person) else return, week) { return }
-  if week == @week and edit @club.lifter(person) is some(lifter) { lifter.make_this_week_usual() }
+  if edit @club.lifter(person) is some(lifter) {
+    if week == @week { lifter.make_this_week_usual() } else { lifter.make_later_week_usual(week) }
+  }
 }
 
 pub fn Game.set_booked(edit self, person: Person, week: Week, is_booked: Bool) {

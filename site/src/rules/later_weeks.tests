@@ -75,6 +75,90 @@ test "a pencilled week that's made usual once it has come is an ordinary week ag
   expect [1, 2, 3].map(week => adas_plan(game, week)) == [build, build, taper]
 }
 
+fn adas_season(game: Game) -> List<Plan> { game.weeks_left().map(week => adas_plan(game, week)) }
+
+// Each plan, for so many weeks in a row.
+fn runs(lengths: [(Plan, Int)]) -> List<Plan> {
+  lengths.flat_map(((plan, weeks)) => List.filled(weeks, plan))
+}
+
+fn make_usual_from(edit game: Game, week: Int, plan: Plan) {
+  game.pencil(:ada, week, plan)
+  game.make_usual(:ada, week)
+}
+
+test "a later week that's made usual changes no week before it, even when Usual is pressed there" {
+  var game = Game(1)
+  for week in [2, 8] { game.pencil(:ada, week, taper) }
+  make_usual_from(edit game, 5, all_light)
+  expect adas_season(game)
+    == runs([(build, 2), (taper, 1), (build, 2), (all_light, 3), (taper, 1), (all_light, 3)])
+  expect game.weeks_left().filter(it => game.is_pencilled(game.club.lifters[0], it)) == [2, 8]
+
+  game.pencil(:ada, 5, taper)
+  for week in [2, 5, 8] { game.rub_out(:ada, week) }
+  expect adas_season(game) == runs([(build, 5), (all_light, 7)])
+}
+
+test "the plan that was made usual last has every week from its own" {
+  var game = Game(1)
+  make_usual_from(edit game, 3, all_light)
+  make_usual_from(edit game, 8, taper)
+  expect adas_season(game) == runs([(build, 3), (all_light, 5), (taper, 4)])
+  make_usual_from(edit game, 6, build)
+  expect adas_season(game) == runs([(build, 3), (all_light, 3), (build, 6)])
+
+  game.set_entered(:ada, true)
+  game.make_usual(:ada, 0)
+  expect adas_season(game) == runs([(build, 12)])
+}
+
+test "a plan that's made usual lasts through weeks at home, meets, reloads and new seasons" {
+  var game = Game(1)
+  make_usual_from(edit game, each(1, 5, 11), all_light)
+  shown = adas_season(game) + runs([(all_light, 24)])
+  for week in 0..36 {
+    game.start_season()
+    expect game.club.lifters[0].plan == shown[week]
+    if calendar.meet_in(week) is some(meet) and meet.fee == 0 {
+      game.set_entered(:ada, true)
+      game.set_plan(:ada, taper)
+    }
+
+    game = json.decode<Game>(json.encode(game))
+    play_week(edit game)
+  }
+}
+
+test "changing this week replaces a plan whose week hasn't come, if this week is spent at home" {
+  var game = Game(1)
+  make_usual_from(edit game, 5, all_light)
+  game.set_plan(:ada, build)
+  expect adas_season(game) == runs([(build, 5), (all_light, 7)])
+  game.set_plan(:ada, taper)
+  expect adas_season(game) == runs([(taper, 12)])
+
+  var at_home = copy game
+  play_week(edit at_home)
+  expect adas_season(at_home) == runs([(taper, 11)])
+
+  game.set_entered(:ada, true)
+  play_week(edit game)
+  expect adas_season(game) == runs([(build, 4), (all_light, 7)])
+}
+
+test "withdrawing doesn't replace it, and nor does changing a pencilled week and rubbing it out" {
+  var game = Game(1)
+  game.set_entered(:ada, true)
+  game.pencil(:ada, 1, taper)
+  make_usual_from(edit game, 5, all_light)
+  game.set_entered(:ada, false)
+  play_week(edit game)
+  game.set_plan(:ada, [:heavy; 6])
+  game.rub_out(:ada, 1)
+  expect adas_season(game) == runs([(build, 4), (all_light, 7)])
+}
+
 test "no other week can be made usual, and none can during a meet" {
   var game = Game(1)
   game.set_plan(:ada, all_light)

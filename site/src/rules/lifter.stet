@@ -1,7 +1,7 @@
 // One of the club's lifters. Their strength isn't stored: it's worked out from their log.
 import json { Json }
 import ./body { Body, Grams, Rates, day_by_day }
-import ./calendar { Week }
+import ./calendar { Week, last_week_of_season }
 import ./chance { Seed, luck, vary }
 import ./gear { Gym }
 import ./logbook { Entry, body_after, reading_spread }
@@ -37,6 +37,10 @@ pub proof fn no_two_lifters_are_alike(seed: Seed, one: Person, other: Person) {
   claim Lifter(one, seed).rates != Lifter(other, seed).rates
 }
 
+// `is_replaced` means that this week's plan has been changed since. As with `routine`, that only
+// counts if the week is spent at home.
+pub data LaterRoutine is Json { plan: Plan, is_replaced: Bool = false }
+
 pub type Lifter {
   pub readonly person: Person,
   pub readonly log: List<Entry>,
@@ -48,6 +52,8 @@ pub type Lifter {
   pub pencilled: Map<Week, Plan> = Map(),
   // The plan that was last made usual, or that they last had at home without it being pencilled.
   routine: Plan,
+  // A later week that's made usual has an entry here, and so has the rest of its season.
+  pub readonly later_routines: Map<Week, LaterRoutine> = Map(),
   // The coach's guess at the rates, which changes only the forecasts.
   pub guess: Rates,
 }
@@ -145,7 +151,7 @@ pub fn Lifter.spend_day(edit self, activity: Activity, gym: Gym, seed: Seed, jou
 }
 
 pub spec fn Lifter.has_nothing_pencilled(self) -> Bool {
-  not @is_pencilled and every week: Week { not @pencilled.has(week) }
+  not @is_pencilled and every week: Week { not @pencilled.has(week) and not @later_routines.has(week) }
 }
 
 pub spec fn Lifter.differs_only_in_log(self, was: Lifter) -> Bool {
@@ -154,21 +160,35 @@ pub spec fn Lifter.differs_only_in_log(self, was: Lifter) -> Bool {
 
 pub fn Lifter.program(self) -> Program { Program { person: @person, plan: @plan } }
 
+pub fn Lifter.set_plan(edit self, plan: Plan) {
+  if plan != @plan and not @is_pencilled {
+    for _, edit later in @later_routines { later.is_replaced = true }
+  }
+
+  @plan = plan
+}
+
 // A plan carries over to later weeks, unless it was for a meet or was pencilled. Nobody tapers
 // twice by accident.
-pub fn Lifter.usual_plan(self, is_competing: Bool) -> Plan {
+pub fn Lifter.usual_plan(self, week: Week, is_competing: Bool) -> Plan {
+  if @later_routines.get(week) is some(later) and (is_competing or not later.is_replaced) {
+    return later.plan
+  }
+
   if is_competing or @is_pencilled { @routine } else { @plan }
 }
 
 pub fn Lifter.end_week(edit self, has_competed: Bool) {
-  claim identical(self, Lifter { ..old self, plan: @plan, routine: @routine, is_pencilled: false })
+  claim identical(self, Lifter { ..old self, plan: @plan, routine: @routine, later_routines: @later_routines, is_pencilled: false })
   claim @plan
     == @routine
     == (if has_competed or old @is_pencilled { old @routine } else { old @plan })
 
-  @routine = @usual_plan(has_competed)
+  if not has_competed and not @is_pencilled { @routine = @plan }
   @plan = @routine
   @is_pencilled = false
+  @later_routines.retain((_, later) => has_competed or not later.is_replaced)
+  for _, edit later in @later_routines { later.is_replaced = false }
 }
 
 pub fn Lifter.start_week(edit self, week: Week) {
@@ -177,12 +197,21 @@ pub fn Lifter.start_week(edit self, week: Week) {
     plan: @plan,
     is_pencilled: @is_pencilled,
     pencilled: @pencilled,
+    routine: @routine,
+    later_routines: @later_routines,
   })
 
-  claim @plan == ((old @pencilled).get(week) else old @plan)
+  spec made_usual = (old @later_routines).get(week)?.plan
+  claim @routine == (made_usual else old @routine)
+  claim @plan == ((old @pencilled).get(week) else (made_usual else old @plan))
   claim @is_pencilled == (old @is_pencilled or (old @pencilled).has(week))
   claim every other: Week {
     @pencilled.get(other) == (if other == week { none } else { (old @pencilled).get(other) })
+  }
+
+  if @later_routines.swap_remove(week) is some(later) {
+    @routine = later.plan
+    @plan = later.plan
   }
 
   @plan = @pencilled.swap_remove(week) else return
@@ -197,6 +226,13 @@ pub fn Lifter.rub_out_this_week(edit self) {
 pub fn Lifter.make_this_week_usual(edit self) {
   @routine = @plan
   @is_pencilled = false
+  @later_routines.clear()
+}
+
+// The weeks before it keep the plan that they had.
+pub fn Lifter.make_later_week_usual(edit self, week: Week) {
+  plan = @pencilled.swap_remove(week) else return
+  for later in week..=last_week_of_season(week) { @later_routines[later] = LaterRoutine { plan } }
 }
 
 // Two lifters of the same talent and rates who've had the same doses are exactly as strong,
