@@ -20,23 +20,47 @@ data Sheet {
 // These careers are in their second season, and have had Build all through the first.
 const first_week = 12
 
-data WallChart { sheets: List<Sheet> = List.filled(12, Sheet {}), now: Int = 0 }
+// A plan that was made usual on this sheet, or else put there while it was this week's and wasn't
+// pencilled.
+data Choice { who: Int, at: Int, plan: Plan, is_made_usual: Bool }
 
-// The latest plan at home that wasn't pencilled, up to and including this sheet's.
-fn WallChart.usual(self, who: Int, last: Int) -> Plan {
-  for sheet in reverse @sheets[..last + 1] {
-    if sheet.plans.get(who) is some(plan)
-        and not sheet.pencilled.has(who)
-        and not sheet.going.has(who) {
-      return plan
-    }
-  }
+data WallChart {
+  sheets: List<Sheet> = List.filled(12, Sheet {}),
+  now: Int = 0,
+  choices: List<Choice> = [],
+}
 
-  Template.build.plan
+// The latest plan that was made usual or chosen at home, on this sheet or one before it.
+fn WallChart.usual(self, who: Int, at: Int) -> Plan {
+  latest = @choices.last_where(it => {
+    it.who == who and it.at <= at and (it.is_made_usual or not @sheets[it.at].going.has(who))
+  })
+
+  latest?.plan else Template.build.plan
 }
 
 fn WallChart.plan(self, who: Int, at: Int) -> Plan {
-  @sheets[at].plans.get(who) else @usual(who, @now)
+  @sheets[at].plans.get(who) else @usual(who, at)
+}
+
+fn WallChart.write(edit self, who: Int, at: Int, plan: Plan) {
+  if at > @now { @sheets[at].pencilled.add(who) }
+  if not @sheets[at].pencilled.has(who) and plan != @plan(who, at) {
+    @choices.push(Choice { who, at, plan, is_made_usual: false })
+  }
+
+  @sheets[at].plans[who] = plan
+}
+
+fn WallChart.offers_usual(self, who: Int, at: Int) -> Bool {
+  @sheets[at].pencilled.has(who) or (at == @now and @sheets[at].going.has(who))
+}
+
+fn WallChart.make_usual(edit self, who: Int, at: Int) {
+  if not @offers_usual(who, at) { return }
+  @choices.push(Choice { who, at, plan: @plan(who, at), is_made_usual: true })
+  @sheets[at].pencilled.swap_remove(who)
+  @sheets[at].plans.swap_remove(who)
 }
 
 fn WallChart.days(self, who: Int, at: Int) -> List<Activity> {
@@ -63,7 +87,7 @@ fn plan_something(edit game: Game, edit chart: WallChart, edit rng: random.Rng) 
   (week, is_now, who) = (first_week + at, at == chart.now, rng.below(game.club.lifters.size))
   person = game.club.lifters[who].person
   edit sheet = chart.sheets[at]
-  match rng.below(6) {
+  match rng.below(7) {
     0 | 1 => {
       var plan: Plan = [:solid; 6]
       for _ in 0..3 {
@@ -71,8 +95,11 @@ fn plan_something(edit game: Game, edit chart: WallChart, edit rng: random.Rng) 
       }
 
       if is_now { game.set_plan(person, plan) } else { game.pencil(person, week, plan) }
-      sheet.plans[who] = plan
-      if not is_now { sheet.pencilled.add(who) }
+      chart.write(who, at, plan)
+      if rng.below(3) == 0 {
+        game.make_usual(person, week)
+        chart.make_usual(who, at)
+      }
     }
     2 => {
       game.rub_out(person, week)
@@ -83,6 +110,10 @@ fn plan_something(edit game: Game, edit chart: WallChart, edit rng: random.Rng) 
       if is_now { game.set_entered(person, goes) } else { game.set_booked(person, week, goes) }
       if not goes { _ = sheet.going.swap_remove(who) }
       if goes and meet_in(week) is not none and sheet.going.size < 3 { sheet.going.add(who) }
+    }
+    5 => {
+      game.make_usual(person, week)
+      chart.make_usual(who, at)
     }
     else => {
       sheet.travel = Travel.all[rng.below(3)]
@@ -105,6 +136,7 @@ fn expect_shows(game: Game, chart: WallChart) {
     for who, lifter in game.club.lifters {
       expect game.plan_for(lifter, week) == chart.plan(who, at)
       expect game.is_pencilled(lifter, week) == chart.sheets[at].pencilled.has(who)
+      expect game.can_make_usual(lifter, week) == chart.offers_usual(who, at)
       expect game.is_going(lifter.person, week) == chart.sheets[at].going.has(who)
     }
   }
@@ -123,7 +155,7 @@ fn cut_back(edit game: Game, edit chart: WallChart) {
   for who, lifter in copy game.club.lifters {
     game.set_plan(lifter.person, [:light; 6])
     game.set_entered(lifter.person, false)
-    chart.sheets[chart.now].plans[who] = [:light; 6]
+    chart.write(who, chart.now, [:light; 6])
   }
 
   chart.sheets[chart.now].going = Set()
@@ -173,4 +205,7 @@ test "a season that's planned at random shows and plays what the wall chart says
     play_week(edit game, edit chart)
     if chart.now < 12 { expect_shows(game, chart) }
   }
+
+  game.start_season()
+  for who, lifter in game.club.lifters { expect lifter.plan == chart.usual(who, 11) }
 }

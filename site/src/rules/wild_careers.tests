@@ -60,6 +60,8 @@ fn plan_wildly(edit game: Game, edit rng: random.Rng) {
     for edit session in plan { session = Session.all[rng.below(Session.all.size)] }
     game.set_plan(person, plan)
     game.set_entered(person, rng.below(3) > 0)
+    game.pencil(person, rng.below(36), plan)
+    game.make_usual(person, rng.below(36))
   }
 
   game.set_travel(Travel.all[rng.below(Travel.all.size)])
