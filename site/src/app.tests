@@ -92,6 +92,7 @@ test "How to play explains planning ahead" {
   tab.click("How to play")
   expect tab.has_text(css(".help"), "Pick a lifter's week to pencil in a plan")
   expect tab.has_text(css(".help"), "Nothing is paid until the week is trained")
+  expect tab.has_text(css(".help"), "unless you press Make usual")
 }
 
 test "a new career has nothing planned ahead" {

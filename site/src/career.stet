@@ -67,6 +67,8 @@ pub fn set_plan(person: Person, week: Week, plan: Plan) {
 
 pub fn rub_out(person: Person, week: Week) { make_move(it => it.rub_out(person, week)) }
 
+pub fn make_usual(person: Person, week: Week) { make_move(it => it.make_usual(person, week)) }
+
 pub fn set_guess(person: Person, guess: Rates) { make_move(it => it.set_guess(person, guess)) }
 
 pub fn set_going(person: Person, week: Week, is_going: Bool) {

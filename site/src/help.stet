@@ -39,7 +39,11 @@ pub view Help(on.close) {
       </dd>
       <dt>"Plan"</dt>
       <dd>
-        "Season shows everyone's forecast for each Saturday to week 12, and the cash that's left if nothing is won. Pick a lifter's week to pencil in a plan, to book up to three for its meet, or to choose their travel. It's all set when the week comes, and can still be changed. Nothing is paid until the week is trained, and nobody is withdrawn if you're short. A week with nothing pencilled follows the usual plan, which is the latest one at home that wasn't pencilled. Usual rubs a pencilled week out."
+        "Season shows everyone's forecast for each Saturday to week 12, and the cash that's left if nothing is won. Pick a lifter's week to pencil in a plan, to book up to three for its meet, or to choose their travel. It's all set when the week comes, and can still be changed. Nothing is paid until the week is trained, and nobody is withdrawn if you're short. A week with nothing pencilled follows the usual plan, which is the latest one at home that wasn't pencilled, or that you made usual. Usual rubs a pencilled week out."
+      </dd>
+      <dt>"Keep"</dt>
+      <dd>
+        "A pencilled week or a meet week lasts for that week alone, unless you press Make usual. Then its six days are the usual plan from that week on, and next season starts with them. Other pencilled weeks keep their own plans. Changing this week at home, when it isn't pencilled, replaces the usual plan, even one whose week hasn't come."
       </dd>
       <dt>"Lift"</dt>
       <dd>

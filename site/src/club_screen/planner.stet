@@ -99,7 +99,8 @@ pub view Shortcuts(lifter: Lifter, week: Week) {
   // This week only offers "Usual" if it was pencilled, but the button mustn't go with the focus.
   var has_focus_on_usual = false
 
-  <div class="shortcuts">
+  // The row takes the focus when "Make usual" goes.
+  <div class="shortcuts" role="group" aria-label="{@name}'s plan" tabindex="-1">
     for template in Template.all {
       <button
         class="ghost small"
@@ -117,6 +118,16 @@ pub view Shortcuts(lifter: Lifter, week: Week) {
         on.click={career.set_plan(lifter.person, week, career.game.plan_for(lifter, week - 1))}
       >
         "Copy week {week_in_season(week - 1)}"
+      </button>
+    }
+    if career.game.can_make_usual(lifter, week) {
+      <button
+        class="ghost small"
+        aria-label="Make usual for {@name}"
+        aria-pressed={career.game.is_usual(lifter, week)}
+        on.click={career.make_usual(lifter.person, week)}
+      >
+        "Make usual"
       </button>
     }
     if @is_later or @is_pencilled or @has_focus_on_usual {

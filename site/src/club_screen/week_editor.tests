@@ -1,5 +1,5 @@
 import test_tabs { BrowserTab, css, wait }
-import ../helpers { saved_game, text_of, train_week }
+import ../helpers { open_game, saved_game, text_of, train_week }
 import ../rules/careers { Coach, big_meets, career }
 import ../rules/game { Game }
 import ./season { days, forecasts, money, open_season, shown }
@@ -143,6 +143,132 @@ test "pencilled massages are billed, and Usual rubs them out but leaves the book
   click_all(tab, ["Usual week for Mei", "Bruno, week 12", "Usual week for Bruno"])
   expect tab.is_checked("Book Bruno for the Nationals") and shortfall(tab) == []
   expect money(tab, 12) == ["Costs $58", "$62 left"] and tab.count(css(".pencilled")) == 0
+}
+
+const six_solid = "Solid, Solid, Solid, Solid, Solid, Solid"
+const build = "Heavy, Light, Solid, Light, Heavy, Solid"
+
+// The presses that turn Bruno's Build into six Solid days.
+fn build_to_solid() -> List<Text> {
+  ["Monday", "Friday"].flat_map(day => {
+    ["Heavy", "Massage", "Rest", "Light"].map(session => "Bruno, {day}: {session}").list()
+  }) + ["Bruno, Tuesday: Light", "Bruno, Thursday: Light"]
+}
+
+test "a meet week that's made usual needs no copying" {
+  tab = open_season(Game(1))
+  for name in ["Ada", "Bruno", "Mei"] {
+    for week in 1..=12 {
+      tab.click("{name}, week {week}")
+      expect tab.is_visible("Build week for {name}") and not tab.is_visible("Make usual for {name}")
+    }
+  }
+
+  click_all(tab, ["Training"] + build_to_solid())
+  expect tab.count(css("button", text: "Make usual")) == 0
+  click_all(tab, ["Enter Bruno", "Season", "Bruno, week 1"])
+  for week in 2..=12 { expect days(tab, "bruno", week) == build }
+  expect shown(tab, "bruno", 12) == ["214 kg"] and tab.is_visible("Make usual for Bruno")
+
+  tab.click("Training")
+  expect tab.count(css("button", text: "Make usual")) == 1
+  expect tab.attribute("Make usual for Bruno", "aria-pressed") == "false"
+  tab.click("Make usual for Bruno")
+  expect tab.attribute("Make usual for Bruno", "aria-pressed") == "true"
+  expect tab.is_focused("Make usual for Bruno") and tab.is_checked("Enter Bruno")
+  tab.click("Season")
+  for week in 2..=12 {
+    expect ["ada", "bruno", "mei"].map(name => days(tab, name, week)) == [build, six_solid, build]
+  }
+
+  expect forecasts(tab, "bruno")[1..]
+    == [179, 191, 195, 198, 201, 205, 208, 210, 213, 215, 218].map(it => "{it} kg")
+}
+
+// Each step is made by `press`, which is given the label of a control.
+pub fn keep_a_solid_week(tab: BrowserTab, press: fn(Str)) {
+  for control in ["Bruno, week 1", "Enter Bruno for the Church Hall Open", "Bruno, week 2"]
+      + build_to_solid() {
+    press(control)
+  }
+
+  for control in [
+    "Bruno, week 12",
+    "Taper week for Bruno",
+    "Book Bruno for the Nationals",
+    "Train $28 for the Nationals",
+  ] {
+    press(control)
+  }
+
+  expect shown(tab, "bruno", 12)[0] == "218 kg"
+  for control in ["Bruno, week 2", "Make usual for Bruno"] { press(control) }
+  for week in 2..=11 { expect days(tab, "bruno", week) == six_solid }
+  expect tab.count(css(".pencilled")) == 1
+    and text_of(tab, "#cell-bruno-12 .plan") == "Pencilled: Taper"
+  expect shown(tab, "bruno", 12) == ["221 kg", "Beats 2 of 5"] and money(tab, 12)[0] == "Costs $78"
+
+  for control in ["Bruno, week 12", "Usual week for Bruno"] { press(control) }
+  expect days(tab, "bruno", 12) == "Solid, Solid, Solid, Solid, Solid, Meet"
+  expect shown(tab, "bruno", 12) == ["216 kg", "Beats 1 of 5"]
+}
+
+test "a later week that's made usual leaves a pencilled taper alone, until it's rubbed out" {
+  tab = open_season(Game(1))
+  keep_a_solid_week(tab, control => tab.click(control))
+}
+
+test "it leaves the weeks before it alone too" {
+  tab = open_season(Game(1))
+  click_all(tab, ["Bruno, week 6"] + build_to_solid())
+  earlier = forecasts(tab, "bruno")[..5].list()
+  tab.click("Make usual for Bruno")
+  for week in 1..=12 {
+    expect days(tab, "bruno", week) == if week < 6 { build } else { six_solid }
+  }
+
+  expect forecasts(tab, "bruno")[..5] == earlier and tab.count(css(".pencilled")) == 0
+  expect not tab.is_visible("Make usual for Bruno") and tab.is_focused(css(".shortcuts"))
+}
+
+test "a pencilled week that has come can be made usual, and then replaced like any other" {
+  tab = open_season(Game(1))
+  click_all(tab, ["Mei, week 2", "Recover week for Mei", "Training"])
+  train_week(tab)
+  tab.click("Mei, Monday: Rest")
+  expect tab.is_visible("Pencilled, for this week only")
+  tab.click("Make usual for Mei")
+  expect not tab.is_visible("Pencilled, for this week only")
+  expect not tab.is_visible("Make usual for Mei") and tab.is_focused(css("#plan-mei .shortcuts"))
+
+  tab.reload()
+  train_week(tab)
+  expect tab.texts(css("#plan-mei .day")) == ["Light", "Rest", "Light", "Light", "Solid", "Solid"]
+  click_all(tab, ["Build week for Mei", "Season"])
+  for week in 3..=12 { expect days(tab, "mei", week) == build }
+}
+
+test "a massage that's made usual is billed in every week, and warned of" {
+  tab = open_season(Game(1))
+  click_all(tab, ["Enter Ada", "Ada, week 2", "Ada, Saturday: Solid", "Ada, Saturday: Heavy"])
+  expect money(tab, 2)[0] == "Costs $12" and money(tab, 12)[1] == "$108 left"
+  tab.click("Make usual for Ada")
+  for week in 2..=12 { expect money(tab, week)[0] == "Costs $12" }
+  expect shortfall(tab) == ["Without prizes, you're $12 short in week 12."]
+  expect text_of(tab, "#cash") == "$120"
+}
+
+test "next season starts with the plan that was made usual, and not with a later change" {
+  tab = open_game(Game(1))
+  for _ in 0..11 { train_week(tab) }
+  click_all(tab, ["Enter Ada", "Taper week for Ada", "Make usual for Ada", "Recover week for Ada"])
+  compete(tab)
+  tab.click("Start season 2")
+  wait(1s)
+  expect tab.texts(css("#plan-ada .day")) == ["Solid", "Light", "Light", "Rest", "Rest", "Rest"]
+  tab.click("Season")
+  expect days(tab, "ada", 12) == "Solid, Light, Light, Rest, Rest, Rest"
+  expect tab.count(css(".pencilled")) == 0
 }
 
 test "only three can be booked" {

@@ -84,6 +84,12 @@ pub fn Game.can_make_usual(self, lifter: Lifter, week: Week) -> Bool {
   @is_pencilled(lifter, week) or (week == @week and @is_entered(lifter.person))
 }
 
+// Whether a week's plan is already the usual one for the rest of the season.
+pub fn Game.is_usual(self, lifter: Lifter, week: Week) -> Bool {
+  not @is_pencilled(lifter, week)
+    and @weeks_left().all(it => it < week or @usual_for(lifter, it) == @plan_for(lifter, week))
+}
+
 pub fn Game.make_usual(edit self, person: Person, week: Week) {
   if @phase != :planning or not @can_make_usual(@club.lifter(person) else return, week) { return }
   if edit @club.lifter(person) is some(lifter) {
