@@ -55,6 +55,7 @@ type Press =
   | pencilling
   | copying
   | rubbing_out
+  | making_usual
   | booking
   | later_travel
   | purchase
@@ -78,7 +79,7 @@ fn offering(press: Press, seed: Seed = 1, season: Int = 1) -> Game {
   }
 
   if press == :going_home { played.let_finish() }
-  if press == :rubbing_out { played.pencil(:ada, start + 11, [:rest; 6]) }
+  if press is :rubbing_out | :making_usual { played.pencil(:ada, start + 11, [:rest; 6]) }
   if press == :best_fit { expect played.buy(:laptop) }
   played
 }
@@ -99,6 +100,7 @@ fn begin(tab: BrowserTab, press: Press) {
     :pencilling => plan_the_nationals(tab, "Taper week for Ada")
     :copying => plan_the_nationals(tab, "Copy week 11 for Ada")
     :rubbing_out => plan_the_nationals(tab, "Usual week for Ada")
+    :making_usual => plan_the_nationals(tab, "Make usual for Ada")
     :booking => plan_the_nationals(tab, "Book Ada for the Nationals")
     :later_travel => plan_the_nationals(tab, "Hotel $64 for the Nationals")
     :purchase => for button in ["Equipment", "Buy the squat rack"] { tab.click(button) }
@@ -244,6 +246,17 @@ test "a tab that's behind books nobody, and keeps the focus even if the week has
   expect text_of(tab, "#week") == "5" and saved_game(tab) == newer and alerts(tab) == [apology]
   expect tab.count(css(".going, [type=checkbox]:checked")) == 0
   expect tab.count(css(".season:focus, .season :focus")) == 1
+}
+
+test "a tab that's behind makes nothing usual, and keeps the focus" {
+  tab = open_game(Game(1))
+  for button in ["Enter Mei", "Taper week for Mei"] { tab.click(button) }
+  newer = careers.career(1, 4, nobody_goes)
+  save_elsewhere(tab, newer, is_heard: false)
+  tab.click("Make usual for Mei")
+  expect text_of(tab, "#week") == "5" and saved_game(tab) == newer and alerts(tab) == [apology]
+  expect tab.texts(css("#plan-mei .day")) == ["Heavy", "Light", "Solid", "Light", "Heavy", "Solid"]
+  expect tab.is_focused(css("#plan-mei .shortcuts"))
 }
 
 test "two tabs that plan by turns each see what the other has planned" {

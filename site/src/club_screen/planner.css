@@ -44,6 +44,7 @@ button.day:hover { filter: brightness(1.08) }
 .day.now { translate: 0 -4px; outline: 2px solid var(--foreground) }
 
 .shortcuts { grid-area: shortcuts; display: flex; flex-wrap: wrap; gap: 4px; align-items: center }
+.shortcuts:focus-visible { border-radius: 1rem; outline: 2px solid var(--ring); outline-offset: 2px }
 .shortcuts button { min-height: 1.5rem; height: 1.5rem; padding: 0 0.6rem; border: 1px solid var(--rule); border-radius: 1rem; font-size: 0.76rem }
 .shortcuts [aria-pressed=true] { border-color: var(--foreground); background: var(--sheet) }
 

@@ -97,9 +97,11 @@ pub view Shortcuts(lifter: Lifter, week: Week) {
   live follows_usual = @is_later and not @is_pencilled
 
   // This week only offers "Usual" if it was pencilled, but the button mustn't go with the focus.
+  // In a meet week it does go, since on a phone it has a line to itself. If that closed up as the
+  // focus left, the next tap would miss.
   var has_focus_on_usual = false
 
-  // The row takes the focus when "Make usual" goes.
+  // The row takes the focus from a button that goes.
   <div class="shortcuts" role="group" aria-label="{@name}'s plan" tabindex="-1">
     for template in Template.all {
       <button
@@ -136,7 +138,7 @@ pub view Shortcuts(lifter: Lifter, week: Week) {
         aria-label="Usual week for {@name}"
         aria-pressed={not @is_pencilled}
         on.click={career.rub_out(lifter.person, week)}
-        on.focusin={@has_focus_on_usual = true}
+        on.focusin={@has_focus_on_usual = not career.game.is_entered(lifter.person)}
         on.focusout={@has_focus_on_usual = false}
       >
         "Usual"

@@ -3,7 +3,7 @@ import test_tabs { BrowserTab, css }
 import ../helpers { is_on_screen, open_game }
 import ../rules/game { Game }
 import ./season { busy_season, open_season }
-import ./week_editor { peak_for_the_nationals }
+import ./week_editor { keep_a_solid_week, peak_for_the_nationals }
 
 with test_tabs
 
@@ -64,6 +64,56 @@ test "so can the keyboard alone, and its focus is never lost or hidden" {
   tab.press("escape")
   expect tab.count(css("#week-editor")) == 0 and tab.is_focused("Bruno, week 12")
   expect_focus_in_sight(tab, 800)
+}
+
+test "a finger can make a week usual on a small phone" {
+  set_time_limit(3m)
+  tab = open_game(Game(1), has_touch: true)
+  tab.resize(320, 640)
+  tab.tap("Season")
+  keep_a_solid_week(tab, control => {
+    tab.tap(control)
+    expect not tab.overflows_horizontally(css("html")) and tab.count(css(":focus")) == 1
+    if control == "Make usual for Bruno" { expect_focus_in_sight(tab, 320) }
+  })
+}
+
+test "so can the keyboard alone, and the focus stays in the row when the button goes" {
+  set_time_limit(5m)
+  tab = open_game(Game(1))
+  tab.resize(800, 600)
+  while not tab.is_focused("Training") { tab.press("tab") }
+  tab.press("right")
+  keep_a_solid_week(tab, control => {
+    is_travel = control.starts_with("Train")
+    stop = if is_travel { "Van $8 for the Nationals" } else { control }
+    is_above = tab.bounding_box(stop).y < tab.bounding_box(css(":focus")).y - 10.0
+    while not tab.is_focused(stop) {
+      tab.press(if is_above { "shift+tab" } else { "tab" })
+      expect_focus_in_sight(tab, 800)
+    }
+
+    tab.press(if is_travel { "right" } else { "space" })
+    expect_focus_in_sight(tab, 800)
+    expect not tab.overflows_horizontally(css("html"))
+    if control == "Make usual for Bruno" { expect tab.is_focused(css(".shortcuts:focus-visible")) }
+  })
+}
+
+test "after Usual in a meet week, the next press on a small phone lands where it was aimed" {
+  var game = Game(1)
+  game.pencil(:bruno, 2, [:rest; 6])
+  game.set_booked(:bruno, 2, true)
+  for _ in 0..2 { expect game.train() }
+  has_touch = each(true, false)
+  tab = open_game(game, has_touch: has_touch)
+  tab.resize(320, 640)
+  for control in ["Usual week for Bruno", "Taper week for Mei"] {
+    if has_touch { tab.tap(control) } else { tab.click(control) }
+    expect tab.count(css(".lifter :focus")) == 1
+  }
+
+  expect tab.texts(css("#plan-mei .day")) == ["Solid", "Light", "Light", "Rest", "Rest", "Rest"]
 }
 
 test "the arrow keys cross six lifters' weeks, in sight all the way, and stop at the edges" {

@@ -150,9 +150,10 @@ const build = "Heavy, Light, Solid, Light, Heavy, Solid"
 
 // The presses that turn Bruno's Build into six Solid days.
 fn build_to_solid() -> List<Text> {
-  ["Monday", "Friday"].flat_map(day => {
-    ["Heavy", "Massage", "Rest", "Light"].map(session => "Bruno, {day}: {session}").list()
-  }) + ["Bruno, Tuesday: Light", "Bruno, Thursday: Light"]
+  from_heavy = ["Heavy", "Massage", "Rest", "Light"]
+  from_heavy.map(session => "Bruno, Monday: {session}")
+    + ["Bruno, Tuesday: Light", "Bruno, Thursday: Light"]
+    + from_heavy.map(session => "Bruno, Friday: {session}")
 }
 
 test "a meet week that's made usual needs no copying" {
@@ -237,7 +238,7 @@ test "a pencilled week that has come can be made usual, and then replaced like a
   train_week(tab)
   tab.click("Mei, Monday: Rest")
   expect tab.is_visible("Pencilled, for this week only")
-  tab.click("Make usual for Mei")
+  tab.press_in("Make usual for Mei", "enter")
   expect not tab.is_visible("Pencilled, for this week only")
   expect not tab.is_visible("Make usual for Mei") and tab.is_focused(css("#plan-mei .shortcuts"))
 
