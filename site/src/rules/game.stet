@@ -78,6 +78,10 @@ pub type Game {
   ] {
     if (old self).is_sound() { keeps_to_the_season(old self, self) }
   }
+  // A usual plan stays usual, through meets and into the next season, until the coach replaces it.
+  claim every pub method except [set_plan, set_entered, make_usual] {
+    if (old self).is_sound() { keeps_the_usual_plans(old self, self) }
+  }
   claim every pub method except [set_guess] {
     every i, was in old @club.lifters { @club.lifters[i].guess == was.guess }
   }
@@ -100,6 +104,19 @@ pub fn Game.set_plan(edit self, person: Person, plan: Plan) {
     not (old self).is_sound() or @club.lifters[i].plan == (if is_asked { plan } else { was.plan })
   }
 
+  // Only a change at home, to a week that isn't pencilled, replaces the usual plan.
+  claim every i, was in old @club.lifters {
+    spec replaces = was.person == person
+      and old @phase == :planning
+      and plan != was.plan
+      and not was.is_pencilled
+      and not old @is_entered(person)
+    not (old self).is_sound() or every week: Week {
+      @usual_for(@club.lifters[i], week)
+        == (if replaces { plan } else { (old self).usual_for(was, week) })
+    }
+  }
+
   if @phase == :planning and edit @club.lifter(person) is some(lifter) { lifter.set_plan(plan) }
 }
 
@@ -112,6 +129,8 @@ pub fn Game.is_entered(self, person: Person) -> Bool { @trip?.party.has(person) 
 pub fn Game.has_entries(self) -> Bool { @trip is some(trip) and not trip.party.is_empty() }
 
 pub fn Game.set_entered(edit self, person: Person, is_entered: Bool) {
+  claim identical(@club, old @club)
+
   // Nobody else is entered or withdrawn.
   claim every other: Person {
     other == person or @is_entered(other) == old @is_entered(other)
@@ -402,15 +421,30 @@ fn Game.finish_week(edit self) {
   claim has_ended_week(old self, self)
   claim follows(old self, self)
   claim if (old self).is_sound_on_saturday() { @is_sound() and keeps_to_the_season(old self, self) }
+  claim if (old self).is_sound_on_saturday() { keeps_the_usual_plans(old self, self) }
   claim every i, was in old @club.lifters { @club.lifters[i].guess == was.guess }
 
   @spend_days(saturday, 7)
-  for edit lifter in @club.lifters { lifter.end_week(@trip?.party.has(lifter.person) else false) }
+  prove if (old self).is_sound_on_saturday() { @has_sound_later_weeks() }
+  @end_plans()
 
   if week_in_season(@week) == weeks_per_season { @phase = :season_over } else { @start_next_week() }
 }
 
+fn Game.end_plans(edit self) {
+  claim identical(self, Game { ..old self, club: Club { ..old @club, lifters: @club.lifters } })
+  claim if (old self).has_sound_later_weeks() {
+    @is_between_weeks() and keeps_the_usual_plans(old self, self)
+  }
+
+  for edit lifter in @club.lifters { lifter.end_week(@trip?.party.has(lifter.person) else false) }
+}
+
 fn Game.start_next_week(edit self) {
+  claim if (old self).is_between_weeks() { @has_sound_later_weeks() }
+  claim if (old self).is_between_weeks() { keeps_to_the_season(old self, self) }
+  claim if (old self).is_between_weeks() { keeps_the_usual_plans(old self, self) }
+
   @week += 1
   @trip = @later_trips.swap_remove(@week) else trip_in(@week)
   for edit lifter in @club.lifters { lifter.start_week(@week) }
@@ -427,6 +461,11 @@ pub fn Game.start_season(edit self) {
   }
 
   claim if (old self).is_sound() and @week != old @week { @has_nothing_planned() }
+  claim if (old self).is_sound() and @week != old @week {
+    every i, was in old @club.lifters {
+      @club.lifters[i].plan == (old self).usual_for(was, old @week)
+    }
+  }
 
   if @phase == :season_over and not @is_over() { @start_next_week() }
 }

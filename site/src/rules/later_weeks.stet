@@ -91,9 +91,45 @@ pub fn Game.is_usual(self, lifter: Lifter, week: Week) -> Bool {
 }
 
 pub fn Game.make_usual(edit self, person: Person, week: Week) {
+  // Nobody else's plans change, and nor do anyone's meets or travel.
+  claim every other: Week { @trip_for(other) == old @trip_for(other) }
+  claim every i, was in old @club.lifters {
+    was.person == person or identical(@club.lifters[i], was)
+  }
+
+  // Nothing changes before that week.
+  claim every other: Week {
+    not @week <= other < week or has_same_plans(old self, self, other)
+  }
+
+  claim every i, was in old @club.lifters {
+    spec is_asked = was.person == person
+      and old @phase == :planning
+      and ((old self).is_pencilled(was, week) or (week == @week and old @is_entered(person)))
+    not (old self).is_sound()
+      or if is_asked {
+        has_made_usual(old self, self, was, @club.lifters[i], week)
+      } else {
+        identical(@club.lifters[i], was)
+      }
+  }
+
   if @phase != :planning or not @can_make_usual(@club.lifter(person) else return, week) { return }
   if edit @club.lifter(person) is some(lifter) {
     if week == @week { lifter.make_this_week_usual() } else { lifter.make_later_week_usual(week) }
+  }
+}
+
+// Whether a week has kept its six days and lost its pencil, and they're the usual plan from then
+// on, whether this week is spent at home or at a meet. Other pencilled weeks are as they were.
+spec fn has_made_usual(before: Game, after: Game, was: Lifter, now: Lifter, week: Week) -> Bool {
+  plan = before.plan_for(was, week)
+  after.plan_for(now, week) == plan and every other: Week {
+    is_pencilled = other != week and before.is_pencilled(was, other)
+    after.is_pencilled(now, other) == is_pencilled
+      and (not is_pencilled or after.plan_for(now, other) == before.plan_for(was, other))
+      and (not week <= other <= last_week_of_season(week)
+        or now.usual_plan(other, true) == now.usual_plan(other, false) == plan)
   }
 }
 

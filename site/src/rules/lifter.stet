@@ -151,8 +151,11 @@ pub fn Lifter.spend_day(edit self, activity: Activity, gym: Gym, seed: Seed, jou
 }
 
 pub spec fn Lifter.has_nothing_pencilled(self) -> Bool {
-  not @is_pencilled and every week: Week { not @pencilled.has(week) and not @later_routines.has(week) }
+  not @is_pencilled
+    and every week: Week { not @pencilled.has(week) and not @later_routines.has(week) }
 }
+
+pub spec fn Lifter.is_on_their_routine(self) -> Bool { not @is_pencilled and @plan == @routine }
 
 pub spec fn Lifter.differs_only_in_log(self, was: Lifter) -> Bool {
   identical(self, Lifter { ..was, log: @log })
@@ -179,10 +182,24 @@ pub fn Lifter.usual_plan(self, week: Week, is_competing: Bool) -> Plan {
 }
 
 pub fn Lifter.end_week(edit self, has_competed: Bool) {
-  claim identical(self, Lifter { ..old self, plan: @plan, routine: @routine, later_routines: @later_routines, is_pencilled: false })
+  claim identical(self, Lifter {
+    ..old self,
+    plan: @plan,
+    routine: @routine,
+    later_routines: @later_routines,
+    is_pencilled: false,
+  })
+
   claim @plan
     == @routine
     == (if has_competed or old @is_pencilled { old @routine } else { old @plan })
+
+  claim every week: Week {
+    @later_routines.get(week) == match (old @later_routines).get(week) {
+      some(was) if has_competed or not was.is_replaced => some(LaterRoutine { plan: was.plan })
+      else => none
+    }
+  }
 
   if not has_competed and not @is_pencilled { @routine = @plan }
   @plan = @routine
@@ -209,6 +226,11 @@ pub fn Lifter.start_week(edit self, week: Week) {
     @pencilled.get(other) == (if other == week { none } else { (old @pencilled).get(other) })
   }
 
+  claim every other: Week {
+    @later_routines.get(other)
+      == (if other == week { none } else { (old @later_routines).get(other) })
+  }
+
   if @later_routines.swap_remove(week) is some(later) {
     @routine = later.plan
     @plan = later.plan
@@ -232,7 +254,18 @@ pub fn Lifter.make_this_week_usual(edit self) {
 // The weeks before it keep the plan that they had.
 pub fn Lifter.make_later_week_usual(edit self, week: Week) {
   plan = @pencilled.swap_remove(week) else return
-  for later in week..=last_week_of_season(week) { @later_routines[later] = LaterRoutine { plan } }
+  for later in week..=last_week_of_season(week) {
+    invariant every other: Week {
+      @later_routines.get(other)
+        == (if week <= other < later {
+          some(LaterRoutine { plan })
+        } else {
+          (old @later_routines).get(other)
+        })
+    }
+
+    @later_routines[later] = LaterRoutine { plan }
+  }
 }
 
 // Two lifters of the same talent and rates who've had the same doses are exactly as strong,

@@ -35,8 +35,26 @@ spec fn Game.is_sound_trip(self, trip: Trip, week: Week) -> Bool {
 spec fn Game.has_sound_later_weeks(self) -> Bool {
   (every week, trip in @later_trips { @is_later(week) and @is_sound_trip(trip, week) })
     and every lifter in @club.lifters {
-      every week, _ in lifter.pencilled { @is_later(week) }
+      (every week, _ in lifter.pencilled { @is_later(week) }) and @has_sound_later_routines(lifter)
     }
+}
+
+// They run to the end of the season, and any that have been replaced come first.
+spec fn Game.has_sound_later_routines(self, lifter: Lifter) -> Bool {
+  every week, later in lifter.later_routines {
+    @is_later(week) and not (later.is_replaced and lifter.is_pencilled) and every next: Week {
+      not (week < next and @is_later(next))
+        or (lifter.later_routines.get(next) is some(it)
+          and (later.is_replaced or not it.is_replaced))
+    }
+  }
+}
+
+spec fn Game.is_between_weeks(self) -> Bool {
+  @has_sound_later_weeks() and every lifter in @club.lifters {
+    lifter.is_on_their_routine()
+      and every _, later in lifter.later_routines { not later.is_replaced }
+  }
 }
 
 // Every log keeps step with the calendar, and ends with a reading that's within 1% of the truth.
@@ -56,7 +74,7 @@ spec fn Game.has_sound_phase(self) -> Bool {
       and board.is_sound()
       and is_permutation(board.field(), trip.party + trip.meet.rivals(season_of(@week)))
     :season_over => week_in_season(@week) == weeks_per_season
-      and every lifter in @club.lifters { not lifter.is_pencilled }
+      and every lifter in @club.lifters { lifter.is_on_their_routine() }
   }
 }
 
@@ -100,6 +118,18 @@ spec fn keeps_to_the_season(before: Game, after: Game) -> Bool {
   after.phase == :season_over or every week: Week {
     not after.week <= week <= last_week_of_season(before.week)
       or has_same_plans(before, after, week)
+  }
+}
+
+// Whether every week that's left has the usual plan that it had. A new season has the plan that
+// the old one ended with.
+spec fn keeps_the_usual_plans(before: Game, after: Game) -> Bool {
+  every i, was in before.club.lifters {
+    every week: Week {
+      not after.week <= week <= last_week_of_season(after.week)
+        or after.usual_for(after.club.lifters[i], week)
+          == before.usual_for(was, min(week, last_week_of_season(before.week)))
+    }
   }
 }
 
