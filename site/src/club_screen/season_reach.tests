@@ -149,6 +149,23 @@ test "six lifters' weeks fit at any width, with a week open" {
   }
 }
 
+test "so does Make usual, under Season and under Training" {
+  set_time_limit(2m)
+  var game = busy_season()
+  for lifter in copy game.club.lifters {
+    game.pencil(lifter.person, 27, [:massage; 6])
+    game.make_usual(lifter.person, 27)
+  }
+
+  tab = open_season(game)
+  (opener, name) = each(("Bruno, week 12", "Bruno"), ("Training", "Imani"))
+  tab.click(opener)
+  for width in [320, 480, 560, 730, 800, 1000, 1366] {
+    tab.resize(width, 700)
+    expect tab.is_visible("Make usual for {name}") and not tab.overflows_horizontally(css("html"))
+  }
+}
+
 test "in a wide window the chart and the sliders stay in sight, and never cover the calendar" {
   tab = open_season(busy_season())
   tab.resize(1366, 768)
