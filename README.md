@@ -97,8 +97,9 @@ planned ahead. Five rules must always hold:
 | Rivals go by the scoreboard and their own ability | A rival only ever takes their own choice of weight, and the coach's call does nothing on their turn. Given the same scoreboard in the same week, they make the same call, whatever the seed or the club's logs. The call is legal, and at most 2% beyond their ability unless nothing lighter is allowed. With a total in hand and one lift left, they call enough to pass everyone whom their ability can. | What they call before that last lift, and how strong they are from week to week. |
 | Chasing every purse spoils a peak | A meet is a day of rest with strain and wear added, and a journey only adds strain. Any extra strain is still felt the next morning. A body that these have put behind another never gets ahead on the same training, and a week after a meet its form is at least 7 kg worse than if it had rested that day. At any meet, a lifter has 7 kg of wear if they competed the week before, and otherwise none. A meet takes the wear that's left out of their fitness, as far as that goes, and no session takes any. | That the chart foretells all this. That going to all nine meets, and not to five, costs at least 8 kg at the first Nationals on Build or Solid, and 5 kg on any routine in any season, with or without tapers. That on seeds 0 to 12, simple coaches who enter every meet win a title in at most 2 careers, however they taper and travel, and one who picks five meets and trains Solid wins in at least 8. |
 | The club lives on prize money | Cash is never negative. It only comes from a meet, and only goes on a week or a purchase. A week costs exactly the massages that are taken, and a fee and a fare for each who goes. Its plans can't be changed once it's paid for. A purchase costs exactly its price, and a refusal costs nothing. A meet is paid once, when it's over, and each of the club's lifters gets the prize for their own place. A recruit signs only with enough winnings and room. A week, a purchase or a signing that's allowed is never refused. | The prizes themselves, what has to wait for the arch, how much room there is, and when each recruit comes. |
-| The season that's shown is the one that's played | Only a move that plans can change a week's plans, entries or travel. Through any other, including the weeks and meets before it, they stay as they were shown, and are what's logged and paid for when it's trained. Each week's bill is what those cost, and what's left is the cash less the bills so far. The week that's named as unpaid is the first that is. A pencil, a rubbing out, a booking or a choice of travel that's allowed takes effect, and at most three go to a meet. A week that's pencilled or spent at a meet leaves the usual plan as it was. A new career, season or recruit has nothing planned ahead. | That the usual plan is the latest one at home, against a plain model of seasons that are planned at random. Copying a week, which the page does. That an earlier version's save has nothing planned, and when each warning shows. |
-| Planning changes nothing earlier, and forecasts keep the secrets | Planning a later week changes no other week's plans, entries or travel, and no cash, log, equipment or guess. A morning's forecast depends only on the lifter's log, the coach's guess, the equipment and what's planned up to that week. So it's the same whatever is planned after that, and whatever the true rates and the seed are. | The forecast's figures: that they carry on from today's, and with the true rates are within 1% of each Saturday in 13 sample seasons. How many rivals are beaten. That "Back to back" is shown for just those who will come to a meet with wear. |
+| The season that's shown is the one that's played | Only a move that plans can change a week's plans, entries or travel. Through any other, including the weeks and meets before it, they stay as they were shown, and are what's logged and paid for when it's trained. Each week's bill is what those cost, and what's left is the cash less the bills so far. The week that's named as unpaid is the first that is. A pencil, a rubbing out, a booking or a choice of travel that's allowed takes effect, and at most three go to a meet. A week that's pencilled or spent at a meet leaves the usual plan as it was, unless it's made usual. A new career, season or recruit has nothing planned ahead. | That the usual plan is the latest one at home or made usual, against a plain model of seasons that are planned at random. Copying a week, which the page does. That an earlier version's save has nothing planned, and when each warning shows. |
+| A plan that's made usual lasts | "Make usual" works in a pencilled week, and in this week for a lifter who's entered, and does nothing in any other. The week keeps its six days and loses its pencil, and they're the usual plan from then to the end of the season. Other pencilled weeks, other lifters, and everyone's meets and travel stay as they were. Changing this week replaces the usual plan only if it's at home and isn't pencilled. No move but that, an entry, a withdrawal or "Make usual" can change a week's usual plan, and a new season starts with the one that the last ended with. | That it lasts through a reload. That an entry or a withdrawal only matters if this week has been changed. Where the page offers the button, and when it shows as pressed. |
+| Planning changes nothing earlier, and forecasts keep the secrets | Planning a later week changes no other week's plans, entries or travel, except that "Make usual" changes that lifter's plans after it. It changes no cash, log, equipment or guess. A morning's forecast depends only on the lifter's log, the coach's guess, the equipment and what's planned up to that week. So it's the same whatever is planned after that, and whatever the true rates and the seed are. | The forecast's figures: that they carry on from today's, and with the true rates are within 1% of each Saturday in 13 sample seasons. How many rivals are beaten. That "Back to back" is shown for just those who will come to a meet with wear. |
 
 It's also proved that the plates chosen for a bar add up to its weight.
 
@@ -140,6 +141,8 @@ each Tab, and try double clicks, held keys, reloads in the middle of a lift, a f
   making an earlier week usual. Pressing the plan that this week already has changes nothing.
 - Whether a change to this week replaces the usual plan goes by where the week is spent. So entering a
   lifter after the change brings the usual plan back, and withdrawing them after it replaces it.
+- When a press takes "Make usual" away, its row of buttons takes the focus. It stays for a lifter who's
+  entered, and shows as pressed while this week's plan is the usual one for the rest of the season.
 - Withdrawing from a meet leaves that week's plan and travel as they are, and "Usual" leaves its bookings.
 - A shortfall carries on into the weeks after it, and each says how far short the club would be by then.
   Equipment's warning counts this week too, and a week that would be unpaid anyway.
