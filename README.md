@@ -87,29 +87,133 @@ planned ahead. Five rules must always hold:
 
 ## The rules, and how each is checked
 
-| Rule | Proved | Only tested |
-|-|-|-|
-| Tiredness comes at once, and strength later | A session adds no fitness that day, but always banks a gain, and each night a fifth of what's banked becomes fitness. A lifter who trains has worse form the next morning than one who rests, and more strength once what's banked is counted. A night takes at least a tenth of the tiredness, and at most a hundredth of the fitness. | That a hard day pays within a month, for all 125 sets of rates, and that a peak comes and goes. |
-| Rates differ, and must be learned | No two lifters in a club have the same rates, and no move changes them. The forecast is the same whatever the true rates and the seed are. | That the right guess is always called a good fit, and that a good fit forecasts a taper within 2% on 52 sample logs. That the screens and the chart's lines give away neither the rates nor the luck before the career ends. |
-| Performance comes from training and recovery | A lifter's total is their talent plus their fitness, less all their tiredness and wear, but never under half their talent. That depends only on their talent, their rates and the doses in their log. A week logs each planned day once, in order, and a rest on Sunday. Those who are entered, and nobody else, have the journey on Friday and a meet on Saturday. Nothing else adds to a lifter's log, and nothing rewrites one. | How much work and care each session and each piece of equipment gives. |
-| Luck is small, and seeded | Each attempt is judged by that lifter's true ability, with luck that's fixed by the seed, the lifter, the week and the attempt. A weight 2% inside their ability always goes up, and one over 2% beyond it never does. A lighter bar or a stronger lifter never turns a good lift into a miss. A reading is within 1% of the truth, or half that if it's taken with the sensor, so "Safe" and "Out of reach" are never wrong. The page draws no random number but a new career's seed. | That luck does vary, and evens out. That the same seed and moves give the same game through any reloads. |
-| Only the best good attempt counts, in whole kilograms | There are at most three attempts at a lift, and the weight never goes down. An attempt puts its weight and outcome on the next lifter's card, and changes nothing else. The first round goes by the warm-ups, and in each round after it, whoever is behind lifts first. A finished total is the best good snatch plus the best good jerk, or nothing if either is missing. A lifter's place is one more than the number who have a bigger total or reached the same one first, and no two share a place. Skipping to the end always finishes the meet. | That the scoreboard shows it. |
-| Rivals go by the scoreboard and their own ability | A rival only ever takes their own choice of weight, and the coach's call does nothing on their turn. Given the same scoreboard in the same week, they make the same call, whatever the seed or the club's logs. The call is legal, and at most 2% beyond their ability unless nothing lighter is allowed. With a total in hand and one lift left, they call enough to pass everyone whom their ability can. | What they call before that last lift, and how strong they are from week to week. |
-| Chasing every purse spoils a peak | A meet is a day of rest with strain and wear added, and a journey only adds strain. Any extra strain is still felt the next morning. A body that these have put behind another never gets ahead on the same training, and a week after a meet its form is at least 7 kg worse than if it had rested that day. At any meet, a lifter has 7 kg of wear if they competed the week before, and otherwise none. A meet takes the wear that's left out of their fitness, as far as that goes, and no session takes any. | That the chart foretells all this. That going to all nine meets, and not to five, costs at least 8 kg at the first Nationals on Build or Solid, and 5 kg on any routine in any season, with or without tapers. That on seeds 0 to 12, simple coaches who enter every meet win a title in at most 2 careers, however they taper and travel, and one who picks five meets and trains Solid wins in at least 8. |
-| The club lives on prize money | Cash is never negative. It only comes from a meet, and only goes on a week or a purchase. A week costs exactly the massages that are taken, and a fee and a fare for each who goes. Its plans can't be changed once it's paid for. A purchase costs exactly its price, and a refusal costs nothing. A meet is paid once, when it's over, and each of the club's lifters gets the prize for their own place. A recruit signs only with enough winnings and room. A week, a purchase or a signing that's allowed is never refused. | The prizes themselves, what has to wait for the arch, how much room there is, and when each recruit comes. |
-| The season that's shown is the one that's played | Only a move that plans can change a week's plans, entries or travel. Through any other, including the weeks and meets before it, they stay as they were shown, and are what's logged and paid for when it's trained. Each week's bill is what those cost, and what's left is the cash less the bills so far. The week that's named as unpaid is the first that is. A pencil, a rubbing out, a booking or a choice of travel that's allowed takes effect, and at most three go to a meet. A week that's pencilled or spent at a meet leaves the usual plan as it was, unless it's made usual. A new career, season or recruit has nothing planned ahead. | That the usual plan is the latest one at home or made usual, against a plain model of seasons that are planned at random. Copying a week, which the page does. That an earlier version's save has nothing planned, and when each warning shows. |
-| A plan that's made usual lasts | "Make usual" works in a pencilled week, and in this week for a lifter who's entered, and does nothing in any other. The week keeps its six days and loses its pencil, and they're the usual plan from then to the end of the season. Other pencilled weeks, other lifters, and everyone's meets and travel stay as they were. Changing this week replaces the usual plan only if it's at home and isn't pencilled. No move but that, an entry, a withdrawal or "Make usual" can change a week's usual plan, and a new season starts with the one that the last ended with. | That it lasts through a reload. That an entry or a withdrawal only matters if this week has been changed. Where the page offers the button, and when it shows as pressed. |
-| Planning changes nothing earlier, and forecasts keep the secrets | Planning a later week changes no other week's plans, entries or travel, except that "Make usual" changes that lifter's plans after it. It changes no cash, log, equipment or guess. A morning's forecast depends only on the lifter's log, the coach's guess, the equipment and what's planned up to that week. So it's the same whatever is planned after that, and whatever the true rates and the seed are. | The forecast's figures: that they carry on from today's, and with the true rates are within 1% of each Saturday in 13 sample seasons. How many rivals are beaten. That "Back to back" is shown for just those who will come to a meet with wear. |
+Under each rule, the list is what's proved.
 
-It's also proved that the plates chosen for a bar add up to its weight.
+**Tiredness comes at once, and strength later.**
 
-**Where the proofs stop.** They're about the moves in site/src/rules, and about calls that return
-without a panic. Tests play whole careers with wild moves to look for one. What's said of a whole
-career is proved of a new game, and of every move from there, including any that's added later. It
-isn't proved that saving a game and reading it back leaves it the same, or that a save from an earlier
-version keeps these rules. Tests try both, and play one such save to its end.
+- A Light, Solid or Heavy session adds no fitness that day. It banks a gain, and each night a fifth of
+  what's banked becomes fitness.
+- A lifter who trains is in worse form the next morning than one who rests, but is stronger once what's
+  banked is counted.
+- A night takes at least a tenth of the tiredness, and at most a hundredth of the fitness.
 
-**Checked at run time.** A save is refused if a card breaks the rules of attempts, if the club is in
+Only tested: that a hard day pays within a month, for all 125 sets of rates, and that a peak comes and goes.
+
+**Rates differ, and must be learned.**
+
+- No two lifters in a club have the same rates, and no move changes them.
+- A forecast uses only the lifter's log, the coach's guess, the equipment, and what's planned up to that
+  week. It never looks at the true rates or the luck to come.
+
+Only tested: that the screens give away neither the rates nor the luck before the career ends, and that the
+right guess is always called a good fit. On 52 sample logs, a good fit forecasts this week's taper within 2%.
+Further ahead it can do much worse, and be about 10 kg out by week 12.
+
+**Performance comes from training and recovery.**
+
+- A lifter's total is their talent plus their fitness, less their tiredness and wear, but never under half
+  their talent. It depends only on their talent, their rates and the days in their log.
+- A week logs each planned day once, in order, and a rest on Sunday. Only those who are entered have a
+  journey on Friday and a meet on Saturday.
+- Nothing else adds to a log, and nothing rewrites one.
+
+Only tested: how much each session and each piece of equipment does.
+
+**Luck is small, and seeded.**
+
+- An attempt is judged by the lifter's true ability. Its luck is fixed by the seed, the lifter, the week and
+  which attempt it is. The page draws no random number but a new career's seed.
+- A weight 2% inside their ability always goes up, and one over 2% beyond it never does. A lighter bar or a
+  stronger lifter never turns a good lift into a miss.
+- A reading is within 1% of the truth, or half that with the sensor. So "Safe" and "Out of reach" are never
+  wrong.
+
+Only tested: that luck does vary and evens out, and that the same seed and moves give the same game.
+
+**Only the best good attempt counts, in whole kilograms.**
+
+- There are at most three attempts at a lift, and the weight never goes down. An attempt changes nothing
+  but that lifter's line on the scoreboard.
+- The first round goes by the warm-ups, weakest first. After that, whoever is behind lifts first.
+- A finished total is the best good snatch plus the best good jerk, or nothing if either is missing.
+- The bigger total places higher, and a tie goes to whoever reached it first. No two share a place.
+- Skipping to the end always finishes the meet.
+- The plates chosen for a bar add up to its weight.
+
+**Rivals go by the scoreboard and their own ability.**
+
+- The coach has no say over a rival's weight. With the same scoreboard in the same week, a rival makes the
+  same call, whatever the seed or the club's logs.
+- The call is legal, and at most 2% beyond their ability unless nothing lighter is allowed.
+- With a total in hand and one lift left, they call enough to pass everyone who's within their ability.
+
+Only tested: what they call before that last lift, and how strong they are from week to week.
+
+**Chasing every purse spoils a peak.**
+
+- A meet or a journey builds nothing, and its strain is still felt the next morning. On the same training
+  afterward, a lifter is never better off for having gone.
+- A week after a meet, their form is at least 7 kg worse than if they had rested that day.
+- A lifter comes to a meet with 7 kg of wear if they competed the week before, and otherwise none. The meet
+  takes that wear out of their fitness, as far as that goes. No session takes any fitness.
+
+Only tested: that the chart foretells this, and what it comes to over a season. Going to all nine meets
+instead of five costs at least 8 kg at the first Nationals on Build or Solid, and 5 kg on any routine in any
+season. On seeds 0 to 12, simple coaches who enter every meet win a title in at most 2 careers, however they
+taper and travel. One who picks five meets and trains Solid wins in at least 8.
+
+**The club lives on prize money.**
+
+- Cash is never negative. It only comes from a meet, and only goes on a week or a purchase.
+- A week costs exactly the massages that are taken, and a fee and a fare for each who goes. Its plans can't
+  be changed once it's paid for.
+- A purchase costs exactly its price, and a refusal costs nothing.
+- A meet is paid once, when it's over, and each of the club's lifters gets the prize for their own place.
+- A recruit signs only with enough winnings and room.
+- A week, a purchase or a signing that's allowed is never refused.
+
+Only tested: the size of each prize, which equipment needs the arch, how much room there is, and when each
+recruit comes.
+
+**The season that's shown is the one that's played.**
+
+- Until the coach plans something else, each week keeps the plans, entries and travel that were shown. They're
+  what's logged and paid for when it's trained.
+- Each week's bill is what those cost, and what's left is the cash less the bills so far. The week that's
+  named as unpaid is the first that is.
+- Pencilling, rubbing out, booking and choosing travel all take effect when they're allowed. At most three
+  go to a meet.
+- A new career, season or recruit has nothing planned ahead.
+
+Only tested: that changing this week's plans, entries or travel leaves later pencilled weeks and bookings
+alone. Copying a week, when each warning shows, how many rivals are beaten and the forecast's figures are
+only tested too. With the true rates, the forecast is within 1% of each Saturday in 13 sample seasons.
+
+**Planning a later week changes nothing earlier.**
+
+- It changes no other week's plans, entries or travel, except that "Make usual" changes that lifter's later plans.
+- It changes no cash, log, equipment or guess, and no forecast for an earlier week.
+
+**A plan that's made usual lasts.**
+
+- "Make usual" works in a pencilled week, and in this week for a lifter who's entered. It does nothing in
+  any other.
+- The week keeps its six days and is no longer pencilled. They're the usual plan from then to the end of the season.
+- Other pencilled weeks, other lifters, and everyone's meets and travel stay as they were.
+- Changing this week replaces the usual plan only if the lifter is at home and the week isn't pencilled.
+- Nothing else changes the usual plan, apart from "Make usual" and entering or withdrawing for this week's
+  meet. A new season starts with the one that the last ended with.
+
+Only tested: what entering or withdrawing does to the usual plan. It does nothing unless this week has been
+changed. But withdrawing a lifter after changing their meet week makes that change their usual plan, even
+over one that was made usual.
+
+**Where the proofs stop.** They cover a new career and every move made from there, including any move
+that's added later. They don't rule out a crash, so tests play whole careers with wild moves to look for one.
+Saving is only tested: that a reload leaves the game as it was, and that a career from an earlier version
+opens with nothing planned and can be played to its end.
+
+**Checked at run time.** A save is refused if its scoreboard breaks the rules of attempts, if the club is in
 debt, or if a number is out of its range. The rest isn't checked, so a save that's edited by hand can
 cheat.
 
