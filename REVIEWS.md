@@ -36,3 +36,60 @@ README.md allows each of these, but each could hurt a player. All start from a n
    which shows 221 kg and "Beats 2 of 5". Train eleven weeks as planned, and it shows 212 kg and
    "Beats 1 of 5". README.md accepts a loose fit "so long as a good fit forecasts well", but that's tested
    only a week ahead, where it held in every log that I tried. Should the page say that later weeks are rougher?
+
+## 2027-01-09, a second look, at 94c1583
+
+**One bug, in the forecast.** I left planning ahead to the review above, and played the rest of the built page in
+Chromium, from 320 to 1,920 pixels wide. All of this was right:
+
+- Three meets called by mouse, touch and arrow keys, one on a phone held sideways, with a tie and two lifters
+  who went out. The slider, the bar and the saved weight agreed. So did each "Good for 2nd so far" and
+  "111 for 1st" with places that I worked out separately.
+- "Results" with 74 rows, sorted by every column. The scoreboard at eleven widths, with and without a narrow font.
+- The sliders and the laptop by finger and from another tab, "Start over" during a meet, a reload while a week
+  goes by, coming Back to the page, and storage that's blocked or cleared.
+- In the rules alone, figures such as "beat 260 kg" against 2,699 results. Allowing for club-mates who placed
+  higher, only two that beat such a figure missed its prize.
+
+I had no real phone, screen reader or other browser.
+
+### Bugs
+
+1. **After some gentle weeks, "That's a good fit" goes with a forecast that's 9 or 10 kg out for this Saturday.**
+   Each case starts from a new career, and enters nobody until the week that's named.
+
+   | Seed | Until then | That week | The sliders: gains, tires, recovers | Forecast | With the true rates | Saturday's reading |
+   |-|-|-|-|-|-|-|
+   | 5 | Ada on Recover | Week 9: enter her by van, and press Build | slowly, very little, very quickly | 192 kg | 183 kg | 183 kg |
+   | 9 | Ada on six Light days | The same | quickly, very easily, very slowly | 182 kg | 192 kg | 191 kg |
+   | 11 | Mei on six Light days | Week 10: enter her, and press Build | Buy the laptop, and press "Find the best fit" | 185 kg | 192 kg | 191 kg |
+
+   *What it did:* it said "That's a good fit." each time, with no warning. The first two are about 5% out, five
+   days ahead, where luck is worth 2% at most. On seed 11 the laptop made the forecast worse, since the untouched
+   sliders gave 190 kg.
+
+   *The right answer:* a forecast near Saturday's total, or else not calling the guess good. README.md has the
+   owner's ruling that a log needn't settle the rates "so long as a good fit forecasts well". It warns of an error
+   this big only by week 12, and gives 2% for this week's taper.
+
+   *How often:* I tried every good fit for Ada on seeds 0 to 12, in weeks 7, 9 and 12, which is 39 logs for each
+   routine. This counts the logs in which at least one good fit was over 2% out for that week's meet.
+
+   | Routine until then | With Taper | With Build | Worst |
+   |-|-|-|-|
+   | Build | 0 | 1 | 5 kg |
+   | Six Solid days | 0 | 7 | 5 kg |
+   | Six Heavy days | 1 | 0 | 4 kg |
+   | Recover | 0 | 38 | 9 kg |
+   | Six Light days | 2 | 39 | 13 kg |
+   | Six days of rest | 25 | 39 | 14 kg |
+
+   So a coach who trains hard and then tapers is hardly touched. Question 3 above is the same trouble, further ahead.
+
+### For the owner to decide
+
+1. **"Start again" can do nothing, without a word.** Press "Train the week", and open "How to play" and press
+   "Start over" before the week has gone by. Confirm once it has. Both dialogs close, and the old career goes on
+   in week 2. README.md allows it, as a question left open, and nothing is lost. Should the page say so?
+2. **"Rows per page" goes once all the results fit.** With 74 results, choose 100, and the choice itself
+   disappears, so there's nothing left to choose 25 with. Should it stay?
