@@ -2,6 +2,8 @@ import test_tabs { BrowserTab, css, role }
 import ../helpers { open_game, saved_game, text_of, train_week }
 import ../rules/careers { Coach, career }
 import ../rules/game { Game }
+import ../rules/people { Person }
+import ../rules/training { Plan, Template }
 
 with test_tabs
 
@@ -55,6 +57,56 @@ test "a coach who has the rates exactly isn't told to move the sliders" {
   ada = saved_game(tab).club.lifters[0]
   expect ada.guess == ada.rates
   expect text_of(tab, "#fit").ends_with("That's a good fit.")
+}
+
+fn after_weeks_of(seed: u32, person: Person, plan: Plan, weeks: Int) -> Game {
+  var game = Game(seed)
+  game.set_plan(person, plan)
+  for _ in 0..weeks { expect game.train() }
+  game
+}
+
+fn set_sliders(tab: BrowserTab, levels: [Int]) {
+  for at, slider in ["Gains", "Tires", "Recovers"] { tab.type(slider, "{levels[at]}") }
+}
+
+// What follows the sentence on how far the line misses.
+fn verdict_shown(tab: BrowserTab) -> Text {
+  text_of(tab, "#fit").cut_text(" kg. ").1 else panic("there's no verdict")
+}
+
+fn adas_gentle_weeks() -> BrowserTab {
+  tab = open_game(after_weeks_of(5, :ada, Template.recover.plan, 8))
+  for control in ["Enter Ada", "Build week for Ada"] { tab.click(control) }
+  set_sliders(tab, [2, 1, 5])
+  tab
+}
+
+test "a fit to gentle weeks gives the range that the log allows, as the week is planned now" {
+  tab = adas_gentle_weeks()
+  expect text_of(tab, "#plan-ada .forecast") == "192 kg"
+  expect verdict_shown(tab) == "That fits, but the log allows 179 to 192 kg on Saturday."
+
+  tab.click("Taper week for Ada")
+  expect text_of(tab, "#plan-ada .forecast") == "194 kg"
+  expect verdict_shown(tab) == "That fits, but the log allows 189 to 194 kg on Saturday."
+}
+
+test "the laptop's own fit is only called good for a week that the log can forecast" {
+  tab = open_game(after_weeks_of(11, :mei, [:light; 6], 9))
+  for control in [
+    "Equipment", "Buy the old laptop", "Training", "Enter Mei", "Build week for Mei",
+  ] {
+    tab.click(control)
+  }
+
+  tab.click("Find the best fit")
+  expect text_of(tab, "#plan-mei .forecast") == "185 kg"
+  expect verdict_shown(tab) == "That fits, but the log allows 185 to 194 kg on Saturday."
+
+  tab.click("Taper week for Mei")
+  expect text_of(tab, "#plan-mei .forecast") == "195 kg"
+  expect verdict_shown(tab) == "That's a good fit."
 }
 
 test "Friday's session changes Saturday's forecast, and Saturday's doesn't" {
