@@ -3,16 +3,21 @@ import ../career
 import ../drawing/chart { LogChart }
 import ../rules/body { Level, Rates }
 import ../rules/lifter { Lifter }
-import ../rules/notebook { best_fit, fits_well }
+import ../rules/notebook { best_fit, good_fits }
 import ../rules/outlook { outlook }
+import ../rules/verdict { forecasts, verdict }
 import ../words { speed_words, tiring_words }
 
 pub view LogPage(lifter: Lifter) {
   live expected = outlook(career.game, lifter)
   live miss = F64(@expected.sketch.miss()) / 1000.0
   live guess = lifter.guess
+
+  // These try every guess, so they mustn't follow each move of a slider.
   live log = lifter.log
-  live best = best_fit(@log)
+  live doses = @expected.doses
+  live fits = good_fits(@log)
+  live fitting = forecasts(@fits, @log, @doses)
 
   fn set_guess(rates: Rates) { career.set_guess(lifter.person, rates) }
 
@@ -49,14 +54,13 @@ pub view LogPage(lifter: Lifter) {
     <footer>
       <p id="fit">
         "Your line misses the dots by " <b>"{@miss.to_fixed(1)} kg"</b> ". "
-        if fits_well(@guess, @best, @log) {
-          <span class="success">"That's a good fit."</span>
-        } else {
-          "Move the sliders to fit it."
+        match verdict(@guess, @fitting) {
+          :no_fit => "Move the sliders to fit it."
+          :good_fit => <span class="success">"That's a good fit."</span>
         }
       </p>
       if career.game.club.gym.has(:laptop) {
-        <button class="small" on.click={set_guess(@best)}>"Find the best fit"</button>
+        <button class="small" on.click={set_guess(best_fit(@log))}>"Find the best fit"</button>
       }
     </footer>
   </section>

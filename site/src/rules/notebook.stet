@@ -97,11 +97,13 @@ fn Sketch.could_be_true(self) -> Bool {
   lowest <= highest
 }
 
+fn every_guess() -> List<Rates> {
+  List.filled_by(125, i => Rates { gain: 1 + i / 25, tiring: 1 + i / 5 % 5, recovery: 1 + i % 5 })
+}
+
 // The guess whose line misses the readings by least.
 pub fn best_fit(log: [Entry]) -> Rates {
-  guesses =
-    List.filled_by(125, i => Rates { gain: 1 + i / 25, tiring: 1 + i / 5 % 5, recovery: 1 + i % 5 })
-  guesses.min_by(guess => sketch(guess, log).miss()) else panic("there are 125 guesses")
+  every_guess().min_by(guess => sketch(guess, log).miss()) else panic("there are 125 guesses")
 }
 
 // Readings are never exact, so a guess fits well if it misses by little more than the best one
@@ -110,4 +112,9 @@ pub fn best_fit(log: [Entry]) -> Rates {
 pub fn fits_well(guess: Rates, best: Rates, log: [Entry]) -> Bool {
   drawn = sketch(guess, log)
   drawn.miss() * 100 <= sketch(best, log).miss() * 120 or drawn.could_be_true()
+}
+
+pub fn good_fits(log: [Entry]) -> List<Rates> {
+  best = best_fit(log)
+  every_guess().filter(guess => fits_well(guess, best, log))
 }

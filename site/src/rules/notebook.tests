@@ -83,13 +83,6 @@ test "the true rates fit well, whatever the luck, the training, the meets and th
   expect fits_well(lifter.rates, best_fit(lifter.log), lifter.log)
 }
 
-fn good_fits(log: [Entry]) -> List<Rates> {
-  best = best_fit(log)
-  guesses =
-    List.filled_by(125, i => Rates { gain: 1 + i / 25, tiring: 1 + i / 5 % 5, recovery: 1 + i % 5 })
-  guesses.filter(guess => fits_well(guess, best, log))
-}
-
 // Two months of building, with a taper and a meet in every fourth week.
 fn after_two_months(seed: Seed, gym: Gym) -> Lifter {
   after_weeks(seed, List.filled_by(8, week => {

@@ -1,4 +1,5 @@
 // What the notebook expects from a lifter's week, as it's planned now.
+import ./body { Dose }
 import ./game { Game }
 import ./lifter { Lifter }
 import ./notebook { Morning, Sketch, sketch }
@@ -6,7 +7,7 @@ import ./training { Activity, dose, friday }
 import ./week { Day, days_for }
 
 // The sketch runs through the planned week, and then through a week of rest, to show the peak.
-pub data Outlook { sketch: Sketch, planned: List<Activity> }
+pub data Outlook { sketch: Sketch, planned: List<Activity>, doses: List<Dose> }
 
 pub fn outlook(game: Game, lifter: Lifter) -> Outlook {
   week = days_for(lifter.program(), game.trip)
@@ -15,6 +16,7 @@ pub fn outlook(game: Game, lifter: Lifter) -> Outlook {
   Outlook {
     sketch: sketch(lifter.guess, lifter.log, planned: doses),
     planned: week.map(day => day.activity),
+    doses,
   }
 }
 

@@ -1,0 +1,66 @@
+import ./calendar { Travel }
+import ./chance { Seed }
+import ./game { Game }
+import ./gear { Gear, Gym }
+import ./lifter { Lifter }
+import ./notebook { good_fits }
+import ./outlook { outlook }
+import ./training { Plan, Session, Template }
+
+// The forecast that the planner would show for Ada, if the coach guessed these rates.
+fn shown_with(take game: Game, guess: Rates) -> Int {
+  game.set_guess(:ada, guess)
+  whole_kilos(outlook(game, game.club.lifters[0]).saturday().total)
+}
+
+fn expect_honest_verdicts(game: Game) {
+  ada = game.club.lifters[0]
+  fits = good_fits(ada.log)
+  fitting = forecasts(fits, ada.log, outlook(game, ada).doses)
+  truth = shown_with(game, ada.rates)
+  for guess in fits {
+    match verdict(guess, fitting) {
+      :no_fit => panic("it fits")
+      :good_fit => expect (shown_with(game, guess) - truth).abs() <= 3
+    }
+  }
+}
+
+fn after_weeks_of(seed: Seed, routine: Plan, weeks: Int) -> Game {
+  var game = Game(seed)
+  for _ in 0..weeks {
+    game.set_plan(:ada, routine)
+    if not game.train() { break }
+  }
+
+  game
+}
+
+type Weeks = Int where 0 <= it < 12
+
+test "no verdict misleads the coach about what the true rates would forecast" (
+  seed: Seed,
+  routine: Plan,
+  weeks: Weeks,
+  gear: Gear,
+  plan: Plan,
+  is_entered: Bool,
+  travel: Travel,
+) {
+  set_time_limit(2m)
+  var game = after_weeks_of(seed, routine, weeks)
+  _ = game.buy(gear)
+  game.set_plan(:ada, plan)
+  game.set_entered(:ada, is_entered)
+  game.set_travel(travel)
+  expect_honest_verdicts(game)
+}
+
+test "nor after the gentle weeks that say least about the rates" {
+  set_time_limit(2m)
+  routine = each(Template.recover.plan, [Session.light; 6], [Session.rest; 6])
+  var game = after_weeks_of(u32(each(0..13)), routine, 8)
+  game.set_entered(:ada, true)
+  game.set_plan(:ada, each(Template.all).plan)
+  expect_honest_verdicts(game)
+}
