@@ -35,6 +35,22 @@ move does nothing but bring it up to date. A question that's left open does noth
 When a press does nothing because of another tab, a notice at the foot of the window says so, until the
 coach's next move in that tab or a reload. A rival's lift neither brings it up nor takes it away.
 
+### How far to trust a forecast
+
+Many guesses may fit one log, above all after gentle weeks. The verdict under the sliders takes this Saturday's
+forecast for every guess that fits, in whole kilograms and as the week is planned now. It follows plans,
+entries, travel and equipment at once.
+
+- A guess that doesn't fit is told "Move the sliders to fit it."
+- One that fits is "a good fit" if they're all within 3 kg of its own forecast.
+- Otherwise it's given the lowest and highest: "That fits, but the log allows 179 to 192 kg on Saturday."
+
+So a good fit has two limits. It can be 3 kg from what the true rates would forecast for this Saturday. And it
+says nothing of later weeks, where it can be about 10 kg out by week 12.
+
+This must always hold: a good fit is within 3 kg of the true rates' forecast for Saturday, and a range includes
+that figure. Neither verdict looks at the true rates or the luck to come.
+
 ### What a meet costs
 
 A meet builds nothing, and tires a lifter more than any session. It also wears 14 kg off their total.
@@ -104,10 +120,12 @@ Only tested: that a hard day pays within a month, for all 125 sets of rates, and
 - No two lifters in a club have the same rates, and no move changes them.
 - A forecast uses only the lifter's log, the coach's guess, the equipment, and what's planned up to that
   week. It never looks at the true rates or the luck to come.
+- A guess that fits is called good just when every guess that fits forecasts Saturday within 3 kg of it.
+  Otherwise its range runs from the lowest of those forecasts to the highest. So if the true rates fit,
+  neither verdict misleads.
 
-Only tested: that the screens give away neither the rates nor the luck before the career ends, and that the
-right guess is always called a good fit. On 52 sample logs, a good fit forecasts this week's taper within 2%.
-Further ahead it can do much worse, and be about 10 kg out by week 12.
+Only tested: that the true rates always do fit, and that the screens give away neither the rates nor the luck
+before the career ends.
 
 **Performance comes from training and recovery.**
 
@@ -260,9 +278,9 @@ each Tab, and try double clicks, held keys, reloads in the middle of a lift, a f
   them.
 - A meet that was logged by a version of the game without wear leaves none, so the lifters in such a
   saved career keep their strength. They're still warned of a meet the week after it.
-- A guess is "a good fit" if it misses by at most a fifth more than the best one, or if no reading rules
-  it out. The sensor's readings rule out more.
-- A log needn't settle the exact rates, so long as a good fit forecasts well.
+- A guess fits if it misses by at most a fifth more than the best one, or if no reading rules it out. The
+  sensor's readings rule out more.
+- A log needn't settle the exact rates, so long as the verdict says how well it settles Saturday.
 - A meet's details stay until the coach picks another, taps elsewhere, presses Escape or moves the focus
   on. Hovering over another meet shows that one's instead, until the mouse leaves it.
 - The seed deals out one of thirteen hands of rates. They're told when the career ends. A reload before
@@ -275,6 +293,7 @@ each Tab, and try double clicks, held keys, reloads in the middle of a lift, a f
 |-|-|
 | rules/ | The game, with no vars or views. Start at body.stet, and end at game.stet. |
 | rules/later_weeks.stet, budget.stet, prospects.stet | Planning ahead, and the season's money and forecasts |
+| rules/notebook.stet, verdict.stet | Fitting a guess to a log, and how far to trust it |
 | rules/soundness.stet | What every move is proved to keep true. The longer proofs are in rules/proofs/. |
 | career.stet | The saved game, and the moves that the page makes on it |
 | club_screen/, meet_screen/, review_screen.stet | The three screens |

@@ -87,6 +87,12 @@ test "How to play says what a meet costs" {
   expect tab.has_text(css(".help"), "a meet the week after another costs 7 kg of fitness")
 }
 
+test "How to play says what a good fit promises" {
+  tab = open_game(Game(1))
+  tab.click("How to play")
+  expect tab.has_text(css(".help"), "if they all forecast this Saturday within 3 kg of it")
+}
+
 test "How to play explains planning ahead" {
   tab = open_game(Game(1))
   tab.click("How to play")

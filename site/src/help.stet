@@ -27,7 +27,7 @@ pub view Help(on.close) {
       </dd>
       <dt>"Learn"</dt>
       <dd>
-        "Each lifter gains, tires and recovers at their own rates, and nobody will tell you them. Move the sliders until the red line follows the dots in their log. The forecasts are only as good as your guess."
+        "Each lifter gains, tires and recovers at their own rates, and nobody will tell you them. Move the sliders until the red line follows the dots in their log. The forecasts are only as good as your guess, and many guesses may fit one log. Yours is a good fit if they all forecast this Saturday within 3 kg of it, as the week is planned now. Otherwise you're told the range that the log allows. The further ahead, the rougher the forecast, even with a good fit."
       </dd>
       <dt>"Peak"</dt>
       <dd>

@@ -55,8 +55,11 @@ pub view LogPage(lifter: Lifter) {
       <p id="fit">
         "Your line misses the dots by " <b>"{@miss.to_fixed(1)} kg"</b> ". "
         match verdict(@guess, @fitting) {
-          :no_fit => "Move the sliders to fit it."
+          :no_fit => <span>"Move the sliders to fit it."</span>
           :good_fit => <span class="success">"That's a good fit."</span>
+          :loose_fit(lowest, highest) => <span class="loose">
+            "That fits, but the log allows {lowest} to {highest} kg on Saturday."
+          </span>
         }
       </p>
       if career.game.club.gym.has(:laptop) {

@@ -1,5 +1,5 @@
 import test_tabs { BrowserTab, css, role }
-import ../helpers { open_game, saved_game, text_of, train_week }
+import ../helpers { is_on_screen, open_game, saved_game, text_of, train_week }
 import ../rules/careers { Coach, career }
 import ../rules/game { Game }
 import ../rules/people { Person }
@@ -76,7 +76,11 @@ fn verdict_shown(tab: BrowserTab) -> Text {
 }
 
 fn adas_gentle_weeks() -> BrowserTab {
-  tab = open_game(after_weeks_of(5, :ada, Template.recover.plan, 8))
+  adas_ninth_week(after_weeks_of(5, :ada, Template.recover.plan, 8))
+}
+
+fn adas_ninth_week(game: Game) -> BrowserTab {
+  tab = open_game(game)
   for control in ["Enter Ada", "Build week for Ada"] { tab.click(control) }
   set_sliders(tab, [2, 1, 5])
   tab
@@ -90,6 +94,55 @@ test "a fit to gentle weeks gives the range that the log allows, as the week is 
   tab.click("Taper week for Ada")
   expect text_of(tab, "#plan-ada .forecast") == "194 kg"
   expect verdict_shown(tab) == "That fits, but the log allows 189 to 194 kg on Saturday."
+}
+
+test "the range follows travel and entries at once" {
+  tab = adas_gentle_weeks()
+  for (control, range) in [("Train $42", "183 to 193"), ("Enter Ada", "186 to 194")] {
+    tab.click(control)
+    expect verdict_shown(tab) == "That fits, but the log allows {range} kg on Saturday."
+  }
+}
+
+// Ada has the same eight weeks, while Bruno wins the money for an ice tub.
+test "and equipment too" {
+  var game = Game(5)
+  game.set_plan(:ada, Template.recover.plan)
+  for week in 0..8 {
+    game.set_entered(:bruno, week is 0 | 2 | 5)
+    if game.is_entered(:bruno) { game.set_plan(:bruno, Template.taper.plan) }
+    expect game.train()
+    game.let_finish()
+    game.collect()
+  }
+
+  tab = adas_ninth_week(game)
+  expect verdict_shown(tab) == "That fits, but the log allows 179 to 192 kg on Saturday."
+  for control in ["Equipment", "Buy the ice tub"] { tab.click(control) }
+  expect verdict_shown(tab) == "That fits, but the log allows 181 to 192 kg on Saturday."
+}
+
+test "the range can be read in full on a small phone" {
+  tab = adas_gentle_weeks()
+  tab.resize(320, 640)
+  tab.focus("Gains")
+  expect is_on_screen(tab, css("#fit .loose"), 320, 570)
+  expect not tab.overflows_horizontally(css("#fit")) and not tab.overflows_horizontally(css("html"))
+}
+
+test "a slider stays under the pointer when the verdict changes" {
+  var game = after_weeks_of(5, :ada, Template.recover.plan, 12)
+  game.start_season()
+  game.set_plan(:ada, Template.build.plan)
+  if each(true, false) { expect game.buy(:laptop) }
+  tab = open_game(game)
+  tab.resize(each(1000, 1366), 768)
+  for control in ["Season", "Ada, week 8"] { tab.click(control) }
+  set_sliders(tab, [1, 5, 1])
+  expect verdict_shown(tab) == "Move the sliders to fit it."
+  before = tab.bounding_box("Gains")
+  set_sliders(tab, [4, 4, 2])
+  expect verdict_shown(tab).starts_with("That fits") and tab.bounding_box("Gains") == before
 }
 
 test "the laptop's own fit is only called good for a week that the log can forecast" {

@@ -1,21 +1,29 @@
 // How far the coach can trust their guess for this Saturday. Many guesses may fit one log, and the
 // truth is among them, so a guess is only as good as their forecasts agree.
 import ./body { Dose, Rates, whole_kilos }
+import ./game { Game }
+import ./lifter { Lifter }
 import ./logbook { Entry }
-import ./notebook { sketch }
+import ./notebook { good_fits, sketch }
+import ./outlook { outlook }
 import ./training { friday }
 
 // One guess's forecast for Saturday, as the page would show it.
 pub data Forecast { guess: Rates, kilos: Int }
 
 pub fn forecasts(guesses: [Rates], log: [Entry], planned: [Dose]) -> List<Forecast> {
+  claim every guess: Rates { result.any(it => it.guess == guess) == guesses.has(guess) }
+
   guesses.map(guess => Forecast {
     guess,
     kilos: whole_kilos(sketch(guess, log, planned: planned).ahead[friday].total),
   })
 }
 
-pub type Verdict = no_fit | good_fit
+// In kilograms. A good fit is no further than this from any other guess that fits.
+const close_enough = 3
+
+pub type Verdict = no_fit | good_fit | loose_fit(lowest: Int, highest: Int)
 
 // `fitting` has the forecast of every guess that fits the log.
 pub fn verdict(guess: Rates, fitting: [Forecast]) -> Verdict {
@@ -24,5 +32,34 @@ pub fn verdict(guess: Rates, fitting: [Forecast]) -> Verdict {
     (result == :good_fit) == fitting.all(it => (it.kilos - own.kilos).abs() <= 3)
   }
 
-  if fitting.any(it => it.guess == guess) { :good_fit } else { :no_fit }
+  // A range takes in every one of them, and no more.
+  claim if result is :loose_fit(lowest, highest) {
+    fitting.all(it => lowest <= it.kilos <= highest)
+      and fitting.any(it => it.kilos == lowest)
+      and fitting.any(it => it.kilos == highest)
+  }
+
+  own = fitting.first_where(it => it.guess == guess) else return :no_fit
+  kilos = fitting.map(it => it.kilos)
+  (some(lowest), some(highest)) = (kilos.min(), kilos.max()) else panic("the coach's guess is one")
+  if own.kilos - lowest <= close_enough and highest - own.kilos <= close_enough { return :good_fit }
+  :loose_fit(lowest, highest)
+}
+
+// Whichever of the guesses that fit is the truth, the coach isn't misled about the forecast that
+// it would give. Nothing else that goes into the verdict is hidden from them.
+pub proof fn no_verdict_misleads(game: Game, lifter: Lifter, truth: Rates) {
+  claim if outlook(game, lifter) returns expected
+      and good_fits(lifter.log) returns fits
+      and fits.has(truth)
+      and forecasts(fits, lifter.log, expected.doses) returns fitting
+      and sketch(truth, lifter.log, planned: expected.doses) returns drawn {
+    spec (shown, right) =
+      (whole_kilos(expected.saturday().total), whole_kilos(drawn.ahead[friday].total))
+    match verdict(lifter.guess, fitting) {
+      :no_fit => not fits.has(lifter.guess)
+      :good_fit => (shown - right).abs() <= 3
+      :loose_fit(lowest, highest) => lowest <= right <= highest and lowest <= shown <= highest
+    }
+  }
 }

@@ -1,11 +1,8 @@
-import ./calendar { Travel }
+import ./calendar { Travel, meet_in }
 import ./chance { Seed }
-import ./game { Game }
 import ./gear { Gear, Gym }
-import ./lifter { Lifter }
-import ./notebook { good_fits }
-import ./outlook { outlook }
 import ./training { Plan, Session, Template }
+import ./week { Trip, days_for }
 
 // The forecast that the planner would show for Ada, if the coach guessed these rates.
 fn shown_with(take game: Game, guess: Rates) -> Int {
@@ -22,6 +19,7 @@ fn expect_honest_verdicts(game: Game) {
     match verdict(guess, fitting) {
       :no_fit => panic("it fits")
       :good_fit => expect (shown_with(game, guess) - truth).abs() <= 3
+      :loose_fit(lowest, highest) => expect lowest <= truth <= highest
     }
   }
 }
@@ -63,4 +61,21 @@ test "nor after the gentle weeks that say least about the rates" {
   game.set_entered(:ada, true)
   game.set_plan(:ada, each(Template.all).plan)
   expect_honest_verdicts(game)
+}
+
+// A total is never under half a lifter's talent. The notebook doesn't know that, so the true rates
+// would stop fitting a log that got there.
+test "the true rates still fit a lifter who trains Heavy every day, and goes to every meet by van" {
+  set_time_limit(2m)
+  seed = u32(each(0..13))
+  var lifter = Lifter(:mei, seed)
+  lifter.plan = [:heavy; 6]
+  for week in 0..36 {
+    trip = meet_in(week).map(meet => Trip { meet, party: [:mei] })
+    for day in days_for(lifter.program(), trip) {
+      lifter.spend_day(day.activity, Gym {}, seed, journey: day.journey)
+    }
+
+    if week % 6 == 5 { expect good_fits(lifter.log).has(lifter.rates) }
+  }
 }
