@@ -46,7 +46,8 @@ entries, travel and equipment at once.
 - Otherwise it's given the lowest and highest: "That fits, but the log allows 179 to 192 kg on Saturday."
 
 So a good fit has two limits. It can be 3 kg from what the true rates would forecast for this Saturday. And it
-says nothing of later weeks, where it can be about 10 kg out by week 12.
+says nothing of later weeks, where it can be about 10 kg out by week 12. "Season" always warns of that,
+under its chart.
 
 This must always hold: a good fit is within 3 kg of the true rates' forecast for Saturday, and a range includes
 that figure. Neither verdict looks at the true rates or the luck to come.

@@ -9,6 +9,8 @@ header { display: flex; flex-wrap: wrap; gap: 0.25rem 1rem; align-items: center;
 .keys .meet::before { width: 10px; height: 10px; border: 2px solid var(--form); border-radius: 50% }
 .field::before { width: 8px; height: 0.9rem; background: var(--fitness); opacity: 0.35 }
 
+.caveat { color: var(--muted-foreground); font-size: 0.78rem }
+
 .names { display: flex; flex-wrap: wrap; gap: 4px }
 .names button { padding: 0 0.6rem; border: 1px solid var(--rule); border-radius: 1rem; font-size: 0.76rem }
 .names [aria-pressed=true] { border-color: var(--foreground) }

@@ -37,6 +37,7 @@ pub view SeasonForecast(edit in_notebook: Person, ...section) {
         name={@name}
       />
     }
+    <p class="caveat">"The further ahead, the rougher the forecast, even with a good fit."</p>
     <div class="names">
       for lifter in career.game.club.lifters key lifter.person {
         <button

@@ -73,3 +73,14 @@ test "in the last week it has just that week" {
   expect heights(tab).size == 8 and tab.texts(css("#season-forecast .week")) == ["12"]
   expect tab.count(css("#season-forecast circle")) == 0
 }
+
+test "under the chart it says that later weeks are rougher, whatever the fit" {
+  tab = open_season(Game(1))
+  tab.resize(each(320, 1366), 800)
+  for (level, verdict) in [("3", "Move the sliders to fit it."), ("5", "That's a good fit.")] {
+    for slider in ["Gains", "Tires"] { tab.type(slider, level) }
+    expect text_of(tab, "#fit span") == verdict
+    expect text_of(tab, "#season-forecast svg + p")
+      == "The further ahead, the rougher the forecast, even with a good fit."
+  }
+}
