@@ -147,6 +147,8 @@ test "pencilled massages are billed, and Usual rubs them out but leaves the book
 
 const six_solid = "Solid, Solid, Solid, Solid, Solid, Solid"
 const build = "Heavy, Light, Solid, Light, Heavy, Solid"
+const taper = "Solid, Light, Light, Rest, Rest, Rest"
+const recover = "Rest, Rest, Light, Light, Solid, Solid"
 
 // The presses that turn Bruno's Build into six Solid days.
 fn build_to_solid() -> List<Text> {
@@ -230,6 +232,41 @@ test "it leaves the weeks before it alone too" {
 
   expect forecasts(tab, "bruno")[..5] == earlier and tab.count(css(".pencilled")) == 0
   expect not tab.is_visible("Make usual for Bruno") and tab.is_focused(css(".shortcuts"))
+}
+
+fn solid_from_week_six() -> BrowserTab {
+  tab = open_season(Game(1))
+  click_all(tab, ["Bruno, week 6"] + build_to_solid() + ["Make usual for Bruno", "Bruno, week 1"])
+  tab
+}
+
+// The season ends with each of these plans, for so many weeks in a row.
+fn expect_runs(tab: BrowserTab, person: Str, runs: [(Str, Int)]) {
+  plans = runs.flat_map(((plan, weeks)) => List.filled(weeks, "{plan}"))
+  expect List.filled_by(plans.size, at => days(tab, person, 13 - plans.size + at)) == plans
+}
+
+test "withdrawing a lifter pencils in the week that they had, and changes no later one" {
+  tab = solid_from_week_six()
+  entry = "Enter Bruno for the Church Hall Open"
+  click_all(tab, [entry, "Taper week for Bruno", entry])
+  for _ in 0..2 {
+    expect_runs(tab, "bruno", [(taper, 1), (build, 4), (six_solid, 7)])
+    expect shown(tab, "bruno", 12) == ["217 kg"] and tab.is_visible("Make usual for Bruno")
+    expect tab.is_visible("Pencilled, for this week only")
+    tab.reload()
+    click_all(tab, ["Season", "Bruno, week 1"])
+  }
+
+  tab.click("Usual week for Bruno")
+  expect_runs(tab, "bruno", [(build, 5), (six_solid, 7)])
+  expect shown(tab, "bruno", 12) == ["218 kg"]
+  click_all(tab, ["Enter Ada", "Enter Ada"])
+  expect tab.count(css(".pencilled")) == 0
+
+  click_all(tab, ["Mei, week 1", "Recover week for Mei", "Enter Mei", "Enter Mei"])
+  expect_runs(tab, "mei", [(recover, 1), (build, 11)])
+  expect text_of(tab, ".pencilled .plan") == "Pencilled: Recover"
 }
 
 test "a pencilled week that has come can be made usual, and then replaced like any other" {
