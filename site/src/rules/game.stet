@@ -131,6 +131,11 @@ pub fn Game.has_entries(self) -> Bool { @trip is some(trip) and not trip.party.i
 pub fn Game.set_entered(edit self, person: Person, is_entered: Bool) {
   claim identical(@club, old @club)
 
+  // A withdrawal changes no later week, nor the usual plan that next season starts with.
+  claim if not is_entered and (old self).is_sound() {
+    changes_no_other_week(old self, self, @week) and keeps_the_usual_plans(old self, self)
+  }
+
   // Nobody else is entered or withdrawn.
   claim every other: Person {
     other == person or @is_entered(other) == old @is_entered(other)

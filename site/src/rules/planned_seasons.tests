@@ -63,6 +63,16 @@ fn WallChart.make_usual(edit self, who: Int, at: Int) {
   @sheets[at].plans.swap_remove(who)
 }
 
+// What was written for this week's meet never becomes the usual plan, so it's left in pencil.
+fn WallChart.withdraw(edit self, who: Int, at: Int) {
+  if at == @now and @sheets[at].going.has(who) {
+    if @plan(who, at) != @usual(who, at) { @sheets[at].pencilled.add(who) }
+    @choices.retain(it => it.who != who or it.at != at or it.is_made_usual)
+  }
+
+  @sheets[at].going.swap_remove(who)
+}
+
 fn WallChart.days(self, who: Int, at: Int) -> List<Activity> {
   var days = (@plan(who, at)[..] + [Session.rest]).map(session => Activity.trained(session))
   if @sheets[at].going.has(who) { days[5] = :competed }
@@ -108,8 +118,8 @@ fn plan_something(edit game: Game, edit chart: WallChart, edit rng: random.Rng) 
     3 | 4 => {
       goes = rng.below(4) > 0
       if is_now { game.set_entered(person, goes) } else { game.set_booked(person, week, goes) }
-      if not goes { _ = sheet.going.swap_remove(who) }
       if goes and meet_in(week) is not none and sheet.going.size < 3 { sheet.going.add(who) }
+      if not goes { chart.withdraw(who, at) }
     }
     5 => {
       game.make_usual(person, week)
@@ -156,9 +166,8 @@ fn cut_back(edit game: Game, edit chart: WallChart) {
     game.set_plan(lifter.person, [:light; 6])
     game.set_entered(lifter.person, false)
     chart.write(who, chart.now, [:light; 6])
+    chart.withdraw(who, chart.now)
   }
-
-  chart.sheets[chart.now].going = Set()
 }
 
 fn play_week(edit game: Game, edit chart: WallChart) {
