@@ -81,6 +81,9 @@ Escape to close it. Tab and the arrow keys both move among the weeks.
   Changing this week at home, when it isn't pencilled, replaces it. Changing a meet week doesn't.
 - **Meets.** Up to three lifters can be booked for a later meet. They go by van unless the coach chooses
   otherwise, and the meet takes Saturday's session.
+- **Withdrawing** a lifter changes no later week, and this week keeps its six days. If they aren't the usual
+  plan, the week becomes pencilled, even if they were changed before the lifter was entered. One that was
+  pencilled already stays so.
 - **When a week comes,** its plans, bookings and travel are already set, and can still be changed. Nothing
   is paid before it's trained. If the club can't pay, it's short, and nobody is withdrawn for it.
 - **The forecast** for each Saturday morning is today's, carried on through everything that's planned,
@@ -92,7 +95,7 @@ Escape to close it. Tab and the arrow keys both move among the weeks.
   leave a week unpaid names the first such week. Neither warning stops anything.
 
 A new recruit, a new season, a new career and a career from an earlier version all start with nothing
-planned ahead. Five rules must always hold:
+planned ahead. These rules must always hold:
 
 - The season that's shown is the season that's played. Left alone, each week has exactly the days,
   entries, travel and bill that were shown for it.
@@ -101,6 +104,7 @@ planned ahead. Five rules must always hold:
 - A plan that's been made usual stays usual through meets, reloads and new seasons, until the coach
   replaces it.
 - "Make usual" never changes another lifter's plans, who goes to a meet, or how they travel.
+- Withdrawing a lifter changes no plan for a later week, or for next season.
 
 ## The rules, and how each is checked
 
@@ -263,7 +267,7 @@ each Tab, and try double clicks, held keys, reloads in the middle of a lift, a f
 - Such a plan can be replaced before its week comes, like any other: by changing this week at home, or by
   making an earlier week usual. Pressing the plan that this week already has changes nothing.
 - Whether a change to this week replaces the usual plan goes by where the week is spent. So entering a
-  lifter after the change brings the usual plan back, and withdrawing them after it replaces it.
+  lifter after the change brings the usual plan back, and withdrawing them again leaves it so.
 - When a press takes "Make usual" away, its row of buttons takes the focus. It stays for a lifter who's
   entered, and shows as pressed while this week's plan is the usual one for the rest of the season.
 - Withdrawing from a meet leaves that week's plan and travel as they are, and "Usual" leaves its bookings.

@@ -99,6 +99,7 @@ test "How to play explains planning ahead" {
   expect tab.has_text(css(".help"), "Pick a lifter's week to pencil in a plan")
   expect tab.has_text(css(".help"), "Nothing is paid until the week is trained")
   expect tab.has_text(css(".help"), "unless you press Make usual")
+  expect tab.has_text(css(".help"), "Withdrawing a lifter changes no later week")
 }
 
 test "a new career has nothing planned ahead" {

@@ -129,7 +129,17 @@ pub fn Game.is_entered(self, person: Person) -> Bool { @trip?.party.has(person) 
 pub fn Game.has_entries(self) -> Bool { @trip is some(trip) and not trip.party.is_empty() }
 
 pub fn Game.set_entered(edit self, person: Person, is_entered: Bool) {
-  claim identical(@club, old @club)
+  // The week keeps its six days. A withdrawal leaves them in pencil, unless they're the usual ones.
+  claim every i, was in old @club.lifters {
+    spec is_withdrawn = was.person == person and old @is_entered(person) and not @is_entered(person)
+    not (old self).is_sound()
+      or @club.lifters[i].plan == was.plan
+        and if is_withdrawn and was.plan != (old self).usual_for(was, @week) {
+          @club.lifters[i].is_pencilled
+        } else {
+          identical(@club.lifters[i], was)
+        }
+  }
 
   // A withdrawal changes no later week, nor the usual plan that next season starts with.
   claim if not is_entered and (old self).is_sound() {
@@ -146,7 +156,9 @@ pub fn Game.set_entered(edit self, person: Person, is_entered: Bool) {
   }
 
   if @phase != :planning or @club.lifter(person) is none { return }
+  is_withdrawn = @is_entered(person) and not is_entered
   if edit @trip is some(trip) { trip.set_going(person, is_entered) }
+  if is_withdrawn and edit @club.lifter(person) is some(lifter) { lifter.withdraw() }
 }
 
 pub fn Game.set_travel(edit self, travel: Travel) {

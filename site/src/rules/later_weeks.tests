@@ -159,6 +159,37 @@ test "withdrawing doesn't replace it, and nor does changing a pencilled week and
   expect adas_season(game) == runs([(build, 4), (all_light, 7)])
 }
 
+test "a week that's withdrawn from is pencilled only if it was, or if it isn't the usual plan" {
+  (was_pencilled, plan) = (each(true, false), each(build, taper))
+  var game = Game(1)
+  if was_pencilled { game.pencil(:ada, 2, all_light) }
+  game.set_booked(:ada, 2, true)
+  for _ in 0..2 { play_week(edit game) }
+  game.set_plan(:ada, plan)
+  game.set_entered(:ada, false)
+  expect game.club.lifters[0].is_pencilled == (was_pencilled or plan == taper)
+  expect adas_season(game) == runs([(plan, 1), (build, 9)])
+}
+
+test "withdrawing someone who isn't entered does nothing" {
+  var game = Game(1)
+  game.set_plan(:ada, taper)
+  before = game
+  game.set_entered(:ada, false)
+  expect game == before
+}
+
+test "a withdrawal from the Nationals leaves next season's plan alone" {
+  var game = Game(1)
+  for _ in 0..11 { play_week(edit game) }
+  game.set_entered(:ada, true)
+  game.set_plan(:ada, taper)
+  game.set_entered(:ada, false)
+  play_week(edit game)
+  game.start_season()
+  expect adas_season(game) == runs([(build, 12)])
+}
+
 test "no other week can be made usual, and none can during a meet" {
   var game = Game(1)
   game.set_plan(:ada, all_light)

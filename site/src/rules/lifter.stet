@@ -46,7 +46,7 @@ pub type Lifter {
   pub readonly log: List<Entry>,
   pub readonly rates: Rates,
   pub plan: Plan,
-  // Whether this week's plan was pencilled in before the week came.
+  // Whether this week's plan was pencilled in before the week came, or left by a withdrawal.
   pub readonly is_pencilled: Bool = false,
   // The plans that are pencilled in for later weeks.
   pub pencilled: Map<Week, Plan> = Map(),
@@ -238,6 +238,12 @@ pub fn Lifter.start_week(edit self, week: Week) {
 
   @plan = @pencilled.swap_remove(week) else return
   @is_pencilled = true
+}
+
+// The days that were meant for a meet don't become the usual plan by being spent at home.
+pub fn Lifter.withdraw(edit self) {
+  if @plan != @routine { @is_pencilled = true }
+  for _, edit later in @later_routines { later.is_replaced = false }
 }
 
 pub fn Lifter.rub_out_this_week(edit self) {
