@@ -269,6 +269,27 @@ test "withdrawing a lifter pencils in the week that they had, and changes no lat
   expect text_of(tab, ".pencilled .plan") == "Pencilled: Recover"
 }
 
+test "a change at home is usual until the week that was made usual, which can be changed in turn" {
+  tab = solid_from_week_six()
+  tab.click("Taper week for Bruno")
+  expect_runs(tab, "bruno", [(taper, 5), (six_solid, 7)])
+  expect shown(tab, "bruno", 12) == ["211 kg"]
+  tab.click("Build week for Bruno")
+  expect shown(tab, "bruno", 12) == ["218 kg"]
+
+  tab.click("Taper week for Bruno")
+  for _ in 0..5 { train_week(tab) }
+  expect_runs(tab, "bruno", [(six_solid, 7)])
+  click_all(tab, ["Bruno, week 6", "Build week for Bruno"])
+  expect_runs(tab, "bruno", [(build, 7)])
+}
+
+test "making an earlier week usual does replace a later one" {
+  tab = solid_from_week_six()
+  click_all(tab, ["Bruno, week 3", "Recover week for Bruno", "Make usual for Bruno"])
+  expect_runs(tab, "bruno", [(build, 2), (recover, 10)])
+}
+
 test "a pencilled week that has come can be made usual, and then replaced like any other" {
   tab = open_season(Game(1))
   click_all(tab, ["Mei, week 2", "Recover week for Mei", "Training"])
