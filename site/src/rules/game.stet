@@ -82,6 +82,10 @@ pub type Game {
   claim every pub method except [set_plan, set_entered, make_usual] {
     if (old self).is_sound() { keeps_the_usual_plans(old self, self) }
   }
+  // Only planning ahead changes what's planned ahead. Nothing that's done to this week does.
+  claim every pub method except [pencil, rub_out, make_usual, set_booked, book_travel] {
+    if (old self).is_sound() and @week == old @week { keeps_what_is_planned_ahead(old self, self) }
+  }
   claim every pub method except [set_guess] {
     every i, was in old @club.lifters { @club.lifters[i].guess == was.guess }
   }

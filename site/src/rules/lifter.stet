@@ -155,6 +155,9 @@ pub spec fn Lifter.has_nothing_pencilled(self) -> Bool {
     and every week: Week { not @pencilled.has(week) and not @later_routines.has(week) }
 }
 
+// Whether this later week has been made usual, or one before it that hasn't come yet.
+pub spec fn Lifter.is_made_usual_by(self, week: Week) -> Bool { @later_routines.has(week) }
+
 pub spec fn Lifter.is_on_their_routine(self) -> Bool { not @is_pencilled and @plan == @routine }
 
 pub spec fn Lifter.differs_only_in_log(self, was: Lifter) -> Bool {

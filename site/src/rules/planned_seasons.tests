@@ -30,9 +30,10 @@ data WallChart {
   choices: List<Choice> = [],
 }
 
-// The latest plan that was made usual or chosen at home, on this sheet or one before it.
+// The last plan that was made usual or chosen at home, on the nearest sheet up to this that has
+// one.
 fn WallChart.usual(self, who: Int, at: Int) -> Plan {
-  latest = @choices.last_where(it => {
+  latest = @choices.sorted_by(it => it.at).last_where(it => {
     it.who == who and it.at <= at and (it.is_made_usual or not @sheets[it.at].going.has(who))
   })
 
@@ -58,7 +59,9 @@ fn WallChart.offers_usual(self, who: Int, at: Int) -> Bool {
 
 fn WallChart.make_usual(edit self, who: Int, at: Int) {
   if not @offers_usual(who, at) { return }
-  @choices.push(Choice { who, at, plan: @plan(who, at), is_made_usual: true })
+  plan = @plan(who, at)
+  @choices.retain(it => it.who != who or it.at <= at)
+  @choices.push(Choice { who, at, plan, is_made_usual: true })
   @sheets[at].pencilled.swap_remove(who)
   @sheets[at].plans.swap_remove(who)
 }

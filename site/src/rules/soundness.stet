@@ -133,6 +133,19 @@ spec fn keeps_the_usual_plans(before: Game, after: Game) -> Bool {
   }
 }
 
+// Whether every later week has the bookings that it had, and any plan that was pencilled or made
+// usual for it.
+spec fn keeps_what_is_planned_ahead(before: Game, after: Game) -> Bool {
+  every week: Week {
+    not before.is_later(week)
+      or (after.trip_for(week) == before.trip_for(week) and every i, was in before.club.lifters {
+        after.is_pencilled(after.club.lifters[i], week) == before.is_pencilled(was, week)
+          and (not (before.is_pencilled(was, week) or was.is_made_usual_by(week))
+            or after.plan_for(after.club.lifters[i], week) == before.plan_for(was, week))
+      })
+  }
+}
+
 spec fn changes_no_other_week(before: Game, after: Game, week: Week) -> Bool {
   every other: Week { other == week or has_same_plans(before, after, other) }
 }
