@@ -78,7 +78,10 @@ Escape to close it. Tab and the arrow keys both move among the weeks.
 - **"Make usual"** is offered in any pencilled week, and in this week for a lifter who's entered. It makes
   all six of that week's sessions the usual plan from that week on, and into the next season. The week is
   no longer pencilled. Other pencilled weeks keep their own plans, and so does every week before it.
-  Changing this week at home, when it isn't pencilled, replaces it. Changing a meet week doesn't.
+  It does replace any later week that was made usual.
+- **Changing this week at home,** when it isn't pencilled, sets the usual plan only until the first later week
+  that's been made usual. Once that week has come, its plan can be replaced like any other. Changing a meet
+  week doesn't touch the usual plan.
 - **Meets.** Up to three lifters can be booked for a later meet. They go by van unless the coach chooses
   otherwise, and the meet takes Saturday's session.
 - **Withdrawing** a lifter changes no later week, and this week keeps its six days. If they aren't the usual
@@ -94,7 +97,7 @@ Escape to close it. Tab and the arrow keys both move among the weeks.
   that the club couldn't pay for is a later one, the bottom bar names it. Equipment whose price would
   leave a week unpaid names the first such week. Neither warning stops anything.
 
-A new recruit, a new season, a new career and a career from an earlier version all start with nothing
+A new recruit, a new season, a new career and a career from before "Season" all start with nothing
 planned ahead. These rules must always hold:
 
 - The season that's shown is the season that's played. Left alone, each week has exactly the days,
@@ -105,6 +108,8 @@ planned ahead. These rules must always hold:
   replaces it.
 - "Make usual" never changes another lifter's plans, who goes to a meet, or how they travel.
 - Withdrawing a lifter changes no plan for a later week, or for next season.
+- Changing this week's days, entries or travel never changes a later week's bookings, or a plan that's
+  pencilled or made usual for a later week.
 
 ## The rules, and how each is checked
 
@@ -206,11 +211,12 @@ recruit comes.
   named as unpaid is the first that is.
 - Pencilling, rubbing out, booking and choosing travel all take effect when they're allowed. At most three
   go to a meet.
+- Changing this week's days, entries or travel leaves each later week's bookings alone, and any plan that's
+  pencilled or made usual for it.
 - A new career, season or recruit has nothing planned ahead.
 
-Only tested: that changing this week's plans, entries or travel leaves later pencilled weeks and bookings
-alone. Copying a week, when each warning shows, how many rivals are beaten and the forecast's figures are
-only tested too. With the true rates, the forecast is within 1% of each Saturday in 13 sample seasons.
+Only tested: copying a week, when each warning shows, how many rivals are beaten and the forecast's figures.
+With the true rates, the forecast is within 1% of each Saturday in 13 sample seasons.
 
 **Planning a later week changes nothing earlier.**
 
@@ -223,18 +229,19 @@ only tested too. With the true rates, the forecast is within 1% of each Saturday
   any other.
 - The week keeps its six days and is no longer pencilled. They're the usual plan from then to the end of the season.
 - Other pencilled weeks, other lifters, and everyone's meets and travel stay as they were.
-- Changing this week replaces the usual plan only if the lifter is at home and the week isn't pencilled.
-- Nothing else changes the usual plan, apart from "Make usual" and entering or withdrawing for this week's
-  meet. A new season starts with the one that the last ended with.
+- Changing this week replaces the usual plan only if the lifter is at home and the week isn't pencilled, and
+  only until the first later week that's been made usual.
+- A withdrawal changes no later week, and nobody's usual plan. This week keeps its six days, and is pencilled
+  just when it was already, or they aren't the usual ones.
+- Nothing else changes the usual plan, apart from "Make usual" and entering for this week's meet. A new season
+  starts with the one that the last ended with.
 
-Only tested: what entering or withdrawing does to the usual plan. It does nothing unless this week has been
-changed. But withdrawing a lifter after changing their meet week makes that change their usual plan, even
-over one that was made usual.
+Only tested: that entering a lifter whose week was changed at home brings back the usual plan from before.
 
 **Where the proofs stop.** They cover a new career and every move made from there, including any move
 that's added later. They don't rule out a crash, so tests play whole careers with wild moves to look for one.
 Saving is only tested: that a reload leaves the game as it was, and that a career from an earlier version
-opens with nothing planned and can be played to its end.
+opens with the weeks that were made usual in it, and can be played to its end.
 
 **Checked at run time.** A save is refused if its scoreboard breaks the rules of attempts, if the club is in
 debt, or if a number is out of its range. The rest isn't checked, so a save that's edited by hand can
@@ -264,8 +271,10 @@ each Tab, and try double clicks, held keys, reloads in the middle of a lift, a f
   plan stays as it is even if it matched the usual one.
 - A later week that's made usual is the usual plan from that week on, and not at once, since planning a
   later week must change nothing before it. "Usual" on an earlier week gives the plan from before.
-- Such a plan can be replaced before its week comes, like any other: by changing this week at home, or by
-  making an earlier week usual. Pressing the plan that this week already has changes nothing.
+- Before its week comes, such a plan is only replaced by making that week or an earlier one usual. That's so
+  even if it has the same days as the plan before it.
+- An older save didn't record a week that was made usual with the same days as the one made usual before it,
+  so the two are read as one. A later plan that was replaced during its current week comes back.
 - Whether a change to this week replaces the usual plan goes by where the week is spent. So entering a
   lifter after the change brings the usual plan back, and withdrawing them again leaves it so.
 - When a press takes "Make usual" away, its row of buttons takes the focus. It stays for a lifter who's

@@ -1,8 +1,10 @@
 import json
 import test_tabs { css, open_tab, role, wait }
+import ./club_screen/season { days }
 import ./helpers { open_game, open_save, saved_game, text_of, train_week }
 import ./rules/careers { Coach, big_meets }
 import ./rules/game { Game, at_the_church_hall }
+import ./rules/older_saves { older_save }
 
 with test_tabs
 
@@ -68,6 +70,14 @@ test "a career saved before meets left wear opens as it was, and goes on" {
   expect text_of(tab, "#week") == "8" and saved_game(tab).club.books == club.books
 }
 
+test "a career that an earlier version saved keeps the plan that was made usual for later" {
+  tab = open_save(older_save(Game(1), List.filled_by(7, ahead => (5 + ahead, [:rest; 6], false))))
+  for button in ["Taper week for Ada", "Season"] { tab.click(button) }
+  expect days(tab, "ada", 5) == "Solid, Light, Light, Rest, Rest, Rest"
+  expect days(tab, "ada", 6) == "Rest, Rest, Rest, Rest, Rest, Rest"
+  expect tab.count(css(".alert")) == 0
+}
+
 test "the tips lead a new coach to a first meet, and do what they say" {
   tab = open_game(Game(1))
   expect tab.has_text(css("#tip"), "Start by entering someone")
@@ -100,6 +110,7 @@ test "How to play explains planning ahead" {
   expect tab.has_text(css(".help"), "Nothing is paid until the week is trained")
   expect tab.has_text(css(".help"), "unless you press Make usual")
   expect tab.has_text(css(".help"), "Withdrawing a lifter changes no later week")
+  expect tab.has_text(css(".help"), "only until the first later week that you've made usual")
 }
 
 test "a new career has nothing planned ahead" {

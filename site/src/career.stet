@@ -4,7 +4,7 @@ import ./rules/body { Rates }
 import ./rules/calendar { Travel, Week }
 import ./rules/card { Kilos }
 import ./rules/chance { Seed }
-import ./rules/game { Game }
+import ./rules/game { Game, read_save }
 import ./rules/gear { Gear }
 import ./rules/people { Person }
 import ./rules/training { Plan, Weekday }
@@ -13,7 +13,7 @@ pub const storage_key = "peak-on-saturday"
 
 var first_seed = new_seed()
 var outside_saves = 0
-live saved = storage.slot(storage_key, Game(@first_seed), on.outside_change: @outside_saves += 1)
+live saved = storage.slot(storage_key, Game(@first_seed), from_text: read_save, on.outside_change: @outside_saves += 1)
 pub live game = @saved.value
 pub live was_unreadable = @saved.is_unreadable
 

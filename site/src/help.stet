@@ -43,7 +43,7 @@ pub view Help(on.close) {
       </dd>
       <dt>"Keep"</dt>
       <dd>
-        "A pencilled week or a meet week lasts for that week alone, unless you press Make usual. Then its six days are the usual plan from that week on, and next season starts with them. Other pencilled weeks keep their own plans. Changing this week at home, when it isn't pencilled, replaces the usual plan, even one whose week hasn't come. Withdrawing a lifter changes no later week. This week keeps its six days, and is pencilled if they aren't the usual plan."
+        "A pencilled week or a meet week lasts for that week alone, unless you press Make usual. Then its six days are the usual plan from that week on, and next season starts with them. Other pencilled weeks keep their own plans. Changing this week at home, when it isn't pencilled, changes the usual plan only until the first later week that you've made usual. Once that week has come, its plan can be replaced like any other. Make usual in an earlier week does replace it. Withdrawing a lifter changes no later week. This week keeps its six days, and is pencilled if they aren't the usual plan."
       </dd>
       <dt>"Lift"</dt>
       <dd>

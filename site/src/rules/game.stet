@@ -98,6 +98,13 @@ pub fn Game.new(seed: Seed) -> Game {
   Game { seed, week: 0, club: Club(seed), trip: trip_in(0), phase: :planning }
 }
 
+// Reads a career that this version saved, or an earlier one.
+pub fn read_save(text: Str) -> Game? {
+  var game = try json.try_decode<Game>(text)
+  for edit lifter in game.club.lifters { lifter.upgrade(game.week) }
+  game
+}
+
 fn trip_in(week: Week) -> Trip? { Trip { meet: try meet_in(week) } }
 
 // Monday to Friday
@@ -108,7 +115,8 @@ pub fn Game.set_plan(edit self, person: Person, plan: Plan) {
     not (old self).is_sound() or @club.lifters[i].plan == (if is_asked { plan } else { was.plan })
   }
 
-  // Only a change at home, to a week that isn't pencilled, replaces the usual plan.
+  // Only a change at home, to a week that isn't pencilled, replaces the usual plan, and only until
+  // the first later week that's been made usual.
   claim every i, was in old @club.lifters {
     spec replaces = was.person == person
       and old @phase == :planning
@@ -117,11 +125,15 @@ pub fn Game.set_plan(edit self, person: Person, plan: Plan) {
       and not old @is_entered(person)
     not (old self).is_sound() or every week: Week {
       @usual_for(@club.lifters[i], week)
-        == (if replaces { plan } else { (old self).usual_for(was, week) })
+        == (if replaces and not was.is_made_usual_by(week) {
+          plan
+        } else {
+          (old self).usual_for(was, week)
+        })
     }
   }
 
-  if @phase == :planning and edit @club.lifter(person) is some(lifter) { lifter.set_plan(plan) }
+  if @phase == :planning and edit @club.lifter(person) is some(lifter) { lifter.plan = plan }
 }
 
 pub fn Game.set_guess(edit self, person: Person, guess: Rates) {

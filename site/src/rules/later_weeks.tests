@@ -2,6 +2,7 @@ import json
 import ./careers { Coach, big_meets, career }
 import ./game { Game }
 import ./lifter { Lifter }
+import ./older_saves { older_save }
 import ./people { Person }
 import ./training { Plan, Template }
 import ./week { Trip }
@@ -130,21 +131,29 @@ test "a plan that's made usual lasts through weeks at home, meets, reloads and n
   }
 }
 
-test "changing this week replaces a plan whose week hasn't come, if this week is spent at home" {
+test "a change at home is the usual plan until the first week that was made usual" {
   var game = Game(1)
   make_usual_from(edit game, 5, all_light)
   game.set_plan(:ada, build)
   expect adas_season(game) == runs([(build, 5), (all_light, 7)])
   game.set_plan(:ada, taper)
-  expect adas_season(game) == runs([(taper, 12)])
+  expect adas_season(game) == runs([(taper, 5), (all_light, 7)])
 
   var at_home = copy game
   play_week(edit at_home)
-  expect adas_season(at_home) == runs([(taper, 11)])
+  expect adas_season(at_home) == runs([(taper, 4), (all_light, 7)])
 
   game.set_entered(:ada, true)
   play_week(edit game)
   expect adas_season(game) == runs([(build, 4), (all_light, 7)])
+}
+
+test "a plan whose week has come is replaced only as far as the next, even if they're the same" {
+  var game = Game(1)
+  for week in [1, 8] { make_usual_from(edit game, week, all_light) }
+  play_week(edit game)
+  game.set_plan(:ada, taper)
+  expect adas_season(game) == runs([(taper, 7), (all_light, 4)])
 }
 
 test "withdrawing doesn't replace it, and nor does changing a pencilled week and rubbing it out" {
@@ -301,4 +310,54 @@ const career_before_wear: Str = embed "../career_before_wear.json"
 test "so does a career that an earlier version saved" {
   game = json.decode<Game>(career_before_wear)
   expect has_nothing_planned(game, game.club.lifters)
+}
+
+fn entries(from: Int, to: Int, plan: Plan, is_replaced: Bool = false) -> List<(Int, Plan, Bool)> {
+  List.filled_by(to - from + 1, ahead => (from + ahead, plan, is_replaced))
+}
+
+fn reopened(game: Game, saved: [(Int, Plan, Bool)]) -> Game {
+  opened = read_save(older_save(game, saved)) else panic("it can't be read")
+  expect read_save(json.encode(opened)) == opened
+  opened
+}
+
+test "an older save has the later weeks that were made usual in it" {
+  (week, plan) = (each(1, 5), each(build, all_light))
+  var expected = Game(1)
+  make_usual_from(edit expected, week, plan)
+  make_usual_from(edit expected, 8, taper)
+  expect reopened(Game(1), entries(week, 7, plan) + entries(8, 11, taper)) == expected
+}
+
+// Ada's usual plan is six Light days, in the sixth week.
+fn on_light_days() -> Game {
+  var game = Game(1)
+  game.set_plan(:ada, all_light)
+  for _ in 0..5 { play_week(edit game) }
+  game
+}
+
+test "in an older save, a plan whose week has come can be replaced like any other" {
+  var game = reopened(on_light_days(), entries(6, 8, all_light) + entries(9, 11, taper))
+  game.set_plan(:ada, build)
+  expect adas_season(game) == runs([(build, 4), (taper, 3)])
+}
+
+test "if it was replaced, it stays so, unless it was then made usual again" {
+  var game = on_light_days()
+  game.set_plan(:ada, build)
+  replaced = entries(6, 11, all_light, is_replaced: true)
+  expect adas_season(reopened(game, replaced)) == runs([(build, 7)])
+
+  from = each(6, 9)
+  expect adas_season(reopened(game, replaced[..from - 6] + entries(from, 11, all_light)))
+    == runs([(build, from - 5), (all_light, 12 - from)])
+}
+
+test "a plan that was replaced in this week, before its own had come, is back" {
+  var game = Game(1)
+  game.set_plan(:ada, taper)
+  expect adas_season(reopened(game, entries(5, 11, all_light, is_replaced: true)))
+    == runs([(taper, 5), (all_light, 7)])
 }

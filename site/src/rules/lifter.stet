@@ -1,7 +1,7 @@
 // One of the club's lifters. Their strength isn't stored: it's worked out from their log.
 import json { Json }
 import ./body { Body, Grams, Rates, day_by_day }
-import ./calendar { Week, last_week_of_season }
+import ./calendar { Week, week_in_season }
 import ./chance { Seed, luck, vary }
 import ./gear { Gym }
 import ./logbook { Entry, body_after, reading_spread }
@@ -37,8 +37,8 @@ pub proof fn no_two_lifters_are_alike(seed: Seed, one: Person, other: Person) {
   claim Lifter(one, seed).rates != Lifter(other, seed).rates
 }
 
-// `is_replaced` means that this week's plan has been changed since. As with `routine`, that only
-// counts if the week is spent at home.
+// Older saves have one of these for a later week that was made usual, and for the rest of its
+// season. `is_replaced` means that this week's plan had been changed since.
 pub data LaterRoutine is Json { plan: Plan, is_replaced: Bool = false }
 
 pub type Lifter {
@@ -52,8 +52,10 @@ pub type Lifter {
   pub pencilled: Map<Week, Plan> = Map(),
   // The plan that was last made usual, or that they last had at home without it being pencilled.
   routine: Plan,
-  // A later week that's made usual has an entry here, and so has the rest of its season.
-  pub readonly later_routines: Map<Week, LaterRoutine> = Map(),
+  // The later weeks that have been made usual. Each plan lasts until the next of them.
+  pub readonly made_usual: Map<Week, Plan> = Map(),
+  // This is empty once a save has been read.
+  later_routines: Map<Week, LaterRoutine> = Map(),
   // The coach's guess at the rates, which changes only the forecasts.
   pub guess: Rates,
 }
@@ -152,11 +154,13 @@ pub fn Lifter.spend_day(edit self, activity: Activity, gym: Gym, seed: Seed, jou
 
 pub spec fn Lifter.has_nothing_pencilled(self) -> Bool {
   not @is_pencilled
-    and every week: Week { not @pencilled.has(week) and not @later_routines.has(week) }
+    and every week: Week { not @pencilled.has(week) and not @made_usual.has(week) }
 }
 
 // Whether this later week has been made usual, or one before it that hasn't come yet.
-pub spec fn Lifter.is_made_usual_by(self, week: Week) -> Bool { @later_routines.has(week) }
+pub spec fn Lifter.is_made_usual_by(self, week: Week) -> Bool {
+  any other, _ in @made_usual { other <= week }
+}
 
 pub spec fn Lifter.is_on_their_routine(self) -> Bool { not @is_pencilled and @plan == @routine }
 
@@ -166,49 +170,38 @@ pub spec fn Lifter.differs_only_in_log(self, was: Lifter) -> Bool {
 
 pub fn Lifter.program(self) -> Program { Program { person: @person, plan: @plan } }
 
-pub fn Lifter.set_plan(edit self, plan: Plan) {
-  if plan != @plan and not @is_pencilled {
-    for _, edit later in @later_routines { later.is_replaced = true }
+// The plan for the last of these weeks that isn't after `week`.
+fn latest_by(plans: Map<Week, Plan>, week: Week) -> Plan? {
+  claim (result is none) == every other, _ in plans { other > week }
+  claim if result is some(plan) {
+    any from, found in plans {
+      from <= week and found == plan and every other, _ in plans { not from < other <= week }
+    }
   }
 
-  @plan = plan
+  for from in reverse 0..=week {
+    if plans.get(from) is some(plan) { return plan }
+  }
+
+  none
 }
 
 // A plan carries over to later weeks, unless it was for a meet or was pencilled. Nobody tapers
 // twice by accident.
 pub fn Lifter.usual_plan(self, week: Week, is_competing: Bool) -> Plan {
-  if @later_routines.get(week) is some(later) and (is_competing or not later.is_replaced) {
-    return later.plan
-  }
-
+  if latest_by(@made_usual, week) is some(plan) { return plan }
   if is_competing or @is_pencilled { @routine } else { @plan }
 }
 
 pub fn Lifter.end_week(edit self, has_competed: Bool) {
-  claim identical(self, Lifter {
-    ..old self,
-    plan: @plan,
-    routine: @routine,
-    later_routines: @later_routines,
-    is_pencilled: false,
-  })
-
+  claim identical(self, Lifter { ..old self, plan: @plan, routine: @routine, is_pencilled: false })
   claim @plan
     == @routine
     == (if has_competed or old @is_pencilled { old @routine } else { old @plan })
 
-  claim every week: Week {
-    @later_routines.get(week) == match (old @later_routines).get(week) {
-      some(was) if has_competed or not was.is_replaced => some(LaterRoutine { plan: was.plan })
-      else => none
-    }
-  }
-
   if not has_competed and not @is_pencilled { @routine = @plan }
   @plan = @routine
   @is_pencilled = false
-  @later_routines.retain((_, later) => has_competed or not later.is_replaced)
-  for _, edit later in @later_routines { later.is_replaced = false }
 }
 
 pub fn Lifter.start_week(edit self, week: Week) {
@@ -218,10 +211,10 @@ pub fn Lifter.start_week(edit self, week: Week) {
     is_pencilled: @is_pencilled,
     pencilled: @pencilled,
     routine: @routine,
-    later_routines: @later_routines,
+    made_usual: @made_usual,
   })
 
-  spec made_usual = (old @later_routines).get(week)?.plan
+  spec made_usual = (old @made_usual).get(week)
   claim @routine == (made_usual else old @routine)
   claim @plan == ((old @pencilled).get(week) else (made_usual else old @plan))
   claim @is_pencilled == (old @is_pencilled or (old @pencilled).has(week))
@@ -230,13 +223,12 @@ pub fn Lifter.start_week(edit self, week: Week) {
   }
 
   claim every other: Week {
-    @later_routines.get(other)
-      == (if other == week { none } else { (old @later_routines).get(other) })
+    @made_usual.get(other) == (if other == week { none } else { (old @made_usual).get(other) })
   }
 
-  if @later_routines.swap_remove(week) is some(later) {
-    @routine = later.plan
-    @plan = later.plan
+  if @made_usual.swap_remove(week) is some(plan) {
+    @routine = plan
+    @plan = plan
   }
 
   @plan = @pencilled.swap_remove(week) else return
@@ -246,7 +238,6 @@ pub fn Lifter.start_week(edit self, week: Week) {
 // The days that were meant for a meet don't become the usual plan by being spent at home.
 pub fn Lifter.withdraw(edit self) {
   if @plan != @routine { @is_pencilled = true }
-  for _, edit later in @later_routines { later.is_replaced = false }
 }
 
 pub fn Lifter.rub_out_this_week(edit self) {
@@ -257,24 +248,33 @@ pub fn Lifter.rub_out_this_week(edit self) {
 pub fn Lifter.make_this_week_usual(edit self) {
   @routine = @plan
   @is_pencilled = false
-  @later_routines.clear()
+  @made_usual.clear()
 }
 
 // The weeks before it keep the plan that they had.
 pub fn Lifter.make_later_week_usual(edit self, week: Week) {
   plan = @pencilled.swap_remove(week) else return
-  for later in week..=last_week_of_season(week) {
-    invariant every other: Week {
-      @later_routines.get(other)
-        == (if week <= other < later {
-          some(LaterRoutine { plan })
-        } else {
-          (old @later_routines).get(other)
-        })
+  @made_usual.retain((other, _) => other < week)
+  @made_usual[week] = plan
+}
+
+// An older save doesn't say which weeks were made usual, so they're taken to be those where its
+// entries change. Next week's may only be carrying on a plan whose week has come.
+pub fn Lifter.upgrade(edit self, now: Week) {
+  has_changed_routine = not @is_pencilled and @plan != @routine
+  for week, later in @later_routines {
+    carries_on = if week > now + 1 {
+      @later_routines.get(week - 1) == later
+    } else {
+      week_in_season(now) > 1
+        and later.plan == @routine
+        and (later.is_replaced or not has_changed_routine)
     }
 
-    @later_routines[later] = LaterRoutine { plan }
+    if not carries_on { @made_usual[week] = later.plan }
   }
+
+  @later_routines.clear()
 }
 
 // Two lifters of the same talent and rates who've had the same doses are exactly as strong,

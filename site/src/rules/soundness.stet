@@ -35,26 +35,13 @@ spec fn Game.is_sound_trip(self, trip: Trip, week: Week) -> Bool {
 spec fn Game.has_sound_later_weeks(self) -> Bool {
   (every week, trip in @later_trips { @is_later(week) and @is_sound_trip(trip, week) })
     and every lifter in @club.lifters {
-      (every week, _ in lifter.pencilled { @is_later(week) }) and @has_sound_later_routines(lifter)
+      (every week, _ in lifter.pencilled { @is_later(week) })
+        and every week, _ in lifter.made_usual { @is_later(week) }
     }
-}
-
-// They run to the end of the season, and any that have been replaced come first.
-spec fn Game.has_sound_later_routines(self, lifter: Lifter) -> Bool {
-  every week, later in lifter.later_routines {
-    @is_later(week) and not (later.is_replaced and lifter.is_pencilled) and every next: Week {
-      not (week < next and @is_later(next))
-        or (lifter.later_routines.get(next) is some(it)
-          and (later.is_replaced or not it.is_replaced))
-    }
-  }
 }
 
 spec fn Game.is_between_weeks(self) -> Bool {
-  @has_sound_later_weeks() and every lifter in @club.lifters {
-    lifter.is_on_their_routine()
-      and every _, later in lifter.later_routines { not later.is_replaced }
-  }
+  @has_sound_later_weeks() and every lifter in @club.lifters { lifter.is_on_their_routine() }
 }
 
 // Every log keeps step with the calendar, and ends with a reading that's within 1% of the truth.
