@@ -1,6 +1,6 @@
-import test_tabs { css, wait }
-import ../helpers { open_game, saved_game, text_of }
-import ../rules/careers { Coach, career }
+import test_tabs { BrowserTab, css, wait }
+import ../helpers { is_on_screen, open_game, saved_game, text_of }
+import ../rules/careers { Coach, big_meets, career }
 import ../rules/game { Game }
 
 with test_tabs
@@ -38,6 +38,22 @@ test "winnings bring a recruit, who arrives with a log" {
   tab.click("Tomas's log")
   expect tab.count(css("#log .reading")) == 21 and saved_game(tab).club.lifters.size == 4
   expect tab.has_text(css("#recruit"), "Imani Frost will ask")
+}
+
+fn expect_focus_in_sight(tab: BrowserTab, width: Int) {
+  bar_top = tab.bounding_box(css(".go-bar")).y.to_int() else panic("the bar is in the window")
+  expect tab.count(css("main :focus")) == 1 and is_on_screen(tab, css(":focus"), width, bar_top)
+}
+
+test "after a signing the focus is in sight, at any desk and in any window" {
+  set_time_limit(3m)
+  (width, height) = each((1280, 720), (320, 640))
+  tab = open_game(career(1, 6, Coach { meets: big_meets, invests: false }))
+  tab.resize(width, height)
+  tab.click(each("Training", "Season", "Equipment", "Results"))
+  tab.press_in("Sign Tomas", "enter")
+  expect saved_game(tab).club.lifters.size == 4
+  expect_focus_in_sight(tab, width)
 }
 
 test "equipment whose price would leave a week unpaid says so, and can still be bought" {

@@ -191,3 +191,18 @@ test "a key that's held on either way to call a weight takes one attempt" {
   wait_for_call(tab)
   expect adas_attempts(tab) == ["80"]
 }
+
+test "Heavier and Lighter keep the focus at their limits, where more presses do nothing" {
+  var game = Game(1)
+  game.set_entered(:bruno, true)
+  expect game.train()
+  while game.board()?.next_up()?.person != :bruno { game.let_lift() }
+  tab = open_game(game)
+  expect tab.value("Weight") == "77"
+  for (button, presses, kilos) in [("Heavier", 12, 86), ("Lighter", 20, 69)] {
+    tab.focus(button)
+    for _ in 0..presses { tab.press("enter") }
+    expect text_of(tab, ".lift") == "Lift {kilos} kg" and saved_game(tab) == game
+    expect tab.is_focused(button) and tab.is_disabled(button)
+  }
+}
