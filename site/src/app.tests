@@ -1,5 +1,5 @@
 import json
-import test_tabs { css, open_tab, role, wait }
+import test_tabs { BrowserTab, css, open_tab, role, wait }
 import ./club_screen/season { days }
 import ./helpers { open_game, open_save, saved_game, text_of, train_week }
 import ./rules/careers { Coach, big_meets }
@@ -161,6 +161,38 @@ test "Tab brings up every tooltip that the mouse can" {
   }
 
   expect shown.size == tab.count(css("[data-tip], [title], #season-strip .purse"))
+}
+
+// Goes by Tab as far as `last`, and presses each button on the way, apart from the one that lifts.
+fn press_every_button(tab: BrowserTab, times: Int, last: Str) {
+  tab.press_in("How to play", "tab")
+  while not tab.is_focused(last) {
+    for _ in 0..times {
+      if tab.count(css("button:focus:not(.lift)")) == 0 { break }
+      tab.press("enter")
+      expect tab.count(css("main :focus:not(:disabled)")) == 1
+    }
+
+    tab.press("tab")
+  }
+}
+
+test "no button at a meet drops the focus, however often it's pressed" {
+  set_time_limit(2m)
+  var game = at_the_church_hall([:ada])
+  while game.board()?.next_up()?.person != :ada { game.let_lift() }
+  press_every_button(open_game(game), 20, "Skip to the end")
+}
+
+test "nor does any at the club" {
+  set_time_limit(5m)
+  var game = careers.career(10, 34, Coach { meets: big_meets, invests: false })
+  game.set_entered(:ada, true)
+  tab = open_game(game)
+  (desk, times) = each(("Training", 2), ("Season", 1), ("Equipment", 2), ("Results", 4))
+  tab.click(desk)
+  press_every_button(tab, times, "Train, then compete")
+  expect saved_game(tab).club.lifters.size > 3
 }
 
 test "clicking about at random never breaks the page" {
