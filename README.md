@@ -26,7 +26,8 @@ been tried in Chromium.
 
 "Train the week" keeps the focus from week to week, even when the club can't pay. A press while a week is
 going by does nothing. A held key trains one week, or takes one attempt, and no more. The page scrolls
-to keep whatever the keyboard reaches clear of the bottom bar.
+to keep whatever the keyboard reaches clear of the bottom bar. "Heavier" and "Lighter" keep the focus at their
+limits, where they look unavailable and do nothing. After a signing, this Saturday's heading takes the focus.
 
 The career is saved in the browser after every move. "Start over" is under "How to play". A
 move is only made on the game that's on the screen. In a tab that has missed another's saves, the first
@@ -256,7 +257,7 @@ behind, and says so. These two rules must always hold, and are only tested:
 - One press trains one week at most, and only on the game that's shown.
 
 Page tests also read back the figures, the charts, the season and the scoreboard, measure where the focus is after
-each Tab, and try double clicks, held keys, reloads in the middle of a lift, a full storage and screens
+each Tab, press every button at the club and beside the bar to see that the focus isn't dropped, and try double clicks, held keys, reloads in the middle of a lift, a full storage and screens
 320 pixels wide. They check that the notice is an alert, but it hasn't been tried with a screen reader.
 
 ## What the brief left open

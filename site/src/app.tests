@@ -166,8 +166,11 @@ test "Tab brings up every tooltip that the mouse can" {
 // Goes by Tab as far as `last`, and presses each button on the way, apart from the one that lifts.
 fn press_every_button(tab: BrowserTab, times: Int, last: Str) {
   tab.press_in("How to play", "tab")
+  var seen = Set<Text>()
   while not tab.is_focused(last) {
-    for _ in 0..times {
+    // Some presses send the focus back, and the same buttons then come round again.
+    name = tab.attribute(css(":focus"), "aria-label") else text_of(tab, ":focus")
+    for _ in 0..if seen.add(name) { times } else { 0 } {
       if tab.count(css("button:focus:not(.lift)")) == 0 { break }
       tab.press("enter")
       expect tab.count(css("main :focus:not(:disabled)")) == 1

@@ -22,3 +22,7 @@ label input { margin: 0 }
   label { padding-inline: 0.35rem; gap: 0.25rem; font-size: 0.8rem }
   .rival { font-size: 0.68rem }
 }
+
+/* It takes the focus after a signing, and has to clear the bottom bar at its tallest. */
+h2 { scroll-margin-block: 1rem 11rem }
+h2:focus-visible { border-radius: 4px; outline: 2px solid var(--ring); outline-offset: 2px }

@@ -27,7 +27,13 @@ pub fn field_range(meet: Meet, week: Week) -> Text {
 }
 
 pub view Saturday() {
+  live meet = career.game.trip?.meet
+
   <section class="panel saturday" aria-label="This Saturday">
+    <header>
+      <h2 id="this-saturday" tabindex="-1">{@meet?.title else "No meet this week"}</h2>
+      if @meet is some(meet) { <p id="whereabouts" class="muted">{whereabouts(meet)}</p> }
+    </header>
     if career.game.trip is some(trip) { <Entries trip={trip}/> } else { <FreeWeek/> }
   </section>
 }
@@ -36,7 +42,6 @@ view FreeWeek() {
   // A season ends with a meet, so a free week always has a week after it.
   live next_week = career.game.week + 1
 
-  <h2>"No meet this week"</h2>
   if meet_in(@next_week) is some(meet) {
     <p>
       "It's a week to build. Next Saturday is the {meet.title}, where the field totals about {field_range(meet, @next_week)}."
@@ -45,10 +50,6 @@ view FreeWeek() {
 }
 
 view Entries(trip: Trip) {
-  <header>
-    <h2>{trip.meet.title}</h2>
-    <p id="whereabouts" class="muted">{whereabouts(trip.meet)}</p>
-  </header>
   <ol class="stakes" aria-label="Prizes, and what the five rivals can total">
     for at, total in field_totals(trip.meet, career.game.week) key at {
       <li>

@@ -69,6 +69,13 @@ pub view Doorstep(recruit: Recruit) {
   live won = career.game.club.books.winnings()
   live is_keen = @won >= recruit.winnings
 
+  // The button goes, and this Saturday moves up into its place, so the page hardly has to scroll.
+  fn sign() {
+    career.sign(recruit.person)
+    Window.focus("this-saturday")
+    Window.scroll_into_view("this-saturday")
+  }
+
   <div class="doorstep" class.keen={@is_keen}>
     <Portrait person={recruit.person} mood={if @is_keen { :glad } else { :calm }}/>
     <p id="recruit">
@@ -87,9 +94,7 @@ pub view Doorstep(recruit: Recruit) {
         max={recruit.winnings}
       ></progress>
     } else if not career.game.club.is_full() {
-      <button class="primary" on.click={career.sign(recruit.person)}>
-        "Sign {recruit.person.first_name}"
-      </button>
+      <button class="primary" on.click={sign()}>"Sign {recruit.person.first_name}"</button>
     }
   </div>
 }

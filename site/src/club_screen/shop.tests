@@ -1,6 +1,6 @@
 import test_tabs { BrowserTab, css, wait }
-import ../helpers { is_on_screen, open_game, saved_game, text_of }
-import ../rules/careers { Coach, big_meets, career }
+import ../helpers { hold, is_on_screen, open_game, saved_game, text_of }
+import ../rules/careers { Coach, big_meets, career, play }
 import ../rules/game { Game }
 
 with test_tabs
@@ -54,6 +54,53 @@ test "after a signing the focus is in sight, at any desk and in any window" {
   tab.press_in("Sign Tomas", "enter")
   expect saved_game(tab).club.lifters.size == 4
   expect_focus_in_sight(tab, width)
+}
+
+fn two_at_the_door() -> Game {
+  var game = career(10, 34, Coach { meets: big_meets, invests: false })
+  expect game.buy(:arch)
+  game
+}
+
+test "so it is after a tap or a click just above the bottom bar" {
+  set_time_limit(3m)
+  has_touch = each(true, false)
+  tab = open_game(two_at_the_door(), has_touch: has_touch)
+  tab.resize(320, 1000)
+  button = tab.bounding_box("Sign Tomas")
+  tab.resize(320, (button.y + button.height + 90.0).to_int() else panic("it's a number"))
+  if has_touch { tab.tap("Sign Tomas") } else { tab.click("Sign Tomas") }
+  expect_focus_in_sight(tab, 320)
+}
+
+test "a held key signs one recruit, even if another is waiting" {
+  tab = open_game(two_at_the_door())
+  tab.focus("Sign Tomas")
+  hold(tab, "enter", 1)
+  expect saved_game(tab).club.lifters.size == 4 and tab.is_visible("Sign Imani")
+}
+
+test "the focus outlasts a week that was going by at the signing" {
+  tab = open_game(career(1, 6, Coach { meets: big_meets, invests: false }))
+  tab.click("Train the week")
+  tab.press_in("Sign Tomas", "enter")
+  wait(2s)
+  expect text_of(tab, ":focus") == "No meet this week"
+}
+
+test "the last recruit leaves no doorstep, but still leaves a focus" {
+  set_time_limit(2m)
+  var game = Game(10)
+  while game.club.next_recruit()?.person != :sigrid or game.club.is_full() {
+    play(edit game, 1, Coach { meets: big_meets, studies: true })
+  }
+
+  game.start_season()
+  tab = open_game(game)
+  tab.resize(320, 640)
+  tab.press_in("Sign Sigrid", "enter")
+  expect tab.count(css(".doorstep")) == 0
+  expect_focus_in_sight(tab, 320)
 }
 
 test "equipment whose price would leave a week unpaid says so, and can still be bought" {

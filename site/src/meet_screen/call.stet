@@ -24,12 +24,13 @@ pub view Call(
         " Last time, at {attempt.kilos} kg: {attempt.outcome.remark}"
       }
     </p>
+    // A button that's really disabled would lose the focus.
     <div class="dial">
       <button
         type="button"
         aria-label="Lighter"
-        disabled={@kilos <= offered.lightest}
-        on.click={@kilos -= 1}
+        aria-disabled={@kilos <= offered.lightest}
+        on.click={if @kilos > offered.lightest { @kilos -= 1 }}
       >
         "−"
       </button>
@@ -50,8 +51,8 @@ pub view Call(
       <button
         type="button"
         aria-label="Heavier"
-        disabled={@kilos >= offered.heaviest}
-        on.click={@kilos += 1}
+        aria-disabled={@kilos >= offered.heaviest}
+        on.click={if @kilos < offered.heaviest { @kilos += 1 }}
       >
         "+"
       </button>
