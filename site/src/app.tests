@@ -142,6 +142,19 @@ test "starting over asks first, and leaves nothing of the old career" {
   expect text_of(tab, "#log h2") == "Ada's log" and not tab.is_visible("Got it")
 }
 
+test "starting over works even if it was asked while a week was going by" {
+  tab = open_game(Game(1))
+  for button in ["Train the week", "How to play", "Start over"] { tab.click(button) }
+  wait(3s)
+  tab.click("Start again")
+  wait(1s)
+  for _ in 0..2 {
+    expect tab.texts(css(".top-bar dd")) == ["1 of 3", "1", "$0", "$120"]
+    expect saved_game(tab).seed != 1 and tab.count(role(:alert)) == 0
+    tab.reload()
+  }
+}
+
 // One game for each screen, and for each kind of week at the club.
 fn every_screen() -> List<Game> {
   var call = at_the_church_hall([:ada]), podium = at_the_church_hall([:ada])
