@@ -13,7 +13,14 @@ pub const storage_key = "peak-on-saturday"
 
 var first_seed = new_seed()
 var outside_saves = 0
-live saved = storage.slot(storage_key, Game(@first_seed), from_text: read_save, on.outside_change: @outside_saves += 1)
+
+live saved = storage.slot(
+  storage_key,
+  Game(@first_seed),
+  from_text: read_save,
+  on.outside_change: @outside_saves += 1,
+)
+
 pub live game = @saved.value
 pub live was_unreadable = @saved.is_unreadable
 

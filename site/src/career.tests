@@ -373,6 +373,59 @@ test "a press that does nothing for this tab's own reasons doesn't blame another
   expect (saved_game(tab).seed, saved_game(tab).week) == (1, 1) and alerts(tab) == []
 }
 
+// Asks to start over while this press is still to take effect.
+fn start_over_during(press: Press) -> BrowserTab {
+  tab = open_game(offering(press))
+  begin(tab, press)
+  begin(tab, :starting_over)
+  tab
+}
+
+fn has_started_over(tab: BrowserTab, old_seed: Seed) -> Bool {
+  now = saved_game(tab)
+  now.seed != old_seed and now == Game(now.seed) and alerts(tab) == []
+}
+
+test "Start again starts a new career, whatever this tab finishes before or after it's pressed" {
+  set_time_limit(5m)
+  tab = start_over_during(each<Press>(:training, :call, :going_home, :next_season, :new_career))
+  tab.set_frame_rate(5)
+  wait(each(0s, 1600ms, 5s))
+  old_seed = saved_game(tab).seed
+  finish(tab, :starting_over)
+  expect has_started_over(tab, old_seed)
+}
+
+test "unless another tab has moved to another week or career too, and then it says so" {
+  set_time_limit(5m)
+  tab = start_over_during(:training)
+  (elsewhere, is_heard) = (each(Elsewhere.all), each(true, false))
+  wait(3s)
+  var newer = moved_on(:training, elsewhere)
+  if elsewhere == :same_week {
+    newer = saved_game(tab)
+    newer.set_plan(:mei, [:rest; 6])
+  }
+
+  save_elsewhere(tab, newer, is_heard: is_heard)
+  finish(tab, :starting_over)
+  if elsewhere == :same_week and is_heard {
+    expect has_started_over(tab, 1)
+  } else {
+    expect saved_game(tab) == newer and alerts(tab) == [apology]
+  }
+}
+
+test "a week that another tab finished first doesn't count as this tab's" {
+  tab = start_over_during(:training)
+  var newer = offering(:training)
+  expect newer.train()
+  save_elsewhere(tab, newer, is_heard: each(true, false))
+  wait(3s)
+  finish(tab, :starting_over)
+  expect saved_game(tab) == newer and alerts(tab) == [apology]
+}
+
 test "a rival's lift doesn't bring the notice up, or take it away" {
   following = open_game(at_the_church_hall([:ada]))
   following.set_frame_rate(5)
