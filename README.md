@@ -31,7 +31,9 @@ limits, where they look unavailable and do nothing. After a signing, this Saturd
 
 The career is saved in the browser after every move. "Start over" is under "How to play". A
 move is only made on the game that's on the screen. In a tab that has missed another's saves, the first
-move does nothing but bring it up to date. A question that's left open does nothing once its week is over.
+move does nothing but bring it up to date. A question that's left open does nothing once another tab has
+moved on to another week or career. "Start again" starts a new career whatever its own tab has finished since
+it was asked.
 
 When a press does nothing because of another tab, a notice at the foot of the window says so, until the
 coach's next move in that tab or a reload. A rival's lift neither brings it up nor takes it away.

@@ -18,7 +18,7 @@ live saved = storage.slot(
   storage_key,
   Game(@first_seed),
   from_text: read_save,
-  on.outside_change: @outside_saves += 1,
+  on.outside_change: hear_outside_save(),
 )
 
 pub live game = @saved.value
@@ -31,10 +31,24 @@ pub type Occasion { seed: Seed, week: Week }
 
 pub live occasion = Occasion { seed: @game.seed, week: @game.week }
 
-// How things stood at the start of a press that waits, or asks first.
-pub type Outset { occasion: Occasion, outside_saves: Int }
+// How many of the other tabs' saves have taken the game to another week or career.
+var outside_leaps = 0
+var last_occasion = @occasion
 
-pub live outset = Outset { occasion: @occasion, outside_saves: @outside_saves }
+fn hear_outside_save() {
+  @outside_saves += 1
+  if @occasion != @last_occasion { @outside_leaps += 1 }
+  @last_occasion = @occasion
+}
+
+// How things stood at the start of a press that waits, or asks first.
+pub type Outset { occasion: Occasion, outside_saves: Int, outside_leaps: Int }
+
+pub live outset = Outset {
+  occasion: @occasion,
+  outside_saves: @outside_saves,
+  outside_leaps: @outside_leaps,
+}
 
 // How many presses in a row have done nothing because of another tab.
 pub var dropped_presses = 0
@@ -56,6 +70,7 @@ fn make_move(
     true
   })
 
+  if was_up_to_date { @last_occasion = @occasion }
   if is_pressed {
     was_overtaken = then.outside_saves != @outside_saves and @game == shown
     @dropped_presses = if was_overtaken or not was_up_to_date { @dropped_presses + 1 } else { 0 }
@@ -146,5 +161,8 @@ pub fn start_over(began: Outset) {
   train.stop()
   @day_shown = none
   seed = new_seed()
-  make_move(it => it = Game(seed), began: began)
+
+  // The question wasn't about one week, so it still stands unless another tab has moved on.
+  is_still_asked = began.outside_leaps == @outside_leaps
+  make_move(it => it = Game(seed), began: if is_still_asked { @outset } else { began })
 }

@@ -370,7 +370,7 @@ test "a press that does nothing for this tab's own reasons doesn't blame another
   begin(tab, :starting_over)
   wait(2s)
   finish(tab, :starting_over)
-  expect (saved_game(tab).seed, saved_game(tab).week) == (1, 1) and alerts(tab) == []
+  expect has_started_over(tab, 1)
 }
 
 // Asks to start over while this press is still to take effect.
@@ -414,6 +414,14 @@ test "unless another tab has moved to another week or career too, and then it sa
   } else {
     expect saved_game(tab) == newer and alerts(tab) == [apology]
   }
+}
+
+test "closing How to play straight after Start again doesn't stop it" {
+  tab = start_over_during(:training)
+  tab.click("Start again")
+  tab.press("escape")
+  wait(3s)
+  expect has_started_over(tab, 1)
 }
 
 test "a week that another tab finished first doesn't count as this tab's" {
