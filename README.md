@@ -137,8 +137,8 @@ Only tested: that a hard day pays within a month, for all 125 sets of rates, and
   Otherwise its range runs from the lowest of those forecasts to the highest. So if the true rates fit,
   neither verdict misleads.
 
-Only tested: that the true rates always do fit, and that the screens give away neither the rates nor the luck
-before the career ends.
+Only tested: finding the guesses that fit, that the true rates are always among them, and that the screens give
+away neither the rates nor the luck before the career ends.
 
 **Performance comes from training and recovery.**
 
@@ -259,8 +259,9 @@ behind, and says so. These two rules must always hold, and are only tested:
 - One press trains one week at most, and only on the game that's shown.
 
 Page tests also read back the figures, the charts, the season and the scoreboard, measure where the focus is after
-each Tab, press every button at the club and beside the bar to see that the focus isn't dropped, and try double clicks, held keys, reloads in the middle of a lift, a full storage and screens
-320 pixels wide. They check that the notice is an alert, but it hasn't been tried with a screen reader.
+each Tab, and press the buttons at the club and those that set a weight, to see that none drops it. They try
+double clicks, held keys, reloads in the middle of a lift, a full storage and screens 320 pixels wide. They
+check that the notice is an alert, but it hasn't been tried with a screen reader.
 
 ## What the brief left open
 
@@ -277,7 +278,9 @@ each Tab, press every button at the club and beside the bar to see that the focu
 - Before its week comes, such a plan is only replaced by making that week or an earlier one usual. That's so
   even if it has the same days as the plan before it.
 - An older save didn't record a week that was made usual with the same days as the one made usual before it,
-  so the two are read as one. A later plan that was replaced during its current week comes back.
+  so the two are read as one. If a change in its current week had replaced a plan whose week hadn't come, that
+  plan comes back.
+- "Rows per page" goes once all the results fit. Opening "Results" again brings it back.
 - Whether a change to this week replaces the usual plan goes by where the week is spent. So entering a
   lifter after the change brings the usual plan back, and withdrawing them again leaves it so.
 - When a press takes "Make usual" away, its row of buttons takes the focus. It stays for a lifter who's

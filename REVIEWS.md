@@ -1,5 +1,8 @@
 # Reviews
 
+The ticket "A good fit is 9 kg out, and usual plans get lost" settled the bug and all five questions in the first
+two reviews. README.md has the rules as they are now.
+
 ## 2027-01-09, at e763876
 
 **No bug found.** I read the rules and the screens, and played the built page in Chromium, by mouse, touch

@@ -153,8 +153,7 @@ pub fn Lifter.spend_day(edit self, activity: Activity, gym: Gym, seed: Seed, jou
 }
 
 pub spec fn Lifter.has_nothing_pencilled(self) -> Bool {
-  not @is_pencilled
-    and every week: Week { not @pencilled.has(week) and not @made_usual.has(week) }
+  not @is_pencilled and every week: Week { not @pencilled.has(week) and not @made_usual.has(week) }
 }
 
 // Whether this later week has been made usual, or one before it that hasn't come yet.
