@@ -182,7 +182,7 @@ fn press_every_button(tab: BrowserTab, times: Int, last: Str) {
   var seen = Set<Text>()
   while not tab.is_focused(last) {
     // Some presses send the focus back, and the same buttons then come round again.
-    name = tab.attribute(css(":focus"), "aria-label") else text_of(tab, ":focus")
+    name = tab.attribute(css(":focus"), "aria-label") else tab.texts(css("button:focus")).join("")
     for _ in 0..if seen.add(name) { times } else { 0 } {
       if tab.count(css("button:focus:not(.lift)")) == 0 { break }
       tab.press("enter")
