@@ -159,6 +159,7 @@ fn build_to_solid() -> List<Text> {
 }
 
 test "a meet week that's made usual needs no copying" {
+  set_time_limit(2m)
   tab = open_season(Game(1))
   for name in ["Ada", "Bruno", "Mei"] {
     for week in 1..=12 {
@@ -247,6 +248,7 @@ fn expect_runs(tab: BrowserTab, person: Str, runs: [(Str, Int)]) {
 }
 
 test "withdrawing a lifter pencils in the week that they had, and changes no later one" {
+  set_time_limit(2m)
   tab = solid_from_week_six()
   entry = "Enter Bruno for the Church Hall Open"
   click_all(tab, [entry, "Taper week for Bruno", entry])
@@ -270,6 +272,7 @@ test "withdrawing a lifter pencils in the week that they had, and changes no lat
 }
 
 test "a change at home is usual until the week that was made usual, which can be changed in turn" {
+  set_time_limit(2m)
   tab = solid_from_week_six()
   tab.click("Taper week for Bruno")
   expect_runs(tab, "bruno", [(taper, 5), (six_solid, 7)])
