@@ -1,9 +1,10 @@
 import json
 import test_tabs { BrowserTab, css, open_tab, role, wait }
-import ./club_screen/season { days }
+import ./club_screen/season_helpers { days }
 import ./helpers { open_game, open_save, saved_game, text_of, train_week }
-import ./rules/careers { Coach, big_meets }
-import ./rules/game { Game, at_the_church_hall }
+import ./rules/coaches { Coach, big_meets }
+import ./rules/game { Game }
+import ./rules/sample_games { at_the_church_hall }
 import ./rules/older_saves { older_save }
 
 with test_tabs
@@ -127,7 +128,7 @@ test "a new career has nothing planned ahead" {
 }
 
 test "starting over asks first, and leaves nothing of the old career" {
-  tab = open_game(careers.career(1, 9, Coach { meets: big_meets }))
+  tab = open_game(coaches.career(1, 9, Coach { meets: big_meets }))
   expect tab.count(css("#tip")) == 0
   tab.click("Tomas's log")
   tab.click("How to play")
@@ -160,7 +161,7 @@ fn every_screen() -> List<Game> {
   var call = at_the_church_hall([:ada]), podium = at_the_church_hall([:ada])
   while call.board()?.next_up()?.person != :ada { call.let_lift() }
   podium.let_finish()
-  [0, 1, 6, 12].map(weeks => careers.career(1, weeks, Coach { meets: big_meets })) + [call, podium]
+  [0, 1, 6, 12].map(weeks => coaches.career(1, weeks, Coach { meets: big_meets })) + [call, podium]
 }
 
 test "Tab brings up every tooltip that the mouse can" {
@@ -202,7 +203,7 @@ test "no button at a meet drops the focus, however often it's pressed" {
 
 test "nor does any at the club" {
   set_time_limit(5m)
-  var game = careers.career(10, 34, Coach { meets: big_meets, invests: false })
+  var game = coaches.career(10, 34, Coach { meets: big_meets, invests: false })
   game.set_entered(:ada, true)
   tab = open_game(game)
   (desk, times) = each(("Training", 2), ("Season", 1), ("Equipment", 2), ("Results", 4))
@@ -220,7 +221,7 @@ test "clicking about at random never breaks the page" {
 
 test "every screen fits a phone, and a meet starts at the top" {
   set_time_limit(2m)
-  tab = open_game(careers.career(10, 35, Coach { meets: big_meets, studies: true }))
+  tab = open_game(coaches.career(10, 35, Coach { meets: big_meets, studies: true }))
   tab.resize(each(320, 360), 740)
   for desk in ["Season", "Equipment", "Results", "Training"] {
     tab.click(desk)
@@ -242,7 +243,7 @@ test "every screen fits a phone, and a meet starts at the top" {
 }
 
 test "a rich club's cash is all in sight on a small phone" {
-  tab = open_game(careers.career(10, 34, Coach { meets: big_meets, studies: true }))
+  tab = open_game(coaches.career(10, 34, Coach { meets: big_meets, studies: true }))
   tab.resize(320, 640)
   cash = tab.bounding_box(css("#cash"))
   expect cash.x + cash.width <= 320.0

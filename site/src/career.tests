@@ -2,12 +2,10 @@
 import json
 import test_tabs { BrowserTab, css, open_tab, role, wait }
 import ./helpers { is_on_screen, open_game, saved_game, text_of, train_week }
-import ./rules/careers { Coach, big_meets }
-import ./rules/game { at_the_church_hall }
+import ./rules/coaches { Coach, big_meets, nobody_goes }
+import ./rules/sample_games { at_the_church_hall }
 
 with test_tabs
-
-const nobody_goes = Coach { meets: [], invests: false }
 
 const apology = "Another tab has changed the game, so that did nothing. You're now up to date."
 
@@ -15,7 +13,7 @@ fn alerts(tab: BrowserTab) -> List<Text> { tab.texts(role(:alert)) }
 
 // A free meet, at the moment of this lifter's first attempt.
 fn opener(seed: Seed, week: Week, person: Person) -> Game {
-  var played = careers.career(seed, week, nobody_goes)
+  var played = coaches.career(seed, week, nobody_goes)
   played.set_entered(person, true)
   played.set_plan(person, [:rest; 6])
   expect played.train()
@@ -28,8 +26,8 @@ fn save_elsewhere(tab: BrowserTab, newer: Game, is_heard: Bool = true) {
 }
 
 test "a tab left on a finished career doesn't erase the one that's been started since" {
-  tab = open_game(careers.career(1, 36, nobody_goes))
-  newer = careers.career(2, 5, Coach { meets: big_meets })
+  tab = open_game(coaches.career(1, 36, nobody_goes))
+  newer = coaches.career(2, 5, Coach { meets: big_meets })
   save_elsewhere(tab, newer, is_heard: false)
   tab.click("Start a new career")
   wait(1s)
@@ -39,7 +37,7 @@ test "a tab left on a finished career doesn't erase the one that's been started 
 test "a question left open at one meet doesn't skip the next" {
   tab = open_game(opener(1, 0, :ada))
   tab.click("Skip to the end")
-  save_elsewhere(tab, careers.career(1, 1, nobody_goes))
+  save_elsewhere(tab, coaches.career(1, 1, nobody_goes))
   save_elsewhere(tab, opener(1, 3, :mei))
   tab.click(role(:button, "Skip"))
   expect saved_game(tab) == opener(1, 3, :mei)
@@ -73,9 +71,9 @@ fn offering(press: Press, seed: Seed = 1, season: Int = 1) -> Game {
   start = (season - 1) * 12
   var played = match press {
     :call | :skipping | :going_home => opener(seed, start + 3, :ada)
-    :next_season => careers.career(seed, start + 12, nobody_goes)
-    :new_career => careers.career(seed, 36, nobody_goes)
-    else => careers.career(seed, start + 6, Coach { meets: big_meets, invests: false })
+    :next_season => coaches.career(seed, start + 12, nobody_goes)
+    :new_career => coaches.career(seed, 36, nobody_goes)
+    else => coaches.career(seed, start + 6, Coach { meets: big_meets, invests: false })
   }
 
   if press == :going_home { played.let_finish() }
@@ -225,7 +223,7 @@ test "a tab that catches up with a meet shows just what a reload would" {
 test "a tab that's behind says that its press did nothing, until the next move" {
   tab = open_game(Game(1))
   tab.resize(390, 800)
-  newer = careers.career(1, 4, nobody_goes)
+  newer = coaches.career(1, 4, nobody_goes)
   save_elsewhere(tab, newer, is_heard: false)
   tab.scroll_by(css("#top"), 0.0, 5000.0)
   train_week(tab)
@@ -240,7 +238,7 @@ test "a tab that's behind books nobody, and keeps the focus even if the week has
   (week, meet) = each((6, "Regionals"), (3, "Dockyard Cup"))
   tab = open_game(Game(1))
   for button in ["Season", "Ada, week {week}"] { tab.click(button) }
-  newer = careers.career(1, 4, nobody_goes)
+  newer = coaches.career(1, 4, nobody_goes)
   save_elsewhere(tab, newer, is_heard: false)
   tab.press_in("Book Ada for the {meet}", "space")
   expect text_of(tab, "#week") == "5" and saved_game(tab) == newer and alerts(tab) == [apology]
@@ -251,7 +249,7 @@ test "a tab that's behind books nobody, and keeps the focus even if the week has
 test "a tab that's behind makes nothing usual, and keeps the focus" {
   tab = open_game(Game(1))
   for button in ["Enter Mei", "Taper week for Mei"] { tab.click(button) }
-  newer = careers.career(1, 4, nobody_goes)
+  newer = coaches.career(1, 4, nobody_goes)
   save_elsewhere(tab, newer, is_heard: false)
   tab.click("Make usual for Mei")
   expect text_of(tab, "#week") == "5" and saved_game(tab) == newer and alerts(tab) == [apology]
@@ -299,7 +297,7 @@ test "any move takes the notice away, and so does a reload" {
 
 test "a press is told if another tab gets there first in the same week" {
   set_time_limit(2m)
-  var broke = Game(1), last_meet = careers.career(1, 11, nobody_goes)
+  var broke = Game(1), last_meet = coaches.career(1, 11, nobody_goes)
   for person in [Person.ada, Person.mei] { broke.set_plan(person, [:massage; 6]) }
   last_meet.set_entered(:ada, true)
   expect last_meet.train()

@@ -1,6 +1,6 @@
 import test_tabs { css, wait }
 import ./helpers { open_game, saved_game, text_of }
-import ./rules/careers { Coach, big_meets, career, play }
+import ./rules/coaches { Coach, big_meets, career, play }
 import ./rules/game { Game }
 
 with test_tabs

@@ -4,8 +4,9 @@ import json
 import test_tabs { BrowserTab, css }
 import ./helpers { open_game, open_save }
 import ./rules/body { Rates }
-import ./rules/careers { Coach, big_meets, career }
-import ./rules/game { Game, at_the_church_hall }
+import ./rules/coaches { Coach, big_meets, career }
+import ./rules/game { Game }
+import ./rules/sample_games { at_the_church_hall }
 
 with test_tabs
 

@@ -1,6 +1,6 @@
 import test_tabs { BrowserTab, css, wait }
 import ../helpers { hold, is_on_screen, open_game, saved_game, text_of }
-import ../rules/careers { Coach, big_meets }
+import ../rules/coaches { Coach, big_meets }
 import ../rules/game { Game }
 import ../rules/training { Session }
 
@@ -87,7 +87,7 @@ test "a focus that's moved while the week goes by stays where it was put" {
 }
 
 test "a review, and the season after it, begin with no focus" {
-  tab = open_game(careers.career(1, 11, Coach { meets: [] }))
+  tab = open_game(coaches.career(1, 11, Coach { meets: [] }))
   tab.focus("Train the week")
   hold(tab, "enter", 5)
   expect tab.count(css(":focus")) == 0
@@ -131,7 +131,7 @@ fn tab_down_and_up(game: Game, width: Int, height: Int, desk: Str = "Training") 
 }
 
 fn six_lifters(week: Int) -> Game {
-  game = careers.career(10, week - 1, Coach { meets: big_meets, studies: true })
+  game = coaches.career(10, week - 1, Coach { meets: big_meets, studies: true })
   expect game.club.lifters.size == 6
   game
 }
@@ -150,7 +150,7 @@ test "the focus is never under the bottom bar beside a long list of lifters" {
 // The side column sticks, and with a recruit at the door it's taller than these windows.
 test "whatever the keyboard reaches is in sight, at any desk and in any window" {
   set_time_limit(3m)
-  with_recruit = careers.career(1, 6, Coach { meets: big_meets, invests: false })
+  with_recruit = coaches.career(1, 6, Coach { meets: big_meets, invests: false })
   (game, desk, width, height) = each(
     (with_recruit, "Training", 1000, 500),
     (with_recruit, "Season", 1366, 768),

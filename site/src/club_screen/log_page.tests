@@ -1,6 +1,6 @@
 import test_tabs { BrowserTab, css, role }
 import ../helpers { is_on_screen, open_game, saved_game, text_of, train_week }
-import ../rules/careers { Coach, career }
+import ../rules/coaches { Coach, career }
 import ../rules/game { Game }
 import ../rules/people { Person }
 import ../rules/training { Plan, Template }

@@ -1,6 +1,7 @@
 import test_tabs { css }
 import ../helpers { open_game }
-import ../rules/game { Game, at_the_church_hall }
+import ../rules/game { Game }
+import ../rules/sample_games { at_the_church_hall }
 
 with test_tabs
 

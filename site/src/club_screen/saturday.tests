@@ -1,6 +1,6 @@
 import test_tabs { css, wait }
 import ../helpers { open_game, saved_game, text_of, train_week }
-import ../rules/careers { Coach, big_meets, career }
+import ../rules/coaches { Coach, big_meets, career }
 import ../rules/game { Game }
 import ../rules/people { Person }
 

@@ -1,46 +1,11 @@
 import test_tabs { BrowserTab, css }
-import ../helpers { open_game, saved_game, text_of }
-import ../rules/careers { Coach, big_meets, career }
+import ../helpers { saved_game, text_of }
+import ../rules/coaches { Coach, big_meets, career }
 import ../rules/game { Game }
 import ../rules/training { Template }
+import ./season_helpers { busy_season, days, forecasts, money, open_season, shown }
 
 with test_tabs
-
-pub fn open_season(game: Game, has_touch: Bool = false) -> BrowserTab {
-  tab = open_game(game, has_touch: has_touch)
-  tab.click("Season")
-  tab
-}
-
-// The third week of the last season, with six lifters and something planned for each.
-pub fn busy_season() -> Game {
-  var game = career(10, 26, Coach { meets: big_meets, studies: true })
-  expect game.club.lifters.size == 6
-  game.set_entered(:imani, true)
-  for week in 27..=35 {
-    for at, lifter in copy game.club.lifters {
-      if (week + at) % 3 == 0 or week == 35 { game.set_booked(lifter.person, week, true) }
-      if (week + at) % 6 == 0 { game.pencil(lifter.person, week, Template.taper.plan) }
-    }
-  }
-
-  game
-}
-
-// What one lifter's week shows, apart from its days.
-pub fn shown(tab: BrowserTab, person: Str, week: Int) -> List<Text> {
-  tab.texts(css("#cell-{person}-{week} :is(.total, .beats, .worn)"))
-}
-
-pub fn days(tab: BrowserTab, person: Str, week: Int) -> Text {
-  tab.attribute(css("#cell-{person}-{week} .days"), "aria-label") else panic("it has days")
-}
-
-pub fn money(tab: BrowserTab, week: Int) -> List<Text> { tab.texts(css("#money-{week} > *")) }
-
-pub fn forecasts(tab: BrowserTab, person: Str) -> List<Text> {
-  tab.texts(css("[id^=cell-{person}] .total"))
-}
 
 test "a new career's season has every week, costs nothing, and isn't changed by looking" {
   tab = open_season(Game(1))

@@ -1,10 +1,10 @@
 import test_tabs { BrowserTab, css }
 import ../drawing/chart { bottom, top }
 import ../helpers { saved_game, text_of }
-import ../rules/careers { Coach, career }
+import ../rules/coaches { Coach, career }
 import ../rules/game { Game }
 import ../rules/training { Template }
-import ./season { open_season }
+import ./season_helpers { open_season }
 
 with test_tabs
 

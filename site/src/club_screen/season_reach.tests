@@ -2,8 +2,7 @@
 import test_tabs { BrowserTab, css }
 import ../helpers { is_on_screen, open_game }
 import ../rules/game { Game }
-import ./season { busy_season, open_season }
-import ./week_editor { keep_a_solid_week, peak_for_the_nationals }
+import ./season_helpers { busy_season, keep_a_solid_week, open_season, peak_for_the_nationals }
 
 with test_tabs
 

@@ -1,6 +1,6 @@
 import test_tabs { BrowserTab, css, role, wait }
 import ../helpers { is_on_screen, open_game, saved_game }
-import ../rules/careers { Coach, big_meets }
+import ../rules/coaches { Coach, big_meets }
 import ../rules/game { Game }
 
 with test_tabs
@@ -31,7 +31,7 @@ test "a tap shows a meet's details, until a tap somewhere else" {
 }
 
 test "the longest details fit the smallest phone" {
-  var game = careers.career(1, 12, Coach { meets: [] })
+  var game = coaches.career(1, 12, Coach { meets: [] })
   game.start_season()
   tab = open_game(game, has_touch: true)
   tab.resize(320, 640)
@@ -82,7 +82,7 @@ fn read_by_mouse(tab: BrowserTab) -> List<Text> {
 test "a finger and a keyboard read all that the mouse can about every meet, at any width" {
   set_time_limit(5m)
   (weeks, width) = each((0, 320), (34, 390), (0, 700), (34, 1000))
-  game = careers.career(1, weeks, Coach { meets: big_meets })
+  game = coaches.career(1, weeks, Coach { meets: big_meets })
   tab = open_game(game)
   tab.set_frame_rate(5)
   read = read_by_mouse(tab)
@@ -191,7 +191,7 @@ test "a mouse that rests on the calendar doesn't get in the way of Tab" {
 }
 
 test "a press on the details puts them away, and doesn't reach the button behind them" {
-  game = careers.career(1, 6, Coach { meets: big_meets, invests: false })
+  game = coaches.career(1, 6, Coach { meets: big_meets, invests: false })
   tab = open_game(game)
   tab.tap(box_of(:nationals))
   (details, button) = (tab.bounding_box(role(:tooltip)), tab.bounding_box("Sign Tomas"))

@@ -1,8 +1,11 @@
 import test_tabs { BrowserTab, css, wait }
 import ../helpers { open_game, saved_game, text_of, train_week }
-import ../rules/careers { Coach, big_meets, career }
+import ../rules/coaches { Coach, big_meets, career }
 import ../rules/game { Game }
-import ./season { days, forecasts, money, open_season, shown }
+import ./season_helpers {
+  build, build_to_solid, days, forecasts, keep_a_solid_week, money, open_season,
+  peak_for_the_nationals, recover, shown, six_solid, taper,
+}
 
 with test_tabs
 
@@ -19,24 +22,6 @@ fn compete(tab: BrowserTab) {
   train_week(tab, button: "Train, then compete")
   click_all(tab, ["Skip to the end", "Skip", css(".home")])
   wait(1s)
-}
-
-// Each step is made by `press`, which is given the label of a control.
-pub fn peak_for_the_nationals(tab: BrowserTab, press: fn(Str)) {
-  earlier = forecasts(tab, "bruno")[..11].list()
-  press("Bruno, week 12")
-  for (control, total, beats, bill, left) in [
-    ("Book Bruno for the Nationals", 211, 0, 58, 62),
-    ("Taper week for Bruno", 217, 1, 58, 62),
-    ("Hotel $64 for the Nationals", 220, 2, 114, 6),
-  ] {
-    press(control)
-    expect shown(tab, "bruno", 12) == ["{total} kg", "Beats {beats} of 5"]
-    expect text_of(tab, "#week-editor header p") == "Saturday {total} kg Beats {beats} of 5"
-    expect money(tab, 12) == ["Costs ${bill}", "${left} left"]
-    expect forecasts(tab, "bruno")[..11] == earlier and text_of(tab, "#cash") == "$120"
-    expect tab.texts(css(".season .money span"))[..11] == List.filled(11, "$120 left")
-  }
 }
 
 test "a booking, a taper and a hotel each show in their own week, and in none before it" {
@@ -145,19 +130,6 @@ test "pencilled massages are billed, and Usual rubs them out but leaves the book
   expect money(tab, 12) == ["Costs $58", "$62 left"] and tab.count(css(".pencilled")) == 0
 }
 
-const six_solid = "Solid, Solid, Solid, Solid, Solid, Solid"
-const build = "Heavy, Light, Solid, Light, Heavy, Solid"
-const taper = "Solid, Light, Light, Rest, Rest, Rest"
-const recover = "Rest, Rest, Light, Light, Solid, Solid"
-
-// The presses that turn Bruno's Build into six Solid days.
-fn build_to_solid() -> List<Text> {
-  from_heavy = ["Heavy", "Massage", "Rest", "Light"]
-  from_heavy.map(session => "Bruno, Monday: {session}")
-    + ["Bruno, Tuesday: Light", "Bruno, Thursday: Light"]
-    + from_heavy.map(session => "Bruno, Friday: {session}")
-}
-
 test "a meet week that's made usual needs no copying" {
   set_time_limit(2m)
   tab = open_season(Game(1))
@@ -187,34 +159,6 @@ test "a meet week that's made usual needs no copying" {
 
   expect forecasts(tab, "bruno")[1..]
     == [179, 191, 195, 198, 201, 205, 208, 210, 213, 215, 218].map(it => "{it} kg")
-}
-
-// Each step is made by `press`, which is given the label of a control.
-pub fn keep_a_solid_week(tab: BrowserTab, press: fn(Str)) {
-  for control in ["Bruno, week 1", "Enter Bruno for the Church Hall Open", "Bruno, week 2"]
-      + build_to_solid() {
-    press(control)
-  }
-
-  for control in [
-    "Bruno, week 12",
-    "Taper week for Bruno",
-    "Book Bruno for the Nationals",
-    "Train $28 for the Nationals",
-  ] {
-    press(control)
-  }
-
-  expect shown(tab, "bruno", 12)[0] == "218 kg"
-  for control in ["Bruno, week 2", "Make usual for Bruno"] { press(control) }
-  for week in 2..=11 { expect days(tab, "bruno", week) == six_solid }
-  expect tab.count(css(".pencilled")) == 1
-    and text_of(tab, "#cell-bruno-12 .plan") == "Pencilled: Taper"
-  expect shown(tab, "bruno", 12) == ["221 kg", "Beats 2 of 5"] and money(tab, 12)[0] == "Costs $78"
-
-  for control in ["Bruno, week 12", "Usual week for Bruno"] { press(control) }
-  expect days(tab, "bruno", 12) == "Solid, Solid, Solid, Solid, Solid, Meet"
-  expect shown(tab, "bruno", 12) == ["216 kg", "Beats 1 of 5"]
 }
 
 test "a later week that's made usual leaves a pencilled taper alone, until it's rubbed out" {

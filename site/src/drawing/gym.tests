@@ -1,6 +1,6 @@
 import test_tabs { css, role, wait }
 import ../helpers { open_game }
-import ../rules/careers { Coach, big_meets, career }
+import ../rules/coaches { Coach, big_meets, career }
 import ../rules/game { Game }
 
 with test_tabs

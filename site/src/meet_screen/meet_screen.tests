@@ -2,7 +2,8 @@ import json
 import test_tabs { BrowserTab, becomes_true, css, open_tab, role, wait }
 import ../career { storage_key }
 import ../helpers { hold, open_game, saved_game, text_of }
-import ../rules/game { Game, at_the_church_hall }
+import ../rules/game { Game }
+import ../rules/sample_games { at_the_church_hall }
 
 with test_tabs
 

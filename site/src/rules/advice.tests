@@ -1,4 +1,4 @@
-import ./scoreboard { board_after }
+import ./sample_games { board_after }
 
 test "the choices start at the least legal weight, even when that's beyond the warm-up" {
   expect choices(Card(:ada), 80_400) == Choices { lightest: 70, heaviest: 87 }

@@ -1,4 +1,4 @@
-import ./scoreboard { board_after }
+import ./sample_games { board_after }
 
 test "the club is paid for its own places, and not for a rival's or for no total" {
   snatches = [-80, 70, 71, -80, 72, 73, -80, 74, 75]

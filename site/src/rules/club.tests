@@ -2,7 +2,7 @@ import ./books { Placing }
 import ./calendar { Meet }
 
 // A club in which Ada has won each of these meets.
-pub fn club_that_won(meets: [Meet], seed: Seed = 1) -> Club {
+fn club_that_won(meets: [Meet], seed: Seed = 1) -> Club {
   var club = Club(seed)
   club.books.add(meets.map(meet => {
     Placing { week: 0, meet, person: :ada, snatch: 80, jerk: 100, total: 180, place: 1 }

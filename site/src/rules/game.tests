@@ -1,16 +1,6 @@
 import ./advice
+import ./sample_games { at_the_church_hall }
 import ./training { Template }
-
-pub fn at_the_church_hall(party: [Person], seed: Seed = 1) -> Game {
-  var game = Game(seed)
-  for person in party {
-    game.set_entered(person, true)
-    game.set_plan(person, Template.taper.plan)
-  }
-
-  expect game.train()
-  game
-}
 
 // Stays at home until this week.
 fn Game.skip_to(edit self, week: Week) {

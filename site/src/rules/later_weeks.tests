@@ -1,5 +1,5 @@
 import json
-import ./careers { Coach, big_meets, career }
+import ./coaches { Coach, big_meets, career }
 import ./game { Game }
 import ./lifter { Lifter }
 import ./older_saves { older_save }

@@ -1,5 +1,5 @@
 import ./calendar { Meet, Travel }
-import ./careers { Coach, big_meets, career }
+import ./coaches { Coach, big_meets, career }
 import ./logbook { Entry }
 
 test "with the true rates, the forecast allows for equipment and the journey" {

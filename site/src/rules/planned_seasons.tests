@@ -3,7 +3,7 @@ import json
 import random
 import ./budget { budget }
 import ./calendar { Travel, meet_in }
-import ./careers { Coach, big_meets, career }
+import ./coaches { Coach, big_meets, career }
 import ./game { Game }
 import ./logbook { body_after }
 import ./prospects { is_back_to_back, prospects }

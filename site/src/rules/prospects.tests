@@ -1,10 +1,10 @@
 import ./body { Rates }
-import ./careers { Coach, big_meets, career }
+import ./coaches { Coach, big_meets, career }
+import ./logbook
 import ./outlook { outlook }
 import ./people { Person }
 import ./rivals { field_totals }
 import ./training { Template }
-import ./logbook
 
 const taper = Template.taper.plan
 

@@ -1,12 +1,4 @@
-// Records attempts in turn. A negative weight is a miss.
-pub fn board_after(field: [Person], weights: [Int]) -> Scoreboard {
-  var board = Scoreboard(field)
-  for weight in weights {
-    expect board.record(weight.abs(), if weight > 0 { :firm } else { :near_miss })
-  }
-
-  board
-}
+import ./sample_games { board_after }
 
 fn totals(board: Scoreboard) -> List<(Person, Int)> {
   board.ranking().map(card => (card.person, card.total()))

@@ -1,4 +1,4 @@
-import ./scoreboard { board_after }
+import ./sample_games { board_after }
 
 fn next_call(board: Scoreboard, ability: Grams) -> Kilos {
   choose(board, board.next_up() else panic("the meet is over"), ability)
