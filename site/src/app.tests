@@ -4,8 +4,8 @@ import ./club_screen/season_helpers { days }
 import ./helpers { open_game, open_save, saved_game, text_of, train_week }
 import ./rules/coaches { Coach, big_meets }
 import ./rules/game { Game }
-import ./rules/sample_games { at_the_church_hall }
 import ./rules/older_saves { older_save }
+import ./rules/sample_games { at_the_church_hall, opener }
 
 with test_tabs
 
@@ -158,10 +158,10 @@ test "starting over works even if it was asked while a week was going by" {
 
 // One game for each screen, and for each kind of week at the club.
 fn every_screen() -> List<Game> {
-  var call = at_the_church_hall([:ada]), podium = at_the_church_hall([:ada])
-  while call.board()?.next_up()?.person != :ada { call.let_lift() }
+  var podium = at_the_church_hall([:ada])
   podium.let_finish()
-  [0, 1, 6, 12].map(weeks => coaches.career(1, weeks, Coach { meets: big_meets })) + [call, podium]
+  [0, 1, 6, 12].map(weeks => coaches.career(1, weeks, Coach { meets: big_meets }))
+    + [opener(:ada), podium]
 }
 
 test "Tab brings up every tooltip that the mouse can" {
@@ -196,9 +196,7 @@ fn press_every_button(tab: BrowserTab, times: Int, last: Str) {
 
 test "no button at a meet drops the focus, however often it's pressed" {
   set_time_limit(2m)
-  var game = at_the_church_hall([:ada])
-  while game.board()?.next_up()?.person != :ada { game.let_lift() }
-  press_every_button(open_game(game), 20, "Skip to the end")
+  press_every_button(open_game(opener(:ada)), 20, "Skip to the end")
 }
 
 test "nor does any at the club" {

@@ -3,23 +3,13 @@ import json
 import test_tabs { BrowserTab, css, open_tab, role, wait }
 import ./helpers { is_on_screen, open_game, saved_game, text_of, train_week }
 import ./rules/coaches { Coach, big_meets, nobody_goes }
-import ./rules/sample_games { at_the_church_hall }
+import ./rules/sample_games { at_the_church_hall, opener }
 
 with test_tabs
 
 const apology = "Another tab has changed the game, so that did nothing. You're now up to date."
 
 fn alerts(tab: BrowserTab) -> List<Text> { tab.texts(role(:alert)) }
-
-// A free meet, at the moment of this lifter's first attempt.
-fn opener(seed: Seed, week: Week, person: Person) -> Game {
-  var played = coaches.career(seed, week, nobody_goes)
-  played.set_entered(person, true)
-  played.set_plan(person, [:rest; 6])
-  expect played.train()
-  while played.board()?.next_up()?.person != person { played.let_lift() }
-  played
-}
 
 fn save_elsewhere(tab: BrowserTab, newer: Game, is_heard: Bool = true) {
   tab.store(:local, storage_key, json.encode(newer), is_heard: is_heard)
@@ -35,12 +25,12 @@ test "a tab left on a finished career doesn't erase the one that's been started 
 }
 
 test "a question left open at one meet doesn't skip the next" {
-  tab = open_game(opener(1, 0, :ada))
+  tab = open_game(opener(:ada))
   tab.click("Skip to the end")
   save_elsewhere(tab, coaches.career(1, 1, nobody_goes))
-  save_elsewhere(tab, opener(1, 3, :mei))
+  save_elsewhere(tab, opener(:mei, week: 3))
   tab.click(role(:button, "Skip"))
-  expect saved_game(tab) == opener(1, 3, :mei)
+  expect saved_game(tab) == opener(:mei, week: 3)
 }
 
 type Press =
@@ -70,7 +60,7 @@ type Press =
 fn offering(press: Press, seed: Seed = 1, season: Int = 1) -> Game {
   start = (season - 1) * 12
   var played = match press {
-    :call | :skipping | :going_home => opener(seed, start + 3, :ada)
+    :call | :skipping | :going_home => opener(:ada, seed: seed, week: start + 3)
     :next_season => coaches.career(seed, start + 12, nobody_goes)
     :new_career => coaches.career(seed, 36, nobody_goes)
     else => coaches.career(seed, start + 6, Coach { meets: big_meets, invests: false })
@@ -178,7 +168,7 @@ test "a tab whose saves fail isn't taken to be behind" {
 }
 
 test "a call that's refused doesn't play out another tab's lift" {
-  var newer = opener(1, 0, :ada)
+  var newer = opener(:ada)
   tab = open_game(newer)
   newer.call(89)
   save_elsewhere(tab, newer, is_heard: false)
@@ -187,8 +177,8 @@ test "a call that's refused doesn't play out another tab's lift" {
 }
 
 test "one lifter's weight isn't left on the bar for another's meet" {
-  tab = open_game(opener(1, 0, :ada))
-  save_elsewhere(tab, opener(1, 9, :bruno))
+  tab = open_game(opener(:ada))
+  save_elsewhere(tab, opener(:bruno, week: 9))
   expect text_of(tab, "#advice") == "The warm-up suggests about 94 kg."
   expect text_of(tab, ".lift") == "Lift 90 kg"
 }
@@ -197,11 +187,11 @@ type CatchingUp = by_hearing | in_a_lift | by_calling
 
 test "a tab that catches up with a meet shows just what a reload would" {
   set_time_limit(2m)
-  var newer = each(opener(1, 0, :ada), opener(1, 9, :bruno), opener(2, 0, :mei))
+  var newer = each(opener(:ada), opener(:bruno, week: 9), opener(:mei, seed: 2))
   for _ in 0..each(0, 1, 7, 36) { newer.let_lift() }
-  if newer == opener(1, 0, :ada) { return }
+  if newer == opener(:ada) { return }
 
-  tab = open_game(opener(1, 0, :ada))
+  tab = open_game(opener(:ada))
   tab.click("Heavier")
   how = each(CatchingUp.all)
   if how == :in_a_lift { tab.click(css(".lift")) }
@@ -302,14 +292,14 @@ test "a press is told if another tab gets there first in the same week" {
   last_meet.set_entered(:ada, true)
   expect last_meet.train()
   last_meet.let_finish()
-  var skipped = opener(1, 0, :ada), collected = copy last_meet
+  var skipped = opener(:ada), collected = copy last_meet
   skipped.let_finish()
   collected.collect()
 
   (press, before, newer) = each<(Press, Game, Game)>(
-    (:training, Game(1), opener(1, 0, :ada)),
+    (:training, Game(1), opener(:ada)),
     (:training, Game(1), broke),
-    (:skipping, opener(1, 0, :ada), skipped),
+    (:skipping, opener(:ada), skipped),
     (:going_home, last_meet, collected),
   )
   tab = open_game(before)
@@ -435,7 +425,7 @@ test "a week that another tab finished first doesn't count as this tab's" {
 test "a rival's lift doesn't bring the notice up, or take it away" {
   following = open_game(at_the_church_hall([:ada]))
   following.set_frame_rate(5)
-  save_elsewhere(following, opener(2, 0, :mei), is_heard: false)
+  save_elsewhere(following, opener(:mei, seed: 2), is_heard: false)
   always(() => alerts(following) == [], () => wait(1s))
   expect text_of(following, ".desk h2") == "Mei Tolland"
   following.close()

@@ -1,12 +1,12 @@
 import test_tabs { css, wait }
 import ./helpers { open_game, saved_game, text_of }
-import ./rules/coaches { Coach, big_meets, career, play }
+import ./rules/coaches { Coach, big_meets, career, nobody_goes, play }
 import ./rules/game { Game }
 
 with test_tabs
 
 test "a season with no meets ends quietly, and the next one starts" {
-  tab = open_game(career(1, 12, Coach { meets: [] }))
+  tab = open_game(career(1, 12, nobody_goes))
   expect text_of(tab, "h2") == "No place at the Nationals"
   expect tab.texts(css(".review dd")) == ["$0", "0", "0"]
   expect tab.texts(css(".best")) == ["Didn't compete", "Didn't compete", "Didn't compete"]
@@ -32,8 +32,6 @@ fn show(edit game: Game, showing: Showing) {
 
   game.collect()
 }
-
-const nobody_goes = Coach { meets: [] }
 
 test "someone who was never entered didn't compete, and someone who missed every snatch has no total" {
   var game = Game(1)

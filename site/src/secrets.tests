@@ -6,7 +6,7 @@ import ./helpers { open_game, open_save }
 import ./rules/body { Rates }
 import ./rules/coaches { Coach, big_meets, career }
 import ./rules/game { Game }
-import ./rules/sample_games { at_the_church_hall }
+import ./rules/sample_games { opener }
 
 with test_tabs
 
@@ -90,8 +90,7 @@ test "nor does the season's forecast, in its table or its chart" {
 }
 
 test "the advice on a weight gives away neither the true ability nor the luck" {
-  var game = at_the_church_hall([:ada], seed: u32(each(1, 10)))
-  while game.board()?.next_up()?.person != :ada { game.let_lift() }
+  game = opener(:ada, seed: u32(each(1, 10)))
   (real, other) = both_ways(game, tab => {
     var seen = tab.screen()
     while not tab.is_disabled("Heavier") {

@@ -1,7 +1,8 @@
 import test_tabs { BrowserTab, css, wait }
 import ../helpers { hold, is_on_screen, open_game, saved_game, text_of }
-import ../rules/coaches { Coach, big_meets }
+import ../rules/coaches { Coach, big_meets, nobody_goes }
 import ../rules/game { Game }
+import ../rules/sample_games { lift_until }
 import ../rules/training { Session }
 
 with test_tabs
@@ -87,7 +88,7 @@ test "a focus that's moved while the week goes by stays where it was put" {
 }
 
 test "a review, and the season after it, begin with no focus" {
-  tab = open_game(coaches.career(1, 11, Coach { meets: [] }))
+  tab = open_game(coaches.career(1, 11, nobody_goes))
   tab.focus("Train the week")
   hold(tab, "enter", 5)
   expect tab.count(css(":focus")) == 0
@@ -105,7 +106,7 @@ test "Enter that's held from Train, then compete doesn't call a weight at the me
   hold(tab, "enter", 20)
 
   expect game.train()
-  while game.board()?.next_up()?.person != :ada { game.let_lift() }
+  lift_until(edit game, :ada)
   expect saved_game(tab) == game and tab.is_focused("Weight")
 }
 

@@ -2,8 +2,8 @@ import test_tabs { BrowserTab, css, role }
 import ../helpers { is_on_screen, open_game, saved_game, text_of, train_week }
 import ../rules/coaches { Coach, career }
 import ../rules/game { Game }
-import ../rules/people { Person }
-import ../rules/training { Plan, Template }
+import ../rules/sample_games { after_weeks_of, play_week }
+import ../rules/training { Template }
 
 with test_tabs
 
@@ -59,13 +59,6 @@ test "a coach who has the rates exactly isn't told to move the sliders" {
   expect text_of(tab, "#fit").ends_with("That's a good fit.")
 }
 
-fn after_weeks_of(seed: u32, person: Person, plan: Plan, weeks: Int) -> Game {
-  var game = Game(seed)
-  game.set_plan(person, plan)
-  for _ in 0..weeks { expect game.train() }
-  game
-}
-
 fn set_sliders(tab: BrowserTab, levels: [Int]) {
   for at, slider in ["Gains", "Tires", "Recovers"] { tab.type(slider, "{levels[at]}") }
 }
@@ -111,9 +104,7 @@ test "and equipment too" {
   for week in 0..8 {
     game.set_entered(:bruno, week is 0 | 2 | 5)
     if game.is_entered(:bruno) { game.set_plan(:bruno, Template.taper.plan) }
-    expect game.train()
-    game.let_finish()
-    game.collect()
+    play_week(edit game)
   }
 
   tab = adas_ninth_week(game)
@@ -237,9 +228,7 @@ test "with the true rates, the chart shows all that a meet will cost, and the re
   shown = after_the_meet(tab, ".forecast")
 
   game = saved_game(tab)
-  expect game.train()
-  game.let_finish()
-  game.collect()
+  play_week(edit game)
   game.set_plan(:ada, [:rest; 6])
   expect game.train()
   log = game.club.lifters[0].log

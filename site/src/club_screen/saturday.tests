@@ -1,12 +1,13 @@
 import test_tabs { css, wait }
 import ../helpers { open_game, saved_game, text_of, train_week }
-import ../rules/coaches { Coach, big_meets, career }
+import ../rules/coaches { Coach, big_meets, career, nobody_goes }
 import ../rules/game { Game }
 import ../rules/people { Person }
+import ../rules/sample_games { play_week }
 
 with test_tabs
 
-fn in_week(number: Int) -> Game { career(1, number - 1, Coach { meets: [], invests: false }) }
+fn in_week(number: Int) -> Game { career(1, number - 1, nobody_goes) }
 
 test "entering a lifter takes their Saturday, and leads to the meet" {
   tab = open_game(Game(1))
@@ -102,9 +103,7 @@ test "the keyboard can find out what a later meet costs" {
 test "a lifter who's entered the week after a meet is warned beside the boxes" {
   var game = in_week(3)
   for person in [Person.ada, :mei] { game.set_entered(person, true) }
-  expect game.train()
-  game.let_finish()
-  game.collect()
+  play_week(edit game)
   tab = open_game(game)
   tab.click("Enter Bruno")
   expect tab.count(css(".worn")) == 0

@@ -1,7 +1,7 @@
 import test_tabs { BrowserTab, css }
 import ../drawing/chart { bottom, top }
 import ../helpers { saved_game, text_of }
-import ../rules/coaches { Coach, career }
+import ../rules/coaches { career, nobody_goes }
 import ../rules/game { Game }
 import ../rules/training { Template }
 import ./season_helpers { open_season }
@@ -69,7 +69,7 @@ test "it follows the sliders and the plans, while the log's chart keeps to this 
 }
 
 test "in the last week it has just that week" {
-  tab = open_season(career(1, 11, Coach { meets: [] }))
+  tab = open_season(career(1, 11, nobody_goes))
   expect heights(tab).size == 8 and tab.texts(css("#season-forecast .week")) == ["12"]
   expect tab.count(css("#season-forecast circle")) == 0
 }

@@ -1,6 +1,6 @@
 import test_tabs { BrowserTab, css, role, wait }
 import ../helpers { is_on_screen, open_game, saved_game }
-import ../rules/coaches { Coach, big_meets }
+import ../rules/coaches { Coach, big_meets, nobody_goes }
 import ../rules/game { Game }
 
 with test_tabs
@@ -31,7 +31,7 @@ test "a tap shows a meet's details, until a tap somewhere else" {
 }
 
 test "the longest details fit the smallest phone" {
-  var game = coaches.career(1, 12, Coach { meets: [] })
+  var game = coaches.career(1, 12, nobody_goes)
   game.start_season()
   tab = open_game(game, has_touch: true)
   tab.resize(320, 640)

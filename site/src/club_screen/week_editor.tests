@@ -1,6 +1,6 @@
 import test_tabs { BrowserTab, css, wait }
 import ../helpers { open_game, saved_game, text_of, train_week }
-import ../rules/coaches { Coach, big_meets, career }
+import ../rules/coaches { Coach, big_meets, career, nobody_goes }
 import ../rules/game { Game }
 import ./season_helpers {
   build, build_to_solid, days, forecasts, keep_a_solid_week, money, open_season,
@@ -287,7 +287,7 @@ test "only three can be booked" {
 }
 
 test "a new season has nothing planned, and its first meet is back to back with the Nationals" {
-  tab = open_season(career(1, 10, Coach { meets: [], invests: false }))
+  tab = open_season(career(1, 10, nobody_goes))
   click_all(tab, ["Ada, week 12", "Book Ada for the Nationals", "Taper week for Ada"])
   train_week(tab)
   compete(tab)

@@ -3,17 +3,10 @@ import test_tabs { BrowserTab, becomes_true, css, open_tab, role, wait }
 import ../career { storage_key }
 import ../helpers { hold, open_game, saved_game, text_of }
 import ../rules/game { Game }
-import ../rules/sample_games { at_the_church_hall }
+import ../rules/sample_games { at_the_church_hall, lift_until, opener }
+import ../rules/training { Template }
 
 with test_tabs
-
-// Ada's meet, at the moment of her first attempt. She read 183 kg this morning, and snatches 45% of
-// her total.
-fn adas_opener() -> Game {
-  var game = at_the_church_hall([:ada])
-  while game.board()?.next_up()?.person != :ada { game.let_lift() }
-  game
-}
 
 fn wait_for_call(tab: BrowserTab) { expect becomes_true(60s, () => tab.count(css(".call")) == 1) }
 
@@ -32,13 +25,14 @@ test "rivals lift by themselves, and then the meet waits for the coach" {
   tab.set_frame_rate(5)
   wait_for_call(tab)
   wait(30s)
-  expect saved_game(tab) == adas_opener()
+  expect saved_game(tab) == opener(:ada)
   expect text_of(tab, ".desk h2") == "Ada Okafor"
     and text_of(tab, "#round") == "Snatch, attempt 1 of 3"
 }
 
+// Ada read 183 kg this morning, and snatches 45% of her total.
 test "the bar, the odds and the place follow the weight that's dialed" {
-  tab = open_game(adas_opener())
+  tab = open_game(opener(:ada))
   expect text_of(tab, "#advice") == "The warm-up suggests about 83 kg."
   expect tab.value("Weight") == "80" and text_of(tab, "#odds") == "Safe"
   expect tab.count(css(".plate")) == 4  // Each end has 25 and 5.
@@ -51,7 +45,7 @@ test "the bar, the odds and the place follow the weight that's dialed" {
 }
 
 test "the scoreboard doesn't give a lift away before the referees do" {
-  tab = open_game(adas_opener())
+  tab = open_game(opener(:ada))
   lift(tab, 80)
   wait(1s)
   expect adas_attempts(tab).is_empty() and tab.count(css(".light.white")) == 0
@@ -60,7 +54,7 @@ test "the scoreboard doesn't give a lift away before the referees do" {
 }
 
 test "a reload in the middle of a miss doesn't take it back" {
-  tab = open_game(adas_opener())
+  tab = open_game(opener(:ada))
   lift(tab, 89)
   wait(200ms)
   tab.reload()
@@ -68,13 +62,13 @@ test "a reload in the middle of a miss doesn't take it back" {
 }
 
 test "a double click takes one attempt" {
-  tab = open_game(adas_opener())
+  tab = open_game(opener(:ada))
   tab.double_click("Lift 80 kg")
-  expect saved_game(tab).board()?.turn() == (adas_opener().board()?.turn() else 0) + 1
+  expect saved_game(tab).board()?.turn() == (opener(:ada).board()?.turn() else 0) + 1
 }
 
 test "a whole meet: the best good lifts make the total, and the place is paid" {
-  tab = open_game(adas_opener())
+  tab = open_game(opener(:ada))
   tab.set_frame_rate(5)
   tab.click("Watch the rivals lift")
   for kilos in [78, 80, 89, 96, 98, 107] { lift(tab, kilos) }
@@ -93,7 +87,7 @@ test "a whole meet: the best good lifts make the total, and the place is paid" {
 }
 
 test "three misses put a lifter out, with nothing to collect" {
-  tab = open_game(adas_opener())
+  tab = open_game(opener(:ada))
   tab.set_frame_rate(5)
   tab.click("Watch the rivals lift")
   for _ in 0..3 { lift(tab, 89) }
@@ -103,7 +97,7 @@ test "three misses put a lifter out, with nothing to collect" {
 }
 
 test "skipping to the end asks first, and works in the middle of a lift" {
-  tab = open_game(adas_opener())
+  tab = open_game(opener(:ada))
   tab.click("Skip to the end")
   tab.press("escape")
   lift(tab, 80)
@@ -118,46 +112,35 @@ test "a second tab on the same meet never lifts for the coach" {
   tab.set_frame_rate(5)
   other.set_frame_rate(5)
   wait(40s)
-  expect saved_game(tab) == adas_opener() and other.count(css(".call")) == 1
+  expect saved_game(tab) == opener(:ada) and other.count(css(".call")) == 1
 }
 
 // A tab that's frozen in the background misses what the others save.
 fn left_behind_by(newer: Game) -> BrowserTab {
-  tab = open_game(adas_opener())
+  tab = open_game(opener(:ada))
   tab.store(:local, storage_key, json.encode(newer), is_heard: false)
   tab
 }
 
-// The same turn as Ada's opener, but Mei's, and at a later meet or in another career.
-fn meis_opener(seed: u32, week: Int) -> Game {
-  var game = Game(seed)
-  while game.week < week { expect game.train() }
-  game.set_entered(:mei, true)
-  game.set_plan(:mei, [:rest; 6])
-  expect game.train()
-  while game.board()?.next_up()?.person != :mei { game.let_lift() }
-  game
-}
-
 test "a call from a tab that's behind doesn't use up a later attempt" {
-  var newer = adas_opener()
+  var newer = opener(:ada)
   newer.call(70)
-  while newer.board()?.next_up()?.person != :ada { newer.let_lift() }
+  lift_until(edit newer, :ada)
   tab = left_behind_by(newer)
   tab.click("Lift 80 kg")
   expect saved_game(tab) == newer
 }
 
 test "a call from a tab that's behind isn't taken at another meet" {
-  newer = each(meis_opener(1, 3), meis_opener(2, 0))
-  expect newer.board()?.turn() == adas_opener().board()?.turn()
+  newer = each(opener(:mei, week: 3), opener(:mei, seed: 2))
+  expect newer.board()?.turn() == opener(:ada).board()?.turn()
   tab = left_behind_by(newer)
   tab.click("Lift 80 kg")
   expect saved_game(tab) == newer
 }
 
 test "a tab that's behind doesn't skip to the end of another meet" {
-  newer = each(meis_opener(1, 3), meis_opener(2, 0))
+  newer = each(opener(:mei, week: 3), opener(:mei, seed: 2))
   tab = left_behind_by(newer)
   tab.click("Skip to the end")
   tab.click(role(:button, "Skip"))
@@ -165,7 +148,7 @@ test "a tab that's behind doesn't skip to the end of another meet" {
 }
 
 test "a double click on the prize collects it once, and presses nothing at home" {
-  var game = adas_opener()
+  var game = opener(:ada)
   game.let_finish()
   tab = open_game(game)
   tab.double_click(css(".home"))
@@ -175,7 +158,7 @@ test "a double click on the prize collects it once, and presses nothing at home"
 }
 
 test "the arrow keys and Enter call a weight" {
-  tab = open_game(adas_opener())
+  tab = open_game(opener(:ada))
   tab.press("left")
   tab.press("enter")
   wait(4s)
@@ -184,7 +167,7 @@ test "the arrow keys and Enter call a weight" {
 
 test "a key that's held on either way to call a weight takes one attempt" {
   (control, key) = each(("Weight", "enter"), ("Lift 80 kg", "enter"), ("Lift 80 kg", "space"))
-  tab = open_game(adas_opener())
+  tab = open_game(opener(:ada))
   tab.set_frame_rate(5)
   tab.click("Watch the rivals lift")
   tab.focus(control)
@@ -194,10 +177,7 @@ test "a key that's held on either way to call a weight takes one attempt" {
 }
 
 test "Heavier and Lighter keep the focus at their limits, where more presses do nothing" {
-  var game = Game(1)
-  game.set_entered(:bruno, true)
-  expect game.train()
-  while game.board()?.next_up()?.person != :bruno { game.let_lift() }
+  game = opener(:bruno, plan: Template.build.plan)
   tab = open_game(game)
   expect tab.value("Weight") == "77"
   for (button, presses, kilos) in [("Heavier", 12, 86), ("Lighter", 20, 69)] {

@@ -5,6 +5,7 @@ import ./game { Game }
 import ./gear { Gear }
 import ./lifter { Lifter }
 import ./notebook { best_fit, sketch }
+import ./sample_games { is_short, play_week }
 import ./training { Plan, Session, Template, dose }
 
 // A coach who studies fits each log, and uses the forecast to choose between plans. One who doesn't
@@ -81,7 +82,7 @@ fn enter(edit game: Game, coach: Coach, meet: Meet) {
       game.set_plan(lifter.person, taper)
     }
 
-    if game.bill().total() > game.club.books.cash() {
+    if is_short(game) {
       game.set_entered(lifter.person, false)
       game.set_plan(lifter.person, lifter.plan)
     }
@@ -101,8 +102,6 @@ pub fn play(edit game: Game, weeks: Int, coach: Coach) {
     for lifter in copy game.club.lifters { game.set_plan(lifter.person, coach.routine) }
     if coach.studies { study(edit game) }
     if game.trip is some(trip) and coach.meets.has(trip.meet) { enter(edit game, coach, trip.meet) }
-    expect game.train()
-    game.let_finish()
-    game.collect()
+    play_week(edit game)
   }
 }

@@ -1,14 +1,6 @@
 import ./advice
-import ./sample_games { at_the_church_hall }
+import ./sample_games { at_the_church_hall, finish_meet, lift_until, play_week, skip_to }
 import ./training { Template }
-
-// Stays at home until this week.
-fn Game.skip_to(edit self, week: Week) {
-  while @week < week {
-    expect @train()
-    @start_season()
-  }
-}
 
 fn Game.turn(self) -> Int { @board()?.turn() else panic("there's no meet") }
 
@@ -24,8 +16,7 @@ test "a meet is paid once, when it's over, and then the routine comes back" {
   game.collect()
   expect game.week == 0
 
-  game.let_finish()
-  game.collect()
+  finish_meet(edit game)
   game.collect()
   expect game.week == 1 and game.club.books.placings.size == 3
   expect game.club.lifters.all(lifter => lifter.log[26].activity == :competed)
@@ -37,7 +28,7 @@ test "the coach calls weights only for the club's own lifters" {
   game.call(20)
   expect game.turn() == 0
 
-  while game.board()?.next_up()?.person != :bruno { game.let_lift() }
+  lift_until(edit game, :bruno)
   before = game.turn()
   game.call(20)
   expect game.turn() == before + 1
@@ -61,7 +52,7 @@ test "a week that can't be paid for isn't trained" {
 
 test "a career is three seasons of twelve weeks" {
   var game = Game(1)
-  game.skip_to(35)
+  skip_to(edit game, 35)
   expect not game.is_over() and game.train() and game.is_over()
   game.start_season()
   expect game.week == 35 and not game.train()
@@ -90,8 +81,7 @@ fn Game.make(edit self, move: Move) {
     :call(kilos) => @call(20 + Int(kilos))
     :let_lift => @let_lift()
     :finish_meet => {
-      @let_finish()
-      @collect()
+      finish_meet(edit self)
       @start_season()
     }
     :reload => self = json.decode<Game>(json.encode(self))
@@ -114,7 +104,7 @@ test "the same seed and moves give the same game, with or without reloads" (
 // Ada's card from a meet at which the coach picks each weight from her card and her warm-up.
 fn ada_calling(seed: Seed, week: Week, pick: fn(Card, Grams) -> Kilos) -> Card {
   var game = Game(seed)
-  game.skip_to(week)
+  skip_to(edit game, week)
   game.set_entered(:ada, true)
   expect game.train()
   while game.board()?.next_up() is some(card) {
@@ -149,13 +139,11 @@ test "a second try at a weight has luck of its own" {
 test "a plan of the coach's own carries over, and comes back after a meet" {
   var game = Game(1)
   game.set_plan(:ada, [:solid; 6])
-  game.skip_to(2)
+  skip_to(edit game, 2)
   expect game.club.lifters[0].plan == [:solid; 6]
 
   game.set_plan(:ada, Template.taper.plan)
   game.set_entered(:ada, true)
-  expect game.train()
-  game.let_finish()
-  game.collect()
+  play_week(edit game)
   expect game.club.lifters[0].plan == [:solid; 6]
 }

@@ -4,6 +4,7 @@ import ./game { Game }
 import ./lifter { Lifter }
 import ./older_saves { older_save }
 import ./people { Person }
+import ./sample_games { play_week }
 import ./training { Plan, Template }
 import ./week { Trip }
 
@@ -12,12 +13,6 @@ const taper = Template.taper.plan
 const all_light: Plan = [:light; 6]
 
 fn adas_plan(game: Game, week: Int) -> Plan { game.plan_for(game.club.lifters[0], week) }
-
-fn play_week(edit game: Game) {
-  expect game.train()
-  game.let_finish()
-  game.collect()
-}
 
 test "later weeks follow this week's plan, unless it's for a meet or they're pencilled" {
   var game = Game(1)

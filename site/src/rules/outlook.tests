@@ -1,6 +1,7 @@
 import ./calendar { Meet, Travel }
 import ./coaches { Coach, big_meets, career }
 import ./logbook { Entry }
+import ./sample_games { play_week }
 
 test "with the true rates, the forecast allows for equipment and the journey" {
   var game = career(10, 34, Coach { meets: big_meets, studies: true })
@@ -20,9 +21,7 @@ test "with the true rates, the line foretells what a meet costs, and then follow
   game.set_guess(:ada, game.club.lifters[0].rates)
   forecast = outlook(game, game.club.lifters[0]).sketch.ahead
 
-  expect game.train()
-  game.let_finish()
-  game.collect()
+  play_week(edit game)
   game.set_plan(:ada, [:rest; 6])
   expect game.train()
   drawn = outlook(game, game.club.lifters[0]).sketch

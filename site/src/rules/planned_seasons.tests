@@ -7,6 +7,7 @@ import ./coaches { Coach, big_meets, career }
 import ./game { Game }
 import ./logbook { body_after }
 import ./prospects { is_back_to_back, prospects }
+import ./sample_games { finish_meet }
 import ./training { Activity, Plan, Session, Template }
 
 // What the coach has written for one week. Lifters go by their position in the club.
@@ -173,7 +174,7 @@ fn cut_back(edit game: Game, edit chart: WallChart) {
   }
 }
 
-fn play_week(edit game: Game, edit chart: WallChart) {
+fn play_charted_week(edit game: Game, edit chart: WallChart) {
   (before, at) = (copy game, chart.now)
   expect game.train()
   expect game.club.books.spent - before.club.books.spent == chart.bill(game.club.lifters.size, at)
@@ -183,8 +184,7 @@ fn play_week(edit game: Game, edit chart: WallChart) {
     expect is_back_to_back(before, before.club.lifters[who], before.week) == is_worn
   }
 
-  game.let_finish()
-  game.collect()
+  finish_meet(edit game)
   for who, lifter in game.club.lifters {
     expect lifter.log[lifter.log.size - 7..].map(entry => entry.activity) == chart.days(who, at)
   }
@@ -214,7 +214,7 @@ test "a season that's planned at random shows and plays what the wall chart says
     }
 
     expect json.decode<Game>(json.encode(game)) == game
-    play_week(edit game, edit chart)
+    play_charted_week(edit game, edit chart)
     if chart.now < 12 { expect_shows(game, chart) }
   }
 

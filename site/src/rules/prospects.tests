@@ -4,6 +4,7 @@ import ./logbook
 import ./outlook { outlook }
 import ./people { Person }
 import ./rivals { field_totals }
+import ./sample_games { play_week }
 import ./training { Template }
 
 const taper = Template.taper.plan
@@ -81,9 +82,7 @@ test "with the true rates, the forecast is within 1% of every Saturday that foll
   expect expected.saturday(12) == outlook(game, lifter_in(game, :ada)).saturday().total
 
   for week in game.weeks_left() {
-    expect game.train()
-    game.let_finish()
-    game.collect()
+    play_week(edit game)
     ada = lifter_in(game, :ada)
     truth = lifter.total_with(:ada, logbook.body_after(ada.rates, ada.log[..ada.log.size - 2]))
     expect (expected.saturday(week) - truth).abs() * 100 <= truth

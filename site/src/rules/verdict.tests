@@ -1,6 +1,7 @@
 import ./calendar { Travel, meet_in }
 import ./chance { Seed }
 import ./gear { Gear, Gym }
+import ./sample_games { after_weeks_of }
 import ./training { Plan, Session, Template }
 import ./week { Trip, days_for }
 
@@ -24,16 +25,6 @@ fn expect_honest_verdicts(game: Game) {
   }
 }
 
-fn after_weeks_of(seed: Seed, routine: Plan, weeks: Int) -> Game {
-  var game = Game(seed)
-  for _ in 0..weeks {
-    game.set_plan(:ada, routine)
-    if not game.train() { break }
-  }
-
-  game
-}
-
 type Weeks = Int where 0 <= it < 12
 
 test "no verdict misleads the coach about what the true rates would forecast" (
@@ -46,7 +37,7 @@ test "no verdict misleads the coach about what the true rates would forecast" (
   travel: Travel,
 ) {
   set_time_limit(2m)
-  var game = after_weeks_of(seed, routine, weeks)
+  var game = after_weeks_of(seed, :ada, routine, weeks)
   _ = game.buy(gear)
   game.set_plan(:ada, plan)
   game.set_entered(:ada, is_entered)
@@ -57,7 +48,7 @@ test "no verdict misleads the coach about what the true rates would forecast" (
 test "nor after the gentle weeks that say least about the rates" {
   set_time_limit(2m)
   routine = each(Template.recover.plan, [Session.light; 6], [Session.rest; 6])
-  var game = after_weeks_of(u32(each(0..13)), routine, 8)
+  var game = after_weeks_of(u32(each(0..13)), :ada, routine, 8)
   game.set_entered(:ada, true)
   game.set_plan(:ada, each(Template.all).plan)
   expect_honest_verdicts(game)

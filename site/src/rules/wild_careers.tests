@@ -9,6 +9,7 @@ import ./game { Game }
 import ./gear { Gear }
 import ./judging { share }
 import ./people { Person }
+import ./sample_games { is_short }
 import ./scoreboard { Scoreboard }
 import ./training { Plan, Session }
 
@@ -66,8 +67,6 @@ fn plan_wildly(edit game: Game, edit rng: random.Rng) {
 
   game.set_travel(Travel.all[rng.below(Travel.all.size)])
 }
-
-fn is_short(game: Game) -> Bool { game.bill().total() > game.club.books.cash() }
 
 // A club can always go on, if it gives up its massages, and then its entries.
 fn cut_back(edit game: Game) {
