@@ -1,7 +1,7 @@
 import json
 import test_tabs { BrowserTab, css, open_tab, role, wait }
 import ./club_screen/season_helpers { days }
-import ./helpers { open_game, open_save, saved_game, text_of, train_week }
+import ./helpers { click_all, open_game, open_save, saved_game, text_of, train_week }
 import ./rules/coaches { Coach, big_meets }
 import ./rules/game { Game }
 import ./rules/older_saves { older_save }
@@ -73,7 +73,7 @@ test "a career saved before meets left wear opens as it was, and goes on" {
 
 test "a career that an earlier version saved keeps the plan that was made usual for later" {
   tab = open_save(older_save(Game(1), List.filled_by(7, ahead => (5 + ahead, [:rest; 6], false))))
-  for button in ["Taper week for Ada", "Season"] { tab.click(button) }
+  click_all(tab, ["Taper week for Ada", "Season"])
   expect days(tab, "ada", 5) == "Solid, Light, Light, Rest, Rest, Rest"
   expect days(tab, "ada", 6) == "Rest, Rest, Rest, Rest, Rest, Rest"
   expect tab.count(css(".alert")) == 0
@@ -119,7 +119,7 @@ test "a new career has nothing planned ahead" {
   game.pencil(:ada, 11, [:rest; 6])
   game.set_booked(:ada, 11, true)
   tab = open_game(game)
-  for button in ["Season", "How to play", "Start over"] { tab.click(button) }
+  click_all(tab, ["Season", "How to play", "Start over"])
   expect tab.count(css(".pencilled.going")) == 1
   tab.click("Start again")
   wait(1s)
@@ -145,7 +145,7 @@ test "starting over asks first, and leaves nothing of the old career" {
 
 test "starting over works even if it was asked while a week was going by" {
   tab = open_game(Game(1))
-  for button in ["Train the week", "How to play", "Start over"] { tab.click(button) }
+  click_all(tab, ["Train the week", "How to play", "Start over"])
   wait(3s)
   tab.click("Start again")
   wait(1s)

@@ -1,7 +1,7 @@
 // Two tabs share one career. One that's frozen in the background misses what the other saves.
 import json
 import test_tabs { BrowserTab, css, open_tab, role, wait }
-import ./helpers { is_on_screen, open_game, saved_game, text_of, train_week }
+import ./helpers { click_all, is_on_screen, open_game, saved_game, text_of, train_week }
 import ./rules/coaches { Coach, big_meets, nobody_goes }
 import ./rules/sample_games { at_the_church_hall, opener }
 
@@ -73,7 +73,7 @@ fn offering(press: Press, seed: Seed = 1, season: Int = 1) -> Game {
 }
 
 fn plan_the_nationals(tab: BrowserTab, control: Str) {
-  for target in ["Season", "Ada, week 12", control] { tab.click(target) }
+  click_all(tab, ["Season", "Ada, week 12", control])
 }
 
 // Goes as far as the last button, or the question before it.
@@ -91,7 +91,7 @@ fn begin(tab: BrowserTab, press: Press) {
     :making_usual => plan_the_nationals(tab, "Make usual for Ada")
     :booking => plan_the_nationals(tab, "Book Ada for the Nationals")
     :later_travel => plan_the_nationals(tab, "Hotel $64 for the Nationals")
-    :purchase => for button in ["Equipment", "Buy the squat rack"] { tab.click(button) }
+    :purchase => click_all(tab, ["Equipment", "Buy the squat rack"])
     :signing => tab.click("Sign Tomas")
     :training => tab.click("Train the week")
     :call => tab.click(css(".lift"))
@@ -99,7 +99,7 @@ fn begin(tab: BrowserTab, press: Press) {
     :going_home => tab.click(css(".home"))
     :next_season => tab.click("Start season 2")
     :new_career => tab.click("Start a new career")
-    :starting_over => for button in ["How to play", "Start over"] { tab.click(button) }
+    :starting_over => click_all(tab, ["How to play", "Start over"])
   }
 }
 
@@ -227,7 +227,7 @@ test "a tab that's behind says that its press did nothing, until the next move" 
 test "a tab that's behind books nobody, and keeps the focus even if the week has gone" {
   (week, meet) = each((6, "Regionals"), (3, "Dockyard Cup"))
   tab = open_game(Game(1))
-  for button in ["Season", "Ada, week {week}"] { tab.click(button) }
+  click_all(tab, ["Season", "Ada, week {week}"])
   newer = coaches.career(1, 4, nobody_goes)
   save_elsewhere(tab, newer, is_heard: false)
   tab.press_in("Book Ada for the {meet}", "space")
@@ -238,7 +238,7 @@ test "a tab that's behind books nobody, and keeps the focus even if the week has
 
 test "a tab that's behind makes nothing usual, and keeps the focus" {
   tab = open_game(Game(1))
-  for button in ["Enter Mei", "Taper week for Mei"] { tab.click(button) }
+  click_all(tab, ["Enter Mei", "Taper week for Mei"])
   newer = coaches.career(1, 4, nobody_goes)
   save_elsewhere(tab, newer, is_heard: false)
   tab.click("Make usual for Mei")

@@ -1,5 +1,5 @@
 import test_tabs { BrowserTab, css, wait }
-import ../helpers { hold, is_on_screen, open_game, saved_game, text_of }
+import ../helpers { expect_focus_in_sight, hold, open_game, saved_game, tab_to, text_of }
 import ../rules/coaches { Coach, big_meets, nobody_goes }
 import ../rules/game { Game }
 import ../rules/sample_games { lift_until }
@@ -110,25 +110,14 @@ test "Enter that's held from Train, then compete doesn't call a weight at the me
   expect saved_game(tab) == game and tab.is_focused("Weight")
 }
 
-// Whether the control that has the focus is all in the window, and above the bottom bar.
-fn is_focus_in_sight(tab: BrowserTab, width: Int) -> Bool {
-  control = css(".club :is(button, input):focus")
-  bar_top = tab.bounding_box(css(".go-bar")).y.to_int() else panic("the bar is in the window")
-  tab.count(control) == 0 or is_on_screen(tab, control, width, bar_top)
-}
-
 // Goes by Tab from the top of the page to the bottom bar, and by Shift+Tab back again.
 fn tab_down_and_up(game: Game, width: Int, height: Int, desk: Str = "Training") {
   tab = open_game(game)
   tab.resize(width, height)
   tab.click(desk)
   tab.focus("How to play")
-  for (key, end) in [("tab", ".go-bar button"), ("shift+tab", ".top-bar button")] {
-    while not tab.is_focused(css(end)) {
-      tab.press(key)
-      expect is_focus_in_sight(tab, width)
-    }
-  }
+  tab_to(tab, css(".go-bar button"), "tab", width)
+  tab_to(tab, css(".top-bar button"), "shift+tab", width)
 }
 
 fn six_lifters(week: Int) -> Game {
@@ -168,9 +157,10 @@ test "a press that makes the bottom bar taller doesn't hide the control that was
   tab.press_in("Mei's log", "tab")
   (day, bar) = (tab.bounding_box(css(":focus")), tab.bounding_box(css(".go-bar")))
   tab.scroll_by(css(":focus"), 0.0, day.y + day.height + 2.0 - bar.y)
-  expect is_focus_in_sight(tab, 320)
+  expect_focus_in_sight(tab, 320)
 
   tab.press("enter")
   expect tab.bounding_box(css(".go-bar")).height > bar.height + 2.0
-  expect tab.is_focused("Mei, Monday: Massage") and is_focus_in_sight(tab, 320)
+  expect tab.is_focused("Mei, Monday: Massage")
+  expect_focus_in_sight(tab, 320)
 }

@@ -1,24 +1,13 @@
 import test_tabs { BrowserTab, css, role }
-import ../helpers { is_on_screen, open_game, saved_game, text_of, train_week }
+import ../helpers {
+  click_all, is_on_screen, kilos_at, number, open_game, saved_game, text_of, train_week,
+}
 import ../rules/coaches { Coach, career }
 import ../rules/game { Game }
 import ../rules/sample_games { after_weeks_of, play_week }
 import ../rules/training { Template }
 
 with test_tabs
-
-fn number(tab: BrowserTab, selector: Str, attribute: Str) -> F64 {
-  tab.attribute(css(selector), attribute)?.to_float() else panic("{selector} has no {attribute}")
-}
-
-// Reads a height in the chart as kilograms, by its gridlines and their labels.
-fn kilos_at(tab: BrowserTab, y: F64) -> F64 {
-  [low, next, ..] =
-    tab.texts(css("#log .tick")).filter_map(it => it.to_float()) else panic("no axis")
-  low_y = number(tab, "#log line:nth-of-type(1)", "y1")
-  next_y = number(tab, "#log line:nth-of-type(2)", "y1")
-  low + (next - low) * (y - low_y) / (next_y - low_y)
-}
 
 test "the dots are the chosen lifter's readings, and the bars are their days" {
   game = Game(1)
@@ -27,7 +16,7 @@ test "the dots are the chosen lifter's readings, and the bars are their days" {
   expect text_of(tab, "#log h2") == "Mei's log"
   expect tab.count(css("#log .reading")) == 21
   for day, entry in game.club.lifters[2].log {
-    drawn = kilos_at(tab, number(tab, "#log circle:nth-of-type({day + 1})", "cy"))
+    drawn = kilos_at(tab, "#log", number(tab, "#log circle:nth-of-type({day + 1})", "cy"))
     expect drawn.is_near(F64(entry.reading) / 1000.0, 0.1)
   }
 
@@ -45,7 +34,7 @@ test "the right guess fits the log, and forecasts what Saturday really brings" {
 
   tab.click("Taper week for Ada")
   forecast = text_of(tab, "#plan-ada .forecast").replace(" kg", "").to_float() else 0.0
-  expect kilos_at(tab, number(tab, "#log .saturday", "cy")).is_near(forecast, 0.6)
+  expect kilos_at(tab, "#log", number(tab, "#log .saturday", "cy")).is_near(forecast, 0.6)
   train_week(tab)
   expect forecast.is_near(F64(saved_game(tab).club.lifters[0].log[25].reading) / 1000.0, 2.0)
 }
@@ -74,7 +63,7 @@ fn adas_gentle_weeks() -> BrowserTab {
 
 fn adas_ninth_week(game: Game) -> BrowserTab {
   tab = open_game(game)
-  for control in ["Enter Ada", "Build week for Ada"] { tab.click(control) }
+  click_all(tab, ["Enter Ada", "Build week for Ada"])
   set_sliders(tab, [2, 1, 5])
   tab
 }
@@ -109,7 +98,7 @@ test "and equipment too" {
 
   tab = adas_ninth_week(game)
   expect verdict_shown(tab) == "That fits, but the log allows 179 to 192 kg on Saturday."
-  for control in ["Equipment", "Buy the ice tub"] { tab.click(control) }
+  click_all(tab, ["Equipment", "Buy the ice tub"])
   expect verdict_shown(tab) == "That fits, but the log allows 181 to 192 kg on Saturday."
 }
 
@@ -128,7 +117,7 @@ test "a slider stays under the pointer when the verdict changes" {
   if each(true, false) { expect game.buy(:laptop) }
   tab = open_game(game)
   tab.resize(each(1000, 1366), 768)
-  for control in ["Season", "Ada, week 8"] { tab.click(control) }
+  click_all(tab, ["Season", "Ada, week 8"])
   set_sliders(tab, [1, 5, 1])
   expect verdict_shown(tab) == "Move the sliders to fit it."
   before = tab.bounding_box("Gains")
@@ -138,11 +127,7 @@ test "a slider stays under the pointer when the verdict changes" {
 
 test "the laptop's own fit is only called good for a week that the log can forecast" {
   tab = open_game(after_weeks_of(11, :mei, [:light; 6], 9))
-  for control in [
-    "Equipment", "Buy the old laptop", "Training", "Enter Mei", "Build week for Mei",
-  ] {
-    tab.click(control)
-  }
+  click_all(tab, ["Equipment", "Buy the old laptop", "Training", "Enter Mei", "Build week for Mei"])
 
   tab.click("Find the best fit")
   expect text_of(tab, "#plan-mei .forecast") == "185 kg"
@@ -206,7 +191,7 @@ test "Saturday's ring is on the forecast line, and the gap above it is the tired
   (x, y) = (number(tab, "#log .saturday", "cx"), number(tab, "#log .saturday", "cy"))
   expect height_of(tab, ".forecast", x) == y
 
-  gap = kilos_at(tab, height_of(tab, ".fitness", x)) - kilos_at(tab, y)
+  gap = kilos_at(tab, "#log", height_of(tab, ".fitness", x)) - kilos_at(tab, "#log", y)
   expect text_of(tab, "#plan-ada .tired") == "{gap.to_fixed(0)} kg tired"
 }
 
@@ -215,7 +200,7 @@ test "Saturday's ring is on the forecast line, and the gap above it is the tired
 fn after_the_meet(tab: BrowserTab, line: Str) -> List<F64> {
   points = (tab.attribute(css("#log polyline{line}"), "points") else "").words().list()
   points[points.size - 9..].map(point => {
-    kilos_at(tab, point.cut(',').1?.to_float() else panic("{point} isn't a point"))
+    kilos_at(tab, "#log", point.cut(',').1?.to_float() else panic("{point} isn't a point"))
   })
 }
 

@@ -1,6 +1,5 @@
 import test_tabs { BrowserTab, css }
-import ../drawing/chart { bottom, top }
-import ../helpers { saved_game, text_of }
+import ../helpers { kilos_at, number, saved_game, text_of }
 import ../rules/coaches { career, nobody_goes }
 import ../rules/game { Game }
 import ../rules/training { Template }
@@ -8,22 +7,12 @@ import ./season_helpers { open_season }
 
 with test_tabs
 
-fn number(tab: BrowserTab, selector: Str, attribute: Str) -> F64 {
-  tab.attribute(css("#season-forecast {selector}"), attribute)?.to_float()
-    else panic("{selector} has no {attribute}")
-}
+const chart = "#season-forecast"
 
 // How high each point of the line is, from today on.
 fn heights(tab: BrowserTab) -> List<F64> {
   points = tab.attribute(css(".season-line"), "points") else panic("there's no line")
   points.split(' ').list().map(point => point.cut(',').1?.to_float() else panic("it's a point"))
-}
-
-// Reads a height off the chart's own axis.
-fn kilos_at(tab: BrowserTab, y: F64) -> Int {
-  [low, .., high] = tab.texts(css("#season-forecast .tick")).filter_map(tick => tick.to_float())
-    else panic("there's no axis")
-  (low + (high - low) * (bottom - y) / (bottom - top)).round().to_int() else panic("it's a number")
 }
 
 fn brunos_nationals() -> Game {
@@ -39,18 +28,20 @@ test "the chart has every day to week 12, and the chosen lifter's meets against 
   tab.resize(each(390, 1366), 800)
   tab.click("Bruno's season")
   expect text_of(tab, "#log h2") == "Bruno's log" and saved_game(tab) == brunos_nationals()
-  expect tab.attribute(css("#season-forecast svg"), "aria-label")
+  expect tab.attribute(css("{chart} svg"), "aria-label")
     == "Bruno's forecast to week 12. Nationals: 217 kg, against 211 to 245 kg."
 
   line = heights(tab)
   expect line.size == 1 + 12 * 7
-  expect [5, 12, 75, 82].map(day => kilos_at(tab, line[day])) == [185, 187, 212, 217]
-  expect number(tab, "circle", "cy") == line[82] and text_of(tab, "#season-forecast .flag") == "217"
-  expect number(tab, "circle", "cx") == number(tab, ".week:nth-last-of-type(2)", "x")
+  expect [5, 12, 75, 82].map(day => kilos_at(tab, chart, line[day]).round())
+    == [185.0, 187.0, 212.0, 217.0]
+  expect number(tab, "{chart} circle", "cy") == line[82] and text_of(tab, "{chart} .flag") == "217"
+  expect number(tab, "{chart} circle", "cx")
+    == number(tab, "{chart} .week:nth-last-of-type(2)", "x")
 
-  strongest = number(tab, "rect", "y")
-  expect kilos_at(tab, strongest) == 245
-  expect kilos_at(tab, strongest + number(tab, "rect", "height")) == 211
+  strongest = number(tab, "{chart} rect", "y")
+  expect kilos_at(tab, chart, strongest).round() == 245.0
+  expect kilos_at(tab, chart, strongest + number(tab, "{chart} rect", "height")).round() == 211.0
 }
 
 test "it follows the sliders and the plans, while the log's chart keeps to this week" {
@@ -65,13 +56,13 @@ test "it follows the sliders and the plans, while the log's chart keeps to this 
     tab.type(slider, level)
   }
 
-  expect text_of(tab, "#season-forecast .flag") == "220"
+  expect text_of(tab, "{chart} .flag") == "220"
 }
 
 test "in the last week it has just that week" {
   tab = open_season(career(1, 11, nobody_goes))
-  expect heights(tab).size == 8 and tab.texts(css("#season-forecast .week")) == ["12"]
-  expect tab.count(css("#season-forecast circle")) == 0
+  expect heights(tab).size == 8 and tab.texts(css("{chart} .week")) == ["12"]
+  expect tab.count(css("{chart} circle")) == 0
 }
 
 test "under the chart it says that later weeks are rougher, whatever the fit" {
@@ -80,7 +71,7 @@ test "under the chart it says that later weeks are rougher, whatever the fit" {
   for (level, verdict) in [("3", "Move the sliders to fit it."), ("5", "That's a good fit.")] {
     for slider in ["Gains", "Tires"] { tab.type(slider, level) }
     expect text_of(tab, "#fit span") == verdict
-    expect text_of(tab, "#season-forecast svg + p")
+    expect text_of(tab, "{chart} svg + p")
       == "The further ahead, the rougher the forecast, even with a good fit."
   }
 }

@@ -1,29 +1,10 @@
 // The season by finger and by keyboard, in small windows.
 import test_tabs { BrowserTab, css }
-import ../helpers { is_on_screen, open_game }
+import ../helpers { expect_focus_in_sight, is_on_screen, open_game, tab_to }
 import ../rules/game { Game }
 import ./season_helpers { busy_season, keep_a_solid_week, open_season, peak_for_the_nationals }
 
 with test_tabs
-
-// Something has the focus, and it's clear of the bottom bar and of the table's own heading.
-fn expect_focus_in_sight(tab: BrowserTab, width: Int) {
-  focus = css(":focus")
-  bar_top = tab.bounding_box(css(".go-bar")).y.to_int() else panic("the bar is in the window")
-  expect tab.count(focus) == 1
-
-  // Tab stops on the whole panel too, which is taller than the window, and so shows its top.
-  if tab.is_focused(css("[role=tabpanel]")) {
-    expect 0.0 <= tab.bounding_box(focus).y < F64(bar_top) / 2.0
-    return
-  }
-
-  expect is_on_screen(tab, focus, width, bar_top)
-  if tab.is_visible(css(".season th:first-child")) and tab.count(css(".season :focus")) == 1 {
-    heading = tab.bounding_box(css(".season th:first-child"))
-    expect tab.bounding_box(focus).y >= heading.y + heading.height
-  }
-}
 
 test "a finger can plan a peak on a small phone" {
   set_time_limit(2m)
@@ -49,10 +30,8 @@ test "so can the keyboard alone, and its focus is never lost or hidden" {
   peak_for_the_nationals(tab, control => {
     is_travel = control.starts_with("Hotel")
     stop = if is_travel { "Van $8 for the Nationals" } else { control }
-    while not tab.is_focused(stop) {
-      tab.press(if control.starts_with("Taper") { "shift+tab" } else { "tab" })
-      expect_focus_in_sight(tab, 800)
-    }
+    tab_to(tab, stop, if control.starts_with("Taper") { "shift+tab" } else { "tab" }, 800)
+    expect_focus_in_sight(tab, 800)
 
     tab.press(if is_travel { "right" } else { "space" })
     if is_travel { tab.press("right") }
@@ -87,10 +66,8 @@ test "so can the keyboard alone, and the focus stays in the row when the button 
     is_travel = control.starts_with("Train")
     stop = if is_travel { "Van $8 for the Nationals" } else { control }
     is_above = tab.bounding_box(stop).y < tab.bounding_box(css(":focus")).y - 10.0
-    while not tab.is_focused(stop) {
-      tab.press(if is_above { "shift+tab" } else { "tab" })
-      expect_focus_in_sight(tab, 800)
-    }
+    tab_to(tab, stop, if is_above { "shift+tab" } else { "tab" }, 800)
+    expect_focus_in_sight(tab, 800)
 
     tab.press(if is_travel { "right" } else { "space" })
     expect_focus_in_sight(tab, 800)

@@ -1,5 +1,5 @@
 import test_tabs { BrowserTab, css, wait }
-import ../helpers { hold, is_on_screen, open_game, saved_game, text_of }
+import ../helpers { expect_focus_in_sight, hold, open_game, saved_game, text_of }
 import ../rules/coaches { Coach, big_meets, career, play }
 import ../rules/game { Game }
 
@@ -38,11 +38,6 @@ test "winnings bring a recruit, who arrives with a log" {
   tab.click("Tomas's log")
   expect tab.count(css("#log .reading")) == 21 and saved_game(tab).club.lifters.size == 4
   expect tab.has_text(css("#recruit"), "Imani Frost will ask")
-}
-
-fn expect_focus_in_sight(tab: BrowserTab, width: Int) {
-  bar_top = tab.bounding_box(css(".go-bar")).y.to_int() else panic("the bar is in the window")
-  expect tab.count(css("main :focus")) == 1 and is_on_screen(tab, css(":focus"), width, bar_top)
 }
 
 test "after a signing the focus is in sight, at any desk and in any window" {

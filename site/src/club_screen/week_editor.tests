@@ -1,5 +1,5 @@
 import test_tabs { BrowserTab, css, wait }
-import ../helpers { open_game, saved_game, text_of, train_week }
+import ../helpers { click_all, open_game, saved_game, text_of, train_week }
 import ../rules/coaches { Coach, big_meets, career, nobody_goes }
 import ../rules/game { Game }
 import ./season_helpers {
@@ -10,10 +10,6 @@ import ./season_helpers {
 with test_tabs
 
 const warning = "Back to back: costs up to 7 kg of fitness."
-
-fn click_all(tab: BrowserTab, targets: [Str]) {
-  for target in targets { tab.click(target) }
-}
 
 fn shortfall(tab: BrowserTab) -> List<Text> { tab.texts(css("#bill strong")) }
 
