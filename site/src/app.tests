@@ -4,8 +4,8 @@ import ./club_screen/season_helpers { days }
 import ./helpers { click_all, open_game, open_save, saved_game, text_of, train_week }
 import ./rules/coaches { Coach, big_meets }
 import ./rules/game { Game }
-import ./rules/older_saves { older_save }
 import ./rules/sample_games { at_the_church_hall, opener }
+import ./rules/sample_saves { career_before_wear, older_save }
 
 with test_tabs
 
@@ -49,9 +49,6 @@ test "a save that can't be read gives a new career" {
   train_week(tab)
   expect text_of(tab, "#week") == "2" and tab.count(css(".alert")) == 0
 }
-
-// The page wrote this in week 7 of season 2, before a meet left any wear.
-const career_before_wear: Str = embed "career_before_wear.json"
 
 test "a career saved before meets left wear opens as it was, and goes on" {
   tab = open_save(career_before_wear)

@@ -3,6 +3,7 @@ import json
 import test_tabs { BrowserTab, css, open_blank_tab, wait }
 import ./career { storage_key }
 import ./rules/game { Game }
+import ./rules/sample_saves { opened }
 
 // Opens the page on a game that's already under way.
 pub fn open_game(game: Game, has_touch: Bool = false) -> BrowserTab {
@@ -19,7 +20,7 @@ pub fn open_save(text: Str, has_touch: Bool = false) -> BrowserTab {
 }
 
 pub fn saved_game(tab: BrowserTab) -> Game {
-  json.try_decode<Game>(tab.stored(:local, storage_key) else "") else panic("no game is saved")
+  opened(tab.stored(:local, storage_key) else panic("no game is saved"))
 }
 
 // The text of the one element that matches.

@@ -7,6 +7,7 @@ import ./rules/body { Rates }
 import ./rules/coaches { Coach, big_meets, career }
 import ./rules/game { Game }
 import ./rules/sample_games { opener }
+import ./rules/sample_saves { opened }
 
 with test_tabs
 
@@ -23,7 +24,7 @@ fn with_other_secrets(game: Game) -> Text {
     )
   }
 
-  changed = json.decode<Game>(save)
+  changed = opened(save)
   expect changed.seed != game.seed
   expect changed.club.lifters[0].ability() != game.club.lifters[0].ability()
   save

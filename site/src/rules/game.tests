@@ -1,5 +1,6 @@
 import ./advice
 import ./sample_games { at_the_church_hall, finish_meet, lift_until, play_week, skip_to }
+import ./sample_saves { reloaded }
 import ./training { Template }
 
 fn Game.turn(self) -> Int { @board()?.turn() else panic("there's no meet") }
@@ -84,7 +85,7 @@ fn Game.make(edit self, move: Move) {
       finish_meet(edit self)
       @start_season()
     }
-    :reload => self = json.decode<Game>(json.encode(self))
+    :reload => self = reloaded(self)
   }
 }
 
@@ -92,13 +93,13 @@ test "the same seed and moves give the same game, with or without reloads" (
   seed: Seed,
   moves: List<Move>,
 ) {
-  var straight = Game(seed), reloaded = Game(seed)
+  var straight = Game(seed), interrupted = Game(seed)
   for move in moves {
     if move != :reload { straight.make(move) }
-    reloaded.make(move)
+    interrupted.make(move)
   }
 
-  expect straight == reloaded
+  expect straight == interrupted
 }
 
 // Ada's card from a meet at which the coach picks each weight from her card and her warm-up.

@@ -1,10 +1,9 @@
-import json
 import ./coaches { Coach, big_meets, career }
 import ./game { Game }
 import ./lifter { Lifter }
-import ./older_saves { older_save }
 import ./people { Person }
 import ./sample_games { play_week }
+import ./sample_saves { career_before_wear, older_save, opened, reloaded }
 import ./training { Plan, Template }
 import ./week { Trip }
 
@@ -121,7 +120,7 @@ test "a plan that's made usual lasts through weeks at home, meets, reloads and n
       game.set_plan(:ada, taper)
     }
 
-    game = json.decode<Game>(json.encode(game))
+    game = reloaded(game)
     play_week(edit game)
   }
 }
@@ -300,10 +299,8 @@ test "so does a recruit" {
   expect game.sign(:tomas) and has_nothing_planned(game, game.club.lifters[3..])
 }
 
-const career_before_wear: Str = embed "../career_before_wear.json"
-
 test "so does a career that an earlier version saved" {
-  game = json.decode<Game>(career_before_wear)
+  game = opened(career_before_wear)
   expect has_nothing_planned(game, game.club.lifters)
 }
 
@@ -312,9 +309,9 @@ fn entries(from: Int, to: Int, plan: Plan, is_replaced: Bool = false) -> List<(I
 }
 
 fn reopened(game: Game, saved: [(Int, Plan, Bool)]) -> Game {
-  opened = read_save(older_save(game, saved)) else panic("it can't be read")
-  expect read_save(json.encode(opened)) == opened
-  opened
+  upgraded = opened(older_save(game, saved))
+  expect reloaded(upgraded) == upgraded
+  upgraded
 }
 
 test "an older save has the later weeks that were made usual in it" {

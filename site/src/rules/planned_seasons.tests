@@ -1,5 +1,4 @@
 // Seasons that are planned at random, against a wall chart that's kept by hand from the rules.
-import json
 import random
 import ./budget { budget }
 import ./calendar { Travel, meet_in }
@@ -8,6 +7,7 @@ import ./game { Game }
 import ./logbook { body_after }
 import ./prospects { is_back_to_back, prospects }
 import ./sample_games { finish_meet }
+import ./sample_saves { reloaded }
 import ./training { Activity, Plan, Session, Template }
 
 // What the coach has written for one week. Lifters go by their position in the club.
@@ -213,7 +213,7 @@ test "a season that's planned at random shows and plays what the wall chart says
       cut_back(edit game, edit chart)
     }
 
-    expect json.decode<Game>(json.encode(game)) == game
+    expect reloaded(game) == game
     play_charted_week(edit game, edit chart)
     if chart.now < 12 { expect_shows(game, chart) }
   }

@@ -1,6 +1,5 @@
 // Whole careers by a coach who does anything at all. The proofs say nothing of a move that panics,
 // or of a game that's been saved and read back, so these look for both.
-import json
 import random
 import ./calendar { Meet, Travel }
 import ./card { Card }
@@ -10,6 +9,7 @@ import ./gear { Gear }
 import ./judging { share }
 import ./people { Person }
 import ./sample_games { is_short }
+import ./sample_saves { career_before_wear, opened, reloaded }
 import ./scoreboard { Scoreboard }
 import ./training { Plan, Session }
 
@@ -48,7 +48,7 @@ fn finishing_order(board: Scoreboard) -> List<Person> {
 }
 
 fn reload(edit game: Game) {
-  read_back = json.decode<Game>(json.encode(game))
+  read_back = reloaded(game)
   expect read_back == game
   game = read_back
 }
@@ -126,10 +126,8 @@ test "any career can be played to its end, and is paid for the places that its l
   expect game.club.books.winnings() > 0
 }
 
-const career_before_wear: Str = embed "../career_before_wear.json"
-
 test "so can one that an earlier version saved" {
-  var game = json.decode<Game>(career_before_wear), rng = random.new(u32(each(0..3)))
+  var game = opened(career_before_wear), rng = random.new(u32(each(0..3)))
   play_out(edit game, edit rng)
   expect game.week == 35 and game.club.lifters[0].log.size == (3 + 36) * 7
 }

@@ -1,8 +1,15 @@
-// Shared by the tests that open a career from an earlier version.
+// Saves that the tests share, and opening one as the page does.
 import json
-import ./game { Game }
+import ./game { Game, read_save }
 import ./lifter { LaterRoutine }
 import ./training { Plan }
+
+pub fn opened(save: Str) -> Game { read_save(save) else panic("the save can't be read") }
+
+pub fn reloaded(game: Game) -> Game { opened(json.encode(game)) }
+
+// The page wrote this in week 7 of season 2, before a meet left any wear.
+pub const career_before_wear: Str = embed "saves/before_wear.json"
 
 // This game as the version before `made_usual` saved it. Each of Ada's entries is a week, a plan
 // and whether it had been replaced.
