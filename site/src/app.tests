@@ -196,7 +196,7 @@ test "no button at a meet drops the focus, however often it's pressed" {
   press_every_button(open_game(opener(:ada)), 20, "Skip to the end")
 }
 
-test "nor does any at the club" {
+test "no button at the club drops the focus, however often it's pressed" {
   set_time_limit(5m)
   var game = coaches.career(10, 34, Coach { meets: big_meets, invests: false })
   game.set_entered(:ada, true)

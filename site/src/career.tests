@@ -384,7 +384,7 @@ test "Start again starts a new career, whatever this tab finishes before or afte
   expect has_started_over(tab, old_seed)
 }
 
-test "unless another tab has moved to another week or career too, and then it says so" {
+test "Start again does nothing once another tab has left the week or the career, and says so" {
   set_time_limit(5m)
   tab = start_over_during(:training)
   (elsewhere, is_heard) = (each(Elsewhere.all), each(true, false))

@@ -68,7 +68,7 @@ test "nothing at the club gives away the true rates, not even the laptop" {
   expect real == other
 }
 
-test "nor does the season's forecast, in its table or its chart" {
+test "the season's forecast doesn't give away the true rates, in its table or its chart" {
   var game = career(u32(each(1, 10)), 5, Coach { meets: big_meets })
   for lifter in copy game.club.lifters {
     for week in [6, 10, 11] { game.set_booked(lifter.person, week, true) }

@@ -78,7 +78,7 @@ test "a fit to gentle weeks gives the range that the log allows, as the week is 
   expect verdict_shown(tab) == "That fits, but the log allows 189 to 194 kg on Saturday."
 }
 
-test "the range follows travel and entries at once" {
+test "the range that the log allows follows travel and entries at once" {
   tab = adas_gentle_weeks()
   for (control, range) in [("Train $42", "183 to 193"), ("Enter Ada", "186 to 194")] {
     tab.click(control)
@@ -87,7 +87,7 @@ test "the range follows travel and entries at once" {
 }
 
 // Ada has the same eight weeks, while Bruno wins the money for an ice tub.
-test "and equipment too" {
+test "the range that the log allows follows new equipment at once" {
   var game = Game(5)
   game.set_plan(:ada, Template.recover.plan)
   for week in 0..8 {
@@ -102,7 +102,7 @@ test "and equipment too" {
   expect verdict_shown(tab) == "That fits, but the log allows 181 to 192 kg on Saturday."
 }
 
-test "the range can be read in full on a small phone" {
+test "the range that the log allows can be read in full on a small phone" {
   tab = adas_gentle_weeks()
   tab.resize(320, 640)
   tab.focus("Gains")

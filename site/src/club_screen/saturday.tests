@@ -45,7 +45,7 @@ test "a hotel buys a better Saturday than the van, for those who go" {
   expect by_hotel[0] > by_van[0] and by_hotel[1..] == by_van[1..]
 }
 
-test "only three can be entered" {
+test "only three lifters can be entered for this week's meet" {
   tab = open_game(career(1, 9, Coach { meets: big_meets }))
   for name in ["Ada", "Bruno", "Mei"] { tab.click("Enter {name}") }
   expect tab.is_disabled("Enter Tomas")

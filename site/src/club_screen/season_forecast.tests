@@ -44,7 +44,7 @@ test "the chart has every day to week 12, and the chosen lifter's meets against 
   expect kilos_at(tab, chart, strongest + number(tab, "{chart} rect", "height")).round() == 211.0
 }
 
-test "it follows the sliders and the plans, while the log's chart keeps to this week" {
+test "the season's chart follows the sliders and the plans, while the log's keeps to this week" {
   tab = open_season(brunos_nationals())
   tab.click("Bruno, week 2")
   (line, log) = (heights(tab), tab.attribute(css("#log .forecast"), "points"))
@@ -59,13 +59,13 @@ test "it follows the sliders and the plans, while the log's chart keeps to this 
   expect text_of(tab, "{chart} .flag") == "220"
 }
 
-test "in the last week it has just that week" {
+test "in the last week, the season's chart has just that week" {
   tab = open_season(career(1, 11, nobody_goes))
   expect heights(tab).size == 8 and tab.texts(css("{chart} .week")) == ["12"]
   expect tab.count(css("{chart} circle")) == 0
 }
 
-test "under the chart it says that later weeks are rougher, whatever the fit" {
+test "a line under the season's chart says that later weeks are rougher, whatever the fit" {
   tab = open_season(Game(1))
   tab.resize(each(320, 1366), 800)
   for (level, verdict) in [("3", "Move the sliders to fit it."), ("5", "That's a good fit.")] {

@@ -21,7 +21,7 @@ test "a finger can plan a peak on a small phone" {
   expect tab.count(css("#week-editor")) == 0 and tab.is_focused("Bruno, week 12")
 }
 
-test "so can the keyboard alone, and its focus is never lost or hidden" {
+test "the keyboard alone can plan a peak, and its focus is never lost or hidden" {
   set_time_limit(3m)
   tab = open_game(Game(1))
   tab.resize(800, 600)
@@ -56,7 +56,7 @@ test "a finger can make a week usual on a small phone" {
   })
 }
 
-test "so can the keyboard alone, and the focus stays in the row when the button goes" {
+test "the keyboard alone can make a week usual, and the row keeps the focus when the button goes" {
   set_time_limit(5m)
   tab = open_game(Game(1))
   tab.resize(800, 600)
@@ -125,7 +125,7 @@ test "six lifters' weeks fit at any width, with a week open" {
   }
 }
 
-test "so does Make usual, under Season and under Training" {
+test "Make usual fits at any width, under Season and under Training" {
   set_time_limit(2m)
   var game = busy_season()
   for lifter in copy game.club.lifters {

@@ -57,7 +57,7 @@ fn two_at_the_door() -> Game {
   game
 }
 
-test "so it is after a tap or a click just above the bottom bar" {
+test "the focus is in sight after a signing by a tap or a click just above the bottom bar" {
   set_time_limit(3m)
   has_touch = each(true, false)
   tab = open_game(two_at_the_door(), has_touch: has_touch)

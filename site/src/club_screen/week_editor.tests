@@ -162,7 +162,7 @@ test "a later week that's made usual leaves a pencilled taper alone, until it's 
   keep_a_solid_week(tab, control => tab.click(control))
 }
 
-test "it leaves the weeks before it alone too" {
+test "a later week that's made usual leaves the days and forecasts before it alone" {
   tab = open_season(Game(1))
   click_all(tab, ["Bruno, week 6"] + build_to_solid())
   earlier = forecasts(tab, "bruno")[..5].list()
@@ -227,7 +227,7 @@ test "a change at home is usual until the week that was made usual, which can be
   expect_runs(tab, "bruno", [(build, 7)])
 }
 
-test "making an earlier week usual does replace a later one" {
+test "making an earlier week usual replaces a later one that was made usual" {
   tab = solid_from_week_six()
   click_all(tab, ["Bruno, week 3", "Recover week for Bruno", "Make usual for Bruno"])
   expect_runs(tab, "bruno", [(build, 2), (recover, 10)])
@@ -273,7 +273,7 @@ test "next season starts with the plan that was made usual, and not with a later
   expect tab.count(css(".pencilled")) == 0
 }
 
-test "only three can be booked" {
+test "only three lifters can be booked for a later meet" {
   tab = open_season(career(1, 9, Coach { meets: big_meets }))
   tab.click("Tomas, week 12")
   for name in ["Ada", "Bruno", "Mei"] { tab.click("Book {name} for the Nationals") }

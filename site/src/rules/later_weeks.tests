@@ -150,7 +150,7 @@ test "a plan whose week has come is replaced only as far as the next, even if th
   expect adas_season(game) == runs([(taper, 7), (all_light, 4)])
 }
 
-test "withdrawing doesn't replace it, and nor does changing a pencilled week and rubbing it out" {
+test "a plan that's made usual outlasts a withdrawal, and a pencilled week that's rubbed out" {
   var game = Game(1)
   game.set_entered(:ada, true)
   game.pencil(:ada, 1, taper)
@@ -193,7 +193,7 @@ test "a withdrawal from the Nationals leaves next season's plan alone" {
   expect adas_season(game) == runs([(build, 12)])
 }
 
-test "no other week can be made usual, and none can during a meet" {
+test "only a pencilled week or this week's meet can be made usual, and neither during a meet" {
   var game = Game(1)
   game.set_plan(:ada, all_light)
   game.set_booked(:ada, 2, true)
@@ -292,14 +292,14 @@ test "a new season starts with the usual plan, and nothing planned ahead" {
   expect game.trip_for(23) == Trip { meet: :nationals }
 }
 
-test "so does a recruit" {
+test "a recruit starts with nothing planned ahead" {
   var game = career(1, 6, Coach { meets: big_meets, invests: false })
   game.pencil(:tomas, 11, taper)
   game.set_booked(:tomas, 11, true)
   expect game.sign(:tomas) and has_nothing_planned(game, game.club.lifters[3..])
 }
 
-test "so does a career that an earlier version saved" {
+test "a career that was saved before Season opens with nothing planned ahead" {
   game = opened(career_before_wear)
   expect has_nothing_planned(game, game.club.lifters)
 }
@@ -336,7 +336,7 @@ test "in an older save, a plan whose week has come can be replaced like any othe
   expect adas_season(game) == runs([(build, 4), (taper, 3)])
 }
 
-test "if it was replaced, it stays so, unless it was then made usual again" {
+test "in an older save, a replaced plan whose week has come stays so, unless it was made usual again" {
   var game = on_light_days()
   game.set_plan(:ada, build)
   replaced = entries(6, 11, all_light, is_replaced: true)
@@ -347,7 +347,7 @@ test "if it was replaced, it stays so, unless it was then made usual again" {
     == runs([(build, from - 5), (all_light, 12 - from)])
 }
 
-test "a plan that was replaced in this week, before its own had come, is back" {
+test "in an older save, a plan that was replaced before its own week had come is back" {
   var game = Game(1)
   game.set_plan(:ada, taper)
   expect adas_season(reopened(game, entries(5, 11, all_light, is_replaced: true)))

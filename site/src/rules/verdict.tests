@@ -45,7 +45,7 @@ test "no verdict misleads the coach about what the true rates would forecast" (
   expect_honest_verdicts(game)
 }
 
-test "nor after the gentle weeks that say least about the rates" {
+test "no verdict misleads the coach after the gentle weeks that say least about the rates" {
   set_time_limit(2m)
   routine = each(Template.recover.plan, [Session.light; 6], [Session.rest; 6])
   var game = after_weeks_of(u32(each(0..13)), :ada, routine, 8)

@@ -126,7 +126,7 @@ test "any career can be played to its end, and is paid for the places that its l
   expect game.club.books.winnings() > 0
 }
 
-test "so can one that an earlier version saved" {
+test "a career that an earlier version saved can be played wildly to its end" {
   var game = opened(career_before_wear), rng = random.new(u32(each(0..3)))
   play_out(edit game, edit rng)
   expect game.week == 35 and game.club.lifters[0].log.size == (3 + 36) * 7
