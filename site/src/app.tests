@@ -1,11 +1,11 @@
 import json
 import test_tabs { BrowserTab, css, open_tab, role, wait }
-import ./club_screen/season_helpers { days }
+import ./club_screen/season_helpers { build, days, expect_runs, money, recover, shown }
 import ./helpers { click_all, open_game, open_save, saved_game, text_of, train_week }
 import ./rules/coaches { Coach, big_meets }
 import ./rules/game { Game }
 import ./rules/sample_games { at_the_church_hall, opener }
-import ./rules/sample_saves { career_before_wear, older_save }
+import ./rules/sample_saves { career_before_wear, career_planned_ahead, older_save }
 
 with test_tabs
 
@@ -74,6 +74,18 @@ test "a career that an earlier version saved keeps the plan that was made usual 
   expect days(tab, "ada", 5) == "Solid, Light, Light, Rest, Rest, Rest"
   expect days(tab, "ada", 6) == "Rest, Rest, Rest, Rest, Rest, Rest"
   expect tab.count(css(".alert")) == 0
+}
+
+test "a career that was saved with plans, a withdrawal and a booking opens with them all" {
+  tab = open_save(career_planned_ahead)
+  tab.click("Season")
+  expect shown(tab, "ada", 12) == ["201 kg"] and shown(tab, "bruno", 12) == ["213 kg"]
+  expect text_of(tab, "#cell-bruno-1 .plan") == "Pencilled: Taper"
+  expect money(tab, 12) == ["Costs $114", "$6 left"]
+
+  train_week(tab)
+  click_all(tab, ["Ada, week 2", "Build week for Ada"])
+  expect_runs(tab, "ada", [(build, 7), (recover, 4)])
 }
 
 test "the tips lead a new coach to a first meet, and do what they say" {

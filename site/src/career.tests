@@ -1,6 +1,7 @@
 // Two tabs share one career. One that's frozen in the background misses what the other saves.
 import json
 import test_tabs { BrowserTab, css, open_tab, role, wait }
+import ./club_screen/season_helpers { expect_runs, shown, taper }
 import ./helpers { click_all, is_on_screen, open_game, saved_game, text_of, train_week }
 import ./rules/coaches { Coach, big_meets, nobody_goes }
 import ./rules/sample_games { at_the_church_hall, opener }
@@ -245,6 +246,21 @@ test "a tab that's behind makes nothing usual, and keeps the focus" {
   expect text_of(tab, "#week") == "5" and saved_game(tab) == newer and alerts(tab) == [apology]
   expect tab.texts(css("#plan-mei .day")) == ["Heavy", "Light", "Solid", "Light", "Heavy", "Solid"]
   expect tab.is_focused(css("#plan-mei .shortcuts"))
+}
+
+test "a withdrawal waits for the tab to catch up with a plan that was made usual elsewhere" {
+  tab = open_game(Game(1))
+  click_all(tab, ["Enter Bruno", "Taper week for Bruno", "Season"])
+  var newer = saved_game(tab)
+  newer.make_usual(:bruno, 0)
+  save_elsewhere(tab, newer, is_heard: false)
+  tab.click("Enter Bruno")
+  expect alerts(tab) == [apology] and tab.is_checked("Enter Bruno")
+
+  tab.click("Enter Bruno")
+  expect alerts(tab) == [] and not tab.is_checked("Enter Bruno")
+  expect_runs(tab, "bruno", [(taper, 12)])
+  expect tab.count(css(".pencilled")) == 0 and shown(tab, "bruno", 12) == ["205 kg"]
 }
 
 test "two tabs that plan by turns each see what the other has planned" {

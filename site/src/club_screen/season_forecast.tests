@@ -1,9 +1,9 @@
-import test_tabs { BrowserTab, css }
-import ../helpers { kilos_at, number, saved_game, text_of }
+import test_tabs { BrowserTab, css, role }
+import ../helpers { click_all, kilos_at, number, open_game, saved_game, text_of }
 import ../rules/coaches { career, nobody_goes }
 import ../rules/game { Game }
 import ../rules/training { Template }
-import ./season_helpers { open_season }
+import ./season_helpers { open_season, shown }
 
 with test_tabs
 
@@ -63,6 +63,38 @@ test "in the last week, the season's chart has just that week" {
   tab = open_season(career(1, 11, nobody_goes))
   expect heights(tab).size == 8 and tab.texts(css("{chart} .week")) == ["12"]
   expect tab.count(css("{chart} circle")) == 0
+}
+
+test "Saturday's forecast is the same wherever it's shown, though the two charts run to different days" {
+  tab = open_game(career(1, 11, nobody_goes))
+  click_all(tab, ["Enter Bruno", "Train $28", "Taper week for Bruno"])
+  expect text_of(tab, "#plan-bruno .forecast") == "222 kg"
+  expect text_of(tab, "#log .flag") == "Saturday 222 kg"
+
+  click_all(tab, ["Season", "Bruno, week 12"])
+  expect shown(tab, "bruno", 12) == ["222 kg", "Beats 2 of 5"]
+  expect text_of(tab, "#week-editor header p") == "Saturday 222 kg Beats 2 of 5"
+  expect text_of(tab, "{chart} .flag") == "222"
+
+  // Each line starts from today.
+  expect tab.attribute(css("#log .forecast"), "points")?.words().list().size == 1 + 14
+  expect heights(tab).size == 1 + 7
+}
+
+test "a later season's field has the same range wherever it's shown" {
+  tab = open_season(career(1, 16, nobody_goes))
+  range = "204 to 223 kg"
+  expect text_of(tab, ".saturday p")
+    .ends_with("the Regionals, where the field totals about {range}.")
+
+  details = "2 hours away, and $30 a lifter. The field totals about {range}."
+  tab.click(css("#season-strip .title", text: "Regionals"))
+  expect tab.texts(role(:tooltip)) == ["Regionals: {details}"]
+  tab.press("escape")
+
+  click_all(tab, ["Ada, week 6", "Book Ada for the Regionals"])
+  expect text_of(tab, "#week-editor .facts") == details
+  expect tab.attribute(css("{chart} svg"), "aria-label")?.ends_with("against {range}.") == true
 }
 
 test "a line under the season's chart says that later weeks are rougher, whatever the fit" {

@@ -47,6 +47,12 @@ pub const build = "Heavy, Light, Solid, Light, Heavy, Solid"
 pub const taper = "Solid, Light, Light, Rest, Rest, Rest"
 pub const recover = "Rest, Rest, Light, Light, Solid, Solid"
 
+// The season ends with each of these plans, for so many weeks in a row.
+pub fn expect_runs(tab: BrowserTab, person: Str, runs: [(Str, Int)]) {
+  plans = runs.flat_map(((plan, weeks)) => List.filled(weeks, "{plan}"))
+  expect List.filled_by(plans.size, at => days(tab, person, 13 - plans.size + at)) == plans
+}
+
 // The presses that turn Bruno's Build into six Solid days.
 pub fn build_to_solid() -> List<Text> {
   from_heavy = ["Heavy", "Massage", "Rest", "Light"]

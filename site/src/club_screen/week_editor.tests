@@ -3,7 +3,7 @@ import ../helpers { click_all, open_game, saved_game, text_of, train_week }
 import ../rules/coaches { Coach, big_meets, career, nobody_goes }
 import ../rules/game { Game }
 import ./season_helpers {
-  build, build_to_solid, days, forecasts, keep_a_solid_week, money, open_season,
+  build, build_to_solid, days, expect_runs, forecasts, keep_a_solid_week, money, open_season,
   peak_for_the_nationals, recover, shown, six_solid, taper,
 }
 
@@ -181,12 +181,6 @@ fn solid_from_week_six() -> BrowserTab {
   tab
 }
 
-// The season ends with each of these plans, for so many weeks in a row.
-fn expect_runs(tab: BrowserTab, person: Str, runs: [(Str, Int)]) {
-  plans = runs.flat_map(((plan, weeks)) => List.filled(weeks, "{plan}"))
-  expect List.filled_by(plans.size, at => days(tab, person, 13 - plans.size + at)) == plans
-}
-
 test "withdrawing a lifter pencils in the week that they had, and changes no later one" {
   set_time_limit(2m)
   tab = solid_from_week_six()
@@ -225,6 +219,49 @@ test "a change at home is usual until the week that was made usual, which can be
   expect_runs(tab, "bruno", [(six_solid, 7)])
   click_all(tab, ["Bruno, week 6", "Build week for Bruno"])
   expect_runs(tab, "bruno", [(build, 7)])
+}
+
+test "a copied week keeps its plan when the week before it, or the usual plan, is changed" {
+  tab = open_season(Game(1))
+  click_all(tab, ["Mei, week 2", "Recover week for Mei", "Mei, week 3", "Copy week 2 for Mei"])
+  click_all(tab, ["Mei, week 5", "Copy week 4 for Mei", "Mei, week 2", "Usual week for Mei"])
+  click_all(tab, ["Mei, week 1", "Taper week for Mei"])
+  expect_runs(tab, "mei", [(taper, 2), (recover, 1), (taper, 1), (build, 1), (taper, 7)])
+  expect [3, 5].map(week => text_of(tab, "#cell-mei-{week} .plan"))
+    == ["Pencilled: Recover", "Pencilled: Build"]
+  expect tab.count(css(".pencilled")) == 2 and shown(tab, "mei", 12) == ["193 kg"]
+}
+
+test "a booking that's taken back leaves the week's plan, and its travel for the next to be booked" {
+  tab = open_season(Game(1))
+  booking = "Book Bruno for the Dockyard Cup"
+  click_all(tab, ["Bruno, week 3", "Taper week for Bruno", booking])
+  click_all(tab, ["Train $14 for the Dockyard Cup", booking])
+  expect text_of(tab, "#cell-bruno-3 .plan") == "Pencilled: Taper"
+  expect shown(tab, "bruno", 3) == ["196 kg"] and money(tab, 3) == ["Costs nothing", "$120 left"]
+
+  tab.reload()
+  click_all(tab, ["Season", "Ada, week 3", "Book Ada for the Dockyard Cup"])
+  expect text_of(tab, "#heading-3 span") == "Dockyard Cup by train"
+  expect money(tab, 3) == ["Costs $29", "$91 left"]
+}
+
+test "Make usual shows as pressed only while this week's plan is usual to the end of the season" {
+  set_time_limit(2m)
+  tab = open_season(Game(1))
+  click_all(tab, ["Bruno, week 6", "Recover week for Bruno", "Make usual for Bruno"])
+  click_all(tab, ["Bruno, week 1", "Enter Bruno for the Church Hall Open"])
+  expect tab.attribute("Make usual for Bruno", "aria-pressed") == "false"
+  expect shown(tab, "bruno", 12) == ["212 kg"]
+
+  tab.click("Make usual for Bruno")
+  expect tab.attribute("Make usual for Bruno", "aria-pressed") == "true"
+  expect_runs(tab, "bruno", [(build, 11)])
+  expect shown(tab, "bruno", 12) == ["213 kg"]
+
+  tab.click("Taper week for Bruno")
+  expect tab.attribute("Make usual for Bruno", "aria-pressed") == "false"
+  expect_runs(tab, "bruno", [(build, 11)])
 }
 
 test "making an earlier week usual replaces a later one that was made usual" {
