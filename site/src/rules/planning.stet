@@ -1,4 +1,5 @@
-// Planning the rest of the season. What's planned for a week takes effect when that week comes.
+// Planning this week and the rest of the season. What's planned for a week takes effect when that
+// week comes.
 part of game
 
 // Whether a week is after this one, and in the same season.
@@ -41,8 +42,41 @@ pub fn Game.trip_for(self, week: Week) -> Trip? {
   if @later_trips.get(week) is some(trip) { trip } else { trip_in(week) }
 }
 
+fn trip_in(week: Week) -> Trip? { Trip { meet: try meet_in(week) } }
+
 pub fn Game.is_going(self, person: Person, week: Week) -> Bool {
   @trip_for(week)?.party.has(person) else false
+}
+
+pub fn Game.is_entered(self, person: Person) -> Bool { @trip?.party.has(person) else false }
+
+pub fn Game.has_entries(self) -> Bool { @trip is some(trip) and not trip.party.is_empty() }
+
+pub fn Game.set_plan(edit self, person: Person, plan: Plan) {
+  claim every i, was in old @club.lifters {
+    spec is_asked = was.person == person and old @phase == :planning
+    not (old self).is_sound() or @club.lifters[i].plan == (if is_asked { plan } else { was.plan })
+  }
+
+  // Only a change at home, to a week that isn't pencilled, replaces the usual plan, and only until
+  // the first later week that's been made usual.
+  claim every i, was in old @club.lifters {
+    spec replaces = was.person == person
+      and old @phase == :planning
+      and plan != was.plan
+      and not was.is_pencilled
+      and not old @is_entered(person)
+    not (old self).is_sound() or every week: Week {
+      @usual_for(@club.lifters[i], week)
+        == (if replaces and not was.is_made_usual_by(week) {
+          plan
+        } else {
+          (old self).usual_for(was, week)
+        })
+    }
+  }
+
+  if @phase == :planning and edit @club.lifter(person) is some(lifter) { lifter.plan = plan }
 }
 
 pub fn Game.pencil(edit self, person: Person, week: Week, plan: Plan) {
@@ -133,6 +167,39 @@ spec fn has_made_usual(before: Game, after: Game, was: Lifter, now: Lifter, week
   }
 }
 
+pub fn Game.set_entered(edit self, person: Person, is_entered: Bool) {
+  // The week keeps its six days. A withdrawal leaves them in pencil, unless they're the usual ones.
+  claim every i, was in old @club.lifters {
+    spec is_withdrawn = was.person == person and old @is_entered(person) and not @is_entered(person)
+    not (old self).is_sound()
+      or @club.lifters[i].plan == was.plan
+        and if is_withdrawn and was.plan != (old self).usual_for(was, @week) {
+          @club.lifters[i].is_pencilled
+        } else {
+          identical(@club.lifters[i], was)
+        }
+  }
+
+  // A withdrawal changes no later week, nor the usual plan that next season starts with.
+  claim if not is_entered and (old self).is_sound() {
+    changes_no_other_week(old self, self, @week) and keeps_the_usual_plans(old self, self)
+  }
+
+  // Nobody else is entered or withdrawn.
+  claim every other: Person {
+    other == person or @is_entered(other) == old @is_entered(other)
+  }
+
+  claim if old @phase == :planning and old @club.has(person) and old @trip is some(was) {
+    @is_entered(person) == (is_entered and (was.party.has(person) or was.party.size < 3))
+  }
+
+  if @phase != :planning or @club.lifter(person) is none { return }
+  is_withdrawn = @is_entered(person) and not is_entered
+  if edit @trip is some(trip) { trip.set_going(person, is_entered) }
+  if is_withdrawn and edit @club.lifter(person) is some(lifter) { lifter.withdraw() }
+}
+
 pub fn Game.set_booked(edit self, person: Person, week: Week, is_booked: Bool) {
   claim changes_no_other_week(old self, self, week) and identical(@club, old @club)
   claim @trip_for(week)?.travel == old @trip_for(week)?.travel
@@ -151,6 +218,12 @@ pub fn Game.set_booked(edit self, person: Person, week: Week, is_booked: Bool) {
   var trip = @trip_for(week) else return
   trip.set_going(person, is_booked)
   @later_trips[week] = trip
+}
+
+pub fn Game.set_travel(edit self, travel: Travel) {
+  claim if old @phase == :planning and old @trip is some(was) { @trip == Trip { ..was, travel } }
+
+  if @phase == :planning and edit @trip is some(trip) { trip.travel = travel }
 }
 
 pub fn Game.book_travel(edit self, week: Week, travel: Travel) {
