@@ -31,7 +31,7 @@ pub spec fn Club.has(self, person: Person) -> Bool {
 
 pub fn Club.new(seed: Seed) -> Club {
   claim result.is_sound(seed)
-  claim every lifter in result.lifters { lifter.is_read_truly() and lifter.has_nothing_pencilled() }
+  claim every lifter in result.lifters { lifter.is_read_truly() and lifter.has_nothing_planned() }
 
   Club { lifters: founders.map(person => Lifter(person, seed)), gym: Gym {}, books: Books() }
 }

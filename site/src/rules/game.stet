@@ -129,7 +129,7 @@ pub fn Game.sign(edit self, person: Person) -> Bool {
 
   // A recruit starts with nothing planned.
   claim if result and (old self).is_sound() {
-    @club.lifters[@club.lifters.size - 1].has_nothing_pencilled()
+    @club.lifters[@club.lifters.size - 1].has_nothing_planned()
       and every week: Week { not @is_going(person, week) }
   }
 

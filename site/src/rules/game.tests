@@ -12,7 +12,7 @@ test "a week with nobody entered goes straight on to the next" {
   expect game.club.lifters.all(lifter => lifter.log.size == 28)
 }
 
-test "a meet is paid once, when it's over, and then the routine comes back" {
+test "a meet is paid once, when it's over, and then the usual plan comes back" {
   var game = at_the_church_hall([:ada, :bruno, :mei])
   game.collect()
   expect game.week == 0

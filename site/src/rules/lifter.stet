@@ -1,4 +1,5 @@
-// One of the club's lifters. Their strength isn't stored: it's worked out from their log.
+// One of the club's lifters. Their strength isn't stored: it's worked out from their log. What
+// they're going to do is in plans.stet.
 import json { Json }
 import ./body { Body, Grams, Rates, day_by_day }
 import ./calendar { Week, week_in_season }
@@ -7,6 +8,8 @@ import ./gear { Gym }
 import ./logbook { Entry, body_after, reading_spread }
 import ./people { Person }
 import ./training { Activity, Journey, Plan, Program, Session, Template, dose }
+
+part plans
 
 // Each of these has a strength and a weakness. The seed deals them out.
 const temperaments = [
@@ -45,13 +48,14 @@ pub type Lifter {
   pub readonly person: Person,
   pub readonly log: List<Entry>,
   pub readonly rates: Rates,
+  // This week's six days.
   pub plan: Plan,
   // Whether this week's plan was pencilled in before the week came, or left by a withdrawal.
   pub readonly is_pencilled: Bool = false,
   // The plans that are pencilled in for later weeks.
-  pub pencilled: Map<Week, Plan> = Map(),
-  // The plan that was last made usual, or that they last had at home without it being pencilled.
-  routine: Plan,
+  pub readonly pencilled: Map<Week, Plan> = Map(),
+  // The usual plan, leaving aside any change to this week's days. `usual_this_week` counts those.
+  usual_before_changes: Plan,
   // The later weeks that have been made usual. Each plan lasts until the next of them.
   pub readonly made_usual: Map<Week, Plan> = Map(),
   // This is empty once a save has been read.
@@ -61,7 +65,8 @@ pub type Lifter {
 }
   claim every method { @person == old @person and @rates == old @rates }
 
-pub Lifter is Json
+// Saves keep the name that this field first had.
+pub Lifter is Json { usual_before_changes as "routine" }
 
 // Everyone arrives with three weeks in their log. They're uneven, so that there's something to
 // learn.
@@ -75,7 +80,7 @@ pub fn Lifter.new(person: Person, seed: Seed) -> Lifter {
   claim result.person == person and result.rates == rates_for(seed, person)
   claim result.log.size == 21 and result.log.all(entry => not entry.dose.is_all_out)
 
-  claim result.is_read_truly() and result.has_nothing_pencilled()
+  claim result.is_read_truly() and result.has_nothing_planned()
 
   // The first guess is the same for everyone, so it gives nothing away.
   claim result.guess == Rates { gain: 3, tiring: 3, recovery: 3 }
@@ -85,7 +90,7 @@ pub fn Lifter.new(person: Person, seed: Seed) -> Lifter {
     log: [],
     rates: rates_for(seed, person),
     plan: Template.build.plan,
-    routine: Template.build.plan,
+    usual_before_changes: Template.build.plan,
     guess: Rates { gain: 3, tiring: 3, recovery: 3 },
   }
 
@@ -152,121 +157,20 @@ pub fn Lifter.spend_day(edit self, activity: Activity, gym: Gym, seed: Seed, jou
   prove @ability() == truth and @reading() == reading
 }
 
-pub spec fn Lifter.has_nothing_pencilled(self) -> Bool {
-  not @is_pencilled and every week: Week { not @pencilled.has(week) and not @made_usual.has(week) }
-}
-
-// Whether this later week has been made usual, or one before it that hasn't come yet.
-pub spec fn Lifter.is_made_usual_by(self, week: Week) -> Bool {
-  any other, _ in @made_usual { other <= week }
-}
-
-pub spec fn Lifter.is_on_their_routine(self) -> Bool { not @is_pencilled and @plan == @routine }
-
 pub spec fn Lifter.differs_only_in_log(self, was: Lifter) -> Bool {
   identical(self, Lifter { ..was, log: @log })
-}
-
-pub fn Lifter.program(self) -> Program { Program { person: @person, plan: @plan } }
-
-// The plan for the last of these weeks that isn't after `week`.
-fn latest_by(plans: Map<Week, Plan>, week: Week) -> Plan? {
-  claim (result is none) == every other, _ in plans { other > week }
-  claim if result is some(plan) {
-    any from, found in plans {
-      from <= week and found == plan and every other, _ in plans { not from < other <= week }
-    }
-  }
-
-  for from in reverse 0..=week {
-    if plans.get(from) is some(plan) { return plan }
-  }
-
-  none
-}
-
-// A plan carries over to later weeks, unless it was for a meet or was pencilled. Nobody tapers
-// twice by accident.
-pub fn Lifter.usual_plan(self, week: Week, is_competing: Bool) -> Plan {
-  if latest_by(@made_usual, week) is some(plan) { return plan }
-  if is_competing or @is_pencilled { @routine } else { @plan }
-}
-
-pub fn Lifter.end_week(edit self, has_competed: Bool) {
-  claim identical(self, Lifter { ..old self, plan: @plan, routine: @routine, is_pencilled: false })
-  claim @plan
-    == @routine
-    == (if has_competed or old @is_pencilled { old @routine } else { old @plan })
-
-  if not has_competed and not @is_pencilled { @routine = @plan }
-  @plan = @routine
-  @is_pencilled = false
-}
-
-pub fn Lifter.start_week(edit self, week: Week) {
-  claim identical(self, Lifter {
-    ..old self,
-    plan: @plan,
-    is_pencilled: @is_pencilled,
-    pencilled: @pencilled,
-    routine: @routine,
-    made_usual: @made_usual,
-  })
-
-  spec made_usual = (old @made_usual).get(week)
-  claim @routine == (made_usual else old @routine)
-  claim @plan == ((old @pencilled).get(week) else (made_usual else old @plan))
-  claim @is_pencilled == (old @is_pencilled or (old @pencilled).has(week))
-  claim every other: Week {
-    @pencilled.get(other) == (if other == week { none } else { (old @pencilled).get(other) })
-  }
-
-  claim every other: Week {
-    @made_usual.get(other) == (if other == week { none } else { (old @made_usual).get(other) })
-  }
-
-  if @made_usual.swap_remove(week) is some(plan) {
-    @routine = plan
-    @plan = plan
-  }
-
-  @plan = @pencilled.swap_remove(week) else return
-  @is_pencilled = true
-}
-
-// The days that were meant for a meet don't become the usual plan by being spent at home.
-pub fn Lifter.withdraw(edit self) {
-  if @plan != @routine { @is_pencilled = true }
-}
-
-pub fn Lifter.rub_out_this_week(edit self) {
-  if @is_pencilled { @plan = @routine }
-  @is_pencilled = false
-}
-
-pub fn Lifter.make_this_week_usual(edit self) {
-  @routine = @plan
-  @is_pencilled = false
-  @made_usual.clear()
-}
-
-// The weeks before it keep the plan that they had.
-pub fn Lifter.make_later_week_usual(edit self, week: Week) {
-  plan = @pencilled.swap_remove(week) else return
-  @made_usual.retain((other, _) => other < week)
-  @made_usual[week] = plan
 }
 
 // An older save doesn't say which weeks were made usual, so they're taken to be those where its
 // entries change. Next week's may only be carrying on a plan whose week has come.
 pub fn Lifter.upgrade(edit self, now: Week) {
-  has_changed_routine = not @is_pencilled and @plan != @routine
+  has_changed_routine = not @is_pencilled and @plan != @usual_before_changes
   for week, later in @later_routines {
     carries_on = if week > now + 1 {
       @later_routines.get(week - 1) == later
     } else {
       week_in_season(now) > 1
-        and later.plan == @routine
+        and later.plan == @usual_before_changes
         and (later.is_replaced or not has_changed_routine)
     }
 

@@ -89,7 +89,7 @@ pub fn Game.pencil(edit self, person: Person, week: Week, plan: Plan) {
   }
 
   if @phase != :planning or not @is_later(week) { return }
-  if edit @club.lifter(person) is some(lifter) { lifter.pencilled[week] = plan }
+  if edit @club.lifter(person) is some(lifter) { lifter.pencil(week, plan) }
 }
 
 // Puts a pencilled week back to the usual plan, even if it has come.
@@ -109,7 +109,7 @@ pub fn Game.rub_out(edit self, person: Person, week: Week) {
 
   if @phase != :planning { return }
   if edit @club.lifter(person) is some(lifter) {
-    if week == @week { lifter.rub_out_this_week() } else { lifter.pencilled.swap_remove(week) }
+    if week == @week { lifter.rub_out_this_week() } else { lifter.rub_out_later_week(week) }
   }
 }
 

@@ -41,7 +41,7 @@ spec fn Game.has_sound_later_weeks(self) -> Bool {
 }
 
 spec fn Game.is_between_weeks(self) -> Bool {
-  @has_sound_later_weeks() and every lifter in @club.lifters { lifter.is_on_their_routine() }
+  @has_sound_later_weeks() and every lifter in @club.lifters { lifter.is_on_the_usual_plan() }
 }
 
 // Every log keeps step with the calendar, and ends with a reading that's within 1% of the truth.
@@ -61,7 +61,7 @@ spec fn Game.has_sound_phase(self) -> Bool {
       and board.is_sound()
       and is_permutation(board.field(), trip.party + trip.meet.rivals(season_of(@week)))
     :season_over => week_in_season(@week) == weeks_per_season
-      and every lifter in @club.lifters { lifter.is_on_their_routine() }
+      and every lifter in @club.lifters { lifter.is_on_the_usual_plan() }
   }
 }
 
@@ -139,7 +139,7 @@ spec fn changes_no_other_week(before: Game, after: Game, week: Week) -> Bool {
 
 spec fn Game.has_nothing_planned(self) -> Bool {
   (every week: Week { not @later_trips.has(week) })
-    and every lifter in @club.lifters { lifter.has_nothing_pencilled() }
+    and every lifter in @club.lifters { lifter.has_nothing_planned() }
 }
 
 pub proof fn no_club_has_two_alike(game: Game, one: Lifter, other: Lifter) {
