@@ -23,6 +23,7 @@ import ./week { Bill, Trip, bill_for, cost_of_week, days_for, has_logged }
 part planning
 part turn_of_week
 part meet_day
+part saves
 part soundness
 part proofs/game
 
@@ -98,13 +99,6 @@ pub fn Game.new(seed: Seed) -> Game {
   claim result.is_sound() and result.has_nothing_planned()
 
   Game { seed, week: 0, club: Club(seed), trip: trip_in(0), phase: :planning }
-}
-
-// Reads a career that this version saved, or an earlier one.
-pub fn read_save(text: Str) -> Game? {
-  var game = try json.try_decode<Game>(text)
-  for edit lifter in game.club.lifters { lifter.upgrade(game.week) }
-  game
 }
 
 pub fn Game.set_guess(edit self, person: Person, guess: Rates) {

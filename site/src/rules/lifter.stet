@@ -2,7 +2,7 @@
 // they're going to do is in plans.stet.
 import json { Json }
 import ./body { Body, Grams, Rates, day_by_day }
-import ./calendar { Week, week_in_season }
+import ./calendar { Week }
 import ./chance { Seed, luck, vary }
 import ./gear { Gym }
 import ./logbook { Entry, body_after, reading_spread }
@@ -40,10 +40,6 @@ pub proof fn no_two_lifters_are_alike(seed: Seed, one: Person, other: Person) {
   claim Lifter(one, seed).rates != Lifter(other, seed).rates
 }
 
-// Older saves have one of these for a later week that was made usual, and for the rest of its
-// season. `is_replaced` means that this week's plan had been changed since.
-pub data LaterRoutine is Json { plan: Plan, is_replaced: Bool = false }
-
 pub type Lifter {
   pub readonly person: Person,
   pub readonly log: List<Entry>,
@@ -58,15 +54,16 @@ pub type Lifter {
   usual_before_changes: Plan,
   // The later weeks that have been made usual. Each plan lasts until the next of them.
   pub readonly made_usual: Map<Week, Plan> = Map(),
-  // This is empty once a save has been read.
-  later_routines: Map<Week, LaterRoutine> = Map(),
   // The coach's guess at the rates, which changes only the forecasts.
   pub guess: Rates,
 }
   claim every method { @person == old @person and @rates == old @rates }
 
-// Saves keep the name that this field first had.
-pub Lifter is Json { usual_before_changes as "routine" }
+// Saves keep the name "routine". saves.stet converts the "later_routines" of an older one.
+pub Lifter is Json {
+  usual_before_changes as "routine"
+  removed = ["later_routines"]
+}
 
 // Everyone arrives with three weeks in their log. They're uneven, so that there's something to
 // learn.
@@ -159,25 +156,6 @@ pub fn Lifter.spend_day(edit self, activity: Activity, gym: Gym, seed: Seed, jou
 
 pub spec fn Lifter.differs_only_in_log(self, was: Lifter) -> Bool {
   identical(self, Lifter { ..was, log: @log })
-}
-
-// An older save doesn't say which weeks were made usual, so they're taken to be those where its
-// entries change. Next week's may only be carrying on a plan whose week has come.
-pub fn Lifter.upgrade(edit self, now: Week) {
-  has_changed_routine = not @is_pencilled and @plan != @usual_before_changes
-  for week, later in @later_routines {
-    carries_on = if week > now + 1 {
-      @later_routines.get(week - 1) == later
-    } else {
-      week_in_season(now) > 1
-        and later.plan == @usual_before_changes
-        and (later.is_replaced or not has_changed_routine)
-    }
-
-    if not carries_on { @made_usual[week] = later.plan }
-  }
-
-  @later_routines.clear()
 }
 
 // Two lifters of the same talent and rates who've had the same doses are exactly as strong,

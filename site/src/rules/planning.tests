@@ -2,16 +2,10 @@ import ./coaches { Coach, big_meets, career }
 import ./game { Game }
 import ./lifter { Lifter }
 import ./people { Person }
+import ./planning_helpers { adas_plan, adas_season, all_light, build, make_usual_from, runs, taper }
 import ./sample_games { play_week }
-import ./sample_saves { career_before_wear, older_save, opened, reloaded }
-import ./training { Plan, Template }
+import ./sample_saves { career_before_wear, opened, reloaded }
 import ./week { Trip }
-
-const build = Template.build.plan
-const taper = Template.taper.plan
-const all_light: Plan = [:light; 6]
-
-fn adas_plan(game: Game, week: Int) -> Plan { game.plan_for(game.club.lifters[0], week) }
 
 test "later weeks follow this week's plan, unless it's for a meet or they're pencilled" {
   var game = Game(1)
@@ -68,18 +62,6 @@ test "a pencilled week that's made usual once it has come is an ordinary week ag
   expect [1, 2, 3].map(week => adas_plan(game, week)) == [all_light, all_light, taper]
   game.set_plan(:ada, build)
   expect [1, 2, 3].map(week => adas_plan(game, week)) == [build, build, taper]
-}
-
-fn adas_season(game: Game) -> List<Plan> { game.weeks_left().map(week => adas_plan(game, week)) }
-
-// Each plan, for so many weeks in a row.
-fn runs(lengths: [(Plan, Int)]) -> List<Plan> {
-  lengths.flat_map(((plan, weeks)) => List.filled(weeks, plan))
-}
-
-fn make_usual_from(edit game: Game, week: Int, plan: Plan) {
-  game.pencil(:ada, week, plan)
-  game.make_usual(:ada, week)
 }
 
 test "a later week that's made usual changes no week before it, even when Usual is pressed there" {
@@ -302,54 +284,4 @@ test "a recruit starts with nothing planned ahead" {
 test "a career that was saved before Season opens with nothing planned ahead" {
   game = opened(career_before_wear)
   expect has_nothing_planned(game, game.club.lifters)
-}
-
-fn entries(from: Int, to: Int, plan: Plan, is_replaced: Bool = false) -> List<(Int, Plan, Bool)> {
-  List.filled_by(to - from + 1, ahead => (from + ahead, plan, is_replaced))
-}
-
-fn reopened(game: Game, saved: [(Int, Plan, Bool)]) -> Game {
-  upgraded = opened(older_save(game, saved))
-  expect reloaded(upgraded) == upgraded
-  upgraded
-}
-
-test "an older save has the later weeks that were made usual in it" {
-  (week, plan) = (each(1, 5), each(build, all_light))
-  var expected = Game(1)
-  make_usual_from(edit expected, week, plan)
-  make_usual_from(edit expected, 8, taper)
-  expect reopened(Game(1), entries(week, 7, plan) + entries(8, 11, taper)) == expected
-}
-
-// Ada's usual plan is six Light days, in the sixth week.
-fn on_light_days() -> Game {
-  var game = Game(1)
-  game.set_plan(:ada, all_light)
-  for _ in 0..5 { play_week(edit game) }
-  game
-}
-
-test "in an older save, a plan whose week has come can be replaced like any other" {
-  var game = reopened(on_light_days(), entries(6, 8, all_light) + entries(9, 11, taper))
-  game.set_plan(:ada, build)
-  expect adas_season(game) == runs([(build, 4), (taper, 3)])
-}
-
-test "in an older save, a replaced plan whose week has come stays so, unless it was made usual again" {
-  var game = on_light_days()
-  game.set_plan(:ada, build)
-  replaced = entries(6, 11, all_light, is_replaced: true)
-  expect adas_season(reopened(game, replaced)) == runs([(build, 7)])
-
-  from = each(6, 9)
-  expect adas_season(reopened(game, replaced[..from - 6] + entries(from, 11, all_light)))
-    == runs([(build, from - 5), (all_light, 12 - from)])
-}
-
-test "in an older save, a plan that was replaced before its own week had come is back" {
-  var game = Game(1)
-  game.set_plan(:ada, taper)
-  expect adas_season(reopened(game, entries(5, 11, all_light, is_replaced: true)))
-    == runs([(taper, 5), (all_light, 7)])
 }

@@ -40,9 +40,12 @@ pub fn Lifter.make_this_week_usual(edit self) {
   @made_usual.clear()
 }
 
-// The weeks before it keep the plan that they had.
 pub fn Lifter.make_later_week_usual(edit self, week: Week) {
-  plan = @pencilled.swap_remove(week) else return
+  @make_usual_from(week, @pencilled.swap_remove(week) else return)
+}
+
+// The weeks before it keep the plan that they had.
+pub fn Lifter.make_usual_from(edit self, week: Week, plan: Plan) {
   @made_usual.retain((other, _) => other < week)
   @made_usual[week] = plan
 }
