@@ -125,8 +125,8 @@ test "How to play explains planning ahead" {
 
 test "a new career has nothing planned ahead" {
   var game = Game(1)
-  game.pencil(:ada, 11, [:rest; 6])
-  game.set_booked(:ada, 11, true)
+  game.set_plan(:ada, 11, [:rest; 6])
+  game.set_going(:ada, 11, true)
   tab = open_game(game)
   click_all(tab, ["Season", "How to play", "Start over"])
   expect tab.count(css(".pencilled.going")) == 1
@@ -211,7 +211,7 @@ test "no button at a meet drops the focus, however often it's pressed" {
 test "no button at the club drops the focus, however often it's pressed" {
   set_time_limit(5m)
   var game = coaches.career(10, 34, Coach { meets: big_meets, invests: false })
-  game.set_entered(:ada, true)
+  game.set_going(:ada, game.week, true)
   tab = open_game(game)
   (desk, times) = each(("Training", 2), ("Season", 1), ("Equipment", 2), ("Results", 4))
   tab.click(desk)

@@ -80,11 +80,7 @@ fn make_move(
 }
 
 pub fn set_plan(person: Person, week: Week, plan: Plan) {
-  make_move(it => if week == it.week {
-    it.set_plan(person, plan)
-  } else {
-    it.pencil(person, week, plan)
-  })
+  make_move(it => it.set_plan(person, week, plan))
 }
 
 pub fn rub_out(person: Person, week: Week) { make_move(it => it.rub_out(person, week)) }
@@ -94,20 +90,10 @@ pub fn make_usual(person: Person, week: Week) { make_move(it => it.make_usual(pe
 pub fn set_guess(person: Person, guess: Rates) { make_move(it => it.set_guess(person, guess)) }
 
 pub fn set_going(person: Person, week: Week, is_going: Bool) {
-  make_move(it => if week == it.week {
-    it.set_entered(person, is_going)
-  } else {
-    it.set_booked(person, week, is_going)
-  })
+  make_move(it => it.set_going(person, week, is_going))
 }
 
-pub fn set_travel(week: Week, travel: Travel) {
-  make_move(it => if week == it.week {
-    it.set_travel(travel)
-  } else {
-    it.book_travel(week, travel)
-  })
-}
+pub fn set_travel(week: Week, travel: Travel) { make_move(it => it.set_travel(week, travel)) }
 
 pub fn buy(gear: Gear) { make_move(it => _ = it.buy(gear)) }
 

@@ -68,7 +68,7 @@ fn offering(press: Press, seed: Seed = 1, season: Int = 1) -> Game {
   }
 
   if press == :going_home { played.let_finish() }
-  if press is :rubbing_out | :making_usual { played.pencil(:ada, start + 11, [:rest; 6]) }
+  if press is :rubbing_out | :making_usual { played.set_plan(:ada, start + 11, [:rest; 6]) }
   if press == :best_fit { expect played.buy(:laptop) }
   played
 }
@@ -120,7 +120,7 @@ fn moved_on(press: Press, elsewhere: Elsewhere) -> Game {
   }
 
   played.set_guess(:mei, Rates { gain: 1, tiring: 1, recovery: 1 })
-  played.set_plan(:mei, [:massage; 6])
+  played.set_plan(:mei, played.week, [:massage; 6])
   played
 }
 
@@ -304,8 +304,8 @@ test "any move takes the notice away, and so does a reload" {
 test "a press is told if another tab gets there first in the same week" {
   set_time_limit(2m)
   var broke = Game(1), last_meet = coaches.career(1, 11, nobody_goes)
-  for person in [Person.ada, Person.mei] { broke.set_plan(person, [:massage; 6]) }
-  last_meet.set_entered(:ada, true)
+  for person in [Person.ada, Person.mei] { broke.set_plan(person, broke.week, [:massage; 6]) }
+  last_meet.set_going(:ada, last_meet.week, true)
   expect last_meet.train()
   last_meet.let_finish()
   var skipped = opener(:ada), collected = copy last_meet
@@ -337,7 +337,7 @@ test "a press is told even if something else has caught its tab up meanwhile" {
 test "a press that still works after another tab's move says nothing" {
   tab = open_game(Game(1))
   var newer = Game(1)
-  newer.set_plan(:mei, [:rest; 6])
+  newer.set_plan(:mei, newer.week, [:rest; 6])
   begin(tab, :training)
   save_elsewhere(tab, newer)
   finish(tab, :training)
@@ -408,7 +408,7 @@ test "Start again does nothing once another tab has left the week or the career,
   var newer = moved_on(:training, elsewhere)
   if elsewhere == :same_week {
     newer = saved_game(tab)
-    newer.set_plan(:mei, [:rest; 6])
+    newer.set_plan(:mei, newer.week, [:rest; 6])
   }
 
   save_elsewhere(tab, newer, is_heard: is_heard)

@@ -22,7 +22,7 @@ type Showing = stays_home | misses_snatches | misses_jerks | totals
 // Plays a week at a free meet. If Ada makes a total, it's 30 + 30 kg.
 fn show(edit game: Game, showing: Showing) {
   game.start_season()
-  game.set_entered(:ada, showing != :stays_home)
+  game.set_going(:ada, game.week, showing != :stays_home)
   expect game.train()
   while game.board()?.next_up() is some(card) {
     misses = showing == (if card.lift() == :snatch { :misses_snatches } else { :misses_jerks })

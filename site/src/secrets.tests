@@ -71,8 +71,8 @@ test "nothing at the club gives away the true rates, not even the laptop" {
 test "the season's forecast doesn't give away the true rates, in its table or its chart" {
   var game = career(u32(each(1, 10)), 5, Coach { meets: big_meets })
   for lifter in copy game.club.lifters {
-    for week in [6, 10, 11] { game.set_booked(lifter.person, week, true) }
-    game.pencil(lifter.person, 11, [:rest; 6])
+    for week in [6, 10, 11] { game.set_going(lifter.person, week, true) }
+    game.set_plan(lifter.person, 11, [:rest; 6])
   }
 
   (real, other) = both_ways(game, tab => {

@@ -22,7 +22,7 @@ test "the focus stays on Train the week, and holding Enter trains just one" {
 
 test "the focus stays on a week that the club can't pay for, and Enter does nothing" {
   var game = Game(1)
-  game.set_plan(:ada, [:massage; 6])
+  game.set_plan(:ada, game.week, [:massage; 6])
   tab = open_game(game)
   tab.press_in("Train the week", "enter")
   wait(2s)
@@ -69,7 +69,7 @@ test "however it's pressed, the button trains one week if the club can pay, and 
   set_time_limit(2m)
   how = each(Pressing.all)
   var game = Game(1)
-  game.set_plan(:ada, each([Session.solid; 6], [Session.massage; 6]))
+  game.set_plan(:ada, game.week, each([Session.solid; 6], [Session.massage; 6]))
   tab = open_game(game)
   tab.focus("Train the week")
   for _ in 0..3 {
@@ -99,7 +99,7 @@ test "a review, and the season after it, begin with no focus" {
 
 test "Enter that's held from Train, then compete doesn't call a weight at the meet" {
   var game = Game(1)
-  game.set_entered(:ada, true)
+  game.set_going(:ada, game.week, true)
   tab = open_game(game)
   tab.set_frame_rate(5)
   tab.focus("Train, then compete")

@@ -89,10 +89,10 @@ test "the range that the log allows follows travel and entries at once" {
 // Ada has the same eight weeks, while Bruno wins the money for an ice tub.
 test "the range that the log allows follows new equipment at once" {
   var game = Game(5)
-  game.set_plan(:ada, Template.recover.plan)
+  game.set_plan(:ada, game.week, Template.recover.plan)
   for week in 0..8 {
-    game.set_entered(:bruno, week is 0 | 2 | 5)
-    if game.is_entered(:bruno) { game.set_plan(:bruno, Template.taper.plan) }
+    game.set_going(:bruno, game.week, week is 0 | 2 | 5)
+    if game.is_entered(:bruno) { game.set_plan(:bruno, game.week, Template.taper.plan) }
     play_week(edit game)
   }
 
@@ -113,7 +113,7 @@ test "the range that the log allows can be read in full on a small phone" {
 test "a slider stays under the pointer when the verdict changes" {
   var game = after_weeks_of(5, :ada, Template.recover.plan, 12)
   game.start_season()
-  game.set_plan(:ada, Template.build.plan)
+  game.set_plan(:ada, game.week, Template.build.plan)
   if each(true, false) { expect game.buy(:laptop) }
   tab = open_game(game)
   tab.resize(each(1000, 1366), 768)
@@ -214,7 +214,7 @@ test "with the true rates, the chart shows all that a meet will cost, and the re
 
   game = saved_game(tab)
   play_week(edit game)
-  game.set_plan(:ada, [:rest; 6])
+  game.set_plan(:ada, game.week, [:rest; 6])
   expect game.train()
   log = game.club.lifters[0].log
   for day, entry in log[log.size - 9..] {

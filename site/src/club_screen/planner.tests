@@ -27,8 +27,8 @@ test "a shortcut fills in one lifter's week" {
 test "massages are billed, and a week that costs too much can't be trained" {
   var game = Game(1)
   expect game.train()
-  game.set_plan(:ada, [:massage; 6])
-  game.set_plan(:mei, [:massage, :massage, :massage, :massage, :heavy, :rest])
+  game.set_plan(:ada, game.week, [:massage; 6])
+  game.set_plan(:mei, game.week, [:massage, :massage, :massage, :massage, :heavy, :rest])
   tab = open_game(game)
   tab.click("Mei, Friday: Heavy")
   expect text_of(tab, "#bill") == "This week costs $132: massages $132. You're $12 short."
@@ -41,7 +41,7 @@ test "massages are billed, and a week that costs too much can't be trained" {
 
 test "a pencilled week says so when it comes, and Usual rubs it out without losing the focus" {
   var game = Game(1)
-  game.pencil(:mei, 1, [:light; 6])
+  game.set_plan(:mei, 1, [:light; 6])
   tab = open_game(game)
   expect not tab.is_visible("Usual week for Mei")
   train_week(tab)

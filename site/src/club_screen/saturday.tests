@@ -102,7 +102,7 @@ test "the keyboard can find out what a later meet costs" {
 
 test "a lifter who's entered the week after a meet is warned beside the boxes" {
   var game = in_week(3)
-  for person in [Person.ada, :mei] { game.set_entered(person, true) }
+  for person in [Person.ada, :mei] { game.set_going(person, game.week, true) }
   play_week(edit game)
   tab = open_game(game)
   tab.click("Enter Bruno")

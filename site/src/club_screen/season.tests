@@ -21,11 +21,11 @@ test "a new career's season has every week, costs nothing, and isn't changed by 
 
 test "each week shows its days, its meet and its money" {
   var game = Game(1)
-  game.set_entered(:ada, true)
-  for week in [10, 11] { game.set_booked(:bruno, week, true) }
-  game.pencil(:bruno, 11, Template.taper.plan)
-  game.book_travel(10, :train)
-  game.pencil(:mei, 4, [:massage, :rest, :rest, :rest, :rest, :light])
+  game.set_going(:ada, game.week, true)
+  for week in [10, 11] { game.set_going(:bruno, week, true) }
+  game.set_plan(:bruno, 11, Template.taper.plan)
+  game.set_travel(10, :train)
+  game.set_plan(:mei, 4, [:massage, :rest, :rest, :rest, :rest, :light])
   tab = open_season(game)
   expect shown(tab, "ada", 1) == ["176 kg", "Beats 3 of 5"] and shown(tab, "bruno", 1) == ["185 kg"]
   expect days(tab, "bruno", 12) == "Solid, Light, Light, Rest, Rest, Meet"
@@ -47,8 +47,8 @@ test "a later season starts from its own week, and ends at week 12" {
 
 test "a recruit gets a column before the money, with nothing planned in it" {
   var game = career(1, 6, Coach { meets: big_meets, invests: false })
-  game.pencil(:mei, 11, Template.taper.plan)
-  game.set_booked(:mei, 11, true)
+  game.set_plan(:mei, 11, Template.taper.plan)
+  game.set_going(:mei, 11, true)
   tab = open_season(game)
   tab.click("Sign Tomas")
   expect tab.texts(css(".season th")) == ["Week", "Ada", "Bruno", "Mei", "Tomas", "Money"]

@@ -17,9 +17,9 @@ fn heights(tab: BrowserTab) -> List<F64> {
 
 fn brunos_nationals() -> Game {
   var game = Game(1)
-  game.set_booked(:bruno, 11, true)
-  game.pencil(:bruno, 11, Template.taper.plan)
-  game.set_booked(:ada, 5, true)
+  game.set_going(:bruno, 11, true)
+  game.set_plan(:bruno, 11, Template.taper.plan)
+  game.set_going(:ada, 5, true)
   game
 }
 

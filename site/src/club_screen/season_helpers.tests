@@ -15,11 +15,11 @@ pub fn open_season(game: Game, has_touch: Bool = false) -> BrowserTab {
 pub fn busy_season() -> Game {
   var game = career(10, 26, Coach { meets: big_meets, studies: true })
   expect game.club.lifters.size == 6
-  game.set_entered(:imani, true)
+  game.set_going(:imani, game.week, true)
   for week in 27..=35 {
     for at, lifter in copy game.club.lifters {
-      if (week + at) % 3 == 0 or week == 35 { game.set_booked(lifter.person, week, true) }
-      if (week + at) % 6 == 0 { game.pencil(lifter.person, week, Template.taper.plan) }
+      if (week + at) % 3 == 0 or week == 35 { game.set_going(lifter.person, week, true) }
+      if (week + at) % 6 == 0 { game.set_plan(lifter.person, week, Template.taper.plan) }
     }
   }
 

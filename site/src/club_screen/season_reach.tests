@@ -78,8 +78,8 @@ test "the keyboard alone can make a week usual, and the row keeps the focus when
 
 test "after Usual in a meet week, the next press on a small phone lands where it was aimed" {
   var game = Game(1)
-  game.pencil(:bruno, 2, [:rest; 6])
-  game.set_booked(:bruno, 2, true)
+  game.set_plan(:bruno, 2, [:rest; 6])
+  game.set_going(:bruno, 2, true)
   for _ in 0..2 { expect game.train() }
   has_touch = each(true, false)
   tab = open_game(game, has_touch: has_touch)
@@ -129,7 +129,7 @@ test "Make usual fits at any width, under Season and under Training" {
   set_time_limit(2m)
   var game = busy_season()
   for lifter in copy game.club.lifters {
-    game.pencil(lifter.person, 27, [:massage; 6])
+    game.set_plan(lifter.person, 27, [:massage; 6])
     game.make_usual(lifter.person, 27)
   }
 

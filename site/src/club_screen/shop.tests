@@ -19,7 +19,7 @@ test "a purchase is paid for once, and turns up in the gym" {
 
 test "the week's money can't be spent while the week goes by" {
   var game = Game(1)
-  game.set_plan(:ada, [:massage; 6])
+  game.set_plan(:ada, game.week, [:massage; 6])
   tab = open_game(game)
   tab.click("Equipment")
   tab.click("Train the week")
@@ -100,7 +100,7 @@ test "the last recruit leaves no doorstep, but still leaves a focus" {
 
 test "equipment whose price would leave a week unpaid says so, and can still be bought" {
   var game = Game(1)
-  game.set_booked(:bruno, 11, true)
+  game.set_going(:bruno, 11, true)
   tab = open_game(game)
   tab.click("Equipment")
   expect text_of(tab, "#gear-laptop small") == "Would leave you $28 short in week 12."
@@ -115,8 +115,8 @@ test "equipment whose price would leave a week unpaid says so, and can still be 
 
 test "the week that's named can be this one, and none is named if all can be paid for" {
   var game = Game(1)
-  game.set_entered(:ada, true)
-  game.set_plan(:ada, [:massage, :rest, :rest, :rest, :rest, :rest])
+  game.set_going(:ada, game.week, true)
+  game.set_plan(:ada, game.week, [:massage, :rest, :rest, :rest, :rest, :rest])
   tab = open_game(game)
   tab.click("Equipment")
   expect text_of(tab, "#gear-rack small") == "Would leave you $12 short in week 1."

@@ -18,7 +18,7 @@ test "the gym shows what the club has bought and won" {
 
 test "lifters put the bar down on a rest day" {
   var game = Game(1)
-  game.set_plan(:mei, [:rest; 6])
+  game.set_plan(:mei, game.week, [:rest; 6])
   tab = open_game(game)
   expect tab.count(css(".gym .barbell")) == 3
   tab.click("Train the week")

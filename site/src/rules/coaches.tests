@@ -68,23 +68,25 @@ fn study(edit game: Game) {
     if game.week % 12 == 0 { game.set_guess(lifter.person, best_fit(lifter.log)) }
   }
 
-  for lifter in copy game.club.lifters { game.set_plan(lifter.person, best_routine(game, lifter)) }
+  for lifter in copy game.club.lifters {
+    game.set_plan(lifter.person, game.week, best_routine(game, lifter))
+  }
 }
 
 // Sends the three strongest, or as many as the club can pay for.
 fn enter(edit game: Game, coach: Coach, meet: Meet) {
-  game.set_travel(coach.travel)
+  game.set_travel(game.week, coach.travel)
   strongest = game.club.lifters.sorted_by(lifter => -lifter.reading())
   for lifter in strongest[..3] {
-    game.set_entered(lifter.person, true)
+    game.set_going(lifter.person, game.week, true)
     if coach.tapers_for.has(meet) {
       taper = if coach.studies { best_taper(game, lifter) } else { Template.taper.plan }
-      game.set_plan(lifter.person, taper)
+      game.set_plan(lifter.person, game.week, taper)
     }
 
     if is_short(game) {
-      game.set_entered(lifter.person, false)
-      game.set_plan(lifter.person, lifter.plan)
+      game.set_going(lifter.person, game.week, false)
+      game.set_plan(lifter.person, game.week, lifter.plan)
     }
   }
 }
@@ -99,7 +101,7 @@ pub fn play(edit game: Game, weeks: Int, coach: Coach) {
   for _ in 0..weeks {
     game.start_season()
     if coach.invests { invest(edit game) }
-    for lifter in copy game.club.lifters { game.set_plan(lifter.person, coach.routine) }
+    for lifter in copy game.club.lifters { game.set_plan(lifter.person, game.week, coach.routine) }
     if coach.studies { study(edit game) }
     if game.trip is some(trip) and coach.meets.has(trip.meet) { enter(edit game, coach, trip.meet) }
     play_week(edit game)

@@ -69,24 +69,16 @@ pub type Game {
     if old @phase is :competing(_) { @phase == old @phase }
   }
   // The season that's shown is the season that's played. Only planning changes what a week holds.
-  claim every pub method except [
-    set_plan,
-    set_entered,
-    set_travel,
-    pencil,
-    rub_out,
-    make_usual,
-    set_booked,
-    book_travel,
-  ] {
+  claim every pub method except [set_plan, rub_out, make_usual, set_going, set_travel] {
     if (old self).is_sound() { keeps_to_the_season(old self, self) }
   }
   // A usual plan stays usual, through meets and into the next season, until the coach replaces it.
-  claim every pub method except [set_plan, set_entered, make_usual] {
+  claim every pub method except [set_plan, make_usual, set_going] {
     if (old self).is_sound() { keeps_the_usual_plans(old self, self) }
   }
-  // Only planning ahead changes what's planned ahead. Nothing that's done to this week does.
-  claim every pub method except [pencil, rub_out, make_usual, set_booked, book_travel] {
+  // Only planning changes what's planned ahead. set_plan, set_going and set_travel each claim
+  // that they don't when they're for this week.
+  claim every pub method except [set_plan, rub_out, make_usual, set_going, set_travel] {
     if (old self).is_sound() and @week == old @week { keeps_what_is_planned_ahead(old self, self) }
   }
   claim every pub method except [set_guess] {

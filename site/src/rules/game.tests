@@ -38,16 +38,16 @@ test "the coach calls weights only for the club's own lifters" {
 test "nothing can be planned or bought during a meet" {
   var game = at_the_church_hall([:ada])
   before = game
-  game.set_plan(:mei, [:massage; 6])
-  game.set_entered(:mei, true)
-  game.set_travel(:hotel)
+  game.set_plan(:mei, game.week, [:massage; 6])
+  game.set_going(:mei, game.week, true)
+  game.set_travel(game.week, :hotel)
   expect not game.buy(:laptop) and not game.train() and game == before
 }
 
 test "a week that can't be paid for isn't trained" {
   var game = Game(1)
-  game.set_plan(:ada, [:massage; 6])
-  game.set_plan(:mei, [:massage; 6])
+  game.set_plan(:ada, game.week, [:massage; 6])
+  game.set_plan(:mei, game.week, [:massage; 6])
   expect game.bill().total() == 144 and not game.train()
 }
 
@@ -73,9 +73,9 @@ type Move =
 
 fn Game.make(edit self, move: Move) {
   match move {
-    :plan(who, template) => @set_plan(Person.all[Int(who) % 8], template.plan)
-    :enter(who) => @set_entered(Person.all[Int(who) % 8], true)
-    :travel(travel) => @set_travel(travel)
+    :plan(who, template) => @set_plan(Person.all[Int(who) % 8], @week, template.plan)
+    :enter(who) => @set_going(Person.all[Int(who) % 8], @week, true)
+    :travel(travel) => @set_travel(@week, travel)
     :buy(gear) => _ = @buy(gear)
     :sign => _ = @sign(:tomas)
     :train => _ = @train()
@@ -106,7 +106,7 @@ test "the same seed and moves give the same game, with or without reloads" (
 fn ada_calling(seed: Seed, week: Week, pick: fn(Card, Grams) -> Kilos) -> Card {
   var game = Game(seed)
   skip_to(edit game, week)
-  game.set_entered(:ada, true)
+  game.set_going(:ada, game.week, true)
   expect game.train()
   while game.board()?.next_up() is some(card) {
     warm_up = share(game.warm_up(:ada), :ada, card.lift())
@@ -139,12 +139,12 @@ test "a second try at a weight has luck of its own" {
 
 test "a plan of the coach's own carries over, and comes back after a meet" {
   var game = Game(1)
-  game.set_plan(:ada, [:solid; 6])
+  game.set_plan(:ada, game.week, [:solid; 6])
   skip_to(edit game, 2)
   expect game.club.lifters[0].plan == [:solid; 6]
 
-  game.set_plan(:ada, Template.taper.plan)
-  game.set_entered(:ada, true)
+  game.set_plan(:ada, game.week, Template.taper.plan)
+  game.set_going(:ada, game.week, true)
   play_week(edit game)
   expect game.club.lifters[0].plan == [:solid; 6]
 }

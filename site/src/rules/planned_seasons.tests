@@ -98,7 +98,7 @@ fn WallChart.bill(self, lifters: Int, at: Int) -> Int {
 // Makes one move in both, for this week or a later one, and returns which sheet it was for.
 fn plan_something(edit game: Game, edit chart: WallChart, edit rng: random.Rng) -> Int {
   at = min(11, chart.now + rng.below(if rng.below(2) == 0 { 3 } else { 12 }))
-  (week, is_now, who) = (first_week + at, at == chart.now, rng.below(game.club.lifters.size))
+  (week, who) = (first_week + at, rng.below(game.club.lifters.size))
   person = game.club.lifters[who].person
   edit sheet = chart.sheets[at]
   match rng.below(7) {
@@ -108,7 +108,7 @@ fn plan_something(edit game: Game, edit chart: WallChart, edit rng: random.Rng) 
         plan[rng.below(6)] = Session.all[rng.below(Session.all.size)]
       }
 
-      if is_now { game.set_plan(person, plan) } else { game.pencil(person, week, plan) }
+      game.set_plan(person, week, plan)
       chart.write(who, at, plan)
       if rng.below(3) == 0 {
         game.make_usual(person, week)
@@ -121,7 +121,7 @@ fn plan_something(edit game: Game, edit chart: WallChart, edit rng: random.Rng) 
     }
     3 | 4 => {
       goes = rng.below(4) > 0
-      if is_now { game.set_entered(person, goes) } else { game.set_booked(person, week, goes) }
+      game.set_going(person, week, goes)
       if goes and meet_in(week) is not none and sheet.going.size < 3 { sheet.going.add(who) }
       if not goes { chart.withdraw(who, at) }
     }
@@ -131,7 +131,7 @@ fn plan_something(edit game: Game, edit chart: WallChart, edit rng: random.Rng) 
     }
     else => {
       sheet.travel = Travel.all[rng.below(3)]
-      if is_now { game.set_travel(sheet.travel) } else { game.book_travel(week, sheet.travel) }
+      game.set_travel(week, sheet.travel)
     }
   }
 
@@ -167,8 +167,8 @@ fn forecasts_before(game: Game, week: Int) -> List<Int> {
 fn cut_back(edit game: Game, edit chart: WallChart) {
   expect not game.train()
   for who, lifter in copy game.club.lifters {
-    game.set_plan(lifter.person, [:light; 6])
-    game.set_entered(lifter.person, false)
+    game.set_plan(lifter.person, game.week, [:light; 6])
+    game.set_going(lifter.person, game.week, false)
     chart.write(who, chart.now, [:light; 6])
     chart.withdraw(who, chart.now)
   }

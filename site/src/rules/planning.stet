@@ -5,6 +5,10 @@ part of game
 // Whether a week is after this one, and in the same season.
 pub fn Game.is_later(self, week: Week) -> Bool { @week < week <= last_week_of_season(@week) }
 
+fn Game.can_plan(self, week: Week) -> Bool {
+  @phase == :planning and (week == @week or @is_later(week))
+}
+
 // From this week to the last of the season.
 pub fn Game.weeks_left(self) -> List<Week> {
   claim result.size == 12 - @week % 12 and every ahead, week in result { week == @week + ahead }
@@ -52,44 +56,41 @@ pub fn Game.is_entered(self, person: Person) -> Bool { @trip?.party.has(person) 
 
 pub fn Game.has_entries(self) -> Bool { @trip is some(trip) and not trip.party.is_empty() }
 
-pub fn Game.set_plan(edit self, person: Person, plan: Plan) {
+// A later week is pencilled in.
+pub fn Game.set_plan(edit self, person: Person, week: Week, plan: Plan) {
+  claim @trip_for(week) == old @trip_for(week)
   claim every i, was in old @club.lifters {
-    spec is_asked = was.person == person and old @phase == :planning
-    not (old self).is_sound() or @club.lifters[i].plan == (if is_asked { plan } else { was.plan })
-  }
-
-  // Only a change at home, to a week that isn't pencilled, replaces the usual plan, and only until
-  // the first later week that's been made usual.
-  claim every i, was in old @club.lifters {
-    spec replaces = was.person == person
-      and old @phase == :planning
-      and plan != was.plan
-      and not was.is_pencilled
-      and not old @is_entered(person)
-    not (old self).is_sound() or every week: Week {
-      @usual_for(@club.lifters[i], week)
-        == (if replaces and not was.is_made_usual_by(week) {
-          plan
-        } else {
-          (old self).usual_for(was, week)
-        })
-    }
-  }
-
-  if @phase == :planning and edit @club.lifter(person) is some(lifter) { lifter.plan = plan }
-}
-
-pub fn Game.pencil(edit self, person: Person, week: Week, plan: Plan) {
-  claim changes_no_other_week(old self, self, week) and @trip_for(week) == old @trip_for(week)
-  claim every i, was in old @club.lifters {
-    spec is_asked = was.person == person and old @phase == :planning and old @is_later(week)
+    spec is_asked = was.person == person and old @can_plan(week)
     not (old self).is_sound()
       or @plan_for(@club.lifters[i], week)
         == (if is_asked { plan } else { (old self).plan_for(was, week) })
   }
 
-  if @phase != :planning or not @is_later(week) { return }
-  if edit @club.lifter(person) is some(lifter) { lifter.pencil(week, plan) }
+  claim if week != @week { changes_no_other_week(old self, self, week) }
+  claim if week == @week and (old self).is_sound() { keeps_what_is_planned_ahead(old self, self) }
+
+  // Only a change to this week, at home and not pencilled, replaces the usual plan, and only until
+  // the first later week that's been made usual.
+  claim every i, was in old @club.lifters {
+    spec replaces = was.person == person
+      and old @phase == :planning
+      and week == @week
+      and plan != was.plan
+      and not was.is_pencilled
+      and not old @is_entered(person)
+    not (old self).is_sound() or every other: Week {
+      @usual_for(@club.lifters[i], other)
+        == (if replaces and not was.is_made_usual_by(other) {
+          plan
+        } else {
+          (old self).usual_for(was, other)
+        })
+    }
+  }
+
+  if @can_plan(week) and edit @club.lifter(person) is some(lifter) {
+    if week == @week { lifter.plan = plan } else { lifter.pencil(week, plan) }
+  }
 }
 
 // Puts a pencilled week back to the usual plan, even if it has come.
@@ -167,8 +168,29 @@ spec fn has_made_usual(before: Game, after: Game, was: Lifter, now: Lifter, week
   }
 }
 
-pub fn Game.set_entered(edit self, person: Person, is_entered: Bool) {
-  // The week keeps its six days. A withdrawal leaves them in pencil, unless they're the usual ones.
+// Enters a lifter for this week's meet or books them for a later one, or takes them out of it.
+pub fn Game.set_going(edit self, person: Person, week: Week, is_going: Bool) {
+  claim if old @can_plan(week) and old @club.has(person) and old @trip_for(week) is some(was) {
+    @is_going(person, week) == (is_going and (was.party.has(person) or was.party.size < 3))
+  }
+
+  // Nobody else is entered or withdrawn, and they all travel as before.
+  claim @trip_for(week)?.travel == old @trip_for(week)?.travel
+  claim every other: Person {
+    other == person or @is_going(other, week) == old @is_going(other, week)
+  }
+
+  // A booking changes nothing outside its own meet.
+  claim if week != @week {
+    changes_no_other_week(old self, self, week)
+      and identical(@club, old @club)
+      and keeps_the_usual_plans(old self, self)
+  }
+
+  claim if week == @week and (old self).is_sound() { keeps_what_is_planned_ahead(old self, self) }
+
+  // This week keeps its six days. A withdrawal leaves them in pencil, unless they're the usual
+  // ones.
   claim every i, was in old @club.lifters {
     spec is_withdrawn = was.person == person and old @is_entered(person) and not @is_entered(person)
     not (old self).is_sound()
@@ -181,63 +203,37 @@ pub fn Game.set_entered(edit self, person: Person, is_entered: Bool) {
   }
 
   // A withdrawal changes no later week, nor the usual plan that next season starts with.
-  claim if not is_entered and (old self).is_sound() {
-    changes_no_other_week(old self, self, @week) and keeps_the_usual_plans(old self, self)
+  claim if not is_going and (old self).is_sound() {
+    changes_no_other_week(old self, self, week) and keeps_the_usual_plans(old self, self)
   }
 
-  // Nobody else is entered or withdrawn.
-  claim every other: Person {
-    other == person or @is_entered(other) == old @is_entered(other)
-  }
-
-  claim if old @phase == :planning and old @club.has(person) and old @trip is some(was) {
-    @is_entered(person) == (is_entered and (was.party.has(person) or was.party.size < 3))
-  }
-
-  if @phase != :planning or @club.lifter(person) is none { return }
-  is_withdrawn = @is_entered(person) and not is_entered
-  if edit @trip is some(trip) { trip.set_going(person, is_entered) }
+  if not @can_plan(week) or @club.lifter(person) is none { return }
+  is_withdrawn = week == @week and @is_entered(person) and not is_going
+  var trip = @trip_for(week) else return
+  trip.set_going(person, is_going)
+  @set_trip(week, trip)
   if is_withdrawn and edit @club.lifter(person) is some(lifter) { lifter.withdraw() }
 }
 
-pub fn Game.set_booked(edit self, person: Person, week: Week, is_booked: Bool) {
+pub fn Game.set_travel(edit self, week: Week, travel: Travel) {
   claim changes_no_other_week(old self, self, week) and identical(@club, old @club)
-  claim @trip_for(week)?.travel == old @trip_for(week)?.travel
-  claim every other: Person {
-    other == person or @is_going(other, week) == old @is_going(other, week)
-  }
-
-  claim if old @phase == :planning
-      and old @is_later(week)
-      and old @club.has(person)
-      and old @trip_for(week) is some(was) {
-    @is_going(person, week) == (is_booked and (was.party.has(person) or was.party.size < 3))
-  }
-
-  if @phase != :planning or not @is_later(week) or @club.lifter(person) is none { return }
-  var trip = @trip_for(week) else return
-  trip.set_going(person, is_booked)
-  @later_trips[week] = trip
-}
-
-pub fn Game.set_travel(edit self, travel: Travel) {
-  claim if old @phase == :planning and old @trip is some(was) { @trip == Trip { ..was, travel } }
-
-  if @phase == :planning and edit @trip is some(trip) { trip.travel = travel }
-}
-
-pub fn Game.book_travel(edit self, week: Week, travel: Travel) {
-  claim changes_no_other_week(old self, self, week) and identical(@club, old @club)
-  claim if old @phase == :planning and old @is_later(week) and old @trip_for(week) is some(was) {
+  claim if old @can_plan(week) and old @trip_for(week) is some(was) {
     @trip_for(week) == Trip { ..was, travel }
   }
 
-  if @phase != :planning or not @is_later(week) { return }
+  claim if week == @week and (old self).is_sound() { keeps_what_is_planned_ahead(old self, self) }
+
+  if not @can_plan(week) { return }
   trip = @trip_for(week) else return
-  @later_trips[week] = Trip { ..trip, travel }
+  @set_trip(week, Trip { ..trip, travel })
+}
+
+fn Game.set_trip(edit self, week: Week, take trip: Trip) {
+  if week == @week { @trip = trip } else { @later_trips[week] = trip }
 }
 
 // What the season shows for this week is what `train` goes by.
 pub proof fn this_week_is_as_shown(game: Game) {
-  claim game.programs_for(game.week) == game.programs() and game.trip_for(game.week) == game.trip
+  claim game.programs_for(game.week) == game.club.lifters.map(lifter => lifter.program())
+  claim game.trip_for(game.week) == game.trip
 }

@@ -18,6 +18,6 @@ pub fn runs(lengths: [(Plan, Int)]) -> List<Plan> {
 }
 
 pub fn make_usual_from(edit game: Game, week: Int, plan: Plan) {
-  game.pencil(:ada, week, plan)
+  game.set_plan(:ada, week, plan)
   game.make_usual(:ada, week)
 }

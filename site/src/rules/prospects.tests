@@ -22,8 +22,8 @@ fn forecasts(game: Game, person: Person) -> List<Int> {
 fn tapering_for_the_nationals(party: [Person]) -> Game {
   var game = Game(1)
   for person in party {
-    game.set_booked(person, 11, true)
-    game.pencil(person, 11, taper)
+    game.set_going(person, 11, true)
+    game.set_plan(person, 11, taper)
   }
 
   game
@@ -33,23 +33,23 @@ test "the forecast goes on through the usual plan, a journey and a taper" {
   var game = Game(1)
   earlier: List<Int> = [185, 187, 191, 194, 197, 200, 203, 205, 208, 210, 212]
   expect forecasts(game, :bruno) == earlier + [214]
-  game.set_booked(:bruno, 11, true)
+  game.set_going(:bruno, 11, true)
   expect forecasts(game, :bruno) == earlier + [211]
-  game.pencil(:bruno, 11, taper)
+  game.set_plan(:bruno, 11, taper)
   expect forecasts(game, :bruno) == earlier + [217]
-  game.book_travel(11, :hotel)
+  game.set_travel(11, :hotel)
   expect forecasts(game, :bruno) == earlier + [220]
 }
 
 test "the Casino costs much more at the Nationals than the Gala does" {
   var game = tapering_for_the_nationals([:bruno])
-  game.set_booked(:bruno, 10, true)
+  game.set_going(:bruno, 10, true)
   expect forecasts(game, :bruno)[10..] == [206, 206]
   expect game.weeks_left().filter(week => is_back_to_back(game, lifter_in(game, :bruno), week))
     == [11]
 
-  game.set_booked(:bruno, 10, false)
-  game.set_booked(:bruno, 9, true)
+  game.set_going(:bruno, 10, false)
+  game.set_going(:bruno, 9, true)
   expect forecasts(game, :bruno)[9..] == [210, 203, 215]
   expect not game.weeks_left().any(week => is_back_to_back(game, lifter_in(game, :bruno), week))
 }
@@ -59,7 +59,7 @@ test "a second week's taper helps one lifter and hurts another" {
   game.set_guess(:bruno, Rates { gain: 2, tiring: 4, recovery: 5 })
   game.set_guess(:mei, Rates { gain: 4, tiring: 2, recovery: 1 })
   expect (forecasts(game, :bruno)[11], forecasts(game, :mei)[11]) == (220, 194)
-  for person in [Person.bruno, :mei] { game.pencil(person, 10, taper) }
+  for person in [Person.bruno, :mei] { game.set_plan(person, 10, taper) }
   expect (forecasts(game, :bruno)[11], forecasts(game, :mei)[11]) == (218, 197)
 }
 
@@ -74,10 +74,10 @@ test "with the true rates, the forecast is within 1% of every Saturday that foll
   var game = career(u32(each(0..13)), 12, Coach { meets: big_meets })
   game.start_season()
   game.set_guess(:ada, lifter_in(game, :ada).rates)
-  game.set_entered(:ada, true)
-  for week in [14, 15, 21, 22, 23] { game.set_booked(:ada, week, true) }
-  for week in [14, 19, 23] { game.pencil(:ada, week, taper) }
-  game.book_travel(22, :train)
+  game.set_going(:ada, game.week, true)
+  for week in [14, 15, 21, 22, 23] { game.set_going(:ada, week, true) }
+  for week in [14, 19, 23] { game.set_plan(:ada, week, taper) }
+  game.set_travel(22, :train)
   expected = prospects(game, lifter_in(game, :ada))
   expect expected.saturday(12) == outlook(game, lifter_in(game, :ada)).saturday().total
 

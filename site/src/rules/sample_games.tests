@@ -9,8 +9,8 @@ import ./training { Plan, Template }
 pub fn at_the_church_hall(party: [Person]) -> Game {
   var game = Game(1)
   for person in party {
-    game.set_entered(person, true)
-    game.set_plan(person, Template.taper.plan)
+    game.set_going(person, game.week, true)
+    game.set_plan(person, game.week, Template.taper.plan)
   }
 
   expect game.train()
@@ -27,8 +27,8 @@ pub fn opener(
 ) -> Game {
   var game = Game(seed)
   skip_to(edit game, week)
-  game.set_entered(person, true)
-  game.set_plan(person, plan)
+  game.set_going(person, game.week, true)
+  game.set_plan(person, game.week, plan)
   expect game.train()
   lift_until(edit game, person)
   game
@@ -45,7 +45,7 @@ pub fn skip_to(edit game: Game, week: Week) {
 // It stops early if the club can't pay for the plan's massages.
 pub fn after_weeks_of(seed: Seed, person: Person, plan: Plan, weeks: Int) -> Game {
   var game = Game(seed)
-  game.set_plan(person, plan)
+  game.set_plan(person, game.week, plan)
   for _ in 0..weeks {
     if not is_short(game) { expect game.train() }
   }

@@ -24,20 +24,20 @@ test "an older save has the later weeks that were made usual in it" {
 // Ada's usual plan is six Light days, in the sixth week.
 fn on_light_days() -> Game {
   var game = Game(1)
-  game.set_plan(:ada, all_light)
+  game.set_plan(:ada, game.week, all_light)
   for _ in 0..5 { play_week(edit game) }
   game
 }
 
 test "in an older save, a plan whose week has come can be replaced like any other" {
   var game = reopened(on_light_days(), entries(6, 8, all_light) + entries(9, 11, taper))
-  game.set_plan(:ada, build)
+  game.set_plan(:ada, game.week, build)
   expect adas_season(game) == runs([(build, 4), (taper, 3)])
 }
 
 test "in an older save, a replaced plan whose week has come stays so, unless it was made usual again" {
   var game = on_light_days()
-  game.set_plan(:ada, build)
+  game.set_plan(:ada, game.week, build)
   replaced = entries(6, 11, all_light, is_replaced: true)
   expect adas_season(reopened(game, replaced)) == runs([(build, 7)])
 
@@ -48,7 +48,7 @@ test "in an older save, a replaced plan whose week has come stays so, unless it 
 
 test "in an older save, a plan that was replaced before its own week had come is back" {
   var game = Game(1)
-  game.set_plan(:ada, taper)
+  game.set_plan(:ada, game.week, taper)
   expect adas_season(reopened(game, entries(5, 11, all_light, is_replaced: true)))
     == runs([(taper, 5), (all_light, 7)])
 }

@@ -1,9 +1,7 @@
 // Training a week that's been planned, and going on to the next week or season.
 part of game
 
-fn Game.programs(self) -> List<Program> { @club.lifters.map(lifter => lifter.program()) }
-
-pub fn Game.bill(self) -> Bill { bill_for(@programs(), @trip) }
+pub fn Game.bill(self) -> Bill { bill_for(@programs_for(@week), @trip) }
 
 // Pays for the week and plays it out, stopping on Saturday morning if anyone is competing.
 pub fn Game.train(edit self) -> Bool {
@@ -13,7 +11,9 @@ pub fn Game.train(edit self) -> Bool {
   }
 
   claim if result {
-    @club.books.spent == old @club.books.spent + cost_of_week(old @programs(), old @trip)
+    @club.books.spent
+      == old @club.books.spent
+        + cost_of_week((old @club.lifters).map(it => it.program()), old @trip)
   }
 
   claim if not result { identical(self, old self) }

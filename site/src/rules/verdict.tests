@@ -39,9 +39,9 @@ test "no verdict misleads the coach about what the true rates would forecast" (
   set_time_limit(2m)
   var game = after_weeks_of(seed, :ada, routine, weeks)
   _ = game.buy(gear)
-  game.set_plan(:ada, plan)
-  game.set_entered(:ada, is_entered)
-  game.set_travel(travel)
+  game.set_plan(:ada, game.week, plan)
+  game.set_going(:ada, game.week, is_entered)
+  game.set_travel(game.week, travel)
   expect_honest_verdicts(game)
 }
 
@@ -49,8 +49,8 @@ test "no verdict misleads the coach after the gentle weeks that say least about 
   set_time_limit(2m)
   routine = each(Template.recover.plan, [Session.light; 6], [Session.rest; 6])
   var game = after_weeks_of(u32(each(0..13)), :ada, routine, 8)
-  game.set_entered(:ada, true)
-  game.set_plan(:ada, each(Template.all).plan)
+  game.set_going(:ada, game.week, true)
+  game.set_plan(:ada, game.week, each(Template.all).plan)
   expect_honest_verdicts(game)
 }
 

@@ -59,23 +59,23 @@ fn plan_wildly(edit game: Game, edit rng: random.Rng) {
     _ = game.sign(person)
     var plan: Plan = [:heavy; 6]
     for edit session in plan { session = Session.all[rng.below(Session.all.size)] }
-    game.set_plan(person, plan)
-    game.set_entered(person, rng.below(3) > 0)
-    game.pencil(person, rng.below(36), plan)
+    game.set_plan(person, game.week, plan)
+    game.set_going(person, game.week, rng.below(3) > 0)
+    game.set_plan(person, rng.below(36), plan)
     game.make_usual(person, rng.below(36))
   }
 
-  game.set_travel(Travel.all[rng.below(Travel.all.size)])
+  game.set_travel(game.week, Travel.all[rng.below(Travel.all.size)])
 }
 
 // A club can always go on, if it gives up its massages, and then its entries.
 fn cut_back(edit game: Game) {
   for person in Person.all {
-    if is_short(game) { game.set_plan(person, [:light; 6]) }
+    if is_short(game) { game.set_plan(person, game.week, [:light; 6]) }
   }
 
   for person in Person.all {
-    if is_short(game) { game.set_entered(person, false) }
+    if is_short(game) { game.set_going(person, game.week, false) }
   }
 }
 
