@@ -2,14 +2,14 @@
 import ../career
 import ../drawing/chart { LogChart }
 import ../rules/body { Level, Rates }
+import ../rules/forecast { week_forecast }
 import ../rules/lifter { Lifter }
 import ../rules/notebook { best_fit, good_fits }
-import ../rules/outlook { outlook }
-import ../rules/verdict { forecasts, verdict }
+import ../rules/verdict { candidates, verdict }
 import ../words { speed_words, tiring_words }
 
 pub view LogPage(lifter: Lifter) {
-  live expected = outlook(career.game, lifter)
+  live expected = week_forecast(career.game, lifter)
   live miss = F64(@expected.sketch.miss()) / 1000.0
   live guess = lifter.guess
 
@@ -17,7 +17,7 @@ pub view LogPage(lifter: Lifter) {
   live log = lifter.log
   live doses = @expected.doses
   live fits = good_fits(@log)
-  live fitting = forecasts(@fits, @log, @doses)
+  live fitting = candidates(@fits, @log, @doses)
 
   fn set_guess(rates: Rates) { career.set_guess(lifter.person, rates) }
 
@@ -30,7 +30,7 @@ pub view LogPage(lifter: Lifter) {
         <li class="fitness">"If not tired"</li>
       </ul>
     </header>
-    <LogChart outlook={@expected} name={lifter.person.first_name}/>
+    <LogChart expected={@expected} name={lifter.person.first_name}/>
     <div class="dials">
       <Dial
         label="Gains"

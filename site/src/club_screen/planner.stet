@@ -2,8 +2,8 @@
 import ../career
 import ../drawing/figure { Portrait }
 import ../rules/calendar { Week, week_in_season }
+import ../rules/forecast { week_forecast }
 import ../rules/lifter { Lifter }
-import ../rules/outlook { outlook }
 import ../rules/people { Person }
 import ../rules/training { Session, Template, Weekday, saturday }
 import ../words { dollars, kg, weekdays }
@@ -29,7 +29,7 @@ pub view Planner(edit in_notebook: Person) {
 
 view LifterWeek(lifter: Lifter, is_chosen: Bool) {
   live name = lifter.person.first_name
-  live expected = outlook(career.game, lifter).saturday()
+  live expected = week_forecast(career.game, lifter).saturday(career.game.week)
 
   <button
     class="plain who"

@@ -2,7 +2,6 @@
 import ../career
 import ../rules/calendar { Meet, Travel, Week, meet_in }
 import ../rules/lifter { Lifter }
-import ../rules/prospects { is_back_to_back }
 import ../rules/rivals { field_totals }
 import ../rules/week { Trip, most_entries }
 import ../words { back_to_back, dollars, ordinal }
@@ -83,7 +82,7 @@ pub view Party(trip: Trip, week: Week, names_meet: Bool = false) {
         />
       }
       for lifter in career.game.club.lifters key lifter.person {
-        if is_back_to_back(career.game, lifter, week) {
+        if career.game.is_back_to_back(lifter, week) {
           <small class="worn">
             <b>{lifter.person.first_name}</b>" "<span>{back_to_back}</span>
           </small>

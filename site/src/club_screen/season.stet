@@ -5,9 +5,9 @@ import extra/data_table
 import ../career
 import ../rules/budget { budget }
 import ../rules/calendar { Week, week_in_season }
+import ../rules/forecast { season_forecast }
 import ../rules/lifter { Lifter }
 import ../rules/people { Person }
-import ../rules/prospects { is_back_to_back, prospects }
 import ../rules/training { Plan, Template, saturday }
 import ../words { back_to_back, dollars, kg }
 import ./planner { Legend }
@@ -19,7 +19,7 @@ Row is fields.Fields
 
 pub view Season(edit in_notebook: Person) {
   live lifters = career.game.club.lifters
-  live expected = @lifters.map(lifter => prospects(career.game, lifter))
+  live expected = @lifters.map(lifter => season_forecast(career.game, lifter))
   live names = @lifters.map(
     it => data_table.column(it.person.name, it.person.first_name, sortable: false, has_data: false)
   )
@@ -77,7 +77,7 @@ pub view Season(edit in_notebook: Person) {
             <LifterWeek
               lifter={@lifters[at]}
               week={week}
-              forecast={@expected[at].saturday(week)}
+              forecast={@expected[at].saturday(week).total}
               aria-expanded={is_open}
               on.click={if is_open { close(week) } else { open(person, week) }}
               on.keydown.left.prevent={go_to(at - 1, week)}
@@ -95,7 +95,7 @@ pub view Season(edit in_notebook: Person) {
             <WeekEditor
               lifter={@lifters[at]}
               week={row.record.week}
-              forecast={@expected[at].saturday(row.record.week)}
+              forecast={@expected[at].saturday(row.record.week).total}
               on.close={close(row.record.week)}
             />
           </td>
@@ -173,7 +173,7 @@ view LifterWeek(lifter: Lifter, week: Week, forecast: Int, ...button) {
         }
       </small>
       if @meet is some(today) { <Beats meet={today} week={week} forecast={forecast}/> }
-      if is_back_to_back(career.game, lifter, week) { <small class="worn">{back_to_back}</small> }
+      if career.game.is_back_to_back(lifter, week) { <small class="worn">{back_to_back}</small> }
     </span>
   </button>
 }

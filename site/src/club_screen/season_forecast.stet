@@ -2,8 +2,8 @@
 import ../career
 import ../drawing/season_chart { Fixture, SeasonChart }
 import ../rules/calendar { Week, meet_in }
+import ../rules/forecast { season_forecast }
 import ../rules/people { Person }
-import ../rules/prospects { prospects }
 import ../rules/rivals { field_totals }
 
 fn fixture(week: Week) -> Fixture? {
@@ -31,7 +31,7 @@ pub view SeasonForecast(edit in_notebook: Person, ...section) {
     </header>
     if career.game.club.lifter(@in_notebook) is some(lifter) {
       <SeasonChart
-        expected={prospects(career.game, lifter)}
+        expected={season_forecast(career.game, lifter)}
         weeks={career.game.weeks_left()}
         meets={@meets}
         name={@name}

@@ -2,8 +2,7 @@
 import ../career
 import ../rules/calendar { Meet, Week, week_in_season }
 import ../rules/lifter { Lifter }
-import ../rules/prospects { rivals_beaten }
-import ../rules/rivals { field_totals }
+import ../rules/rivals { field_totals, rivals_beaten }
 import ../words { kg }
 import ./planner { DayNames, Days, Shortcuts }
 import ./saturday { Party, field_range, whereabouts }

@@ -1,7 +1,7 @@
 // A lifter's log as a picture: the readings, the notebook's line through them, and the days' work.
+import ../rules/forecast { Forecast }
 import ../rules/notebook { Morning }
-import ../rules/outlook { Outlook }
-import ../rules/training { Activity, friday, meet_strain }
+import ../rules/training { Activity, meet_strain }
 import ../words { kg }
 
 const left = 30.0
@@ -13,9 +13,9 @@ const floor = 192.0
 // The picture has this many days across it, and runs from `low` to `high` kilograms.
 pub type Scale { days: Int, low: Int, high: Int, step: Int }
 
-fn log_scale(outlook: Outlook) -> Scale {
-  line = outlook.sketch.past + outlook.sketch.ahead
-  grams = outlook.sketch.entries.map(entry => entry.reading)
+fn log_scale(expected: Forecast) -> Scale {
+  line = expected.sketch.past + expected.sketch.ahead
+  grams = expected.sketch.entries.map(entry => entry.reading)
     + line.flat_map(morning => [morning.total, morning.fresh])
   scale_for(grams, line.size)
 }
@@ -41,14 +41,15 @@ pub fn Scale.points(self, first: Int, grams: [Int]) -> List<Text> {
   List.filled_by(grams.size, i => "{@x(first + i + 1)},{@y(grams[i])}")
 }
 
-pub view LogChart(outlook: Outlook, name: Str) {
-  live scale = log_scale(outlook)
-  live today = outlook.sketch.entries.size
+pub view LogChart(expected: Forecast, name: Str) {
+  live scale = log_scale(expected)
+  live today = expected.sketch.entries.size
+  live saturday = expected.saturday(expected.this_week)
 
   <svg
     viewBox="0 0 480 208"
     role="img"
-    aria-label="{name}'s log, with {kg(outlook.saturday().total)} forecast for Saturday"
+    aria-label="{name}'s log, with {kg(@saturday.total)} forecast for Saturday"
   >
     <rect
       class="this-week"
@@ -58,18 +59,19 @@ pub view LogChart(outlook: Outlook, name: Str) {
       height={floor - top}
     />
     <Gridlines scale={@scale}/>
-    <Lines scale={@scale} line={outlook.sketch.past + outlook.sketch.ahead} today={@today}/>
-    for day, entry in outlook.sketch.entries key day {
+    <Lines scale={@scale} line={expected.sketch.past + expected.sketch.ahead} today={@today}/>
+    for day, entry in expected.sketch.entries key day {
       <circle class="reading" cx={@scale.x(day + 1)} cy={@scale.y(entry.reading)} r="2.7"/>
     }
-    for day, activity in outlook.sketch.entries.map(entry => entry.activity) + outlook.planned
+    for day, activity in expected.sketch.entries.map(entry => entry.activity)
+          + expected.days[..7].map(it => it.activity)
         key day {
       <DayBar scale={@scale} day={day} activity={activity}/>
     }
     <Saturday
-      x={@scale.x(@today + friday + 1)}
-      y={@scale.y(outlook.saturday().total)}
-      morning={outlook.saturday()}
+      x={@scale.x(@today + expected.days_until(expected.this_week))}
+      y={@scale.y(@saturday.total)}
+      morning={@saturday}
     />
     <text x={left} y="205">"{@today / 7} weeks ago"</text>
     <text class="middle" x={(@scale.x(@today) + @scale.x(@today + 7)) / 2.0} y="205">

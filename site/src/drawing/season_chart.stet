@@ -1,21 +1,21 @@
 // A lifter's forecast for each day of the season that's left, with the fields that they'll meet.
 import ../rules/body { whole_kilos }
 import ../rules/calendar { Week, week_in_season }
-import ../rules/prospects { Prospects }
+import ../rules/forecast { Forecast }
 import ../words { kg }
 import ./chart { Gridlines, Scale, bottom, scale_for, top }
 
 // A meet that the lifter is going to, and what its rivals can total, in kilograms.
 pub data Fixture { key week: Week, title: Text, weakest: Int, strongest: Int }
 
-pub view SeasonChart(expected: Prospects, weeks: List<Week>, meets: List<Fixture>, name: Str) {
-  live totals = ([expected.today] + expected.ahead).map(morning => morning.total)
+pub view SeasonChart(expected: Forecast, weeks: List<Week>, meets: List<Fixture>, name: Str) {
+  live totals = ([expected.today()] + expected.sketch.ahead).map(morning => morning.total)
   live scale = scale_for(
     @totals + meets.flat_map(meet => [meet.weakest * 1000, meet.strongest * 1000]),
-    expected.ahead.size,
+    expected.sketch.ahead.size,
   )
   live summaries = meets.map(meet => {
-    " {meet.title}: {kg(expected.saturday(meet.week))}, against {meet.weakest} to {meet.strongest} kg."
+    " {meet.title}: {kg(expected.saturday(meet.week).total)}, against {meet.weakest} to {meet.strongest} kg."
   })
 
   <svg
@@ -41,7 +41,7 @@ pub view SeasonChart(expected: Prospects, weeks: List<Week>, meets: List<Fixture
     }
     <polyline class="season-line" points={@scale.points(-1, @totals).join(" ")}/>
     for meet in meets {
-      (x, total) = (@scale.x(expected.days_until(meet.week)), expected.saturday(meet.week))
+      (x, total) = (@scale.x(expected.days_until(meet.week)), expected.saturday(meet.week).total)
       <line class="pointer" x1={x} x2={x} y1={top - 2.0} y2={@scale.y(total)}/>
       <circle class="meet" cx={x} cy={@scale.y(total)} r="4.5"/>
       <text class="flag" x={x} y="12">{whole_kilos(total)}</text>

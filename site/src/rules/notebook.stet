@@ -2,6 +2,7 @@
 // line into the days ahead. It's never given the true rates, so a bad guess makes a bad forecast.
 import ./body { Body, Dose, Rates, day_by_day }
 import ./logbook { Entry, body_after, reading_spread }
+import ./training { friday }
 
 // The notebook shows the last six weeks, and judges a guess by them.
 pub const days_shown = 42
@@ -33,6 +34,16 @@ pub fn sketch(guess: Rates, log: [Entry], planned: [Dose] = []) -> Sketch {
     past: past.map(body => morning(body, level)),
     ahead: ahead.map(body => morning(body, level)),
   }
+}
+
+// A log ends on a Sunday while a week is being planned. Saturday morning is after Friday's session,
+// and after any journey.
+pub fn days_to_saturday(weeks_ahead: Int) -> Int { weeks_ahead * 7 + friday + 1 }
+
+pub fn Sketch.saturday(self, weeks_ahead: Int = 0) -> Morning {
+  claim if 0 <= weeks_ahead * 7 + 4 < @ahead.size { result == @ahead[weeks_ahead * 7 + 4] }
+
+  @ahead[days_to_saturday(weeks_ahead) - 1]
 }
 
 // A day that's planned changes no morning before it.

@@ -3,9 +3,9 @@ import random
 import ./budget { budget }
 import ./calendar { Travel, meet_in }
 import ./coaches { Coach, big_meets, career }
+import ./forecast { season_forecast }
 import ./game { Game }
 import ./logbook { body_after }
-import ./prospects { is_back_to_back, prospects }
 import ./sample_games { finish_meet }
 import ./sample_saves { reloaded }
 import ./training { Activity, Plan, Session, Template }
@@ -159,7 +159,8 @@ fn expect_shows(game: Game, chart: WallChart) {
 // Every lifter's forecast for each morning before this week.
 fn forecasts_before(game: Game, week: Int) -> List<Int> {
   game.club.lifters.flat_map(lifter => {
-    prospects(game, lifter).ahead[..(week - game.week) * 7].map(morning => morning.total)
+    season_forecast(game, lifter).sketch.ahead[..(week - game.week) * 7]
+      .map(morning => morning.total)
   })
 }
 
@@ -181,7 +182,7 @@ fn play_charted_week(edit game: Game, edit chart: WallChart) {
   for who, lifter in game.club.lifters {
     // Just those who were warned come to a meet with wear that it will take out of their fitness.
     is_worn = chart.sheets[at].going.has(who) and body_after(lifter.rates, lifter.log).wear > 0
-    expect is_back_to_back(before, before.club.lifters[who], before.week) == is_worn
+    expect before.is_back_to_back(before.club.lifters[who], before.week) == is_worn
   }
 
   finish_meet(edit game)

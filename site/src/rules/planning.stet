@@ -56,6 +56,13 @@ pub fn Game.is_entered(self, person: Person) -> Bool { @trip?.party.has(person) 
 
 pub fn Game.has_entries(self) -> Bool { @trip is some(trip) and not trip.party.is_empty() }
 
+// Whether they're going to a meet in this week, and had one in the week before.
+pub fn Game.is_back_to_back(self, lifter: Lifter, week: Week) -> Bool {
+  if not @is_going(lifter.person, week) { return false }
+  if week > @week { return @is_going(lifter.person, week - 1) }
+  lifter.log[max(0, lifter.log.size - 7)..].any(entry => entry.activity == :competed)
+}
+
 // A later week is pencilled in.
 pub fn Game.set_plan(edit self, person: Person, week: Week, plan: Plan) {
   claim @trip_for(week) == old @trip_for(week)

@@ -28,6 +28,11 @@ pub fn field_totals(meet: Meet, week: Week) -> List<Int> {
   meet.rivals(season_of(week)).map(rival => whole_kilos(ability(rival, week))).sorted().reversed()
 }
 
+// The field's totals are in whole kilograms. A tie doesn't beat.
+pub fn rivals_beaten(field: [Int], forecast: Int) -> Int {
+  field.count(total => total < whole_kilos(forecast))
+}
+
 test "rivals get stronger from season to season" {
   expect ability(:pip, 0) < ability(:pip, 12) < ability(:pip, 24)
 }

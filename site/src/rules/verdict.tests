@@ -8,13 +8,13 @@ import ./week { Trip, days_for }
 // The forecast that the planner would show for Ada, if the coach guessed these rates.
 fn shown_with(take game: Game, guess: Rates) -> Int {
   game.set_guess(:ada, guess)
-  whole_kilos(outlook(game, game.club.lifters[0]).saturday().total)
+  whole_kilos(week_forecast(game, game.club.lifters[0]).saturday(game.week).total)
 }
 
 fn expect_honest_verdicts(game: Game) {
   ada = game.club.lifters[0]
   fits = good_fits(ada.log)
-  fitting = forecasts(fits, ada.log, outlook(game, ada).doses)
+  fitting = candidates(fits, ada.log, week_forecast(game, ada).doses)
   truth = shown_with(game, ada.rates)
   for guess in fits {
     match verdict(guess, fitting) {

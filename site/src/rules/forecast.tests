@@ -1,9 +1,9 @@
-import ./body { Rates }
+import ./body { Rates, whole_kilos }
+import ./calendar { Meet, Travel }
 import ./coaches { Coach, big_meets, career }
-import ./logbook
-import ./outlook { outlook }
+import ./logbook { Entry }
 import ./people { Person }
-import ./rivals { field_totals }
+import ./rivals { field_totals, rivals_beaten }
 import ./sample_games { play_week }
 import ./training { Template }
 
@@ -15,8 +15,8 @@ fn lifter_in(game: Game, person: Person) -> Lifter {
 
 // In kilograms, for each week that's left.
 fn forecasts(game: Game, person: Person) -> List<Int> {
-  expected = prospects(game, lifter_in(game, person))
-  game.weeks_left().map(week => whole_kilos(expected.saturday(week)))
+  expected = season_forecast(game, lifter_in(game, person))
+  game.weeks_left().map(week => whole_kilos(expected.saturday(week).total))
 }
 
 fn tapering_for_the_nationals(party: [Person]) -> Game {
@@ -45,13 +45,13 @@ test "the Casino costs much more at the Nationals than the Gala does" {
   var game = tapering_for_the_nationals([:bruno])
   game.set_going(:bruno, 10, true)
   expect forecasts(game, :bruno)[10..] == [206, 206]
-  expect game.weeks_left().filter(week => is_back_to_back(game, lifter_in(game, :bruno), week))
+  expect game.weeks_left().filter(week => game.is_back_to_back(lifter_in(game, :bruno), week))
     == [11]
 
   game.set_going(:bruno, 10, false)
   game.set_going(:bruno, 9, true)
   expect forecasts(game, :bruno)[9..] == [210, 203, 215]
-  expect not game.weeks_left().any(week => is_back_to_back(game, lifter_in(game, :bruno), week))
+  expect not game.weeks_left().any(week => game.is_back_to_back(lifter_in(game, :bruno), week))
 }
 
 test "a second week's taper helps one lifter and hurts another" {
@@ -78,13 +78,48 @@ test "with the true rates, the forecast is within 1% of every Saturday that foll
   for week in [14, 15, 21, 22, 23] { game.set_going(:ada, week, true) }
   for week in [14, 19, 23] { game.set_plan(:ada, week, taper) }
   game.set_travel(22, :train)
-  expected = prospects(game, lifter_in(game, :ada))
-  expect expected.saturday(12) == outlook(game, lifter_in(game, :ada)).saturday().total
+  expected = season_forecast(game, lifter_in(game, :ada))
+  expect expected.saturday(12) == week_forecast(game, lifter_in(game, :ada)).saturday(12)
 
   for week in game.weeks_left() {
     play_week(edit game)
     ada = lifter_in(game, :ada)
     truth = lifter.total_with(:ada, logbook.body_after(ada.rates, ada.log[..ada.log.size - 2]))
-    expect (expected.saturday(week) - truth).abs() * 100 <= truth
+    expect (expected.saturday(week).total - truth).abs() * 100 <= truth
   }
+}
+
+test "with the true rates, the forecast allows for equipment and the journey" {
+  var game = career(10, 34, Coach { meets: big_meets, studies: true })
+  game.set_going(:ada, game.week, true)
+  game.set_travel(game.week, each(Travel.van, Travel.hotel))
+  game.set_guess(:ada, game.club.lifters[0].rates)
+  expected = week_forecast(game, game.club.lifters[0]).saturday(game.week).total
+
+  expect game.train()
+  expect (expected - game.club.lifters[0].ability()).abs() < 600
+}
+
+test "with the true rates, the line foretells what a meet costs, and then follows the dots" {
+  coach = Coach { meets: Meet.all, invests: false }
+  var game = career(u32(each(0..13)), each(0, 3, 10), coach)
+  game.set_going(:ada, game.week, true)
+  game.set_guess(:ada, game.club.lifters[0].rates)
+  expected = week_forecast(game, game.club.lifters[0]).sketch.ahead
+
+  play_week(edit game)
+  game.set_plan(:ada, game.week, [:rest; 6])
+  expect game.train()
+  drawn = week_forecast(game, game.club.lifters[0]).sketch
+  expect follows(expected, drawn.entries[drawn.entries.size - 14..])
+  expect follows(drawn.past, drawn.entries)
+}
+
+// Whether every reading is within 2% of the line.
+fn follows(line: [Morning], entries: [Entry]) -> Bool {
+  for day, entry in entries {
+    if (entry.reading - line[day].total).abs() * 100 > line[day].total * 2 { return false }
+  }
+
+  true
 }
