@@ -4,7 +4,7 @@ import ./career
 
 pub view Help(on.close) {
   fn start_over() {
-    began = career.outset
+    began = career.saves_seen
     detail = "This career will be lost, and the lifters' rates will be dealt afresh."
     if await dialog.confirm(
       "Start a new career?",

@@ -40,7 +40,7 @@ pub view ReviewScreen() {
       }
     </ul>
     if @is_over {
-      <button class="primary" on.click={await career.start_over(career.outset)}>
+      <button class="primary" on.click={await career.start_over(career.saves_seen)}>
         "Start a new career"
       </button>
     } else {

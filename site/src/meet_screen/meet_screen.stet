@@ -147,7 +147,7 @@ view Ceremony(meet: Meet, board: Scoreboard) {
 
 view Pace() {
   fn skip_to_the_end() {
-    began = career.outset
+    began = career.saves_seen
     if await dialog.confirm(
       "Skip to the end?",
       detail: "Your lifters will pick the rest of their own weights.",
