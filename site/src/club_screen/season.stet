@@ -10,7 +10,7 @@ import ../rules/lifter { Lifter }
 import ../rules/people { Person }
 import ../rules/training { Plan, Template, saturday }
 import ../words { back_to_back, dollars, kg }
-import ./planner { Legend }
+import ./plan_controls { Legend }
 import ./week_editor { Beats, WeekEditor }
 
 data Row { week: Int, bill: Int, left: Int }
@@ -74,7 +74,7 @@ pub view Season(edit in_notebook: Person) {
           } else if @lifters.find_where(it => it.person.name == field) is some(at) {
             person = @lifters[at].person
             is_open = @open_week == week and @in_notebook == person
-            <LifterWeek
+            <WeekCell
               lifter={@lifters[at]}
               week={week}
               forecast={@expected[at].saturday(week).total}
@@ -137,7 +137,7 @@ view Money(row: Row) {
   </div>
 }
 
-view LifterWeek(lifter: Lifter, week: Week, forecast: Int, ...button) {
+view WeekCell(lifter: Lifter, week: Week, forecast: Int, ...button) {
   live person = lifter.person
   live plan = career.game.plan_for(lifter, week)
   live meet = if career.game.is_going(@person, week) {
@@ -159,7 +159,7 @@ view LifterWeek(lifter: Lifter, week: Week, forecast: Int, ...button) {
     <span id="about-{@person.name}-{week}" class="about">
       <small class="who">{@person.first_name}</small>
       <b class="figure total">{kg(forecast)}</b>
-      <Days plan={@plan} has_meet={@meet is not none}/>
+      <DayLetters plan={@plan} has_meet={@meet is not none}/>
       // This line is always there, or the editor would move under the pointer when a day is
       // changed.
       <small class="plan">
@@ -178,7 +178,7 @@ view LifterWeek(lifter: Lifter, week: Week, forecast: Int, ...button) {
   </button>
 }
 
-view Days(plan: Plan, has_meet: Bool) {
+view DayLetters(plan: Plan, has_meet: Bool) {
   live titles =
     List.filled_by(6, day => if day == saturday and has_meet { "Meet" } else { plan[day].title })
 

@@ -20,7 +20,6 @@ header b { color: var(--foreground) }
 .done { position: absolute; top: 0.4rem; right: 0.5rem }
 
 .plan { display: flex; flex-direction: column; gap: 0.3rem; min-width: 0; margin: 0; padding: 0; border: 0 }
-.plan :global(.heads) { margin: 0 }
 .plan :global(.shortcuts button) { height: 2rem; padding-inline: 0.5rem }
 .meet { display: grid; gap: 0.35rem }
 .meet :global(fieldset) { grid-template-columns: minmax(0, 1fr); gap: 0.1rem }

@@ -4,8 +4,9 @@ import ../rules/calendar { Meet, Week, week_in_season }
 import ../rules/lifter { Lifter }
 import ../rules/rivals { field_totals, rivals_beaten }
 import ../words { kg }
-import ./planner { DayNames, Days, Shortcuts }
-import ./saturday { Party, field_range, whereabouts }
+import ./plan_controls { DayButtons, DayNames, Shortcuts }
+import ./saturday { field_range, whereabouts }
+import ./trip_controls { TripControls }
 
 pub view WeekEditor(lifter: Lifter, week: Week, forecast: Int, on.close) {
   live trip = career.game.trip_for(week)
@@ -23,13 +24,13 @@ pub view WeekEditor(lifter: Lifter, week: Week, forecast: Int, on.close) {
     </header>
     <fieldset class="plan" aria-label="Training" disabled={career.train.running}>
       <DayNames/>
-      <Days lifter={lifter} week={week}/>
+      <DayButtons lifter={lifter} week={week}/>
       <Shortcuts lifter={lifter} week={week}/>
     </fieldset>
     if @trip is some(trip) {
       <div class="meet">
         <MeetFacts meet={trip.meet} week={week}/>
-        <Party trip={trip} week={week} names_meet={true}/>
+        <TripControls trip={trip} week={week} panel={:season}/>
       </div>
     }
     <button class="small done" on.click={on.close()}>"Done"</button>
