@@ -1,7 +1,8 @@
-// How the page writes its numbers and days.
+// How the page writes its numbers, days and meets.
 import ./rules/body { whole_kilos }
 import ./rules/budget { Shortfall }
-import ./rules/calendar { week_in_season }
+import ./rules/calendar { Meet, Week, week_in_season }
+import ./rules/rivals { FieldRange, field_range }
 
 pub const weekdays: List<Text> = [
   "Monday", "Tuesday", "Wednesday", "Thursday", "Friday", "Saturday",
@@ -23,6 +24,26 @@ pub fn short_in_week(shortfall: Shortfall) -> Text {
 }
 
 pub fn kg(grams: Int) -> Text { "{whole_kilos(grams)} kg" }
+
+pub fn kg_range(field: FieldRange) -> Text { "{field.weakest} to {field.strongest} kg" }
+
+pub fn whereabouts(meet: Meet) -> Text {
+  distance = if meet.hours_away == 0 {
+    "A walk away"
+  } else {
+    "{meet.hours_away.with_noun("hour", "hours")} away"
+  }
+
+  if meet.fee == 0 {
+    "{distance}, and free to enter."
+  } else {
+    "{distance}, and {dollars(meet.fee)} a lifter."
+  }
+}
+
+pub fn meet_details(meet: Meet, week: Week) -> Text {
+  "{whereabouts(meet)} The field totals about {kg_range(field_range(meet, week))}."
+}
 
 // A meet has at most eight places.
 pub table ordinal(place: Int) -> Text {

@@ -1,29 +1,10 @@
 // This week's meet: what it pays, who'll be there, and whom to send.
 import ../career
-import ../rules/calendar { Meet, Week, meet_in }
-import ../rules/rivals { field_totals }
+import ../rules/calendar { meet_in }
+import ../rules/rivals { field_range, field_totals }
 import ../rules/week { Trip }
-import ../words { dollars, ordinal }
+import ../words { dollars, kg_range, ordinal, whereabouts }
 import ./trip_controls { TripControls }
-
-pub fn whereabouts(meet: Meet) -> Text {
-  distance = if meet.hours_away == 0 {
-    "A walk away"
-  } else {
-    "{meet.hours_away.with_noun("hour", "hours")} away"
-  }
-
-  if meet.fee == 0 {
-    "{distance}, and free to enter."
-  } else {
-    "{distance}, and {dollars(meet.fee)} a lifter."
-  }
-}
-
-pub fn field_range(meet: Meet, week: Week) -> Text {
-  [strongest, .., weakest] = field_totals(meet, week) else panic("every meet has five rivals")
-  "{weakest} to {strongest} kg"
-}
 
 pub view Saturday() {
   live meet = career.game.trip?.meet
@@ -43,7 +24,7 @@ view FreeWeek() {
 
   if meet_in(@next_week) is some(meet) {
     <p>
-      "It's a week to build. Next Saturday is the {meet.title}, where the field totals about {field_range(meet, @next_week)}."
+      "It's a week to build. Next Saturday is the {meet.title}, where the field totals about {kg_range(field_range(meet, @next_week))}."
     </p>
   }
 }

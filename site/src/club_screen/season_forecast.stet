@@ -4,12 +4,11 @@ import ../drawing/season_chart { Fixture, SeasonChart }
 import ../rules/calendar { Week, meet_in }
 import ../rules/forecast { season_forecast }
 import ../rules/people { Person }
-import ../rules/rivals { field_totals }
+import ../rules/rivals { field_range }
 
 fn fixture(week: Week) -> Fixture? {
   meet = try meet_in(week)
-  [strongest, .., weakest] = field_totals(meet, week) else panic("every meet has five rivals")
-  Fixture { week, title: meet.title, weakest, strongest }
+  Fixture { week, title: meet.title, field: field_range(meet, week) }
 }
 
 pub view SeasonForecast(edit in_notebook: Person, ...section) {

@@ -3,8 +3,7 @@ import page
 import widgets/floating
 import ../career
 import ../rules/calendar { Meet, Week, meet_in, weeks_per_season }
-import ../words { dollars, ordinal }
-import ./saturday { field_range, whereabouts }
+import ../words { dollars, meet_details, ordinal }
 
 // In pixels.
 const average_week_width = 96
@@ -103,7 +102,7 @@ view Fixture(meet: Meet, week: Week, is_shown: Bool, on.pick, on.leave, ...div) 
       </b>
     </button>
     if is_shown {
-      <Details box="#week-{week}">"{meet.title}: {details(meet, week)}"</Details>
+      <Details box="#week-{week}">"{meet.title}: {meet_details(meet, week)}"</Details>
     }
   </div>
 }
@@ -135,10 +134,6 @@ view Details(box: Str, children: view()) {
       <p id="meet-details" role="tooltip">children()</p>
     </floating.Panel>
   }
-}
-
-fn details(meet: Meet, week: Week) -> Text {
-  "{whereabouts(meet)} The field totals about {field_range(meet, week)}."
 }
 
 // Waits for a tap or a click. A finger that goes on to scroll doesn't count.

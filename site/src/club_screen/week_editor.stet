@@ -3,9 +3,8 @@ import ../career
 import ../rules/calendar { Meet, Week, week_in_season }
 import ../rules/lifter { Lifter }
 import ../rules/rivals { field_totals, rivals_beaten }
-import ../words { kg }
+import ../words { kg, meet_details }
 import ./plan_controls { DayButtons, DayNames, Shortcuts }
-import ./saturday { field_range, whereabouts }
 import ./trip_controls { TripControls }
 
 pub view WeekEditor(lifter: Lifter, week: Week, forecast: Int, on.close) {
@@ -38,7 +37,7 @@ pub view WeekEditor(lifter: Lifter, week: Week, forecast: Int, on.close) {
 }
 
 view MeetFacts(meet: Meet, week: Week) {
-  <p class="facts">"{whereabouts(meet)} The field totals about {field_range(meet, week)}."</p>
+  <p class="facts">{meet_details(meet, week)}</p>
 }
 
 pub view Beats(meet: Meet, week: Week, forecast: Int) {

@@ -2,20 +2,21 @@
 import ../rules/body { whole_kilos }
 import ../rules/calendar { Week, week_in_season }
 import ../rules/forecast { Forecast }
-import ../words { kg }
+import ../rules/rivals { FieldRange }
+import ../words { kg, kg_range }
 import ./chart { Gridlines, Scale, bottom, scale_for, top }
 
 // A meet that the lifter is going to, and what its rivals can total, in kilograms.
-pub data Fixture { key week: Week, title: Text, weakest: Int, strongest: Int }
+pub data Fixture { key week: Week, title: Text, field: FieldRange }
 
 pub view SeasonChart(expected: Forecast, weeks: List<Week>, meets: List<Fixture>, name: Str) {
   live totals = ([expected.today()] + expected.sketch.ahead).map(morning => morning.total)
   live scale = scale_for(
-    @totals + meets.flat_map(meet => [meet.weakest * 1000, meet.strongest * 1000]),
+    @totals + meets.flat_map(meet => [meet.field.weakest * 1000, meet.field.strongest * 1000]),
     expected.sketch.ahead.size,
   )
   live summaries = meets.map(meet => {
-    " {meet.title}: {kg(expected.saturday(meet.week).total)}, against {meet.weakest} to {meet.strongest} kg."
+    " {meet.title}: {kg(expected.saturday(meet.week).total)}, against {kg_range(meet.field)}."
   })
 
   <svg
@@ -33,9 +34,9 @@ pub view SeasonChart(expected: Forecast, weeks: List<Week>, meets: List<Fixture>
       <rect
         class="field"
         x={@scale.x(expected.days_until(meet.week)) - 6.0}
-        y={@scale.y(meet.strongest * 1000)}
+        y={@scale.y(meet.field.strongest * 1000)}
         width="12"
-        height={@scale.y(meet.weakest * 1000) - @scale.y(meet.strongest * 1000)}
+        height={@scale.y(meet.field.weakest * 1000) - @scale.y(meet.field.strongest * 1000)}
         rx="3"
       />
     }

@@ -28,6 +28,13 @@ pub fn field_totals(meet: Meet, week: Week) -> List<Int> {
   meet.rivals(season_of(week)).map(rival => whole_kilos(ability(rival, week))).sorted().reversed()
 }
 
+pub data FieldRange { weakest: Int, strongest: Int }
+
+pub fn field_range(meet: Meet, week: Week) -> FieldRange {
+  [strongest, .., weakest] = field_totals(meet, week) else panic("every meet has five rivals")
+  FieldRange { weakest, strongest }
+}
+
 // The field's totals are in whole kilograms. A tie doesn't beat.
 pub fn rivals_beaten(field: [Int], forecast: Int) -> Int {
   field.count(total => total < whole_kilos(forecast))
