@@ -1,6 +1,6 @@
 // One lifter's page in the notebook, where the coach works out what makes them tick.
 import ../career
-import ../drawing/chart { LogChart }
+import ../drawing/log_chart { LogChart }
 import ../rules/body { Level, Rates }
 import ../rules/forecast { week_forecast }
 import ../rules/lifter { Lifter }

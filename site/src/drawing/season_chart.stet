@@ -4,7 +4,7 @@ import ../rules/calendar { Week, week_in_season }
 import ../rules/forecast { Forecast }
 import ../rules/rivals { FieldRange }
 import ../words { kg, kg_range }
-import ./chart { Gridlines, Scale, bottom, scale_for, top }
+import ./scale { Gridlines, bottom, scale_for, top }
 
 // A meet that the lifter is going to, and what its rivals can total, in kilograms.
 pub data Fixture { key week: Week, title: Text, field: FieldRange }

@@ -3,42 +3,16 @@ import ../rules/forecast { Forecast }
 import ../rules/notebook { Morning }
 import ../rules/training { Activity, meet_strain }
 import ../words { kg }
+import ./scale { Gridlines, Scale, left, right, scale_for, top }
 
-const left = 30.0
-const right = 474.0
-pub const top = 16.0
-pub const bottom = 158.0
+// The days' bars stand on this, below the scale.
 const floor = 192.0
-
-// The picture has this many days across it, and runs from `low` to `high` kilograms.
-pub type Scale { days: Int, low: Int, high: Int, step: Int }
 
 fn log_scale(expected: Forecast) -> Scale {
   line = expected.sketch.past + expected.sketch.ahead
   grams = expected.sketch.entries.map(entry => entry.reading)
     + line.flat_map(morning => [morning.total, morning.fresh])
   scale_for(grams, line.size)
-}
-
-pub fn scale_for(grams: [Int], days: Int) -> Scale {
-  (least, most) = (grams.min() else 0, grams.max() else 0)
-  step = if most - least > 60_000 { 20 } else if most - least > 25_000 { 10 } else { 5 }
-  low = least.floor_div(step * 1000) * step
-  Scale { days, low, high: (most.floor_div(step * 1000) + 1) * step, step }
-}
-
-// Where the morning after this many days is.
-pub fn Scale.x(self, days: Int) -> F64 {
-  (left + (right - left) * F64(days) / F64(@days)).round_to(1)
-}
-
-pub fn Scale.y(self, grams: Int) -> F64 {
-  (bottom - (bottom - top) * (F64(grams) / 1000.0 - F64(@low)) / F64(@high - @low)).round_to(1)
-}
-
-// The points of a line whose first value is for the morning after day `first`, counting from 0.
-pub fn Scale.points(self, first: Int, grams: [Int]) -> List<Text> {
-  List.filled_by(grams.size, i => "{@x(first + i + 1)},{@y(grams[i])}")
 }
 
 pub view LogChart(expected: Forecast, name: Str) {
@@ -68,7 +42,7 @@ pub view LogChart(expected: Forecast, name: Str) {
         key day {
       <DayBar scale={@scale} day={day} activity={activity}/>
     }
-    <Saturday
+    <SaturdayRing
       x={@scale.x(@today + expected.days_until(expected.this_week))}
       y={@scale.y(@saturday.total)}
       morning={@saturday}
@@ -79,13 +53,6 @@ pub view LogChart(expected: Forecast, name: Str) {
     </text>
     <text class="tick" x={right} y="205">"if resting"</text>
   </svg>
-}
-
-pub view Gridlines(scale: Scale) {
-  for kilos in scale.low..=scale.high by scale.step {
-    <line class="grid" x1={left} x2={right} y1={scale.y(kilos * 1000)} y2={scale.y(kilos * 1000)}/>
-    <text class="tick" x={left - 5.0} y={scale.y(kilos * 1000) + 3.5}>{kilos}</text>
-  }
 }
 
 view Lines(scale: Scale, line: List<Morning>, today: Int) {
@@ -119,7 +86,7 @@ view DayBar(scale: Scale, day: Int, activity: Activity) {
 // A meet's bar would run into the lines above.
 fn strain_shown(strain: Int) -> Int { min(strain, 160) }
 
-view Saturday(x: F64, y: F64, morning: Morning) {
+view SaturdayRing(x: F64, y: F64, morning: Morning) {
   <line class="pointer" x1={x} x2={x} y1={top - 2.0} y2={y}/>
   <circle class="saturday" cx={x} cy={y} r="4.5"/>
   <text class="middle flag" x={x} y="10">"Saturday {kg(morning.total)}"</text>

@@ -1,10 +1,9 @@
 svg { display: block; width: 100% }
-text { fill: var(--muted-foreground); font-size: 10.5px }
+svg :global(text) { fill: var(--muted-foreground); font-size: 10.5px }
 .tick { text-anchor: end }
 .middle { text-anchor: middle }
-.flag { fill: var(--foreground); font-size: 11.5px; font-weight: 700 }
+svg .flag { fill: var(--foreground); font-size: 11.5px; font-weight: 700 }
 
-.grid { stroke: var(--rule) }
 .this-week { fill: var(--yellow); opacity: 0.14 }
 .bar { fill: var(--day) }
 .reading { fill: var(--foreground) }
