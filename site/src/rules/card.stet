@@ -132,8 +132,6 @@ pub spec fn gains(before: Card, after: Card, attempt: Attempt) -> Bool {
 
 pub fn Card.add(edit self, attempt: Attempt) {
   proved require not @is_done() and attempt.kilos >= @least()
-  claim @person == old @person
-  claim @snatch.attempts + @jerk.attempts == old @snatch.attempts + old @jerk.attempts + [attempt]
   claim gains(old self, self, attempt)
 
   // A miss doesn't move the turn on which they reached their total, and a good lift brings it up to

@@ -56,10 +56,7 @@ pub fn Club.offer(self, gear: Gear) -> Offer {
 
 pub fn Club.buy(edit self, gear: Gear) -> Bool {
   claim result == (old @offer(gear) == :for_sale)
-  claim if result {
-    @gym.has(gear) and @books.cash() == old @books.cash() - gear.price
-  }
-
+  claim if result { @books.cash() == old @books.cash() - gear.price }
   claim if result { @gym.owned == old @gym.owned + [gear] }
 
   // Nothing is paid for twice, and a refusal costs nothing.

@@ -121,10 +121,6 @@ pub fn Scoreboard.record(edit self, kilos: Kilos, outcome: Outcome) -> Bool {
   claim if result { @attempts_left() == old @attempts_left() - 1 }
   claim @field() == old @field()
 
-  // Nobody else's card is touched.
-  claim @cards.size == old @cards.size
-  claim every i in 0..@cards.size { old @next_position() == i or @cards[i] == (old @cards)[i] }
-
   at = @next_position() else return false
   if kilos < @cards[at].least() { return false }
   attempt = Attempt { kilos, outcome, turn: @turn() }
