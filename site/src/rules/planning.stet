@@ -6,6 +6,8 @@ part of game
 pub fn Game.is_later(self, week: Week) -> Bool { @week < week <= last_week_of_season(@week) }
 
 fn Game.can_plan(self, week: Week) -> Bool {
+  claim result == (@phase == :planning and @week <= week and week / 12 == @week / 12)
+
   @phase == :planning and (week == @week or @is_later(week))
 }
 
