@@ -75,6 +75,12 @@ pub fn Game.set_plan(edit self, person: Person, week: Week, plan: Plan) {
         == (if is_asked { plan } else { (old self).plan_for(was, week) })
   }
 
+  claim every i, was in old @club.lifters {
+    spec is_asked = was.person == person and old @can_plan(week) and week != @week
+    not (old self).is_sound()
+      or @is_pencilled(@club.lifters[i], week) == (is_asked or (old self).is_pencilled(was, week))
+  }
+
   claim if week != @week { changes_no_other_week(old self, self, week) }
   claim if week == @week and (old self).is_sound() { keeps_what_is_planned_ahead(old self, self) }
 
