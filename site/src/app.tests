@@ -1,5 +1,5 @@
 import json
-import test_tabs { BrowserTab, css, open_tab, role, wait }
+import test_tabs { BrowserTab, becomes_true, css, open_tab, role, wait }
 import ./club_screen/season_helpers { build, days, expect_runs, money, recover, shown }
 import ./helpers { click_all, open_game, open_save, saved_game, text_of, train_week }
 import ./rules/coaches { Coach, big_meets }
@@ -98,6 +98,35 @@ test "the tips lead a new coach to a first meet, and do what they say" {
   tab.click("Taper week for Bruno")
   expect text_of(tab, "#plan-bruno .forecast") > before
   expect tab.has_text(css("#tip"), "Now train the week")
+}
+
+fn brunos_forecast(tab: BrowserTab) -> Int {
+  text_of(tab, "#plan-bruno .forecast").replace(" kg", "").to_int() else panic("it's a weight")
+}
+
+// Thirteen seeds deal out every hand of rates.
+test "the first week goes as README.md says, whatever the seed" {
+  set_time_limit(2m)
+  tab = open_game(Game(u32(each(0..13))))
+  tab.set_frame_rate(5)
+  tab.click("Enter Bruno")
+  expect tab.texts(css("#plan-bruno .day"))[5] == "Meet"
+  expect text_of(tab, "#bill") == "This week costs nothing."
+
+  before = brunos_forecast(tab)
+  tab.click("Taper week for Bruno")
+  expect brunos_forecast(tab) - before is 5 | 6
+
+  train_week(tab, button: "Train, then compete")
+  expect becomes_true(60s, () => tab.count(css(".call")) == 1)
+  expect text_of(tab, ".desk h2") == "Bruno Keel" and text_of(tab, "#odds") == "Safe"
+  tab.click(css(".lift"))
+  expect becomes_true(10s, () => tab.has_text(css("#verdict"), "Good lift!"))
+
+  click_all(tab, ["Skip to the end", role(:button, "Skip"), css(".home")])
+  wait(1s)
+  expect text_of(tab, "#week") == "2"
+  expect tab.attribute("Build week for Bruno", "aria-pressed") == "true"
 }
 
 test "How to play says what a meet costs" {
